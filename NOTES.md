@@ -1,0 +1,45 @@
+# Notes
+
+## Open questions
+The brief leaves these open. Each says what the app does until the owner decides otherwise.
+
+- **What if a safety signal would match a creature signal that's already in use?** The brief only forbids the other order, but the danger is the same. The head guide is refused, and told which creature signal to change or retire first. Nothing leaves the book by itself.
+- **Is a safety signal reserved before it's approved?** Yes. A creature signal can't be approved if it matches either the version in use or the one that's waiting.
+- **May two safety signals match, or two creature signals?** Yes. They're shown as look-alikes, and the head guide decides.
+- **Who approves the head guide's own edits?** The head guide does, as a separate step. A boat may have more than one head guide, so that the job can be handed over.
+- **May guests read the book?** Yes. Anyone who can reach the app may join as a diver, and so can read the briefings, with their sites and dates. To admit only those who are invited, change share/joining.stet.
+
+## Rules that always hold
+| | Diver | Guide | Head guide |
+|-|-|-|-|
+| Read the signals in use, their look-alikes and the briefings | yes | yes | yes |
+| See proposals, retired signals and a signal's history | | yes | yes |
+| Propose a creature signal, or an edit to one | | yes | yes |
+| Rework a waiting proposal, or withdraw a proposal | | their own | any |
+| Write a briefing | | yes | yes |
+| Edit or delete a briefing | | their own | any |
+| Approve, send back or retire a signal | | | yes |
+| Add or change a safety signal, or mark or unmark one | | | yes |
+| Invite and disable people, and see their addresses | | invites and disables divers | yes, and gives roles |
+
+Someone who isn't signed in sees nothing.
+
+1. No creature signal in use matches a safety signal in use once the second hand is ignored.
+2. Only the head guide puts a signal into use, or takes one out of use.
+3. Only the head guide adds or changes a safety signal, or says which signals are for safety.
+4. An edit, even of a name or a tip, waits for approval while the old version stays in use. What goes into use is exactly what was waiting.
+5. A signal that has ever been approved is never deleted.
+6. Nobody proposes in someone else's name, and no guide overwrites another's waiting proposal.
+7. Nobody approves, sends back or withdraws a version that they haven't been shown.
+8. A diver never sees a signal that isn't in use.
+9. Only its author or the head guide changes a briefing.
+10. A signal's history is never rewritten.
+
+## Other rules that you'd notice
+- Two signals are look-alikes if they differ in one feature or in none. By day four features count, and at night three, since the second hand holds the torch.
+- No two signals share a name, whatever its capitals or spacing. That includes proposed names and retired signals.
+- A signal has one proposal at a time. Once it has been sent back, which takes a reason, any guide may rework it.
+- Withdrawing a signal that was never approved deletes it, with its history.
+- A retired signal comes back by being proposed and approved again.
+- Marking or unmarking a safety signal takes effect at once. A guide's proposal for a signal that becomes a safety signal stays, and is then the head guide's to deal with.
+- A briefing sheet has every safety signal, and its creatures in the order that the guide chose. It always shows the signals in use now, even for a dive that has passed, and says how many of its creatures' signals have been retired.
