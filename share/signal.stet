@@ -1,0 +1,16 @@
+// What both the server and the page know of a signal.
+import ./gesture { Gesture }
+
+pub type Kind = safety | creature
+
+// A form shows the message that follows each `where`.
+pub type SignalName = Text
+  where not it.is_blank() and it.char_count() <= 40, "Enter a name of up to 40 characters."
+
+pub type Tip = Text where it.char_count() <= 200, "Keep the tip to 200 characters."
+
+// One version of a signal. This is what a guide proposes, and what the head guide approves.
+pub data Version { name: SignalName, gesture: Gesture, tip: Tip }
+
+// A version as it's shown, with the id and the kind of its signal.
+pub data Card { key id: Text, kind: Kind, version: Version }
