@@ -1,0 +1,110 @@
+// How alike two signals are, by day and at night.
+import ./gesture { Gesture }
+import ./signal { Card }
+
+pub type Light = day | night
+
+pub table Feature | label: Str {
+  shape           | "Hand shape"
+  movement        | "Movement"
+  place           | "Place"
+  second_hand     | "Second hand"
+}
+
+pub type Likeness = same | one_apart(Feature) | distinct
+
+pub fn compare(a: Gesture, b: Gesture, light: Light) -> Likeness {
+  claim match result {
+    :same => difference_count(a, b, light) == 0
+    :one_apart(feature) => difference_count(a, b, light) == 1 and differ_in(a, b, feature, light)
+    :distinct => difference_count(a, b, light) >= 2
+  }
+
+  // At night the second hand holds the torch, so it can't tell two signals apart.
+  second_hand = light == :day and a.second_hand != b.second_hand
+  from_differences(a.shape != b.shape, a.movement != b.movement, a.place != b.place, second_hand)
+}
+
+table from_differences(shape: Bool, movement: Bool, place: Bool, second_hand: Bool) -> Likeness {
+  false | false | false | false => :same
+  true  | false | false | false => :one_apart(:shape)
+  false | true  | false | false => :one_apart(:movement)
+  false | false | true  | false => :one_apart(:place)
+  false | false | false | true  => :one_apart(:second_hand)
+  _     | _     | _     | _     => :distinct
+}
+
+spec fn differ_in(a: Gesture, b: Gesture, feature: Feature, light: Light) -> Bool {
+  match feature {
+    :shape => a.shape != b.shape
+    :movement => a.movement != b.movement
+    :place => a.place != b.place
+    :second_hand => light != :night and a.second_hand != b.second_hand
+  }
+}
+
+spec fn difference_count(a: Gesture, b: Gesture, light: Light) -> Int {
+  Feature.all.count(feature => differ_in(a, b, feature, light))
+}
+
+// A guide who has checked the list for the night has seen every pair that matters by day too.
+pub proof fn darkness_never_helps(a: Gesture, b: Gesture) {
+  claim if compare(a, b, :day) != :distinct { compare(a, b, :night) != :distinct }
+}
+
+pub fn look_alike(a: Card, b: Card, light: Light) -> Bool {
+  claim result == (difference_count(a.version.gesture, b.version.gesture, light) <= 1)
+
+  compare(a.version.gesture, b.version.gesture, light) != :distinct
+}
+
+// Returns the positions of each pair that a diver could confuse, with the earlier one first.
+fn pair_positions(cards: [Card], light: Light) -> List<(Size, Size)> {
+  claim every pair in result {
+    pair.0 < pair.1 < cards.size and look_alike(cards[pair.0], cards[pair.1], light)
+  }
+
+  claim every i in 0..cards.size {
+    every j in i + 1..cards.size {
+      if look_alike(cards[i], cards[j], light) { result.has((i, j)) }
+    }
+  }
+
+  var found = List<(Size, Size)>()
+  for first in 0..cards.size {
+    for second in first + 1..cards.size {
+      if look_alike(cards[first], cards[second], light) { found.push((first, second)) }
+    }
+  }
+
+  found
+}
+
+pub data Pair { first: Card, second: Card, likeness: Likeness }
+
+fn Pair.new(first: Card, second: Card, light: Light) -> Pair {
+  Pair { first, second, likeness: compare(first.version.gesture, second.version.gesture, light) }
+}
+
+pub fn Pair.involves_safety(self) -> Bool { @first.kind == :safety or @second.kind == :safety }
+
+// Whether the pair is easier to tell apart by day than in the light that it was found in.
+pub fn Pair.is_clearer_by_day(self) -> Bool {
+  compare(@first.version.gesture, @second.version.gesture, :day) != @likeness
+}
+
+// A pair with a safety signal comes before the rest, and then one that can't be told apart at all.
+fn worst_first(pairs: [Pair]) -> List<Pair> {
+  pairs.sorted_by(pair => (not pair.involves_safety(), pair.likeness != :same))
+}
+
+pub fn pairs_among(cards: [Card], light: Light) -> List<Pair> {
+  worst_first(pair_positions(cards, light).map(((i, j)) => Pair(cards[i], cards[j], light)))
+}
+
+// The pairs that `card` is the first of. Another version of the same signal doesn't count, since
+// only one of them is ever in use.
+pub fn pairs_with(card: Card, others: [Card], light: Light) -> List<Pair> {
+  alike = others.filter(other => other.id != card.id and look_alike(card, other, light))
+  worst_first(alike.map(other => Pair(card, other, light)))
+}
