@@ -14,3 +14,11 @@ pub data Version { name: SignalName, gesture: Gesture, tip: Tip }
 
 // A version as it's shown, with the id and the kind of its signal.
 pub data Card { key id: Text, kind: Kind, version: Version }
+
+pub type Standing = never_approved | in_use(Version) | retired(Version)
+
+pub type Reason = Text
+  where not it.is_blank() and it.char_count() <= 300, "Give a reason, in up to 300 characters."
+
+// Names a signal as someone saw it. A decision carries one, and is refused if it's out of date.
+pub data Stamp { id: Text, revision: Int }

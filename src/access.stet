@@ -5,6 +5,16 @@ part of state
 pub fn is_guide(user: User) -> Bool { user.role >= Role.guide.rank() }
 pub fn is_head_guide(user: User) -> Bool { user.role >= Role.head_guide.rank() }
 
+// A guide or a head guide. Only this module can make one, so an export can't skip the test.
+pub check Guide { pub readonly id: Text, pub readonly is_head: Bool }
+
+pub fn as_guide(user: User) -> Guide {
+  if not is_guide(user) { fail calls.forbidden("That's only for the boat's guides.") }
+  Guide { id: user.id, is_head: is_head_guide(user) }
+}
+
+// ## Reading signals
+
 // Everyone who is signed in may see these.
 pub fn State.cards_in_use(self) -> List<Card> {
   var cards = List<Card>()
@@ -15,4 +25,49 @@ pub fn State.cards_in_use(self) -> List<Card> {
   }
 
   cards
+}
+
+pub fn State.all_signals(self, _guide: Guide) -> List<(Text, Signal)> { @signals.all().to_list() }
+
+pub fn State.signal(self, _guide: Guide, id: Str) -> Signal {
+  @signals.get(id) else fail calls.not_found("That signal isn't in the book.")
+}
+
+pub fn State.id_named(self, _guide: Guide, name: Str) -> Text? {
+  @signals.find(it => it.name, name_key(name))?.0
+}
+
+// ## Changing signals
+
+pub fn Guide.check_may_add(self, kind: Kind) {
+  if kind == :safety and not @is_head {
+    fail calls.forbidden("Only the head guide can add a safety signal.")
+  }
+}
+
+pub type SignalAction = propose | withdraw
+
+// Returns why this guide may not do `action`, or none if they may. The queries ask this too, so the
+// page offers only what the server would allow.
+pub fn Guide.refusal(self, saved: Signal, action: SignalAction) -> Literal? {
+  if @is_head { return none }
+  if saved.kind == :safety { return "Only the head guide can change a safety signal." }
+  proposal = try saved.proposal
+  if proposal.author_id == @id { return none }
+  match action {
+    :withdraw => "Only its author or the head guide can withdraw a proposal."
+    :propose if proposal.sent_back is none =>
+      "Another guide's proposal for this signal is waiting for approval."
+    :propose => none
+  }
+}
+
+pub fn State.signal_to_change(self, guide: Guide, id: Str, action: SignalAction) -> Signal {
+  saved = @signal(guide, id)
+  if guide.refusal(saved, action) is some(reason) { fail calls.forbidden(reason) }
+  saved
+}
+
+pub fn Signal.check_seen(self, seen: Seen<Stamp>) {
+  seen.check_unchanged(Stamp { id: seen.value.id, revision: @revision })
 }

@@ -3,29 +3,63 @@
 part access
 part rules
 
+import calls { Seen }
+import unicode
 import server/backend { User }
 import server/members
 import server/saved_state
 import server/store
-import ../share/signal { Card, Kind, Version }
+import ../share/signal { Card, Kind, Reason, Stamp, Standing, Version }
 import ./roles { Role }
 
 // A form shows the message that follows each `where`.
 pub type UserName = Text
   where not it.is_blank() and it.char_count() <= 100, "Enter a name of up to 100 characters."
 
-pub type Standing = never_approved | in_use(Version) | retired(Version)
+// `sent_back` is the head guide's reason, or none while the proposal is waiting.
+pub data Proposal { version: Version, author_id: Text, made_at: Moment, sent_back: Reason? = none }
 
-pub data Signal { kind: Kind, standing: Standing }
+// A proposal sits beside the version in use, so that an edit can't disturb it.
+pub data Signal { kind: Kind, standing: Standing, proposal: Proposal? = none, revision: Int = 0 }
+  where standing != :never_approved or proposal is not none
 
 pub fn Signal.in_use(self) -> Version? {
   if @standing is :in_use(version) { version } else { none }
 }
 
+pub fn Signal.waiting(self) -> Version? {
+  if @proposal is some(proposal) and proposal.sent_back is none { proposal.version } else { none }
+}
+
+// The version that an edit starts from.
+pub fn Signal.latest(self) -> Version {
+  if @proposal is some(proposal) { return proposal.version }
+  match @standing {
+    :in_use(version) | :retired(version) => version
+    :never_approved => never
+  }
+}
+
+pub data SignalIndexes { name: store.Index<Text> }
+
+// While a new name is proposed, a signal holds both that and its old one.
+pub SignalIndexes is store.Indexes<Text, Signal> {
+  fn add_keys(edit self, _id: Text, saved: Signal) {
+    latest = name_key(saved.latest().name)
+    @name.add_unique(latest)
+    if saved.standing is :in_use(version) | :retired(version) and name_key(version.name) != latest {
+      @name.add_unique(name_key(version.name))
+    }
+  }
+}
+
+// "Lion fish" and "lionfish" are the same name.
+fn name_key(name: Str) -> Text { unicode.name_key(name).replace(" ", "") }
+
 pub type State {
   // By user id. Show these to others, and not email addresses.
   pub names: store.Table<Text, UserName> = store.Table(),
-  signals: store.Table<Text, Signal> = store.Table(),  // by id
+  signals: store.Table<Text, Signal, store.InMemory, SignalIndexes> = store.Table(),  // by id
 }
 
 pub State is store.Tables
@@ -41,3 +75,11 @@ pub const store_options: saved_state.Options = saved_state.Options {
     top_role: Role.head_guide.rank(),
   },
 }
+
+pub fn State.add_signal(edit self, id: Str, take added: Signal) { @signals.insert(id, added) }
+
+pub fn State.save_signal(edit self, id: Str, changed: Signal) {
+  @signals.put(id, Signal { ..changed, revision: changed.revision + 1 })
+}
+
+pub fn State.remove_signal(edit self, id: Str) { @signals.remove(id) }

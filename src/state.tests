@@ -14,10 +14,16 @@ fn approved(kind: Kind, name: Str, shape: Shape) -> Signal {
   Signal { kind, standing: :in_use(version(name, shape)) }
 }
 
+fn proposed(author_id: Str, kind: Kind, name: Str, shape: Shape) -> Signal {
+  proposal = Proposal { version: version(name, shape), author_id, made_at: Moment.epoch() }
+  Signal { kind, standing: :never_approved, proposal }
+}
+
 fn sample_state() -> State {
   var sample = State {}
   sample.signals.insert("air", approved(:safety, "Low on air", :fist))
   sample.signals.insert("turtle", approved(:creature, "Turtle", :horns))
+  sample.signals.insert("ray", proposed("gus", :creature, "Ray", :flat))
   sample
 }
 
@@ -50,4 +56,38 @@ test "only a guide can set someone else's name" {
 test "only the head guide takes a signal out of use" {
   retired = Signal { kind: :creature, standing: :retired(version("Turtle", :horns)) }
   expect is_only_for_head_guide(db => db.signals.put("turtle", retired))
+}
+
+test "only the head guide changes a safety signal" {
+  expect is_only_for_head_guide(
+    db => db.signals.put("air", approved(:creature, "Low on air", :fist))
+  )
+  expect is_only_for_head_guide(db => db.signals.put("turtle", approved(:safety, "Turtle", :horns)))
+  expect not is_allowed(
+    "gus",
+    db => db.signals.put("up", proposed("gus", :safety, "Up", :thumb_up)),
+  )
+}
+
+test "only guides change the book" {
+  expect is_allowed("gus", db => db.signals.put("eel", proposed("gus", :creature, "Eel", :beak)))
+  expect not is_allowed(
+    "dina",
+    db => db.signals.put("eel", proposed("dina", :creature, "Eel", :beak)),
+  )
+}
+
+test "a proposal is its author's own" {
+  forged = proposed("gus", :creature, "Eel", :beak)
+  expect not is_allowed(each("mona", "head"), db => db.signals.put(each("eel", "ray"), forged))
+  expect not is_allowed(
+    "mona",
+    db => db.signals.put("ray", proposed("mona", :creature, "Ray", :claw)),
+  )
+  expect not is_allowed("mona", db => db.signals.remove("ray"))
+  expect is_allowed(each("gus", "head"), db => db.signals.remove("ray"))
+}
+
+test "a signal that has been approved is never deleted" {
+  expect not is_allowed("head", db => db.signals.remove("turtle"))
 }

@@ -1,0 +1,49 @@
+// The people and the signals that the scenes share.
+import calls { Edit, ExportCall, Seen }
+import server/scenarios { TestClient }
+import ../share/gesture { Gesture }
+import ../share/signal { Kind, Stamp, Version }
+import ./account { joined, signed_in }
+import ./entries { Entry }
+import ./people { invited }
+import ./proposals
+
+pub fn head_guide() -> TestClient { signed_in("admin") }
+pub fn new_guide(name: Str) -> TestClient { invited(name, :guide).0 }
+pub fn new_diver(name: Str) -> TestClient { joined(name) }
+
+// No two of these look alike.
+pub const fist_on_chest = Gesture {
+  shape: :fist,
+  movement: :tap,
+  place: :chest,
+  second_hand: :unused,
+}
+
+pub const fin = Gesture { shape: :flat, movement: :still, place: :forehead, second_hand: :unused }
+
+pub const jaws = Gesture {
+  shape: :beak,
+  movement: :open_close,
+  place: :in_front,
+  second_hand: :unused,
+}
+
+pub fn named(name: Str, gesture: Gesture) -> Version { Version { name, gesture, tip: "" } }
+
+pub fn propose(guide: TestClient, name: Str, gesture: Gesture, kind: Kind = :creature) -> Text {
+  guide.send(Server.proposals.add(kind, named(name, gesture)))
+}
+
+pub fn entry_for(guide: TestClient, id: Str) -> Entry { guide.send(Server.proposals.entry(id)) }
+
+pub fn seen_by(guide: TestClient, id: Str) -> Seen<Stamp> { Seen.of(entry_for(guide, id).stamp) }
+
+// The call that would be sent from an editor that `guide` has just opened.
+pub fn editing(guide: TestClient, id: Str, version: Version) -> ExportCall<Version> {
+  Server.proposals.change(id, Edit.of(entry_for(guide, id).latest.version, version))
+}
+
+pub fn propose_edit(guide: TestClient, id: Str, name: Str, gesture: Gesture) {
+  _ = guide.send(editing(guide, id, named(name, gesture)))
+}

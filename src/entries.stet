@@ -1,0 +1,31 @@
+// A signal as the guides see it, with its proposal and what each of them may do to it.
+import ../share/signal { Card, Stamp, Standing }
+import ./account
+import ./state { Guide, Signal, State }
+
+pub data ShownProposal { author: Text, is_mine: Bool, made_at: Moment, sent_back: Text? }
+
+pub data Entry {
+  stamp: Stamp,
+  latest: Card,  // This is the proposed version, if there is one.
+  standing: Standing,
+  proposal: ShownProposal?,
+  edit_refusal: Text?,
+  may_withdraw: Bool,
+}
+
+pub fn Entry.new(db: State, guide: Guide, id: Str, saved: Signal) -> Entry {
+  Entry {
+    stamp: Stamp { id, revision: saved.revision },
+    latest: Card { id, kind: saved.kind, version: saved.latest() },
+    standing: saved.standing,
+    proposal: saved.proposal.map(proposal => ShownProposal {
+      author: account.name_of(db, proposal.author_id),
+      is_mine: proposal.author_id == guide.id,
+      made_at: proposal.made_at,
+      sent_back: proposal.sent_back,
+    }),
+    edit_refusal: guide.refusal(saved, :propose).map(reason => Text(reason)),
+    may_withdraw: saved.proposal is not none and guide.refusal(saved, :withdraw) is none,
+  }
+}

@@ -1,0 +1,78 @@
+// What guides do to the book. Nothing here touches a version that's in use.
+import calls { Edit, Seen }
+import unicode
+import server/backend { Tx, User }
+import ../share/signal { Kind, SignalName, Stamp, Version }
+import ./entries { Entry }
+import ./state { as_guide, Guide, Proposal, Signal, State }
+
+// The signals that have a proposal, with the oldest proposal first.
+export query open(user: User, db: State) -> List<Entry> {
+  guide = as_guide(user)
+  proposed = db.all_signals(guide).filter(((_, saved)) => saved.proposal is not none)
+  proposed
+    .map(((id, saved)) => Entry(db, guide, id, saved))
+    .sorted_by(entry => entry.proposal?.made_at else never)
+}
+
+export query entry(user: User, db: State, id: Text) -> Entry {
+  guide = as_guide(user)
+  Entry(db, guide, id, db.signal(guide, id))
+}
+
+// Returns the new signal's id.
+export mutation add(user: User, edit db: State, edit tx: Tx, kind: Kind, version: Version) -> Text {
+  guide = as_guide(user)
+  guide.check_may_add(kind)
+  id = tx.new_id()
+  proposal = Proposal {
+    version: with_checked_name(db, guide, id, version),
+    author_id: guide.id,
+    made_at: tx.now,
+  }
+
+  db.add_signal(id, Signal { kind, standing: :never_approved, proposal })
+  id
+}
+
+export mutation change(
+  user: User,
+  edit db: State,
+  edit tx: Tx,
+  id: Text,
+  typed: Edit<Version>,
+) -> Version {
+  guide = as_guide(user)
+  saved = db.signal_to_change(guide, id, :propose)
+  version = with_checked_name(db, guide, id, typed.over(saved.latest()))
+  if version == saved.in_use() { fail calls.invalid("That's the same as the version in use.") }
+  if version != saved.waiting() {
+    proposal = Proposal { version, author_id: guide.id, made_at: tx.now }
+    db.save_signal(id, Signal { ..saved, proposal })
+  }
+
+  version
+}
+
+export mutation withdraw(user: User, edit db: State, seen: Seen<Stamp>) {
+  id = seen.value.id
+  saved = db.signal_to_change(as_guide(user), id, :withdraw)
+  saved.check_seen(seen)
+  if saved.proposal is none { fail calls.invalid("There's no proposal to withdraw.") }
+  if saved.standing == :never_approved { return db.remove_signal(id) }
+  db.save_signal(id, Signal { ..saved, proposal: none })
+}
+
+// Trims the name, and refuses one that another signal has.
+fn with_checked_name(db: State, guide: Guide, id: Str, version: Version) -> Version {
+  name = SignalName.of(unicode.trim(version.name))
+    else fail calls.invalid("Enter a name.", field: "name")
+  if db.id_named(guide, name) is some(other_id) and other_id != id {
+    fail calls.invalid(
+      "A signal called “{name}” is already in use, proposed or retired. Edit that one instead.",
+      field: "name",
+    )
+  }
+
+  Version { ..version, name }
+}
