@@ -13,18 +13,28 @@ pub fn as_guide(user: User) -> Guide {
   Guide { id: user.id, is_head: is_head_guide(user) }
 }
 
+pub fn as_head_guide(user: User) -> Guide {
+  if not is_head_guide(user) { fail calls.forbidden("Only the head guide can do that.") }
+  Guide { id: user.id, is_head: true }
+}
+
 // ## Reading signals
 
 // Everyone who is signed in may see these.
 pub fn State.cards_in_use(self) -> List<Card> {
-  var cards = List<Card>()
-  for row in @signals.all() {
-    saved = row.value()
-    version = saved.in_use() else continue
-    cards.push(Card { id: row.key(), kind: saved.kind, version })
+  claim every card in result {
+    @signals.row(card.id) is some(saved)
+      and saved.kind == card.kind
+      and saved.standing == :in_use(card.version)
   }
 
-  cards
+  claim every id: Text {
+    if @signals.row(id) is some(saved) and saved.standing is :in_use(version) {
+      result.has(Card { id, kind: saved.kind, version })
+    }
+  }
+
+  @signals.all().to_list().filter_map(((id, saved)) => saved.card_in_use(id))
 }
 
 pub fn State.all_signals(self, _guide: Guide) -> List<(Text, Signal)> { @signals.all().to_list() }
@@ -70,4 +80,10 @@ pub fn State.signal_to_change(self, guide: Guide, id: Str, action: SignalAction)
 
 pub fn Signal.check_seen(self, seen: Seen<Stamp>) {
   seen.check_unchanged(Stamp { id: seen.value.id, revision: @revision })
+}
+
+pub fn State.signal_as_seen(self, guide: Guide, seen: Seen<Stamp>) -> Signal {
+  saved = @signal(guide, seen.value.id)
+  saved.check_seen(seen)
+  saved
 }

@@ -47,8 +47,12 @@ fn set_up_users(name: Str) -> Customer {
   Customer {
     people: [user],
     staff: [copy admin, copy clerk],  // They may see every user's data.
-    staff_only: ["/_calls/people/*", "/_calls/proposals/*"],
-    refused: [(signed_out, "/_calls/account/me"), (clerk, only_for_admins)],
+    staff_only: ["/_calls/people/*", "/_calls/proposals/*", "/_calls/decisions/*"],
+    refused: [
+      (signed_out, "/_calls/account/me"),
+      (copy clerk, "/_calls/decisions/*"),
+      (clerk, only_for_admins),
+    ],
     leavers: [(leaver, admin.new_call(Server.people.set_disabled(leaver_id, true)))],
   }
 }

@@ -4,6 +4,8 @@ import server/scenarios { TestClient }
 import ../share/gesture { Gesture }
 import ../share/signal { Kind, Stamp, Version }
 import ./account { joined, signed_in }
+import ./book
+import ./decisions
 import ./entries { Entry }
 import ./people { invited }
 import ./proposals
@@ -46,4 +48,18 @@ pub fn editing(guide: TestClient, id: Str, version: Version) -> ExportCall<Versi
 
 pub fn propose_edit(guide: TestClient, id: Str, name: Str, gesture: Gesture) {
   _ = guide.send(editing(guide, id, named(name, gesture)))
+}
+
+pub fn approve_as(head: TestClient, id: Str) {
+  head.send(Server.decisions.approve(seen_by(head, id)))
+}
+
+pub fn put_in_use(head: TestClient, name: Str, gesture: Gesture, kind: Kind = :creature) -> Text {
+  id = propose(head, name, gesture, kind)
+  approve_as(head, id)
+  id
+}
+
+pub fn versions_in_use(reader: TestClient) -> List<Version> {
+  reader.send(Server.book.in_use()).map(card => card.version)
 }

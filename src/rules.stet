@@ -23,6 +23,23 @@ pub State is saved_state.Stored {
     )
     proved require kept_approval
 
+    was_waiting = signals.all_changes(before.signals, (_, was, now) => {
+      version = now?.in_use() else return true
+      version == was?.in_use() or version == was?.waiting()
+    })
+
+    kept_waiting = tx.keeps_rule("what goes into use is what was waiting", was_waiting)
+    proved require kept_waiting
+
+    only_retired = signals.all_changes(before.signals, (_, was, now) => {
+      version = was?.in_use() else return true
+      now?.in_use() is not none
+        or (now?.standing == :retired(version) and now?.proposal == was?.proposal)
+    })
+
+    kept_in_use = tx.keeps_rule("no edit takes a signal out of use", only_retired)
+    proved require kept_in_use
+
     no_safety_changed = signals.all_changes(
       before.signals,
       (_, was, now) => was?.kind != :safety and now?.kind != :safety,
@@ -50,6 +67,27 @@ pub State is saved_state.Stored {
     )
     kept_signals = tx.keeps_rule("a signal that has been approved is never deleted", none_lost)
     proved require kept_signals
+  }
+
+  // A new release also tests this on the rows that it starts with.
+  fn invariants(before: State, after: State, edit checks: saved_state.Checks) {
+    adds_no_clash = after.signals.all_changes(before.signals, (id, was, now) => {
+      card = now?.card_in_use(id) else return true
+      card == was?.card_in_use(id) or after.clash_in_use(card) is none
+    })
+
+    kept_apart =
+      checks.keeps_rule("no creature signal matches a safety signal at night", adds_no_clash)
+    proved require kept_apart
+
+    // At a start, `before` is empty.
+    checks.guard_rule(
+      "the book starts with no clash",
+      before.signals.size() > 0 or after.has_no_clashes(),
+    )
+    proved require if before.is_safe_at_night() and checks.have_passed() {
+      after.is_safe_at_night()
+    }
   }
 }
 

@@ -1,6 +1,7 @@
 // What the server saves. The signals are private to this module, so every query and mutation has to
 // get them through access.stet. rules.stet has the rules that each change must pass.
 part access
+part clashes
 part rules
 
 import calls { Seen }
@@ -9,6 +10,7 @@ import server/backend { User }
 import server/members
 import server/saved_state
 import server/store
+import ../share/safety
 import ../share/signal { Card, Kind, Reason, Stamp, Standing, Version }
 import ./roles { Role }
 
@@ -26,6 +28,8 @@ pub data Signal { kind: Kind, standing: Standing, proposal: Proposal? = none, re
 pub fn Signal.in_use(self) -> Version? {
   if @standing is :in_use(version) { version } else { none }
 }
+
+fn Signal.card_in_use(self, id: Str) -> Card? { Card { id, kind: @kind, version: try @in_use() } }
 
 pub fn Signal.waiting(self) -> Version? {
   if @proposal is some(proposal) and proposal.sent_back is none { proposal.version } else { none }

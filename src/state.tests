@@ -91,3 +91,26 @@ test "a proposal is its author's own" {
 test "a signal that has been approved is never deleted" {
   expect not is_allowed("head", db => db.signals.remove("turtle"))
 }
+
+test "only the head guide approves, and only what was waiting" {
+  expect is_only_for_head_guide(db => db.signals.put("ray", approved(:creature, "Ray", :flat)))
+  unseen = approved(:creature, "Eel", :beak)
+  expect not is_allowed("head", db => db.signals.put(each("ray", "turtle", "eel"), unseen))
+}
+
+test "no edit takes a signal out of use" {
+  expect not is_allowed(
+    "head",
+    db => db.signals.put("turtle", proposed("head", :creature, "Turtle", :claw)),
+  )
+}
+
+test "no creature signal matches a safety signal at night" {
+  var before = sample_state()
+  (kind, shape) = each((Kind.creature, Shape.fist), (Kind.safety, Shape.horns))
+  before.signals.put("new", proposed("head", kind, "New", shape))
+  var after = copy before, tx = saved_state.fake_tx("head", Moment.epoch(), Role.head_guide.rank())
+  after.signals.put("new", approved(kind, "New", shape))
+  saved_state.run_rules(before, after, edit tx)
+  expect tx.broken_rule is some(rule) and "{rule}".contains("matches a safety signal")
+}

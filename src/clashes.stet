@@ -1,0 +1,64 @@
+// Keeping creature signals apart from safety signals.
+part of state
+
+// The book's main promise. It's spelled out feature by feature, so that a slip in the code that
+// compares signals can't change it too.
+spec fn State.is_safe_at_night(self) -> Bool {
+  every creature_id: Text {
+    every safety_id: Text {
+      if @signals.row(creature_id) is some(creature)
+          and creature.kind == :creature
+          and @signals.row(safety_id) is some(reserved)
+          and reserved.kind == :safety
+          and creature.standing is :in_use(a)
+          and reserved.standing is :in_use(b) {
+        a.gesture.shape != b.gesture.shape
+          or a.gesture.movement != b.gesture.movement
+          or a.gesture.place != b.gesture.place
+      }
+    }
+  }
+}
+
+pub proof fn an_empty_book_is_safe() { claim State {}.is_safe_at_night() }
+
+fn State.clash_in_use(self, card: Card) -> Card? {
+  claim (result is none) == every id: Text {
+    if @signals.row(id) is some(saved) and saved.card_in_use(id) is some(other) {
+      not safety.clash(card, other)
+    }
+  }
+
+  for row in @signals.all() {
+    other = row.value().card_in_use(row.key()) else continue
+    if safety.clash(card, other) { return other }
+  }
+
+  none
+}
+
+fn State.has_no_clashes(self) -> Bool {
+  claim if result { @is_safe_at_night() }
+
+  cards = @cards_in_use()
+  cards.all(a => cards.all(b => not safety.clash(a, b)))
+}
+
+// A safety signal is reserved as soon as it's proposed, so that no creature can take it meanwhile.
+pub fn State.waiting_safety_cards(self, _guide: Guide) -> List<Card> {
+  var cards = List<Card>()
+  for row in @signals.all() {
+    saved = row.value()
+    if saved.kind == :safety and saved.waiting() is some(version) {
+      cards.push(Card { id: row.key(), kind: :safety, version })
+    }
+  }
+
+  cards
+}
+
+// Returns a signal that keeps `card` from going into use, if there is one.
+pub fn State.obstacle(self, guide: Guide, card: Card) -> Card? {
+  if @clash_in_use(card) is some(other) { return other }
+  @waiting_safety_cards(guide).first_where(waiting => safety.clash(card, waiting))
+}

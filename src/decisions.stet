@@ -1,0 +1,42 @@
+// What only the head guide does. Each decision is about a signal as they saw it.
+import calls { Seen }
+import server/backend { Tx, User }
+import ../share/safety
+import ../share/signal { Card, Kind, Reason, Stamp }
+import ./state { as_head_guide, Guide, Proposal, Signal, State }
+
+export mutation approve(user: User, edit db: State, seen: Seen<Stamp>) {
+  (head, id) = (as_head_guide(user), seen.value.id)
+  saved = db.signal_as_seen(head, seen)
+  version = saved.waiting() else fail calls.invalid("Nothing is waiting for approval.")
+  check_may_be_used(db, head, Card { id, kind: saved.kind, version })
+  db.save_signal(id, Signal { ..saved, standing: :in_use(version), proposal: none })
+}
+
+export mutation send_back(user: User, edit db: State, seen: Seen<Stamp>, reason: Reason) {
+  saved = db.signal_as_seen(as_head_guide(user), seen)
+  proposal = saved.proposal else fail calls.invalid("Nothing is waiting for approval.")
+  db.save_signal(seen.value.id, Signal {
+    ..saved,
+    proposal: Proposal { ..proposal, sent_back: reason },
+  })
+}
+
+// Marks a signal as reserved for safety, or unmarks it.
+export mutation set_kind(user: User, edit db: State, seen: Seen<Stamp>, kind: Kind) {
+  (head, id) = (as_head_guide(user), seen.value.id)
+  saved = db.signal_as_seen(head, seen)
+  if saved.kind == kind { return }
+  if saved.in_use() is some(version) { check_may_be_used(db, head, Card { id, kind, version }) }
+  db.save_signal(id, Signal { ..saved, kind })
+}
+
+export mutation retire(user: User, edit db: State, seen: Seen<Stamp>) {
+  saved = db.signal_as_seen(as_head_guide(user), seen)
+  version = saved.in_use() else fail calls.invalid("That signal isn't in use.")
+  db.save_signal(seen.value.id, Signal { ..saved, standing: :retired(version) })
+}
+
+fn check_may_be_used(db: State, head: Guide, card: Card) {
+  if db.obstacle(head, card) is some(other) { fail calls.invalid(safety.explain_clash(other)) }
+}

@@ -1,0 +1,163 @@
+import tasks
+import server/scenarios
+import ../share/gesture { Gesture, SecondHand }
+import ./book
+import ./boat {
+  approve_as, editing, entry_for, fin, fist_on_chest, head_guide, jaws, named, new_diver, new_guide,
+  propose, propose_edit, put_in_use, seen_by, versions_in_use,
+}
+import ./main { play }
+import ./proposals
+
+with scenarios
+
+// ## Edits
+
+test "the old version stays in use until an edit is approved" {
+  play(() => {
+    (head, gus) = (head_guide(), new_guide("gus"))
+    shark = put_in_use(head, "Shark", fin)
+    propose_edit(each(copy gus, copy head), shark, "Reef shark", jaws)
+    expect versions_in_use(gus) == [named("Shark", fin)]
+    expect propose(gus, each("Shark", "Reef shark"), fin) fails e and e.message.contains("already")
+    approve_as(head, shark)
+    expect versions_in_use(gus) == [named("Reef shark", jaws)]
+    expect approve_as(head, shark) fails e and e.message == "Nothing is waiting for approval."
+    expect propose_edit(gus, shark, "Reef shark", jaws) fails e and e.message.contains("the same")
+  })
+}
+
+test "an edit that's sent back can't be approved, and any guide may rework it" {
+  play(() => {
+    (head, gus, mona) = (head_guide(), new_guide("gus"), new_guide("mona"))
+    shark = put_in_use(head, "Shark", fin)
+    propose_edit(gus, shark, "Shark", jaws)
+    head.send(Server.decisions.send_back(seen_by(head, shark), "That's a moray."))
+    expect approve_as(head, shark) fails e and e.message == "Nothing is waiting for approval."
+    propose_edit(mona, shark, "Shark", fist_on_chest)
+    expect entry_for(head, shark).proposal is some(it)
+      and it.author == "mona"
+      and it.sent_back is none
+    mona.send(Server.proposals.withdraw(seen_by(mona, shark)))
+    expect versions_in_use(gus) == [named("Shark", fin)]
+  })
+}
+
+test "no decision is taken on a signal that has changed since the head guide saw it" {
+  play(() => {
+    (head, gus) = (head_guide(), new_guide("gus"))
+    shark = put_in_use(head, "Shark", fin)
+    propose_edit(gus, shark, "Shark", jaws)
+    seen = seen_by(head, shark)
+    propose_edit(gus, shark, "Shark", fist_on_chest)
+    for call in every_decision(seen) {
+      expect head.send(call) fails e and e.code == "changed_elsewhere"
+    }
+  })
+}
+
+test "only the head guide decides" {
+  play(() => {
+    (head, gus, dina) = (head_guide(), new_guide("gus"), new_diver("dina"))
+    shark = put_in_use(head, "Shark", fin)
+    propose_edit(gus, shark, "Shark", jaws)
+    for call in every_decision(seen_by(gus, shark)) {
+      expect gus.send(call) fails e and e.message == "Only the head guide can do that."
+      expect dina.send(call) fails e and e.kind is :forbidden
+    }
+  })
+}
+
+fn every_decision(seen: Seen<Stamp>) -> List<calls.ExportCall<()>> {
+  [
+    Server.decisions.approve(seen),
+    Server.decisions.send_back(seen, "No."),
+    Server.decisions.set_kind(seen, :safety),
+    Server.decisions.retire(seen),
+  ]
+}
+
+// ## Safety signals
+
+test "a creature can't take a safety signal, whatever its second hand does" {
+  play(() => {
+    head = head_guide()
+    air = propose(head, "Low on air", fist_on_chest, :safety)
+    if each(true, false) { approve_as(head, air) }
+    stonefish = propose(head, "Stonefish", fin)
+    for second_hand in SecondHand.all {
+      propose_edit(head, stonefish, "Stonefish", Gesture { ..fist_on_chest, second_hand })
+      expect entry_for(head, stonefish).obstacle?.id == air
+      expect approve_as(head, stonefish) fails e
+        and e.message.contains("safety signal “Low on air”")
+    }
+
+    propose_edit(head, stonefish, "Stonefish", Gesture { ..fist_on_chest, movement: :still })
+    approve_as(head, stonefish)
+  })
+}
+
+test "a safety signal waits until the creature that it matches is retired, which then can't return" {
+  play(() => {
+    head = head_guide()
+    (shark, stop) = (put_in_use(head, "Shark", fin), put_in_use(head, "Stop", jaws, :safety))
+    propose_edit(head, stop, "Stop", Gesture { ..fin, second_hand: :mirrors })
+    expect approve_as(head, stop) fails e and e.message.contains("creature signal “Shark”")
+    head.send(Server.decisions.retire(seen_by(head, shark)))
+    approve_as(head, stop)
+    propose_edit(head, shark, "Shark", fin)
+    expect approve_as(head, shark) fails e and e.message.contains("safety signal “Stop”")
+  })
+}
+
+test "a signal can't be marked or unmarked while it has a twin of its own kind" {
+  play(() => {
+    head = head_guide()
+    (kind, other_kind) = each((Kind.creature, Kind.safety), (Kind.safety, Kind.creature))
+    (one, twin) = (put_in_use(head, "One", fin, kind), put_in_use(head, "Twin", fin, kind))
+    marking = Server.decisions.set_kind(seen_by(head, one), other_kind)
+    expect head.send(marking) fails e and e.message.contains("“Twin”")
+    head.send(Server.decisions.retire(seen_by(head, twin)))
+    head.send(marking)
+    expect head.send(Server.book.in_use()).map(card => card.kind) == [other_kind]
+  })
+}
+
+test "a guide loses their hold on a proposal once its signal is marked for safety" {
+  play(() => {
+    (head, gus) = (head_guide(), new_guide("gus"))
+    boat_above = propose(gus, "Boat above", fin)
+    open_editor = editing(gus, boat_above, named("Boat above", jaws))
+    head.send(Server.decisions.set_kind(seen_by(head, boat_above), :safety))
+    expect gus.send(open_editor) fails e and e.kind is :forbidden
+    expect gus.send(Server.proposals.withdraw(seen_by(gus, boat_above))) fails e
+      and e.kind is :forbidden
+  })
+}
+
+test "if a signal is marked for safety while its twin is being approved, only one of them happens" {
+  play(() => {
+    head = head_guide()
+    (stop, shark) = (put_in_use(head, "Stop", fin), propose(head, "Shark", fin))
+    racing = [
+      Server.decisions.set_kind(seen_by(head, stop), :safety),
+      Server.decisions.approve(seen_by(head, shark)),
+    ]
+    simulate(only: [], () => {
+      replies = tasks.map_index(2, i => head.post_call(racing[i]))
+      expect replies.count(reply => reply.status() == 200) == 1
+      expect replies.count(reply => reply.contains("Without the second hand")) == 1
+    })
+  })
+}
+
+test "an approval survives a crash or a failing disk, once it's sent again" {
+  play(() => {
+    head = head_guide()
+    approving = Server.decisions.approve(seen_by(head, propose(head, "Shark", fin)))
+    same_call = head.with_header("idempotency-key", "approval")
+    _ = simulate(() => same_call.post_call(approving))
+    same_call.send(approving)
+    expect versions_in_use(head) == [named("Shark", fin)]
+  })
+}
