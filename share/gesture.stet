@@ -50,3 +50,12 @@ pub table SecondHand | label: Str {
 }
 
 pub data Gesture { shape: Shape, movement: Movement, place: Place, second_hand: SecondHand }
+
+pub fn Gesture.new(
+  shape: Shape,
+  movement: Movement,
+  place: Place,
+  second_hand: SecondHand,
+) -> Gesture {
+  Gesture { shape, movement, place, second_hand }
+}

@@ -7,7 +7,18 @@ import ./state { as_head_guide, Guide, Proposal, Signal, State }
 
 export mutation approve(user: User, edit db: State, seen: Seen<Stamp>) {
   (head, id) = (as_head_guide(user), seen.value.id)
-  saved = db.signal_as_seen(head, seen)
+  approve_waiting(edit db, head, id, db.signal_as_seen(head, seen))
+}
+
+// Approves all of them, or none.
+export mutation approve_all(user: User, edit db: State, seen: Seen<List<Stamp>>) {
+  head = as_head_guide(user)
+  for stamp in seen.value {
+    approve_waiting(edit db, head, stamp.id, db.signal_as_seen(head, Seen.of(stamp)))
+  }
+}
+
+fn approve_waiting(edit db: State, head: Guide, id: Str, saved: Signal) {
   version = saved.waiting() else fail calls.invalid("Nothing is waiting for approval.")
   check_may_be_used(db, head, Card { id, kind: saved.kind, version })
   db.save_signal(id, Signal { ..saved, standing: :in_use(version), proposal: none })

@@ -1,5 +1,5 @@
 import tasks
-import server/scenarios
+import server/scenarios { TestClient }
 import ../share/gesture { Gesture, SecondHand }
 import ./book
 import ./boat {
@@ -71,6 +71,7 @@ test "only the head guide decides" {
 fn every_decision(seen: Seen<Stamp>) -> List<calls.ExportCall<()>> {
   [
     Server.decisions.approve(seen),
+    Server.decisions.approve_all(Seen.of([seen.value])),
     Server.decisions.send_back(seen, "No."),
     Server.decisions.set_kind(seen, :safety),
     Server.decisions.retire(seen),
@@ -159,5 +160,36 @@ test "an approval survives a crash or a failing disk, once it's sent again" {
     _ = simulate(() => same_call.post_call(approving))
     same_call.send(approving)
     expect versions_in_use(head) == [named("Shark", fin)]
+  })
+}
+
+// ## Several at once
+
+fn approving_everything(head: TestClient) -> calls.ExportCall<()> {
+  Server.decisions.approve_all(Seen.of(head.send(Server.proposals.open()).map(it => it.stamp)))
+}
+
+test "the starter set waits for approval, and leaves the boat's own signals alone" {
+  play(() => {
+    (head, gus) = (head_guide(), new_guide("gus"))
+    _ = put_in_use(head, "turtle", jaws)
+    expect gus.send(Server.proposals.add_starter_set()) fails e and e.kind is :forbidden
+    for _ in 0..2 { head.send(Server.proposals.add_starter_set()) }
+    expect versions_in_use(gus) == [named("turtle", jaws)]
+    head.send(approving_everything(head))
+    expect versions_in_use(gus).size == 24 and versions_in_use(gus).has(named("turtle", jaws))
+  })
+}
+
+test "nothing in a batch is approved if two of its signals clash" {
+  play(() => {
+    head = head_guide()
+    _ = (
+      propose(head, "Moray", jaws),
+      propose(head, "Shark", fin),
+      propose(head, "Stop", fin, :safety),
+    )
+    expect head.send(approving_everything(head)) fails e and e.message.contains("“Stop”")
+    expect versions_in_use(head).is_empty()
   })
 }

@@ -4,7 +4,8 @@ import unicode
 import server/backend { Tx, User }
 import ../share/signal { Kind, SignalName, Stamp, Version }
 import ./entries { Entry }
-import ./state { as_guide, Guide, Proposal, Signal, State }
+import ./starter_set
+import ./state { as_guide, as_head_guide, Guide, Proposal, Signal, State }
 
 // The signals that have a proposal, with the oldest proposal first.
 export query open(user: User, db: State) -> List<Entry> {
@@ -22,7 +23,22 @@ export query entry(user: User, db: State, id: Text) -> Entry {
 
 // Returns the new signal's id.
 export mutation add(user: User, edit db: State, edit tx: Tx, kind: Kind, version: Version) -> Text {
-  guide = as_guide(user)
+  propose_new(edit db, edit tx, as_guide(user), kind, version)
+}
+
+// Leaves out any whose name is taken, so it's harmless to do twice.
+export mutation add_starter_set(user: User, edit db: State, edit tx: Tx) {
+  head = as_head_guide(user)
+  for kind in Kind.all {
+    for version in starter_set.versions(kind) {
+      if db.id_named(head, version.name) is none {
+        _ = propose_new(edit db, edit tx, head, kind, version)
+      }
+    }
+  }
+}
+
+fn propose_new(edit db: State, edit tx: Tx, guide: Guide, kind: Kind, version: Version) -> Text {
   guide.check_may_add(kind)
   id = tx.new_id()
   proposal = Proposal {
