@@ -63,3 +63,20 @@ pub fn put_in_use(head: TestClient, name: Str, gesture: Gesture, kind: Kind = :c
 pub fn versions_in_use(reader: TestClient) -> List<Version> {
   reader.send(Server.book.in_use()).map(card => card.version)
 }
+
+pub fn approving_everything(head: TestClient) -> ExportCall<()> {
+  Server.decisions.approve_all(Seen.of(head.send(Server.proposals.open()).map(it => it.stamp)))
+}
+
+// Puts the starter set into use, and returns the head guide.
+pub fn head_of_full_book() -> TestClient {
+  head = head_guide()
+  head.send(Server.proposals.add_starter_set())
+  head.send(approving_everything(head))
+  head
+}
+
+pub fn id_in_use(reader: TestClient, name: Str) -> Text {
+  reader.send(Server.book.in_use()).first_where(card => card.version.name == name)?.id
+    else panic("not in use")
+}

@@ -1,6 +1,8 @@
-import test_tabs { open_tab }
+import test_tabs { BrowserTab, css, open_tab }
 import server/scenarios { anonymous }
+import ../share/gesture { Gesture }
 import ./account { join_by_form }
+import ./boat { fin, fist_on_chest, head_guide, jaws, new_diver, propose, propose_edit, put_in_use }
 import ./main { play }
 
 with scenarios
@@ -13,5 +15,39 @@ test "the book opens once a visitor has joined, and a sign-out closes every tab"
     expect tab.is_visible("No signals have been approved yet.")
     open_tab("/").click("Sign out")
     expect tab.is_visible("Sign in") and not tab.is_visible("The book")
+  })
+}
+
+fn names_shown(tab: BrowserTab) -> List<Text> { tab.texts(css(".signal-card h3")) }
+
+test "the book has the versions in use, by kind and then by name" with test_tabs {
+  play(() => {
+    head = head_guide()
+    shark = put_in_use(head, "Shark", fin)
+    _ = (put_in_use(head, "moray", jaws), put_in_use(head, "Stop", fist_on_chest, :safety))
+    _ = propose(head, "Turtle", jaws)
+    propose_edit(head, shark, "Reef shark", jaws)
+    tab = new_diver("dina").open_tab("/")
+    expect tab.texts(css("h2, h3")) == ["Safety", "Stop", "Creatures", "moray", "Shark"]
+    expect tab.is_visible("3 signals in use on this boat")
+    expect tab.is_visible("Flat hand, held still, at the forehead.")
+  })
+}
+
+test "at night a drawing has a torch, and no trace of the second hand" with test_tabs {
+  play(() => {
+    head = head_guide()
+    _ = put_in_use(head, "Lionfish", Gesture(:spread, :wiggle, :chest, :crossed))
+    tab = head.open_tab("/")
+    expect tab.is_visible(
+      "Spread fingers, fingers wiggle, on the chest. Second hand: crossed at the wrists."
+    )
+    expect tab.count(css(".second-hand")) == 1 and tab.count(css(".torch")) == 0
+    expect tab.attribute(css(".first-hand"), "transform") == "translate(124 192)"
+    tab.click("At night")
+    expect tab.is_visible("Spread fingers, fingers wiggle, on the chest.")
+    expect tab.count(css(".second-hand")) == 0 and tab.count(css(".torch")) == 1
+    expect tab.attribute(css(".moves-wiggle > g"), "transform") == "rotate(0)"
+    expect names_shown(tab) == ["Lionfish"]
   })
 }

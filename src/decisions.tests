@@ -1,10 +1,10 @@
 import tasks
-import server/scenarios { TestClient }
+import server/scenarios
 import ../share/gesture { Gesture, SecondHand }
 import ./book
 import ./boat {
-  approve_as, editing, entry_for, fin, fist_on_chest, head_guide, jaws, named, new_diver, new_guide,
-  propose, propose_edit, put_in_use, seen_by, versions_in_use,
+  approve_as, approving_everything, editing, entry_for, fin, fist_on_chest, head_guide, jaws, named,
+  new_diver, new_guide, propose, propose_edit, put_in_use, seen_by, versions_in_use,
 }
 import ./main { play }
 import ./proposals
@@ -164,10 +164,6 @@ test "an approval survives a crash or a failing disk, once it's sent again" {
 }
 
 // ## Several at once
-
-fn approving_everything(head: TestClient) -> calls.ExportCall<()> {
-  Server.decisions.approve_all(Seen.of(head.send(Server.proposals.open()).map(it => it.stamp)))
-}
 
 test "the starter set waits for approval, and leaves the boat's own signals alone" {
   play(() => {

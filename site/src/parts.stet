@@ -1,0 +1,35 @@
+// Small views that several screens use.
+import icons { Icon }
+import /share/likeness { Light }
+import /share/signal { Card, Kind }
+import ./drawing/diver { describe, Diver }
+
+pub view LightSwitch(edit light: Light) {
+  <div class="segmented" role="group" aria-label="Light">
+    <button type="button" aria-pressed={@light == :day} on.click={@light = :day}>
+      <Icon name={icons.sun}/>"By day"
+    </button>
+    <button type="button" aria-pressed={@light == :night} on.click={@light = :night}>
+      <Icon name={icons.moon}/>"At night"
+    </button>
+  </div>
+}
+
+pub view SafetyBadge(kind: Kind) {
+  if kind == :safety {
+    <span class="badge danger"><Icon name={icons.life_buoy}/>"Safety"</span>
+  }
+}
+
+pub view SignalGrid(cards: [Card], light: Light, ...ul) {
+  <ul class="signal-grid" ...>
+    for card in cards {
+      <li class="signal-card">
+        <Diver gesture={card.version.gesture} light={light}/>
+        <h3>{card.version.name}</h3>
+        <p>{describe(card.version.gesture, light)}</p>
+        if not card.version.tip.is_blank() { <p class="muted">{card.version.tip}</p> }
+      </li>
+    }
+  </ul>
+}

@@ -1,0 +1,9 @@
+.signal-grid { display: grid; grid-template-columns: repeat(auto-fill, minmax(min(11.5rem, 45%), 1fr)); gap: 1.5rem 1.25rem; margin-bottom: 0; padding: 0; list-style: none }
+.signal-card { position: relative; margin: 0; overflow-wrap: anywhere; break-inside: avoid }
+.signal-card h3 { margin: .6rem 0 .15rem; font-size: 1.05rem }
+.signal-card p { margin: 0 0 .15rem; font-size: .85rem; line-height: 1.35 }
+
+/* The name's link covers its whole card. */
+.signal-card a { color: inherit; text-decoration: none }
+.signal-card a::after { content: ""; position: absolute; inset: 0 }
+.signal-card:hover a { color: var(--primary-text) }
