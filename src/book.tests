@@ -2,7 +2,10 @@ import test_tabs { BrowserTab, css, open_tab }
 import server/scenarios { anonymous }
 import ../share/gesture { Gesture }
 import ./account { join_by_form }
-import ./boat { fin, fist_on_chest, head_guide, jaws, new_diver, propose, propose_edit, put_in_use }
+import ./boat {
+  fin, fist_on_chest, head_guide, head_of_full_book, jaws, new_diver, propose, propose_edit,
+  put_in_use,
+}
 import ./main { play }
 
 with scenarios
@@ -49,5 +52,21 @@ test "at night a drawing has a torch, and no trace of the second hand" with test
     expect tab.count(css(".second-hand")) == 0 and tab.count(css(".torch")) == 1
     expect tab.attribute(css(".moves-wiggle > g"), "transform") == "rotate(0)"
     expect names_shown(tab) == ["Lionfish"]
+  })
+}
+
+test "a signal can be looked up by its name, or by any of the features that were seen"
+    with test_tabs {
+  play(() => {
+    tab = head_of_full_book().open_tab("/")
+    tab.type("Search by name", "RAY ")
+    expect names_shown(tab) == ["Blue-spotted ray", "Giant moray", "Manta ray"]
+    tab.type("Search by name", "")
+    tab.type("Hand shape", "Fist")
+    expect names_shown(tab) == ["Danger that way", "Low on air", "Hammerhead", "Napoleon wrasse"]
+    tab.type("Movement", "Taps")
+    expect names_shown(tab) == ["Napoleon wrasse"]
+    tab.type("Place", "At the ear")
+    expect tab.is_visible("No signal in use is like that.")
   })
 }

@@ -1,12 +1,28 @@
-// The signals that are in use.
+// The signals that are in use. A diver who saw one and didn't know it can look it up by its
+// features.
+import text_search
+import /share/gesture { Movement, Place, Shape }
 import /share/likeness { Light }
 import /share/signal { Card }
 import /src/book
 import ./layout { Shell }
 import ./parts { LightSwitch, SignalGrid }
 
-view BookScreen(edit light: Light = :day) at "/" in Shell {
+view BookScreen(
+  edit light: Light = :day,
+  edit search: Text = "",
+  edit shape: Shape? = none,
+  edit movement: Movement? = none,
+  edit place: Place? = none,
+) at "/" in Shell {
   live cards = await Server.book.in_use()
+  live found = @cards.filter(card => {
+    gesture = card.version.gesture
+    text_search.contains(card.version.name, @search.trim())
+      and (@shape is none or @shape == gesture.shape)
+      and (@movement is none or @movement == gesture.movement)
+      and (@place is none or @place == gesture.place)
+  })
 
   <header>
     <hgroup>
@@ -15,9 +31,38 @@ view BookScreen(edit light: Light = :day) at "/" in Shell {
     </hgroup>
     <LightSwitch light={edit @light}/>
   </header>
-  if @cards.is_empty() { <p class="empty">"No signals have been approved yet."</p> }
-  <Chapter title="Safety" cards={@cards.filter(card => card.kind == :safety)} light={@light}/>
-  <Chapter title="Creatures" cards={@cards.filter(card => card.kind == :creature)} light={@light}/>
+  if @cards.is_empty() {
+    <p class="empty">"No signals have been approved yet."</p>
+    return
+  }
+  <div class="lookup" role="search">
+    <input
+      type="search"
+      aria-label="Search by name"
+      placeholder="Search by name"
+      value={edit @search}
+    />
+    <FeatureFilters shape={edit @shape} movement={edit @movement} place={edit @place}/>
+  </div>
+  if @found.is_empty() { <p class="empty">"No signal in use is like that."</p> }
+  <Chapter title="Safety" cards={@found.filter(card => card.kind == :safety)} light={@light}/>
+  <Chapter title="Creatures" cards={@found.filter(card => card.kind == :creature)} light={@light}/>
+}
+
+view FeatureFilters(edit shape: Shape?, edit movement: Movement?, edit place: Place?) {
+  <span class="muted">"or by what you saw"</span>
+  <select aria-label="Hand shape" value={edit @shape}>
+    <option value="">"Any shape"</option>
+    for choice in Shape.all { <option value={choice.name}>{choice.label}</option> }
+  </select>
+  <select aria-label="Movement" value={edit @movement}>
+    <option value="">"Any motion"</option>
+    for choice in Movement.all { <option value={choice.name}>{choice.label}</option> }
+  </select>
+  <select aria-label="Place" value={edit @place}>
+    <option value="">"Any place"</option>
+    for choice in Place.all { <option value={choice.name}>{choice.label}</option> }
+  </select>
 }
 
 view Chapter(title: Str, cards: [Card], light: Light) {

@@ -7,3 +7,10 @@
 .signal-card a { color: inherit; text-decoration: none }
 .signal-card a::after { content: ""; position: absolute; inset: 0 }
 .signal-card:hover a { color: var(--primary-text) }
+
+.lookup { display: grid; grid-template-columns: 2fr auto 1fr 1fr 1fr; gap: .5rem .75rem; align-items: center }
+.lookup > * { width: 100%; min-width: 0 }
+@media (max-width: 48rem) {
+  .lookup { grid-template-columns: repeat(3, 1fr); gap: .5rem }
+  .lookup > :is(input, span) { grid-column: 1 / -1 }
+}
