@@ -1,6 +1,7 @@
 @import "stet/look";
 @import "./styles/drawing.css";
 @import "./styles/book.css";
+@import "./styles/pairs.css";
 
 @palette { color: #0b6a8f }
 

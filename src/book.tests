@@ -1,5 +1,5 @@
 import test_tabs { BrowserTab, css, open_tab }
-import server/scenarios { anonymous }
+import server/scenarios { anonymous, wait }
 import ../share/gesture { Gesture }
 import ./account { join_by_form }
 import ./boat {
@@ -68,5 +68,58 @@ test "a signal can be looked up by its name, or by any of the features that were
     expect names_shown(tab) == ["Napoleon wrasse"]
     tab.type("Place", "At the ear")
     expect tab.is_visible("No signal in use is like that.")
+  })
+}
+
+// ## Look-alikes
+
+test "the look-alikes are counted and listed for each light" with test_tabs {
+  play(() => {
+    head = head_guide()
+    tab = new_diver("dina").open_tab("/look-alikes")
+    expect tab.is_visible("No two signals look alike in this light.")
+
+    _ = put_in_use(head, "Stop", Gesture { ..fin, place: :in_front }, :safety)
+    _ = put_in_use(head, "Shark", Gesture { ..fin, second_hand: :points })
+    _ = put_in_use(head, "Moray", jaws)
+    _ = put_in_use(head, "Crocodilefish", Gesture { ..jaws, second_hand: :beneath })
+    _ = propose(head, "Unapproved", jaws)
+    wait(15s)
+    expect tab.texts(css(".stats dd")) == ["1", "2", "1"]
+    expect tab.texts(css("h2, h3, h4, mark")) == [
+      "With a safety signal (1)",
+      "Only the place differs",
+      "Stop",
+      "In front",
+      "Shark",
+      "At the forehead",
+      "Between creatures (1)",
+      "Identical",
+      "Crocodilefish",
+      "Moray",
+    ]
+    expect tab.count(css(".badge.night")) == 2 and tab.count(css(".torch")) == 4
+
+    tab.click("By day")
+    expect tab.texts(css("h2, h3, h4, mark")) == [
+      "Between creatures (1)",
+      "Only the second hand differs",
+      "Crocodilefish",
+      "Flat beneath",
+      "Moray",
+      "Not used",
+    ]
+    expect tab.count(css(".badge.night")) == 0
+  })
+}
+
+test "a long list of pairs is shown a part at a time" with test_tabs {
+  play(() => {
+    head = head_guide()
+    for number in 1..=8 { _ = put_in_use(head, "Shark {number}", fin) }
+    tab = head.open_tab("/look-alikes")
+    expect tab.is_visible("Between creatures (28)") and tab.count(css(".pair")) == 24
+    tab.click("Show more")
+    expect tab.count(css(".pair")) == 28 and not tab.is_visible("Show more")
   })
 }

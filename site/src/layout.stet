@@ -33,6 +33,9 @@ pub view Shell(children: view()) in Layout {
       <a class="brand" href="/"><Icon name={icons.hand}/>"Dive Signal Book"</a>
       <nav>
         <a href="/" aria-current={current_in("")}><Icon name={icons.book_open}/>"Book"</a>
+        <a href="/look-alikes" aria-current={current_in("look-alikes")}>
+          <Icon name={icons.flashlight}/>"Look-alikes"
+        </a>
         if @me.is_guide {
           <a href="/people" aria-current={current_in("people")}>
             <Icon name={icons.users}/>"People"
