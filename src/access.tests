@@ -2,8 +2,10 @@ import server/access_test { Customer }
 import server/scenarios { anonymous }
 import server/two_worlds
 import ./account { joined, signed_in }
+import ./boat { editing, fin, head_guide, jaws, named, new_diver, put_in_use }
 import ./main { play }
 import ./people { invited }
+import ./proposals
 
 // This fails if a user can see or change what's another's, or use what's only for staff. It finds
 // each export by itself, and the list has those that are meant to be shared.
@@ -12,7 +14,7 @@ test "each route keeps users apart" with scenarios {
   access_test.run(play, set_up_users, [
     :shared("/_calls/account/join"),
     :shared("/_calls/reset/*"),
-    :shared("/_calls/book/in_use"),
+    :shared("/_calls/book/*"),
   ])
 }
 
@@ -28,6 +30,19 @@ test "only guides can tell what a diver's email address is" with scenarios {
       () => admin.post_call(Server.people.invite("Ann", "ann@example.com", :diver)),
       () => admin.post_call(Server.people.invite("Ann", "amy@example.com", :diver)),
     )
+  })
+}
+
+test "a diver can't tell what has been proposed" with scenarios {
+  set_time_limit(5m)
+  two_worlds.run(play, worlds => {
+    (head, dina) = (head_guide(), new_diver("dina"))
+    shark = put_in_use(head, "Shark", fin)
+    change = editing(head, shark, named("Reef shark", jaws))
+    _ = worlds.secretly(owner: head, outsiders: [dina, anonymous()], () => {
+      _ = head.send(change)
+      head.post_call(Server.proposals.add(:creature, named("Moray", jaws)))
+    })
   })
 }
 

@@ -1,10 +1,26 @@
 // Reading the book.
+import calls
 import unicode
 import server/backend { User }
 import ../share/signal { Card }
-import ./state { State }
+import ./entries { Entry }
+import ./state { as_guide, is_guide, State }
 
 // The safety signals come first, and each kind is in the order of its names.
 export query in_use(_: User, db: State) -> List<Card> {
   db.cards_in_use().sorted_by(card => (Int(card.kind), unicode.name_key(card.version.name)))
+}
+
+// `card` is the version in use, if there is one. `entry` is none for a diver.
+pub data SignalPage { card: Card, entry: Entry? = none }
+
+export query page(user: User, db: State, id: Text) -> SignalPage {
+  approved = db.cards_in_use().first_where(card => card.id == id)
+  if not is_guide(user) {
+    return SignalPage { card: approved else fail calls.not_found("That signal isn't in the book.") }
+  }
+
+  guide = as_guide(user)
+  entry = Entry(db, guide, id, db.signal(guide, id))
+  SignalPage { card: approved else entry.latest, entry }
 }

@@ -123,3 +123,28 @@ test "a long list of pairs is shown a part at a time" with test_tabs {
     expect tab.count(css(".pair")) == 28 and not tab.is_visible("Show more")
   })
 }
+
+// ## One signal
+
+test "a signal's page has its features and its look-alikes" with test_tabs {
+  play(() => {
+    _ = head_of_full_book()
+    tab = new_diver("dina").open_tab("/")
+    tab.click("Oceanic whitetip")
+    expect tab.texts(css(".features dd"))
+      == ["Flat hand", "Held still", "On top of the head", "Points at the first"]
+    expect tab.texts(css("h4")) == ["Oceanic whitetip", "Stop", "Oceanic whitetip", "Reef shark"]
+    tab.back()
+    tab.click("Octopus")
+    expect tab.is_visible("Nothing in use looks like it, by day or at night.")
+  })
+}
+
+test "only guides can open a signal that isn't in use" with test_tabs {
+  play(() => {
+    head = head_guide()
+    address = "/signals/{propose(head, "Shark", fin)}"
+    expect head.open_tab(address).is_visible("Not in use yet")
+    expect new_diver("dina").open_tab(address).is_visible("That signal isn't in the book.")
+  })
+}

@@ -8,6 +8,7 @@ import ./book_screen
 import ./look_alikes_screen
 import ./people_screen
 import ./reset_screens
+import ./signal_screen
 import ./sign_in { SignInForm }
 
 // The page's settings, which an ordinary app leaves as they are.

@@ -12,7 +12,7 @@ table verdict(likeness: Likeness) -> Text {
   :distinct           => "Easy to tell apart"
 }
 
-table label_of(feature: Feature, gesture: Gesture) -> Text {
+pub table label_of(feature: Feature, gesture: Gesture) -> Text {
   :shape       | _ => gesture.shape.label
   :movement    | _ => gesture.movement.label
   :place       | _ => gesture.place.label
@@ -36,7 +36,7 @@ view PairSide(card: Card, likeness: Likeness, light: Light) {
   <div class="signal-card">
     <Diver gesture={card.version.gesture} light={light}/>
     <SafetyBadge kind={card.kind}/>
-    <h4>{card.version.name}</h4>
+    <h4><a href="/signals/{card.id}">{card.version.name}</a></h4>
     if likeness is :one_apart(feature) {
       <p><mark>{label_of(feature, card.version.gesture)}</mark></p>
     }

@@ -1,7 +1,8 @@
 // Small views that several screens use.
 import icons { Icon }
+import /share/gesture { Gesture }
 import /share/likeness { Light }
-import /share/signal { Card, Kind }
+import /share/signal { Card, Kind, Standing }
 import ./drawing/diver { describe, Diver }
 
 pub view LightSwitch(edit light: Light) {
@@ -21,12 +22,27 @@ pub view SafetyBadge(kind: Kind) {
   }
 }
 
+pub view StandingBadge(standing: Standing) {
+  match standing {
+    :never_approved => <span class="badge warning">"Not in use yet"</span>
+    :in_use(_) => <span class="badge success">"In use"</span>
+    :retired(_) => <span class="badge">"Retired"</span>
+  }
+}
+
+pub view DayAndNight(gesture: Gesture) {
+  <div class="day-and-night">
+    <figure><Diver gesture={gesture} light={:day}/><figcaption>"By day"</figcaption></figure>
+    <figure><Diver gesture={gesture} light={:night}/><figcaption>"At night"</figcaption></figure>
+  </div>
+}
+
 pub view SignalGrid(cards: [Card], light: Light, ...ul) {
   <ul class="signal-grid" ...>
     for card in cards {
       <li class="signal-card">
         <Diver gesture={card.version.gesture} light={light}/>
-        <h3>{card.version.name}</h3>
+        <h3><a href="/signals/{card.id}">{card.version.name}</a></h3>
         <p>{describe(card.version.gesture, light)}</p>
         if not card.version.tip.is_blank() { <p class="muted">{card.version.tip}</p> }
       </li>

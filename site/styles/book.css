@@ -14,3 +14,14 @@
   .lookup { grid-template-columns: repeat(3, 1fr); gap: .5rem }
   .lookup > :is(input, span) { grid-column: 1 / -1 }
 }
+
+.portrait { display: grid; grid-template-columns: 3fr 2fr; gap: 1.25rem 2.5rem; align-items: start }
+.day-and-night { display: grid; grid-template-columns: 1fr 1fr; gap: .75rem }
+.day-and-night figure { margin: 0 }
+.day-and-night figcaption { margin-top: .35rem; font-size: .85rem; color: var(--muted-foreground) }
+.features { display: block; margin: 0 }
+.features > div { display: flex; justify-content: space-between; gap: 1rem; padding-block: .75rem; border-bottom: 1px solid var(--border) }
+.features dd { margin: 0; font-weight: 600 }
+@media (max-width: 48rem) {
+  .portrait { grid-template-columns: 1fr }
+}

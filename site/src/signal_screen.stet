@@ -1,0 +1,56 @@
+// One signal, by day and at night, with those that it could be taken for.
+import /share/gesture { Gesture }
+import /share/likeness { Feature }
+import /share/signal { Card }
+import /src/book
+import ./layout { Shell }
+import ./pairs { label_of, PairCard }
+import ./parts { DayAndNight, SafetyBadge, StandingBadge }
+
+view SignalScreen(id: Text) at "/signals/{id}" in Shell {
+  live page = await Server.book.page(id)
+  live in_use = await Server.book.in_use()
+  live version = @page.card.version
+
+  <title>{@version.name}</title>
+  <header>
+    <hgroup>
+      <h1>{@version.name}</h1>
+      <p class="row">
+        <SafetyBadge kind={@page.card.kind}/>
+        if @page.entry is some(entry) { <StandingBadge standing={entry.standing}/> }
+      </p>
+    </hgroup>
+  </header>
+  <div class="portrait">
+    <DayAndNight gesture={@version.gesture}/>
+    <div class="stack">
+      <Features gesture={@version.gesture}/>
+      if not @version.tip.is_blank() { <blockquote>{@version.tip}</blockquote> }
+    </div>
+  </div>
+  <LookAlikes card={@page.card} in_use={@in_use}/>
+}
+
+view Features(gesture: Gesture) {
+  <dl class="features">
+    for feature in Feature.all {
+      <div><dt>{feature.label}</dt><dd>{label_of(feature, gesture)}</dd></div>
+    }
+  </dl>
+}
+
+// Every pair that looks alike by day does at night too, so the night's list is the whole of them.
+view LookAlikes(card: Card, in_use: [Card]) {
+  live found = likeness.pairs_with(card, in_use, :night)
+
+  <section>
+    <h2>"Could be taken for"</h2>
+    if @found.is_empty() {
+      <p class="muted">"Nothing in use looks like it, by day or at night."</p>
+    }
+    <ul class="pair-grid">
+      for pair in @found key pair.second.id { <PairCard pair={pair} light={:night}/> }
+    </ul>
+  </section>
+}
