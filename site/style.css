@@ -2,6 +2,7 @@
 @import "./styles/drawing.css";
 @import "./styles/book.css";
 @import "./styles/pairs.css";
+@import "./styles/editor.css";
 
 @palette { color: #0b6a8f }
 

@@ -45,11 +45,13 @@ fn State.has_no_clashes(self) -> Bool {
 }
 
 // A safety signal is reserved as soon as it's proposed, so that no creature can take it meanwhile.
+// This leaves out an edit that keeps the gesture in use, which is reserved already.
 pub fn State.waiting_safety_cards(self, _guide: Guide) -> List<Card> {
   var cards = List<Card>()
   for row in @signals.all() {
     saved = row.value()
-    if saved.kind == :safety and saved.waiting() is some(version) {
+    version = saved.waiting() else continue
+    if saved.kind == :safety and version.gesture != saved.in_use()?.gesture {
       cards.push(Card { id: row.key(), kind: :safety, version })
     }
   }

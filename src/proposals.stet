@@ -2,7 +2,7 @@
 import calls { Edit, Seen }
 import unicode
 import server/backend { Tx, User }
-import ../share/signal { Kind, SignalName, Stamp, Version }
+import ../share/signal { Card, Kind, SignalName, Stamp, Version }
 import ./entries { Entry }
 import ./starter_set
 import ./state { as_guide, as_head_guide, Guide, Proposal, Signal, State }
@@ -19,6 +19,11 @@ export query open(user: User, db: State) -> List<Entry> {
 export query entry(user: User, db: State, id: Text) -> Entry {
   guide = as_guide(user)
   Entry(db, guide, id, db.signal(guide, id))
+}
+
+// What a proposal is compared with: the signals in use, and the safety signals that are waiting.
+export query rivals(user: User, db: State) -> List<Card> {
+  db.cards_in_use() + db.waiting_safety_cards(as_guide(user))
 }
 
 // Returns the new signal's id.

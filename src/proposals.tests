@@ -1,8 +1,10 @@
 import tasks
-import server/scenarios { kill, start }
+import test_tabs { css }
+import server/scenarios { kill, start, wait }
+import ../share/gesture { Gesture }
 import ./boat {
-  editing, entry_for, fin, head_guide, jaws, named, new_diver, new_guide, propose, propose_edit,
-  seen_by,
+  editing, entry_for, fin, head_guide, head_of_full_book, jaws, named, new_diver, new_guide,
+  propose, propose_edit, put_in_use, seen_by,
 }
 import ./main { play }
 import ./book
@@ -94,5 +96,62 @@ test "a proposal is saved once, even if it's sent again after a restart" {
     start([])
     expect propose(same_call, "Shark", fin) == id
     expect gus.send(Server.proposals.open()).size == 1
+  })
+}
+
+// ## Through the page
+
+test "a guide is warned of look-alikes while choosing, and then proposes a signal" with test_tabs {
+  play(() => {
+    (_, gus) = (head_of_full_book(), new_guide("gus"))
+    tab = gus.open_tab("/")
+    tab.click("Propose a signal")
+    expect not tab.is_visible("Reserve it for safety")
+    expect tab.is_visible("Nothing else looks like it, by day or at night.")
+    for choice in ["Fist", "Held still", "On the chest", "Flat on top"] { tab.click(choice) }
+    expect tab.has_text(css(".alert.danger"), "the safety signal “Low on air”")
+    expect tab.texts(css(".night-check b")) == ["Low on air", "Danger that way", "Hammerhead"]
+    expect tab.texts(css(".night-check small"))[0] == "Identical at night"
+
+    tab.click("Rocks")
+    expect tab.is_visible("It could be taken for 1 other signal.")
+    tab.type("Name", "turtle")
+    tab.click("Send for approval")
+    expect tab.has_text(css(".field-error"), "already")
+    tab.type("Name", "Stonefish")
+    tab.set_network(each(:ok, :lost_reply(1)))
+    tab.click("Send for approval")
+    wait(45s)
+    expect tab.is_visible("Not in use yet")
+    expect gus.send(Server.proposals.open()).map(it => it.latest.version)
+      == [named("Stonefish", Gesture(:fist, :rock, :chest, :on_top))]
+  })
+}
+
+test "the head guide proposes a safety signal, which others have no way to edit" with test_tabs {
+  play(() => {
+    tab = head_guide().open_tab("/propose")
+    tab.type("Name", "Cramp")
+    tab.click("Reserve it for safety")
+    tab.click("Send for approval")
+    expect tab.is_visible("Safety") and tab.is_visible("Edit")
+    expect not new_guide("gus").open_tab(tab.address()).is_visible("Edit")
+    expect new_diver("dina").open_tab("/propose").is_visible("That's only for the boat's guides.")
+  })
+}
+
+test "of two guides who edit the same signal, the second is told and keeps their typing"
+    with test_tabs {
+  play(() => {
+    editor = "/signals/{put_in_use(head_guide(), "Shark", fin)}/edit"
+    (gus, mona) = (new_guide("gus").open_tab(editor), new_guide("mona").open_tab(editor))
+    expect gus.is_checked("At the forehead")
+    gus.click("Taps")
+    mona.type("Name", "Reef shark")
+    gus.click("Send for approval")
+    expect gus.texts(css(".features dd"))[1] == "Held still"
+    mona.click("Send for approval")
+    expect mona.has_text(css(".form-error"), "Another guide's proposal")
+    expect mona.value("Name") == "Reef shark"
   })
 }

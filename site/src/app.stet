@@ -5,6 +5,7 @@ import site
 import ./layout { Doorway }
 import ./account_screen
 import ./book_screen
+import ./editor_screens
 import ./look_alikes_screen
 import ./people_screen
 import ./reset_screens

@@ -7,6 +7,7 @@ import /share/signal { Card }
 import /src/book
 import ./layout { Shell }
 import ./parts { LightSwitch, SignalGrid }
+import /src/account
 
 view BookScreen(
   edit light: Light = :day,
@@ -16,6 +17,7 @@ view BookScreen(
   edit place: Place? = none,
 ) at "/" in Shell {
   live cards = await Server.book.in_use()
+  live me = await Server.account.me()
   live found = @cards.filter(card => {
     gesture = card.version.gesture
     text_search.contains(card.version.name, @search.trim())
@@ -30,6 +32,9 @@ view BookScreen(
       <p>"{@cards.size.with_noun("signal", "signals")} in use on this boat"</p>
     </hgroup>
     <LightSwitch light={edit @light}/>
+    if @me.is_guide {
+      <a class="button primary" href="/propose">"Propose a signal"</a>
+    }
   </header>
   if @cards.is_empty() {
     <p class="empty">"No signals have been approved yet."</p>

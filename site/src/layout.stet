@@ -2,7 +2,8 @@
 import avatar { Avatar }
 import icons { Icon }
 import router
-import ../../src/account
+import widgets/toasts
+import /src/account
 import ./sign_in { SignInAgain }
 
 // Goes around every screen.
@@ -48,6 +49,7 @@ pub view Shell(children: view()) in Layout {
       </div>
     </header>
     <main class="flow">children()</main>
+    <toasts.ToastList/>
   </div>
 }
 

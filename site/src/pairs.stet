@@ -6,7 +6,7 @@ import /share/signal { Card }
 import ./drawing/diver { Diver }
 import ./parts { SafetyBadge }
 
-table verdict(likeness: Likeness) -> Text {
+pub table verdict(likeness: Likeness) -> Text {
   :same               => "Identical"
   :one_apart(feature) => "Only the {feature.label.lower_ascii()} differs"
   :distinct           => "Easy to tell apart"
@@ -23,7 +23,7 @@ pub view PairCard(pair: Pair, light: Light) {
   <li class="card pair" class.identical={pair.likeness == :same}>
     <h3>{verdict(pair.likeness)}</h3>
     if pair.is_clearer_by_day() {
-      <span class="badge night"><Icon name={icons.moon}/>"Night only"</span>
+      <span class="badge night"><Icon name={icons.moon}/>"Worse at night"</span>
     }
     <div>
       <PairSide card={pair.first} likeness={pair.likeness} light={light}/>

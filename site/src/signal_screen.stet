@@ -21,6 +21,9 @@ view SignalScreen(id: Text) at "/signals/{id}" in Shell {
         if @page.entry is some(entry) { <StandingBadge standing={entry.standing}/> }
       </p>
     </hgroup>
+    if @page.entry is some(entry) and entry.edit_refusal is none {
+      <a class="button" href="/signals/{id}/edit">"Edit"</a>
+    }
   </header>
   <div class="portrait">
     <DayAndNight gesture={@version.gesture}/>

@@ -1,5 +1,5 @@
 /* A drawing's colors follow the light of the dive, and not the device's light or dark mode. */
-.diver, .glyph {
+.diver, .pictogram {
   --water: linear-gradient(#d3f1f6, #93d3e4);
   --suit: #1d4460;
   --sleeve: #2b5f82;

@@ -33,11 +33,7 @@ pub view Diver(gesture: Gesture, light: Light) {
       </g>
     </g>
     if @second is some(second) {
-      <Hand
-        shape={second.shape}
-        class="second-hand"
-        transform="translate({second.at.x} {second.at.y}) rotate({second.turn}) scale(-1 1)"
-      />
+      <Hand shape={second.shape} class="second-hand" transform="{second.transform()} scale(-1 1)"/>
     }
     <Motion movement={gesture.movement} transform="translate({@mark.x} {@mark.y})"/>
   </svg>

@@ -37,6 +37,8 @@ pub fn motion_at(place: Place) -> Point {
 // `turn` is in degrees, clockwise.
 pub data HandPose { shape: Shape, at: Point, turn: Int = 0 }
 
+pub fn HandPose.transform(self) -> Text { "translate({@at.x} {@at.y}) rotate({@turn})" }
+
 pub fn first_hand(gesture: Gesture) -> HandPose {
   turn = if gesture.place == :throat {
     90

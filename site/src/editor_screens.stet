@@ -1,0 +1,121 @@
+// Proposing a new signal, or an edit to one. The preview shows its look-alikes as it's chosen.
+import editing { Draft }
+import router
+import widgets/toasts
+import /share/gesture { Gesture }
+import /share/signal { Card, Kind, Version }
+import /src/book
+import /src/proposals
+import ./gesture_picker { GesturePicker }
+import ./layout { Field, Shell }
+import ./night_check { NightCheck }
+import ./parts { DayAndNight }
+import /src/account
+
+const first_gesture = Gesture(:claw, :tap, :side, :unused)
+
+view NewSignalScreen() at "/propose" in Shell {
+  live me = await Server.account.me()
+  live rivals = await Server.proposals.rivals()
+  var draft = Draft<Version>.blank().preset((edit new) => new.gesture.set(first_gesture))
+  var is_for_safety = false
+  live kind = if @is_for_safety { Kind.safety } else { Kind.creature }
+
+  <title>"Propose a signal"</title>
+  <header>
+    <hgroup>
+      <h1>"Propose a signal"</h1><p>"Divers will see it once the head guide has approved it."</p>
+    </hgroup>
+  </header>
+  <form
+    class="editor"
+    edits={edit @draft}
+    key={1}
+    on.submit={
+      id = await Server.proposals.add(@kind, form)
+      form.reset()
+      show_sent(id)
+    }
+  >
+    <EditorFields
+      draft={edit @draft}
+      id=""
+      kind={@kind}
+      rivals={@rivals}
+      on.cancel={router.push("/")}
+    >
+      if @me.is_head_guide {
+        <label><input type="checkbox" checked={edit @is_for_safety}/>"Reserve it for safety"</label>
+      }
+    </EditorFields>
+  </form>
+}
+
+view EditSignalScreen(id: Text) at "/signals/{id}/edit" in Shell {
+  live entry = await Server.proposals.entry(id)
+  live rivals = await Server.proposals.rivals()
+  var draft = Draft.of(@entry.latest.version)
+
+  <title>"Edit {@entry.latest.version.name}"</title>
+  <header>
+    <hgroup>
+      <h1>"Edit {@entry.latest.version.name}"</h1>
+      if @entry.standing is :in_use(_) {
+        <p>"The old version stays in use until this one is approved."</p>
+      }
+    </hgroup>
+  </header>
+  if @entry.edit_refusal is some(reason) { <p class="alert warning">{reason}</p> }
+  if @entry.proposal?.sent_back is some(reason) { <p class="alert">"Sent back: {reason}"</p> }
+  <form
+    class="editor"
+    edits={edit @draft}
+    key={id}
+    on.submit={
+      await Server.proposals.change(id, form)
+      show_sent(id)
+    }
+  >
+    <EditorFields
+      draft={edit @draft}
+      id={id}
+      kind={@entry.latest.kind}
+      rivals={@rivals}
+      on.cancel={router.push("/signals/{id}")}
+    />
+  </form>
+}
+
+fn show_sent(id: Str) {
+  toasts.show("Sent for approval", kind: :success)
+  router.push("/signals/{id}")
+}
+
+view EditorFields(
+  edit draft: Draft<Version>,
+  id: Str,
+  kind: Kind,
+  rivals: [Card],
+  children: view(),
+  on.cancel,
+) {
+  <div class="stack naming">
+    <Field label="Name" value={edit @draft.name} required autocomplete="off"/>
+    <Field label="Tip for divers (optional)" value={edit @draft.tip} autocomplete="off"/>
+    children()
+  </div>
+  <div class="stack choosing"><GesturePicker chosen={edit @draft.gesture}/></div>
+  <aside class="preview">
+    if @draft.gesture.value() is some(chosen) {
+      <DayAndNight gesture={chosen}/>
+      <NightCheck
+        card={Card { id, kind, version: Version { name: "This signal", gesture: chosen, tip: "" } }}
+        rivals={rivals}
+      />
+    }
+    <div class="row">
+      <button class="primary">"Send for approval"</button>
+      <button type="button" class="ghost" on.click={on.cancel()}>"Cancel"</button>
+    </div>
+  </aside>
+}

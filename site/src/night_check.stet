@@ -1,0 +1,39 @@
+// Says whether a proposed version could be approved, and what it would look like if it were.
+import /share/likeness { Pair }
+import /share/safety
+import /share/signal { Card }
+import ./drawing/diver { Diver }
+import ./pairs { verdict }
+import ./parts { SafetyBadge }
+
+pub view NightCheck(card: Card, rivals: [Card]) {
+  live found = likeness.pairs_with(card, rivals, :night)
+
+  <div class="night-check" aria-live="polite">
+    if rivals.first_where(other => safety.clash(card, other)) is some(other) {
+      <p class="alert danger">"It can't be approved. {safety.explain_clash(other)}"</p>
+    } else if @found.is_empty() {
+      <p class="alert success">"Nothing else looks like it, by day or at night."</p>
+    } else {
+      <p class="alert warning">
+        "It could be taken for {@found.size.with_noun("other signal", "other signals")}."
+      </p>
+    }
+    <ul>
+      for i, pair in @found key i { <Rival pair={pair}/> }
+    </ul>
+  </div>
+}
+
+view Rival(pair: Pair) {
+  <li>
+    <Diver gesture={pair.second.version.gesture} light={:night}/>
+    <div>
+      <b>{pair.second.version.name}</b>
+      <small>
+        {verdict(pair.likeness)} if pair.is_clearer_by_day() { " at night" }
+      </small>
+    </div>
+    <SafetyBadge kind={pair.second.kind}/>
+  </li>
+}
