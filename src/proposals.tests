@@ -3,8 +3,8 @@ import test_tabs { css }
 import server/scenarios { kill, start, wait }
 import ../share/gesture { Gesture }
 import ./boat {
-  editing, entry_for, fin, head_guide, head_of_full_book, jaws, named, new_diver, new_guide,
-  propose, propose_edit, put_in_use, seen_by,
+  editing, entry_for, fin, head_guide, head_of_full_book, id_in_use, jaws, named, new_diver,
+  new_guide, propose, propose_edit, put_in_use, seen_by,
 }
 import ./main { play }
 import ./book
@@ -153,5 +153,17 @@ test "of two guides who edit the same signal, the second is told and keeps their
     mona.click("Send for approval")
     expect mona.has_text(css(".form-error"), "Another guide's proposal")
     expect mona.value("Name") == "Reef shark"
+  })
+}
+
+test "a suggestion sets a signal apart with one press" with test_tabs {
+  play(() => {
+    head = head_of_full_book()
+    tab = head.open_tab("/signals/{id_in_use(head, "Reef shark")}/edit")
+    expect tab.is_visible("It could be taken for 2 other signals.")
+    expect not tab.is_visible("Try Taps")  // That would be one shape away from the Napoleon wrasse.
+    tab.click("Try Rocks")
+    expect tab.is_checked("Rocks") and tab.count(css(".suggestions")) == 0
+    expect tab.is_visible("Nothing else looks like it, by day or at night.")
   })
 }

@@ -8,7 +8,7 @@ import /src/book
 import /src/proposals
 import ./gesture_picker { GesturePicker }
 import ./layout { Field, Shell }
-import ./night_check { NightCheck }
+import ./night_check { NightCheck, Suggestions }
 import ./parts { DayAndNight }
 import /src/account
 
@@ -108,10 +108,9 @@ view EditorFields(
   <aside class="preview">
     if @draft.gesture.value() is some(chosen) {
       <DayAndNight gesture={chosen}/>
-      <NightCheck
-        card={Card { id, kind, version: Version { name: "This signal", gesture: chosen, tip: "" } }}
-        rivals={rivals}
-      />
+      card = Card { id, kind, version: Version { name: "This signal", gesture: chosen, tip: "" } }
+      <NightCheck card={card} rivals={rivals}/>
+      <Suggestions card={card} rivals={rivals} on.pick={@draft.gesture.set(value)}/>
     }
     <div class="row">
       <button class="primary">"Send for approval"</button>

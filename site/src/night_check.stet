@@ -1,4 +1,6 @@
 // Says whether a proposed version could be approved, and what it would look like if it were.
+import /share/alternatives
+import /share/gesture { Gesture }
 import /share/likeness { Pair }
 import /share/safety
 import /share/signal { Card }
@@ -36,4 +38,26 @@ view Rival(pair: Pair) {
     </div>
     <SafetyBadge kind={pair.second.kind}/>
   </li>
+}
+
+const most_suggestions = 6
+
+pub view Suggestions(card: Card, rivals: [Card], on.pick: Gesture) {
+  live is_clear = likeness.pairs_with(card, rivals, :night).is_empty()
+  live found = alternatives.clear_of(card, rivals)
+
+  if @is_clear or @found.is_empty() { return }
+  <div class="suggestions">
+    <p class="muted">"Any one of these changes would set it apart:"</p>
+    for option in @found[..min(most_suggestions, @found.size)] key option.label {
+      <button
+        type="button"
+        class="small"
+        aria-label="Try {option.label}"
+        on.click={on.pick(option.gesture)}
+      >
+        {option.label}
+      </button>
+    }
+  </div>
 }
