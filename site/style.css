@@ -3,6 +3,7 @@
 @import "./styles/book.css";
 @import "./styles/pairs.css";
 @import "./styles/editor.css";
+@import "./styles/review.css";
 
 @palette { color: #0b6a8f }
 

@@ -1,5 +1,6 @@
 import tasks
-import server/scenarios
+import test_tabs { css }
+import server/scenarios { becomes_true, wait }
 import ../share/gesture { Gesture, SecondHand }
 import ./book
 import ./boat {
@@ -187,5 +188,74 @@ test "nothing in a batch is approved if two of its signals clash" {
     )
     expect head.send(approving_everything(head)) fails e and e.message.contains("“Stop”")
     expect versions_in_use(head).is_empty()
+  })
+}
+
+// ## Through the page
+
+test "the head guide reviews the starter set, and approves all but a creature that's blocked"
+    with test_tabs {
+  play(() => {
+    head = head_guide()
+    _ = propose(new_guide("gus"), "Stonefish", Gesture(:fist, :still, :chest, :on_top))
+    tab = head.open_tab("/")
+    tab.click("Review the starter set")
+    expect tab.is_visible("Waiting (25)") and tab.texts(css(".waiting-count")) == ["25"]
+    expect tab.is_disabled("Approve Stonefish")
+    tab.click("Approve all 24 that can be")
+    tab.click("Approve them")
+    expect tab.texts(css(".proposal h3")) == ["Stonefish"] and versions_in_use(head).size == 24
+  })
+}
+
+test "an edit is shown with its changes, sent back, reworked and approved" with test_tabs {
+  play(() => {
+    (head, gus) = (head_guide(), new_guide("gus"))
+    propose_edit(gus, put_in_use(head, "Shark", fin), "Reef shark", Gesture {
+      ..fin,
+      movement: :tap,
+    })
+
+    (office, deck) = (head.open_tab("/review"), gus.open_tab("/review"))
+    expect office.texts(css(".changes li"))
+      == ["Name: Shark → Reef shark", "Movement: Held still → Taps"]
+    expect not deck.is_visible("Approve Reef shark")
+    office.click("Send back Reef shark")
+    office.type("What should change?", "Fins don't tap.")
+    office.click("Send it back")
+    expect office.texts(css("h2")) == ["Waiting (0)", "Sent back (1)"]
+    expect office.count(css(".waiting-count")) == 0
+
+    expect becomes_true(15s, () => deck.is_visible("Sent back: Fins don't tap."))
+    deck.click("Rework Reef shark")
+    deck.click("Rocks")
+    deck.click("Send for approval")
+    expect becomes_true(15s, () => office.is_visible("Waiting (1)"))
+    office.click("Approve Reef shark")
+    expect versions_in_use(gus) == [named("Reef shark", Gesture { ..fin, movement: :rock })]
+  })
+}
+
+test "Approve is stopped once if the proposal changed while it was on the screen" with test_tabs {
+  play(() => {
+    (head, gus) = (head_guide(), new_guide("gus"))
+    shark = propose(gus, "Shark", fin)
+    tab = head.open_tab("/review")
+    propose_edit(gus, shark, "Shark", jaws)
+    wait(15s)
+    tab.click("Approve Shark")
+    expect tab.has_text(css("body"), "has changed since") and versions_in_use(head).is_empty()
+    tab.click("Approve Shark")
+    expect versions_in_use(head) == [named("Shark", jaws)]
+  })
+}
+
+test "a guide withdraws a new signal from its own page" with test_tabs {
+  play(() => {
+    gus = new_guide("gus")
+    tab = gus.open_tab("/signals/{propose(gus, "Shark", fin)}")
+    tab.click("Withdraw Shark")
+    tab.click("Withdraw it")
+    expect tab.address() == "/review" and tab.is_visible("Nothing is waiting for approval.")
   })
 }

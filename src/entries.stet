@@ -3,7 +3,7 @@ import ../share/signal { Card, Stamp, Standing }
 import ./account
 import ./state { Guide, Signal, State }
 
-pub data ShownProposal { author: Text, is_mine: Bool, made_at: Moment, sent_back: Text? }
+pub data ShownProposal { author: Text, made_at: Moment, sent_back: Text? }
 
 pub data Entry {
   stamp: Stamp,
@@ -24,7 +24,6 @@ pub fn Entry.new(db: State, guide: Guide, id: Str, saved: Signal) -> Entry {
     standing: saved.standing,
     proposal: saved.proposal.map(proposal => ShownProposal {
       author: account.name_of(db, proposal.author_id),
-      is_mine: proposal.author_id == guide.id,
       made_at: proposal.made_at,
       sent_back: proposal.sent_back,
     }),

@@ -16,6 +16,10 @@ export query open(user: User, db: State) -> List<Entry> {
     .sorted_by(entry => entry.proposal?.made_at else never)
 }
 
+export query waiting_count(user: User, db: State) -> Int {
+  db.all_signals(as_guide(user)).count(((_, saved)) => saved.waiting() is not none)
+}
+
 export query entry(user: User, db: State, id: Text) -> Entry {
   guide = as_guide(user)
   Entry(db, guide, id, db.signal(guide, id))

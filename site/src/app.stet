@@ -9,6 +9,7 @@ import ./editor_screens
 import ./look_alikes_screen
 import ./people_screen
 import ./reset_screens
+import ./review_screen
 import ./signal_screen
 import ./sign_in { SignInForm }
 

@@ -1,10 +1,12 @@
 // The signals that are in use. A diver who saw one and didn't know it can look it up by its
 // features.
+import router
 import text_search
 import /share/gesture { Movement, Place, Shape }
 import /share/likeness { Light }
 import /share/signal { Card }
 import /src/book
+import /src/proposals
 import ./layout { Shell }
 import ./parts { LightSwitch, SignalGrid }
 import /src/account
@@ -37,7 +39,7 @@ view BookScreen(
     }
   </header>
   if @cards.is_empty() {
-    <p class="empty">"No signals have been approved yet."</p>
+    <EmptyBook offers_starter_set={@me.is_head_guide}/>
     return
   }
   <div class="lookup" role="search">
@@ -52,6 +54,25 @@ view BookScreen(
   if @found.is_empty() { <p class="empty">"No signal in use is like that."</p> }
   <Chapter title="Safety" cards={@found.filter(card => card.kind == :safety)} light={@light}/>
   <Chapter title="Creatures" cards={@found.filter(card => card.kind == :creature)} light={@light}/>
+}
+
+view EmptyBook(offers_starter_set: Bool) {
+  <div class="empty">
+    <p>"No signals have been approved yet."</p>
+    if offers_starter_set {
+      <p>
+        "You can start from common safety signals and Red Sea creatures, and check each one first."
+      </p>
+      <button
+        on.click={
+          await Server.proposals.add_starter_set()
+          router.push("/review")
+        }
+      >
+        "Review the starter set"
+      </button>
+    }
+  </div>
 }
 
 view FeatureFilters(edit shape: Shape?, edit movement: Movement?, edit place: Place?) {

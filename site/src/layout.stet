@@ -2,8 +2,10 @@
 import avatar { Avatar }
 import icons { Icon }
 import router
+import widgets/dialog
 import widgets/toasts
 import /src/account
+import /src/proposals
 import ./sign_in { SignInAgain }
 
 // Goes around every screen.
@@ -38,6 +40,9 @@ pub view Shell(children: view()) in Layout {
           <Icon name={icons.flashlight}/>"Look-alikes"
         </a>
         if @me.is_guide {
+          <a href="/review" aria-current={current_in("review")}>
+            <Icon name={icons.stamp}/>"Review" <WaitingCount/>
+          </a>
           <a href="/people" aria-current={current_in("people")}>
             <Icon name={icons.users}/>"People"
           </a>
@@ -50,7 +55,16 @@ pub view Shell(children: view()) in Layout {
     </header>
     <main class="flow">children()</main>
     <toasts.ToastList/>
+    <dialog.ConfirmDialog/>
   </div>
+}
+
+view WaitingCount() {
+  live count = Server.proposals.waiting_count()
+
+  if @count is some(count) and count > 0 {
+    <span class="badge warning waiting-count">"{count}"</span>
+  }
 }
 
 fn current_in(section: Str) -> Literal? {

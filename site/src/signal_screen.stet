@@ -1,11 +1,15 @@
 // One signal, by day and at night, with those that it could be taken for.
+import router
 import /share/gesture { Gesture }
 import /share/likeness { Feature }
 import /share/signal { Card }
 import /src/book
+import /src/entries { Entry }
+import /src/proposals
 import ./layout { Shell }
 import ./pairs { label_of, PairCard }
 import ./parts { DayAndNight, SafetyBadge, StandingBadge }
+import ./proposal_card { ProposalCard }
 
 view SignalScreen(id: Text) at "/signals/{id}" in Shell {
   live page = await Server.book.page(id)
@@ -32,7 +36,21 @@ view SignalScreen(id: Text) at "/signals/{id}" in Shell {
       if not @version.tip.is_blank() { <blockquote>{@version.tip}</blockquote> }
     </div>
   </div>
+  if @page.entry is some(entry) and entry.proposal is not none { <OpenProposal entry={entry}/> }
   <LookAlikes card={@page.card} in_use={@in_use}/>
+}
+
+view OpenProposal(entry: Entry) {
+  live rivals = Server.proposals.rivals()
+
+  <section>
+    <h2>
+      if entry.proposal?.sent_back is none { "Waiting for approval" } else { "Sent back" }
+    </h2>
+    if @rivals is some(rivals) {
+      <ProposalCard entry={entry} rivals={rivals} on.withdrawn={router.push("/review")}/>
+    }
+  </section>
 }
 
 view Features(gesture: Gesture) {

@@ -16,6 +16,8 @@ label.tile:has(:focus-visible) { outline: 2px solid var(--ring); outline-offset:
 .night-check ul { max-height: 15rem; overflow-y: auto; padding: 0; list-style: none }
 .night-check li { display: grid; grid-template-columns: 3.25rem 1fr auto; gap: .75rem; align-items: center; margin: .5rem 0 0 }
 .night-check small { display: block; color: var(--muted-foreground) }
+.suggestions { display: flex; flex-wrap: wrap; gap: .35rem }
+.suggestions p { width: 100%; margin: 0; font-size: .85rem }
 
 /* On a phone the drawings stay in sight above the lists, and the rest of the preview follows them. */
 @media (max-width: 56rem) {

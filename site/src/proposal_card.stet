@@ -1,0 +1,125 @@
+// A proposal, with what it changes, what it looks like, and the buttons that this guide may press.
+import calls
+import locale
+import widgets/dialog
+import widgets/toasts
+import /share/likeness { Feature }
+import /share/signal { Card, Version }
+import /src/decisions
+import /src/entries { Entry }
+import /src/proposals
+import ./drawing/diver { describe }
+import ./night_check { NightCheck }
+import ./pairs { label_of }
+import ./parts { DayAndNight, SafetyBadge }
+
+pub view ProposalCard(entry: Entry, rivals: [Card], on.withdrawn) {
+  live version = entry.latest.version
+
+  proposal = entry.proposal else return
+
+  <article class="card proposal" aria-label="Proposal for {@version.name}">
+    <DayAndNight gesture={@version.gesture}/>
+    <div class="stack">
+      <div>
+        <h3><a href="/signals/{entry.stamp.id}">{@version.name}</a></h3>
+        <SafetyBadge kind={entry.latest.kind}/>
+        <small class="muted">
+          "Proposed by {proposal.author}, {locale.date_time(proposal.made_at)}"
+        </small>
+      </div>
+      <p>{describe(@version.gesture, :day)} <span class="muted">" {@version.tip}"</span></p>
+      if entry.standing is :in_use(in_use) { <Changes from={in_use} to={@version}/> }
+      if proposal.sent_back is some(reason) { <p class="alert">"Sent back: {reason}"</p> }
+      <Buttons entry={entry} is_waiting={proposal.sent_back is none} on.withdrawn={on.withdrawn()}/>
+    </div>
+    <NightCheck card={entry.latest} rivals={rivals}/>
+  </article>
+}
+
+view Changes(from: Version, to: Version) {
+  <ul class="changes">
+    <Change label="Name" was={from.name} now={to.name}/>
+    for feature in Feature.all {
+      <Change
+        label={feature.label}
+        was={label_of(feature, from.gesture)}
+        now={label_of(feature, to.gesture)}
+      />
+    }
+    <Change label="Tip" was={from.tip} now={to.tip}/>
+  </ul>
+}
+
+view Change(label: Str, was: Str, now: Str) {
+  if was != now {
+    <li>"{label}: " <del>{was}</del> " → " <ins>{now}</ins></li>
+  }
+}
+
+view Buttons(entry: Entry, is_waiting: Bool, on.withdrawn) {
+  live decision = calls.deciding_on(entry.stamp)
+  live name = entry.latest.version.name
+  var is_sending_back = false
+
+  <div class="row">
+    if entry.may_decide and is_waiting {
+      <button
+        class="primary"
+        aria-label="Approve {@name}"
+        disabled={entry.obstacle is not none}
+        on.click={
+          await Server.decisions.approve(@decision.seen)
+          toasts.show("Approved, and now in use", kind: :success)
+        }
+      >
+        "Approve"
+      </button>
+      <button aria-label="Send back {@name}" on.click={@is_sending_back = true}>"Send back"</button>
+    }
+    if entry.edit_refusal is none {
+      <a class="button ghost" aria-label="Rework {@name}" href="/signals/{entry.stamp.id}/edit">
+        "Rework"
+      </a>
+    }
+    if entry.may_withdraw {
+      <button
+        class="ghost"
+        aria-label="Withdraw {@name}"
+        on.click={
+          if await dialog.confirm(
+            "Withdraw the proposal for {@name}?",
+            accept: "Withdraw it",
+            is_destructive: true,
+          ) {
+            await Server.proposals.withdraw(@decision.seen)
+            await on.withdrawn()
+          }
+        }
+      >
+        "Withdraw"
+      </button>
+    }
+  </div>
+  if @is_sending_back {
+    <dialog.Dialog aria-label="Send the proposal back" on.close={@is_sending_back = false}>
+      <form
+        on.submit={
+          await Server.decisions.send_back(@decision.seen, form)
+          @is_sending_back = false
+        }
+      >
+        <h2>"Send back “{@name}”"</h2>
+        <div>
+          <label>
+            "What should change?" <textarea name="reason" required autofocus></textarea>
+          </label>
+        </div>
+        <footer>
+          <button type="button" on.click={@is_sending_back = false}>"Cancel"</button>
+          <button class="primary">"Send it back"</button>
+        </footer>
+      </form>
+    </dialog.Dialog>
+  }
+}

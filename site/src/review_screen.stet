@@ -1,0 +1,59 @@
+// The proposals that are waiting for the head guide, and those that have been sent back.
+import calls
+import widgets/dialog
+import /share/signal { Stamp }
+import /src/decisions
+import /src/proposals
+import ./layout { Shell }
+import ./proposal_card { ProposalCard }
+
+view ReviewScreen() at "/review" in Shell {
+  live entries = await Server.proposals.open()
+  live rivals = await Server.proposals.rivals()
+  live waiting = @entries.filter(entry => entry.proposal?.sent_back is none)
+  live sent_back = @entries.filter(entry => entry.proposal?.sent_back is not none)
+  live approvable = @waiting.filter(entry => entry.may_decide and entry.obstacle is none)
+
+  <title>"Review"</title>
+  <header>
+    <hgroup>
+      <h1>"Review"</h1><p>"Divers see none of this until the head guide approves it."</p>
+    </hgroup>
+    if @approvable.size > 1 {
+      <ApproveAll stamps={@approvable.map(entry => entry.stamp)}/>
+    }
+    <a class="button" href="/propose">"Propose a signal"</a>
+  </header>
+  <section class="stack">
+    <h2>"Waiting ({@waiting.size})"</h2>
+    if @waiting.is_empty() {
+      <p class="empty">"Nothing is waiting for approval."</p>
+    }
+    for entry in @waiting key entry.stamp.id { <ProposalCard entry={entry} rivals={@rivals}/> }
+  </section>
+  if not @sent_back.is_empty() {
+    <section class="stack">
+      <h2>"Sent back ({@sent_back.size})"</h2>
+      for entry in @sent_back key entry.stamp.id { <ProposalCard entry={entry} rivals={@rivals}/> }
+    </section>
+  }
+}
+
+view ApproveAll(stamps: List<Stamp>) {
+  live decision = calls.deciding_on(stamps)
+
+  <button
+    on.click={
+      detail = "They go into use at once, including any that look like another signal."
+      if await dialog.confirm(
+        "Approve {stamps.size} signals?",
+        detail: detail,
+        accept: "Approve them",
+      ) {
+        await Server.decisions.approve_all(@decision.seen)
+      }
+    }
+  >
+    "Approve all {stamps.size} that can be"
+  </button>
+}
