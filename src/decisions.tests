@@ -259,3 +259,20 @@ test "a guide withdraws a new signal from its own page" with test_tabs {
     expect tab.address() == "/review" and tab.is_visible("Nothing is waiting for approval.")
   })
 }
+
+test "the head guide reserves a signal, releases it and retires it" with test_tabs {
+  play(() => {
+    head = head_guide()
+    address = "/signals/{put_in_use(head, "Shark", fin)}"
+    expect not new_guide("gus").open_tab(address).is_visible("Manage")
+    tab = head.open_tab(address)
+    for label in ["Manage", "Reserve for safety", "Reserve it"] { tab.click(label) }
+    expect tab.is_visible("Safety")
+    for label in ["Manage", "Make it a creature signal", "Release it"] { tab.click(label) }
+    expect not tab.is_visible("Safety")
+    for label in ["Manage", "Retire", "Retire it"] { tab.click(label) }
+    expect tab.is_visible("Retired") and versions_in_use(head).is_empty()
+    tab.click("Review")
+    expect tab.texts(css("h2, h3")) == ["Waiting (0)", "Retired (1)", "Shark"]
+  })
+}

@@ -20,6 +20,17 @@ export query waiting_count(user: User, db: State) -> Int {
   db.all_signals(as_guide(user)).count(((_, saved)) => saved.waiting() is not none)
 }
 
+// A retired signal comes back by being proposed again.
+export query retired(user: User, db: State) -> List<Card> {
+  db.all_signals(as_guide(user)).filter_map(((id, saved)) => {
+    if saved.standing is :retired(version) {
+      some(Card { id, kind: saved.kind, version })
+    } else {
+      none
+    }
+  })
+}
+
 export query entry(user: User, db: State, id: Text) -> Entry {
   guide = as_guide(user)
   Entry(db, guide, id, db.signal(guide, id))

@@ -5,11 +5,13 @@ import /share/signal { Stamp }
 import /src/decisions
 import /src/proposals
 import ./layout { Shell }
+import ./parts { SignalGrid }
 import ./proposal_card { ProposalCard }
 
 view ReviewScreen() at "/review" in Shell {
   live entries = await Server.proposals.open()
   live rivals = await Server.proposals.rivals()
+  live retired = await Server.proposals.retired()
   live waiting = @entries.filter(entry => entry.proposal?.sent_back is none)
   live sent_back = @entries.filter(entry => entry.proposal?.sent_back is not none)
   live approvable = @waiting.filter(entry => entry.may_decide and entry.obstacle is none)
@@ -35,6 +37,11 @@ view ReviewScreen() at "/review" in Shell {
     <section class="stack">
       <h2>"Sent back ({@sent_back.size})"</h2>
       for entry in @sent_back key entry.stamp.id { <ProposalCard entry={entry} rivals={@rivals}/> }
+    </section>
+  }
+  if not @retired.is_empty() {
+    <section>
+      <h2>"Retired ({@retired.size})"</h2><SignalGrid cards={@retired} light={:day}/>
     </section>
   }
 }

@@ -6,6 +6,7 @@ import /share/signal { Card }
 import /src/book
 import /src/entries { Entry }
 import /src/proposals
+import ./head_guide_menu { HeadGuideMenu }
 import ./layout { Shell }
 import ./pairs { label_of, PairCard }
 import ./parts { DayAndNight, SafetyBadge, StandingBadge }
@@ -28,6 +29,7 @@ view SignalScreen(id: Text) at "/signals/{id}" in Shell {
     if @page.entry is some(entry) and entry.edit_refusal is none {
       <a class="button" href="/signals/{id}/edit">"Edit"</a>
     }
+    if @page.entry is some(entry) and entry.may_decide { <HeadGuideMenu entry={entry}/> }
   </header>
   <div class="portrait">
     <DayAndNight gesture={@version.gesture}/>

@@ -1,0 +1,60 @@
+// What the head guide can do to a signal, apart from deciding on its proposal.
+import calls
+import icons { Icon }
+import widgets/dialog
+import widgets/menus
+import /src/decisions
+import /src/entries { Entry }
+
+pub view HeadGuideMenu(entry: Entry) {
+  live decision = calls.deciding_on(entry.stamp)
+
+  fn reserve() {
+    detail =
+      "It will be on every briefing sheet while it's in use, and only the head guide can change it."
+    if await dialog.confirm(
+      "Reserve this signal for safety?",
+      detail: detail,
+      accept: "Reserve it",
+    ) {
+      await Server.decisions.set_kind(@decision.seen, :safety)
+    }
+  }
+
+  fn release() {
+    detail =
+      "It leaves the safety section of every briefing sheet, and other creatures may then match it."
+    if await dialog.confirm(
+      "Stop reserving this signal?",
+      detail: detail,
+      accept: "Release it",
+      is_destructive: true,
+    ) {
+      await Server.decisions.set_kind(@decision.seen, :creature)
+    }
+  }
+
+  fn retire() {
+    detail = "It leaves the book and every briefing sheet, until it's proposed and approved again."
+    if await dialog.confirm(
+      "Retire this signal?",
+      detail: detail,
+      accept: "Retire it",
+      is_destructive: true,
+    ) {
+      await Server.decisions.retire(@decision.seen)
+    }
+  }
+
+  <menus.Menu>
+    view label() { "Manage" <Icon name={icons.chevron_down}/> }
+    if entry.latest.kind == :creature {
+      <menus.MenuItem on.click={await reserve()}>"Reserve for safety"</menus.MenuItem>
+    } else {
+      <menus.MenuItem on.click={await release()}>"Make it a creature signal"</menus.MenuItem>
+    }
+    if entry.standing is :in_use(_) {
+      <menus.MenuItem on.click={await retire()}>"Retire"</menus.MenuItem>
+    }
+  </menus.Menu>
+}
