@@ -3,7 +3,7 @@ import calls
 import unicode
 import server/backend { User }
 import ../share/signal { Card }
-import ./entries { Entry }
+import ./entries { Entry, ShownEvent }
 import ./state { as_guide, is_guide, State }
 
 // The safety signals come first, and each kind is in the order of its names.
@@ -11,8 +11,8 @@ export query in_use(_: User, db: State) -> List<Card> {
   db.cards_in_use().sorted_by(card => (Int(card.kind), unicode.name_key(card.version.name)))
 }
 
-// `card` is the version in use, if there is one. `entry` is none for a diver.
-pub data SignalPage { card: Card, entry: Entry? = none }
+// `card` is the version in use, if there is one. A diver gets nothing else.
+pub data SignalPage { card: Card, entry: Entry? = none, history: List<ShownEvent> = [] }
 
 export query page(user: User, db: State, id: Text) -> SignalPage {
   approved = db.cards_in_use().first_where(card => card.id == id)
@@ -22,5 +22,5 @@ export query page(user: User, db: State, id: Text) -> SignalPage {
 
   guide = as_guide(user)
   entry = Entry(db, guide, id, db.signal(guide, id))
-  SignalPage { card: approved else entry.latest, entry }
+  SignalPage { card: approved else entry.latest, entry, history: entries.history(db, guide, id) }
 }

@@ -5,47 +5,59 @@ import ../share/safety
 import ../share/signal { Card, Kind, Reason, Stamp }
 import ./state { as_head_guide, Guide, Proposal, Signal, State }
 
-export mutation approve(user: User, edit db: State, seen: Seen<Stamp>) {
+export mutation approve(user: User, edit db: State, edit tx: Tx, seen: Seen<Stamp>) {
   (head, id) = (as_head_guide(user), seen.value.id)
-  approve_waiting(edit db, head, id, db.signal_as_seen(head, seen))
+  approve_waiting(edit db, edit tx, head, id, db.signal_as_seen(head, seen))
 }
 
 // Approves all of them, or none.
-export mutation approve_all(user: User, edit db: State, seen: Seen<List<Stamp>>) {
+export mutation approve_all(user: User, edit db: State, edit tx: Tx, seen: Seen<List<Stamp>>) {
   head = as_head_guide(user)
   for stamp in seen.value {
-    approve_waiting(edit db, head, stamp.id, db.signal_as_seen(head, Seen.of(stamp)))
+    approve_waiting(edit db, edit tx, head, stamp.id, db.signal_as_seen(head, Seen.of(stamp)))
   }
 }
 
-fn approve_waiting(edit db: State, head: Guide, id: Str, saved: Signal) {
+fn approve_waiting(edit db: State, edit tx: Tx, head: Guide, id: Str, saved: Signal) {
   version = saved.waiting() else fail calls.invalid("Nothing is waiting for approval.")
   check_may_be_used(db, head, Card { id, kind: saved.kind, version })
-  db.save_signal(id, Signal { ..saved, standing: :in_use(version), proposal: none })
+  approved = Signal { ..saved, standing: :in_use(version), proposal: none }
+  db.save_signal(edit tx, id, approved, :approved, version)
 }
 
-export mutation send_back(user: User, edit db: State, seen: Seen<Stamp>, reason: Reason) {
+export mutation send_back(
+  user: User,
+  edit db: State,
+  edit tx: Tx,
+  seen: Seen<Stamp>,
+  reason: Reason,
+) {
   saved = db.signal_as_seen(as_head_guide(user), seen)
   proposal = saved.proposal else fail calls.invalid("Nothing is waiting for approval.")
-  db.save_signal(seen.value.id, Signal {
-    ..saved,
-    proposal: Proposal { ..proposal, sent_back: reason },
-  })
+  returned = Signal { ..saved, proposal: Proposal { ..proposal, sent_back: reason } }
+  db.save_signal(edit tx, seen.value.id, returned, :sent_back(reason), proposal.version)
 }
 
 // Marks a signal as reserved for safety, or unmarks it.
-export mutation set_kind(user: User, edit db: State, seen: Seen<Stamp>, kind: Kind) {
+export mutation set_kind(user: User, edit db: State, edit tx: Tx, seen: Seen<Stamp>, kind: Kind) {
   (head, id) = (as_head_guide(user), seen.value.id)
   saved = db.signal_as_seen(head, seen)
   if saved.kind == kind { return }
   if saved.in_use() is some(version) { check_may_be_used(db, head, Card { id, kind, version }) }
-  db.save_signal(id, Signal { ..saved, kind })
+  db.save_signal(
+    edit tx,
+    id,
+    Signal { ..saved, kind },
+    :marked(kind),
+    saved.in_use() else saved.latest(),
+  )
 }
 
-export mutation retire(user: User, edit db: State, seen: Seen<Stamp>) {
+export mutation retire(user: User, edit db: State, edit tx: Tx, seen: Seen<Stamp>) {
   saved = db.signal_as_seen(as_head_guide(user), seen)
   version = saved.in_use() else fail calls.invalid("That signal isn't in use.")
-  db.save_signal(seen.value.id, Signal { ..saved, standing: :retired(version) })
+  retired = Signal { ..saved, standing: :retired(version) }
+  db.save_signal(edit tx, seen.value.id, retired, :retired, version)
 }
 
 fn check_may_be_used(db: State, head: Guide, card: Card) {

@@ -233,6 +233,15 @@ test "an edit is shown with its changes, sent back, reworked and approved" with 
     expect becomes_true(15s, () => office.is_visible("Waiting (1)"))
     office.click("Approve Reef shark")
     expect versions_in_use(gus) == [named("Reef shark", Gesture { ..fin, movement: :rock })]
+    wait(15s)
+    expect deck.texts(css(".history p")) == [
+      "Head guide approved it",
+      "gus proposed this",
+      "Head guide sent it back: Fins don't tap.",
+      "gus proposed this",
+      "Head guide approved it",
+      "Head guide proposed this",
+    ]
   })
 }
 
@@ -272,6 +281,11 @@ test "the head guide reserves a signal, releases it and retires it" with test_ta
     expect not tab.is_visible("Safety")
     for label in ["Manage", "Retire", "Retire it"] { tab.click(label) }
     expect tab.is_visible("Retired") and versions_in_use(head).is_empty()
+    expect tab.texts(css(".history p"))[..3] == [
+      "Head guide retired it",
+      "Head guide made it a creature signal",
+      "Head guide reserved it for safety",
+    ]
     tab.click("Review")
     expect tab.texts(css("h2, h3")) == ["Waiting (0)", "Retired (1)", "Shark"]
   })

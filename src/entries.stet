@@ -1,5 +1,5 @@
 // A signal as the guides see it, with its proposal and what each of them may do to it.
-import ../share/signal { Card, Stamp, Standing }
+import ../share/signal { Card, Stamp, Standing, Version }
 import ./account
 import ./state { Guide, Signal, State }
 
@@ -32,4 +32,16 @@ pub fn Entry.new(db: State, guide: Guide, id: Str, saved: Signal) -> Entry {
     may_withdraw: saved.proposal is not none and guide.refusal(saved, :withdraw) is none,
     may_decide: guide.is_head,
   }
+}
+
+pub type Deed = state.Deed
+pub data ShownEvent { deed: Deed, version: Version, actor: Text, at: Moment }
+
+pub fn history(db: State, guide: Guide, id: Str) -> List<ShownEvent> {
+  db.history_of(guide, id).map(saved => ShownEvent {
+    deed: saved.deed,
+    version: saved.version,
+    actor: account.name_of(db, saved.actor_id),
+    at: saved.at,
+  })
 }

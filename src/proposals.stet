@@ -67,7 +67,7 @@ fn propose_new(edit db: State, edit tx: Tx, guide: Guide, kind: Kind, version: V
     made_at: tx.now,
   }
 
-  db.add_signal(id, Signal { kind, standing: :never_approved, proposal })
+  db.add_signal(edit tx, id, Signal { kind, standing: :never_approved, proposal })
   id
 }
 
@@ -84,19 +84,19 @@ export mutation change(
   if version == saved.in_use() { fail calls.invalid("That's the same as the version in use.") }
   if version != saved.waiting() {
     proposal = Proposal { version, author_id: guide.id, made_at: tx.now }
-    db.save_signal(id, Signal { ..saved, proposal })
+    db.save_signal(edit tx, id, Signal { ..saved, proposal }, :proposed, version)
   }
 
   version
 }
 
-export mutation withdraw(user: User, edit db: State, seen: Seen<Stamp>) {
+export mutation withdraw(user: User, edit db: State, edit tx: Tx, seen: Seen<Stamp>) {
   id = seen.value.id
   saved = db.signal_to_change(as_guide(user), id, :withdraw)
   saved.check_seen(seen)
   if saved.proposal is none { fail calls.invalid("There's no proposal to withdraw.") }
   if saved.standing == :never_approved { return db.remove_signal(id) }
-  db.save_signal(id, Signal { ..saved, proposal: none })
+  db.save_signal(edit tx, id, Signal { ..saved, proposal: none }, :withdrew, saved.latest())
 }
 
 // Trims the name, and refuses one that another signal has.

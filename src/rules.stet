@@ -8,7 +8,7 @@ pub State is saved_state.Stored {
   staff_role = Role.guide.rank()  // The lowest rank for an export that takes `Staff`.
 
   fn rules(before: State, after: State, edit tx: saved_state.Tx) {
-    State { names, signals } = after
+    State { names, signals, events } = after
     by_guide = tx.role >= Role.guide.rank()
     by_head_guide = tx.role >= Role.head_guide.rank()
 
@@ -67,6 +67,13 @@ pub State is saved_state.Stored {
     )
     kept_signals = tx.keeps_rule("a signal that has been approved is never deleted", none_lost)
     proved require kept_signals
+
+    only_added = events.all_changes(
+      before.events,
+      (key, was, now) => was is none or (now is none and not signals.has(key.0)),
+    )
+    kept_history = tx.keeps_rule("a signal's history is never rewritten", only_added)
+    proved require kept_history
   }
 
   // A new release also tests this on the rows that it starts with.

@@ -2,6 +2,7 @@
 // get them through access.stet. rules.stet has the rules that each change must pass.
 part access
 part clashes
+part history
 part rules
 
 import calls { Seen }
@@ -64,6 +65,7 @@ pub type State {
   // By user id. Show these to others, and not email addresses.
   pub names: store.Table<Text, UserName> = store.Table(),
   signals: store.Table<Text, Signal, store.InMemory, SignalIndexes> = store.Table(),  // by id
+  events: store.Table<(Text, Text), Event> = store.Table(),  // by signal, and then in order
 }
 
 pub State is store.Tables
@@ -79,11 +81,3 @@ pub const store_options: saved_state.Options = saved_state.Options {
     top_role: Role.head_guide.rank(),
   },
 }
-
-pub fn State.add_signal(edit self, id: Str, take added: Signal) { @signals.insert(id, added) }
-
-pub fn State.save_signal(edit self, id: Str, changed: Signal) {
-  @signals.put(id, Signal { ..changed, revision: changed.revision + 1 })
-}
-
-pub fn State.remove_signal(edit self, id: Str) { @signals.remove(id) }

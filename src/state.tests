@@ -24,7 +24,12 @@ fn sample_state() -> State {
   sample.signals.insert("air", approved(:safety, "Low on air", :fist))
   sample.signals.insert("turtle", approved(:creature, "Turtle", :horns))
   sample.signals.insert("ray", proposed("gus", :creature, "Ray", :flat))
+  sample.events.insert(("turtle", "1"), approval_by("head"))
   sample
+}
+
+fn approval_by(actor_id: Str) -> Event {
+  Event { deed: :approved, version: version("Turtle", :horns), actor_id, at: Moment.epoch() }
 }
 
 table role_of(user_id: Str) -> Role {
@@ -113,4 +118,9 @@ test "no creature signal matches a safety signal at night" {
   after.signals.put("new", approved(kind, "New", shape))
   saved_state.run_rules(before, after, edit tx)
   expect tx.broken_rule is some(rule) and "{rule}".contains("matches a safety signal")
+}
+
+test "a signal's history is never rewritten" {
+  expect not is_allowed("head", db => db.events.put(("turtle", "1"), approval_by("gus")))
+  expect not is_allowed("head", db => db.events.remove(("turtle", "1")))
 }

@@ -7,6 +7,7 @@ import /src/book
 import /src/entries { Entry }
 import /src/proposals
 import ./head_guide_menu { HeadGuideMenu }
+import ./history { History }
 import ./layout { Shell }
 import ./pairs { label_of, PairCard }
 import ./parts { DayAndNight, SafetyBadge, StandingBadge }
@@ -40,6 +41,7 @@ view SignalScreen(id: Text) at "/signals/{id}" in Shell {
   </div>
   if @page.entry is some(entry) and entry.proposal is not none { <OpenProposal entry={entry}/> }
   <LookAlikes card={@page.card} in_use={@in_use}/>
+  if not @page.history.is_empty() { <History events={@page.history}/> }
 }
 
 view OpenProposal(entry: Entry) {

@@ -7,3 +7,7 @@
 @media (max-width: 68rem) {
   .proposal { grid-template-columns: repeat(auto-fit, minmax(min(18rem, 100%), 1fr)) }
 }
+
+.history { padding: 0; list-style: none; overflow-wrap: anywhere }
+.history li { display: grid; grid-template-columns: 3.5rem 1fr; gap: .9rem; align-items: center; margin-block: .6rem }
+.history p { margin: 0 }
