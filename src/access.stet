@@ -87,3 +87,24 @@ pub fn State.signal_as_seen(self, guide: Guide, seen: Seen<Stamp>) -> Signal {
   saved.check_seen(seen)
   saved
 }
+
+// ## Briefings
+
+// Everyone who is signed in may read any briefing.
+pub fn State.briefing(self, id: Str) -> Briefing {
+  @briefings.get(id) else fail calls.not_found("That briefing has been deleted.")
+}
+
+pub fn may_change_briefing(user: User, saved: Briefing) -> Bool {
+  is_head_guide(user) or (is_guide(user) and saved.author_id == user.id)
+}
+
+pub fn State.briefing_to_change(self, user: User, id: Str) -> Briefing {
+  _ = as_guide(user)
+  saved = @briefing(id)
+  if not may_change_briefing(user, saved) {
+    fail calls.forbidden("Only its author or the head guide can change a briefing.")
+  }
+
+  saved
+}

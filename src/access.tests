@@ -15,6 +15,8 @@ test "each route keeps users apart" with scenarios {
     :shared("/_calls/account/join"),
     :shared("/_calls/reset/*"),
     :shared("/_calls/book/*"),
+    :shared("/_calls/briefings/list"),
+    :shared("/_calls/briefings/one"),
   ])
 }
 
@@ -62,7 +64,10 @@ fn set_up_users(name: Str) -> Customer {
   Customer {
     people: [user],
     staff: [copy admin, copy clerk],  // They may see every user's data.
-    staff_only: ["/_calls/people/*", "/_calls/proposals/*", "/_calls/decisions/*"],
+    staff_only: [
+      "/_calls/people/*", "/_calls/proposals/*", "/_calls/decisions/*", "/_calls/briefings/add",
+      "/_calls/briefings/change", "/_calls/briefings/delete",
+    ],
     refused: [
       (signed_out, "/_calls/account/me"),
       (copy clerk, "/_calls/decisions/*"),

@@ -4,6 +4,7 @@ import server/http
 import ./account
 import ./account_mail
 import ./book
+import ./briefings
 import ./decisions
 import ./people
 import ./proposals
@@ -21,6 +22,7 @@ pub fn config() -> http.Config {
 pub fn add(edit router: backend.Router) {
   account.add_routes(edit router)
   book.add_routes(edit router)
+  briefings.add_routes(edit router)
   decisions.add_routes(edit router)
   people.add_routes(edit router)
   proposals.add_routes(edit router)

@@ -8,7 +8,7 @@ pub State is saved_state.Stored {
   staff_role = Role.guide.rank()  // The lowest rank for an export that takes `Staff`.
 
   fn rules(before: State, after: State, edit tx: saved_state.Tx) {
-    State { names, signals, events } = after
+    State { names, signals, events, briefings } = after
     by_guide = tx.role >= Role.guide.rank()
     by_head_guide = tx.role >= Role.head_guide.rank()
 
@@ -74,6 +74,16 @@ pub State is saved_state.Stored {
     )
     kept_history = tx.keeps_rule("a signal's history is never rewritten", only_added)
     proved require kept_history
+
+    only_own_briefings = briefings.all_changes(before.briefings, (_, was, now) => {
+      author_id = was?.author_id else tx.user_id
+      (now is none or now?.author_id == author_id)
+        and (by_head_guide or (by_guide and author_id == tx.user_id))
+    })
+
+    kept_briefings =
+      tx.keeps_rule("only its author or the head guide changes a briefing", only_own_briefings)
+    proved require kept_briefings
   }
 
   // A new release also tests this on the rows that it starts with.

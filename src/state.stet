@@ -11,6 +11,7 @@ import server/backend { User }
 import server/members
 import server/saved_state
 import server/store
+import ../share/dive { Dive }
 import ../share/safety
 import ../share/signal { Card, Kind, Reason, Stamp, Standing, Version }
 import ./roles { Role }
@@ -61,11 +62,14 @@ pub SignalIndexes is store.Indexes<Text, Signal> {
 // "Lion fish" and "lionfish" are the same name.
 fn name_key(name: Str) -> Text { unicode.name_key(name).replace(" ", "") }
 
+pub data Briefing { dive: Dive, author_id: Text }
+
 pub type State {
   // By user id. Show these to others, and not email addresses.
   pub names: store.Table<Text, UserName> = store.Table(),
   signals: store.Table<Text, Signal, store.InMemory, SignalIndexes> = store.Table(),  // by id
   events: store.Table<(Text, Text), Event> = store.Table(),  // by signal, and then in order
+  pub briefings: store.Table<Text, Briefing> = store.Table(),  // by id
 }
 
 pub State is store.Tables

@@ -1,5 +1,6 @@
 // These tests break each rule in rules.stet on purpose. The mutations never do, so nothing else
 // would notice if a rule were weakened or removed.
+import time
 import ../share/gesture { Gesture, Shape }
 
 fn version(name: Str, shape: Shape) -> Version {
@@ -25,7 +26,12 @@ fn sample_state() -> State {
   sample.signals.insert("turtle", approved(:creature, "Turtle", :horns))
   sample.signals.insert("ray", proposed("gus", :creature, "Ray", :flat))
   sample.events.insert(("turtle", "1"), approval_by("head"))
+  sample.briefings.insert("reef", briefing_by("gus"))
   sample
+}
+
+fn briefing_by(author_id: Str) -> Briefing {
+  Briefing { dive: Dive { site: "Elphinstone", date: time.date(Moment.epoch()) }, author_id }
 }
 
 fn approval_by(actor_id: Str) -> Event {
@@ -123,4 +129,14 @@ test "no creature signal matches a safety signal at night" {
 test "a signal's history is never rewritten" {
   expect not is_allowed("head", db => db.events.put(("turtle", "1"), approval_by("gus")))
   expect not is_allowed("head", db => db.events.remove(("turtle", "1")))
+}
+
+test "only its author or the head guide changes a briefing" {
+  expect is_allowed(each("gus", "head"), db => db.briefings.remove("reef"))
+  expect not is_allowed("mona", db => db.briefings.remove("reef"))
+  expect not is_allowed(
+    each("gus", "head"),
+    db => db.briefings.put(each("reef", "new"), briefing_by("mona")),
+  )
+  expect not is_allowed("dina", db => db.briefings.put("new", briefing_by("dina")))
 }
