@@ -4,6 +4,7 @@
 @import "./styles/pairs.css";
 @import "./styles/editor.css";
 @import "./styles/review.css";
+@import "./styles/sheet.css";
 
 @palette { color: #0b6a8f }
 

@@ -1,8 +1,11 @@
+import test_tabs { css }
 import time
-import server/scenarios { TestClient }
+import server/scenarios { TestClient, wait }
+import ../share/gesture { Gesture }
 import ../share/likeness { Light }
 import ./boat {
-  fin, fist_on_chest, head_guide, jaws, new_diver, new_guide, propose, put_in_use, seen_by,
+  approve_as, fin, fist_on_chest, head_guide, jaws, new_diver, new_guide, propose, propose_edit,
+  put_in_use, seen_by,
 }
 import ./decisions
 import ./main { play }
@@ -63,6 +66,79 @@ test "a briefing can still be edited after one of its creatures is retired" {
     planned = dive_at("Elphinstone", [copy shark])
     id = brief(head, planned)
     head.send(Server.decisions.retire(seen_by(head, shark)))
-    _ = head.send(Server.briefings.change(id, Edit.of(planned, Dive { ..planned, light: :night })))
+    after_dark = Dive { ..planned, light: :night }
+    expect head.send(Server.briefings.change(id, Edit.of(planned, after_dark))) == after_dark
+  })
+}
+
+// ## Through the page
+
+test "a sheet has its creatures in order, every safety signal, and the look-alikes among those"
+    with test_tabs {
+  play(() => {
+    head = head_guide()
+    _ = put_in_use(head, "Stop", Gesture { ..fin, place: :in_front }, :safety)
+    _ = put_in_use(head, "Not chosen", jaws)
+    shark = put_in_use(head, "Shark", Gesture { ..fin, second_hand: :points })
+    moray = put_in_use(head, "Moray", jaws)
+    crocodile = put_in_use(head, "Crocodilefish", Gesture { ..jaws, second_hand: :beneath })
+    light = each(Light.day, Light.night)
+    id = brief(head, dive_at("Elphinstone", [moray, shark, crocodile], light))
+    tab = new_diver("dina").open_tab("/briefings/{id}")
+    expect tab.texts(css("h3")) == ["Moray", "Shark", "Crocodilefish", "Stop"]
+    expect not tab.is_visible("Delete") and tab.count(css(".alert")) == 0
+    notes = tab.texts(css(".pair-notes b, .pair-notes small"))
+    if light == :day {
+      expect notes == ["Moray / Crocodilefish", "Second hand: not used / flat beneath"]
+      expect tab.count(css(".torch")) == 0
+    } else {
+      expect notes == [
+        "Stop / Shark",
+        "Place: in front / at the forehead",
+        "Moray / Crocodilefish",
+        "These are identical on this dive.",
+      ]
+      expect tab.count(css(".torch")) == 4
+    }
+  })
+}
+
+test "an open sheet follows the head guide's decisions, and ignores what's only proposed"
+    with test_tabs {
+  play(() => {
+    head = head_guide()
+    (shark, moray) = (put_in_use(head, "Shark", fin), put_in_use(head, "Moray", jaws))
+    tab = new_diver("dina")
+      .open_tab("/briefings/{brief(head, dive_at("Daedalus", [copy shark, copy moray]))}")
+    propose_edit(head, shark, "Reef shark", fin)
+    wait(15s)
+    expect tab.texts(css("h3")) == ["Shark", "Moray"]
+    approve_as(head, shark)
+    head.send(Server.decisions.set_kind(seen_by(head, shark), :safety))
+    head.send(Server.decisions.retire(seen_by(head, moray)))
+    wait(15s)
+    expect tab.texts(css("h2, h3")) == ["Safety signals", "Reef shark"]
+    expect tab.is_visible("This sheet leaves out 1 creature whose signal has been retired.")
+  })
+}
+
+test "briefings are listed latest first, and one that has passed says so" with test_tabs {
+  play(() => {
+    gus = new_guide("gus")
+    tab = gus.open_tab("/briefings")
+    expect tab.is_visible("There are no briefings yet.")
+    _ = brief(gus, dive_at("Today", date: "2027-03-01"))
+    _ = brief(gus, dive_at("Yesterday", date: "2027-02-28"))
+    _ = brief(gus, dive_at("Tonight", light: :night, date: "2027-03-01"))
+    wait(15s)
+    expect tab.texts(css(".row-link")) == ["Tonight", "Today", "Yesterday"]
+    tab.click("Today")
+    expect tab.count(css(".alert")) == 0
+    tab.back()
+    tab.click("Yesterday")
+    expect tab.has_text(css(".alert"), "This dive has passed.")
+    tab.click("Delete")
+    tab.click("Delete it")
+    expect tab.texts(css(".row-link")) == ["Tonight", "Today"]
   })
 }

@@ -5,11 +5,13 @@ import site
 import ./layout { Doorway }
 import ./account_screen
 import ./book_screen
+import ./briefings_screen
 import ./editor_screens
 import ./look_alikes_screen
 import ./people_screen
 import ./reset_screens
 import ./review_screen
+import ./sheet_screen
 import ./signal_screen
 import ./sign_in { SignInForm }
 

@@ -39,6 +39,9 @@ pub view Shell(children: view()) in Layout {
         <a href="/look-alikes" aria-current={current_in("look-alikes")}>
           <Icon name={icons.flashlight}/>"Look-alikes"
         </a>
+        <a href="/briefings" aria-current={current_in("briefings")}>
+          <Icon name={icons.clipboard_list}/>"Briefings"
+        </a>
         if @me.is_guide {
           <a href="/review" aria-current={current_in("review")}>
             <Icon name={icons.stamp}/>"Review" <WaitingCount/>

@@ -42,3 +42,22 @@ view PairSide(card: Card, likeness: Likeness, light: Light) {
     }
   </div>
 }
+
+// The same in words alone, for a sheet that already has the drawings.
+pub view PairNotes(pairs: [Pair]) {
+  <ul class="pair-notes">
+    for i, pair in pairs key i {
+      (first, second) = (pair.first.version, pair.second.version)
+      <li class.identical={pair.likeness == :same}>
+        <b>"{first.name} / {second.name}"</b>
+        <small>
+          if pair.likeness is :one_apart(feature) {
+            "{feature.label}: {label_of(feature, first.gesture).lower_ascii()} / {label_of(feature, second.gesture).lower_ascii()}"
+          } else {
+            "These are identical on this dive."
+          }
+        </small>
+      </li>
+    }
+  </ul>
+}

@@ -5,6 +5,11 @@ import /share/likeness { Light }
 import /share/signal { Card, Kind, Standing }
 import ./drawing/diver { describe, Diver }
 
+pub table dive_label(light: Light) -> Literal {
+  :day   => "Day dive"
+  :night => "Night dive"
+}
+
 pub view LightSwitch(edit light: Light) {
   <div class="segmented" role="group" aria-label="Light">
     <button type="button" aria-pressed={@light == :day} on.click={@light = :day}>

@@ -1,0 +1,86 @@
+// A briefing's sheet, to show on deck or to print.
+import calls
+import icons { Icon }
+import locale
+import router
+import widgets/dialog
+import /share/likeness { Light, Pair }
+import /share/sheet { Sheet }
+import /src/book
+import /src/briefings { ShownBriefing }
+import ./layout { Shell }
+import ./pairs { PairNotes }
+import ./parts { dive_label, SignalGrid }
+
+view SheetScreen(id: Text) at "/briefings/{id}" in Shell {
+  live briefing = await Server.briefings.one(id)
+  live in_use = await Server.book.in_use()
+  live planned = @briefing.dive
+  live built = Sheet(@planned, @in_use)
+  var today = locale.local_date(Clock.now())
+
+  <title>"{@planned.site} briefing"</title>
+  <header>
+    <hgroup>
+      <h1>{@planned.site}</h1>
+      <p>"{dive_label(@planned.light)} · {locale.date(@planned.date)} · with {@briefing.author}"</p>
+    </hgroup>
+    <Buttons briefing={@briefing}/>
+  </header>
+  if @today is some(today) and @planned.date < today {
+    <p class="alert">"This dive has passed. The sheet shows the signals that are in use today."</p>
+  }
+  if @built.retired_count > 0 {
+    <p class="alert warning">
+      "This sheet leaves out {@built.retired_count.with_noun("creature whose signal has", "creatures whose signals have")} been retired."
+    </p>
+  }
+  if not @planned.notes.is_blank() { <p class="dive-notes">{@planned.notes}</p> }
+  if @planned.light == :night {
+    <p class="muted">
+      "One hand holds your torch. Signal with the other, and shine the light on it."
+    </p>
+  }
+  <Signals built={@built} light={@planned.light}/>
+}
+
+view Signals(built: Sheet, light: Light) {
+  if not built.creatures.is_empty() {
+    <section class="sheet-creatures">
+      <h2>"Look out for"</h2><SignalGrid cards={built.creatures} light={light}/>
+    </section>
+  }
+  if not built.look_alikes.is_empty() {
+    <section><h2>"Don't mix these up"</h2><PairNotes pairs={built.look_alikes}/></section>
+  }
+  if not built.safety.is_empty() {
+    <section class="sheet-safety">
+      <h2>"Safety signals"</h2><SignalGrid cards={built.safety} light={light}/>
+    </section>
+  }
+}
+
+view Buttons(briefing: ShownBriefing) {
+  live decision = calls.deciding_on(briefing)
+
+  <div class="row screen-only">
+    if briefing.may_change {
+      <button
+        class="ghost"
+        on.click={
+          if await dialog.confirm(
+            "Delete this briefing?",
+            accept: "Delete it",
+            is_destructive: true,
+          ) {
+            await Server.briefings.delete(@decision.seen)
+            router.push("/briefings")
+          }
+        }
+      >
+        "Delete"
+      </button>
+    }
+    <button class="primary" on.click={Window.print()}><Icon name={icons.printer}/>"Print"</button>
+  </div>
+}

@@ -1,0 +1,21 @@
+.dive-notes { font-size: 1.1rem; white-space: pre-line; overflow-wrap: anywhere }
+.pair-notes { display: grid; grid-template-columns: repeat(auto-fill, minmax(min(20rem, 100%), 1fr)); gap: .7rem 1.25rem; padding: 0; list-style: none }
+.pair-notes li { margin: 0; padding-inline-start: .7rem; border-inline-start: 3px solid #f0a81d; break-inside: avoid }
+.pair-notes li.identical { border-color: var(--destructive); color: var(--destructive) }
+.pair-notes small { display: block }
+
+/* A typical sheet fits on one side of paper. */
+@media print {
+  .screen-only { display: none }
+  main.flow { gap: .5rem }
+  main.flow > section { margin-top: .3rem; padding-top: .4rem }
+  .signal-grid { grid-template-columns: repeat(6, 1fr); gap: .5rem }
+  .signal-card h3 { margin-top: .25rem; font-size: .8rem }
+  .signal-card p, .pair-notes { font-size: .68rem }
+  .pair-notes { grid-template-columns: repeat(3, 1fr); gap: .4rem }
+  .pair-notes small { font-size: inherit }
+  .sheet-safety { break-inside: avoid }
+  .sheet-safety .signal-grid { grid-template-columns: repeat(3, 1fr) }
+  .sheet-safety .signal-card { display: grid; grid-template: auto auto 1fr / 4.5rem 1fr; column-gap: .5rem }
+  .sheet-safety .diver { grid-row: span 3 }
+}
