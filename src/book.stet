@@ -7,9 +7,11 @@ import ./entries { Entry, ShownEvent }
 import ./state { as_guide, is_guide, State }
 
 // The safety signals come first, and each kind is in the order of its names.
-export query in_use(_: User, db: State) -> List<Card> {
+pub fn in_order(db: State) -> List<Card> {
   db.cards_in_use().sorted_by(card => (Int(card.kind), unicode.name_key(card.version.name)))
 }
+
+export query in_use(_: User, db: State) -> List<Card> { in_order(db) }
 
 // `card` is the version in use, if there is one. A diver gets nothing else.
 pub data SignalPage { card: Card, entry: Entry? = none, history: List<ShownEvent> = [] }

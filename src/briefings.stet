@@ -3,7 +3,9 @@
 import calls { Edit, Seen }
 import server/backend { Tx, User }
 import ../share/dive { Dive }
+import ../share/signal { Card }
 import ./account
+import ./book
 import ./state { as_guide, Briefing, State }
 
 pub data ShownBriefing { key id: Text, dive: Dive, author: Text, may_change: Bool }
@@ -23,6 +25,12 @@ export query list(user: User, db: State) -> List<ShownBriefing> {
 
 export query one(user: User, db: State, id: Text) -> ShownBriefing {
   shown(db, user, id, db.briefing(id))
+}
+
+// The editors ask for this, so that a diver is turned away before they've filled in a form.
+export query signals_to_choose_from(user: User, db: State) -> List<Card> {
+  _ = as_guide(user)
+  book.in_order(db)
 }
 
 // Returns the new briefing's id.

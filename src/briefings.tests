@@ -1,11 +1,11 @@
-import test_tabs { css }
+import test_tabs { BrowserTab, css }
 import time
 import server/scenarios { TestClient, wait }
 import ../share/gesture { Gesture }
 import ../share/likeness { Light }
 import ./boat {
-  approve_as, fin, fist_on_chest, head_guide, jaws, new_diver, new_guide, propose, propose_edit,
-  put_in_use, seen_by,
+  approve_as, fin, fist_on_chest, head_guide, head_of_full_book, jaws, new_diver, new_guide,
+  propose, propose_edit, put_in_use, seen_by,
 }
 import ./decisions
 import ./main { play }
@@ -140,5 +140,57 @@ test "briefings are listed latest first, and one that has passed says so" with t
     tab.click("Delete")
     tab.click("Delete it")
     expect tab.texts(css(".row-link")) == ["Tonight", "Today"]
+  })
+}
+
+fn pick(tab: BrowserTab, creature: Str) {
+  tab.type("Creatures to look for", creature)
+  tab.click(css("[role=option]", text: creature))
+}
+
+test "a guide writes a night briefing, and then reorders it" with test_tabs {
+  play(() => {
+    _ = head_of_full_book()
+    expect new_diver("dina")
+      .open_tab("/briefings/new")
+      .is_visible("That's only for the boat's guides.")
+    tab = new_guide("gus").open_tab("/briefings")
+    tab.click("New briefing")
+    tab.type("Dive site", "Abu Dabbab")
+    for creature in ["Octopus", "Giant moray", "Crocodilefish"] { pick(tab, creature) }
+    expect tab.count(css(".identical")) == 0
+    tab.type("Light", "Night dive")
+    expect tab.texts(css(".identical b")) == ["Giant moray / Crocodilefish"]
+    tab.click("Save the sheet")
+    expect tab.texts(css(".sheet-creatures h3")) == ["Octopus", "Giant moray", "Crocodilefish"]
+    expect tab.count(css(".sheet-safety h3")) == 10
+
+    tab.click("Edit")
+    for key in ["space", "arrowright", "space"] { tab.press_in("Move Octopus", key) }
+    tab.click("Remove: Crocodilefish")
+    tab.click("Save the sheet")
+    expect tab.texts(css(".sheet-creatures h3")) == ["Giant moray", "Octopus"]
+  })
+}
+
+test "a guide is told if a creature is retired while they write, or if they choose too many"
+    with test_tabs {
+  play(() => {
+    head = head_guide()
+    ids = List.filled_by(31, i => put_in_use(head, "Fish {i + 10}", fin))
+    tab = head.open_tab("/briefings/new")
+    tab.type("Dive site", "Daedalus")
+    for i in 0..31 { pick(tab, "Fish {i + 10}") }
+    tab.click("Save the sheet")
+    expect tab.has_text(css("form"), "Choose no more than 30 creatures.")
+
+    tab.click("Remove: Fish 40")
+    head.send(Server.decisions.retire(seen_by(head, ids[0])))
+    wait(15s)
+    tab.click("Save the sheet")
+    expect tab.has_text(css("form"), "no longer a creature signal in use")
+    tab.click("Remove: Retired signal")
+    tab.click("Save the sheet")
+    expect tab.count(css(".sheet-creatures h3")) == 29
   })
 }

@@ -5,6 +5,7 @@ import site
 import ./layout { Doorway }
 import ./account_screen
 import ./book_screen
+import ./briefing_editor_screens
 import ./briefings_screen
 import ./editor_screens
 import ./look_alikes_screen

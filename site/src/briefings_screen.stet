@@ -2,6 +2,7 @@
 import fields
 import time
 import extra/data_table
+import /src/account
 import /src/briefings
 import ./layout { Shell }
 import ./parts { dive_label }
@@ -11,6 +12,7 @@ pub data Row { id: Text, site: Text, date: time.Date, light: Text, author: Text 
 pub Row is fields.Fields
 
 view BriefingsScreen() at "/briefings" in Shell {
+  live me = await Server.account.me()
   live saved = await Server.briefings.list()
   live rows = @saved.map(it => Row {
     id: it.id,
@@ -31,6 +33,9 @@ view BriefingsScreen() at "/briefings" in Shell {
   <title>"Briefings"</title>
   <header>
     <hgroup><h1>"Briefings"</h1><p>"The signals to learn before each dive."</p></hgroup>
+    if @me.is_guide {
+      <a class="button primary" href="/briefings/new">"New briefing"</a>
+    }
   </header>
   <data_table.DataTable table={@table} label="Briefings" empty="There are no briefings yet.">
     view cell(row, field) {

@@ -16,7 +16,7 @@ view SheetScreen(id: Text) at "/briefings/{id}" in Shell {
   live briefing = await Server.briefings.one(id)
   live in_use = await Server.book.in_use()
   live planned = @briefing.dive
-  live built = Sheet(@planned, @in_use)
+  live built = Sheet(@planned.creatures, @planned.light, @in_use)
   var today = locale.local_date(Clock.now())
 
   <title>"{@planned.site} briefing"</title>
@@ -65,6 +65,7 @@ view Buttons(briefing: ShownBriefing) {
 
   <div class="row screen-only">
     if briefing.may_change {
+      <a class="button ghost" href="/briefings/{briefing.id}/edit">"Edit"</a>
       <button
         class="ghost"
         on.click={

@@ -4,6 +4,17 @@
 .pair-notes li.identical { border-color: var(--destructive); color: var(--destructive) }
 .pair-notes small { display: block }
 
+form.briefing-editor { display: grid; grid-template-columns: 1fr 2fr; gap: 1.5rem 2.5rem; align-items: start; max-width: none }
+.briefing-editor > footer { grid-column: 1 / -1; justify-content: start }
+.briefing-editor > .creatures { --gap: .45rem }
+.briefing-editor h2 { margin-top: 1rem }
+.lineup { display: grid; grid-template-columns: repeat(auto-fill, minmax(6.5rem, 1fr)); gap: .6rem }
+.lineup > li { position: relative; display: block }
+.lineup > li > button { position: absolute; top: .2rem; left: .2rem; background: var(--background) }
+@media (max-width: 48rem) {
+  form.briefing-editor { grid-template-columns: minmax(0, 1fr) }
+}
+
 /* A typical sheet fits on one side of paper. */
 @media print {
   .screen-only { display: none }

@@ -1,0 +1,57 @@
+// Choosing a briefing's creatures, and putting them in order.
+import text_search
+import extra/sortable { Sortable }
+import widgets/combobox { MultiSelect, Option }
+import /share/likeness { Light }
+import /share/signal { Card }
+import ./drawing/diver { Diver }
+
+pub view CreaturePicker(ids: List<Text>, in_use: [Card], light: Light, on.change: List<Text>) {
+  var search = ""
+  live offered = in_use.filter(
+    card => card.kind == :creature and text_search.contains(card.version.name, @search)
+  )
+  live chosen = ids.map(id => option_for(id, in_use))
+
+  fn move(moved: sortable.Move<Text>) {
+    var reordered = copy ids
+    moved.apply(edit reordered, id => copy id)
+    on.change(reordered)
+  }
+
+  <label for="creatures">"Creatures to look for"</label>
+  <MultiSelect
+    id="creatures"
+    chosen={@chosen}
+    options={@offered.map(card => option_for(card.id, in_use))}
+    no_options="No other creature in the book has that name."
+    on.search={@search = value}
+    on.change={on.change(value.map(option => option.value))}
+  />
+  if ids.size > 1 {
+    <small class="muted">"Drag them into the order that you'll brief them in."</small>
+  }
+  <Sortable
+    class="lineup"
+    items={@chosen}
+    id={option => option.value}
+    name={option => option.label}
+    label="Order of the creatures"
+    flow={:across}
+    on.move={move(value)}
+  >
+    view row(option) {
+      if in_use.first_where(card => card.id == option.value) is some(card) {
+        <Diver gesture={card.version.gesture} light={light}/>
+      }
+      <small>{option.label}</small>
+    }
+  </Sortable>
+}
+
+fn option_for(id: Str, in_use: [Card]) -> Option {
+  Option {
+    value: id,
+    label: in_use.first_where(card => card.id == id)?.version.name else "Retired signal",
+  }
+}
