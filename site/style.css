@@ -10,6 +10,13 @@
 
 :root { --radius: .7rem; --font-heading: Charter, "Bitstream Charter", Georgia, serif }
 
+.short-form { max-width: 28rem }
+
+.welcome { display: grid; grid-template-columns: repeat(auto-fit, minmax(min(20rem, 100%), 1fr)); gap: 2rem 4rem; align-items: center; max-width: 62rem; min-height: 100dvh; margin-inline: auto; padding: 1.5rem }
+@media (max-width: 48rem) {
+  .welcome .day-and-night { grid-template-columns: repeat(4, 1fr); gap: .4rem }
+}
+
 .sign-in { width: 100%; max-width: 24rem; margin-inline: auto }
 .signed-out { visibility: hidden }
 .sign-in-again { width: 26rem; border: 0; background: none; box-shadow: none }

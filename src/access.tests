@@ -49,7 +49,7 @@ test "a diver can't tell what has been proposed" with scenarios {
 }
 
 // List what a lower role may use after `except`, so that a route that's added later is refused too.
-const only_for_admins = """
+const only_for_head_guides = """
   /_calls/people/* except /_calls/people/list /_calls/people/invite /_calls/people/withdraw
   /_calls/people/set_disabled
   """
@@ -59,19 +59,20 @@ const only_for_admins = """
 fn set_up_users(name: Str) -> Customer {
   (user, signed_out, admin) = (joined(name), joined("old-{name}"), signed_in("admin"))
   expect signed_out.post("/_calls/sign_out", "").status() == 204
-  ((clerk, _), (leaver, leaver_id)) =
-    (invited("clerk-{name}", :guide), invited("left-{name}", :guide))
+  ((guide, _), (leaver, leaver_id)) =
+    (invited("guide-{name}", :guide), invited("left-{name}", :guide))
   Customer {
     people: [user],
-    staff: [copy admin, copy clerk],  // They may see every user's data.
+    staff: [copy admin, copy guide],  // They may see every user's data.
     staff_only: [
       "/_calls/people/*", "/_calls/proposals/*", "/_calls/decisions/*", "/_calls/briefings/add",
       "/_calls/briefings/change", "/_calls/briefings/delete",
+      "/_calls/briefings/signals_to_choose_from",
     ],
     refused: [
       (signed_out, "/_calls/account/me"),
-      (copy clerk, "/_calls/decisions/*"),
-      (clerk, only_for_admins),
+      (copy guide, "/_calls/decisions/*"),
+      (guide, only_for_head_guides),
     ],
     leavers: [(leaver, admin.new_call(Server.people.set_disabled(leaver_id, true)))],
   }

@@ -17,7 +17,7 @@ test "the book opens once a visitor has joined, and a sign-out closes every tab"
     join_by_form(tab, "dina")
     expect tab.is_visible("No signals have been approved yet.")
     open_tab("/").click("Sign out")
-    expect tab.is_visible("Sign in") and not tab.is_visible("The book")
+    expect tab.is_visible("Sign in") and not tab.is_visible("No signals have been approved yet.")
   })
 }
 

@@ -149,6 +149,7 @@ fn pick(tab: BrowserTab, creature: Str) {
 }
 
 test "a guide writes a night briefing, and then reorders it" with test_tabs {
+  set_time_limit(120s)  // Reordering needs a layout, so this one runs in Chromium.
   play(() => {
     _ = head_of_full_book()
     expect new_diver("dina")
@@ -175,6 +176,7 @@ test "a guide writes a night briefing, and then reorders it" with test_tabs {
 
 test "a guide is told if a creature is retired while they write, or if they choose too many"
     with test_tabs {
+  set_time_limit(120s)
   play(() => {
     head = head_guide()
     ids = List.filled_by(31, i => put_in_use(head, "Fish {i + 10}", fin))

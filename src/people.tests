@@ -19,8 +19,7 @@ fn id_of(staff: TestClient, name: Str) -> Text {
   copy (everyone.first_where(it => it.email == "{name}@example.com") else panic("not listed")).id
 }
 
-test "an admin invites someone as staff, demotes them, and disables them"
-    with scenarios, test_tabs {
+test "the head guide invites a guide, demotes them, and disables them" with scenarios, test_tabs {
   play(() => {
     (office, since) = (signed_in("admin").open_tab("/account"), checkpoint())
     office.click("People")
@@ -32,14 +31,16 @@ test "an admin invites someone as staff, demotes them, and disables them"
 
     ann = signed_in("ann")
     expect ann.send(Server.people.list()).size == 2
-    office.click("Make ann@example.com diver")
+    office.click("Manage ann@example.com")
+    office.click("Make diver")
     expect ann.send(Server.people.list()) fails e and e.kind is :forbidden
-    office.click("Disable ann@example.com")
+    office.click("Manage ann@example.com")
+    office.click("Disable")
     expect ann.send(Server.people.list()) fails e and e.kind is :signed_out
   })
 }
 
-test "staff can't give a role, or change their equals or an admin" with scenarios {
+test "a guide can't give a role, or change their equals or the head guide" with scenarios {
   play(() => {
     ((ann, _), _) = (invited("ann", :guide), invited("bo", :guide))
     inviting = Server.people.invite("cy", "cy@example.com", :guide)
@@ -50,7 +51,7 @@ test "staff can't give a role, or change their equals or an admin" with scenario
   })
 }
 
-test "an admin can disable another, even the first, but not themselves" with scenarios {
+test "a head guide can disable another, even the first, but not themselves" with scenarios {
   play(() => {
     ((ann, ann_id), first) = (invited("ann", :head_guide), signed_in("admin"))
     ann.send(Server.people.set_disabled(id_of(ann, "admin"), true))

@@ -3,12 +3,17 @@ import /src/account
 import ./layout { Field, Shell }
 
 view AccountScreen() at "/account" in Shell {
+  live me = await Server.account.me()
   var is_changed = false
 
   <title>"Your account"</title>
-  <h1>"Your account"</h1>
+  <header><hgroup><h1>"Your account"</h1><p>"{@me.name} · {@me.role.label}"</p></hgroup></header>
+  <form class="card short-form" on.submit={await Server.account.rename(form)}>
+    <Field label="Your name" name="name" value={@me.name} required autocomplete="name"/>
+    <button>"Change name"</button>
+  </form>
   <form
-    class="card"
+    class="card short-form"
     on.submit={
       @is_changed = false
       await Server.account.change_password(form)
