@@ -9,6 +9,22 @@ pub fn clash(a: Card, b: Card) -> Bool {
     and compare(a.version.gesture, b.version.gesture, :night) == :same
 }
 
+// What a proposal is compared with.
+pub data Rivals { in_use: List<Card>, waiting: List<Card> }
+
+pub fn Rivals.all(self) -> List<Card> { @in_use + @waiting }
+
+// Returns a signal that keeps `card` from going into use, if there is one. A safety signal is
+// reserved as soon as it's proposed, but a proposed creature holds nothing up.
+pub fn Rivals.obstacle(self, card: Card) -> Card? {
+  claim (result is none)
+    == (@in_use.all(other => not clash(card, other))
+      and @waiting.all(other => other.kind == :creature or not clash(card, other)))
+
+  if @in_use.first_where(other => clash(card, other)) is some(found) { return found }
+  @waiting.first_where(other => other.kind == :safety and clash(card, other))
+}
+
 // Tells a guide why a signal that clashes with `other` can't go into use.
 pub fn explain_clash(other: Card) -> Text {
   match other.kind {

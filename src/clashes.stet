@@ -44,23 +44,17 @@ fn State.has_no_clashes(self) -> Bool {
   cards.all(a => cards.all(b => not safety.clash(a, b)))
 }
 
-// A safety signal is reserved as soon as it's proposed, so that no creature can take it meanwhile.
-// This leaves out an edit that keeps the gesture in use, which is reserved already.
-pub fn State.waiting_safety_cards(self, _guide: Guide) -> List<Card> {
-  var cards = List<Card>()
+pub fn State.rivals(self, _guide: Guide) -> safety.Rivals {
+  var waiting = List<Card>()
   for row in @signals.all() {
     saved = row.value()
     version = saved.waiting() else continue
-    if saved.kind == :safety and version.gesture != saved.in_use()?.gesture {
-      cards.push(Card { id: row.key(), kind: :safety, version })
+
+    // An edit that keeps the gesture in use would only be listed twice.
+    if version.gesture != saved.in_use()?.gesture {
+      waiting.push(Card { id: row.key(), kind: saved.kind, version })
     }
   }
 
-  cards
-}
-
-// Returns a signal that keeps `card` from going into use, if there is one.
-pub fn State.obstacle(self, guide: Guide, card: Card) -> Card? {
-  if @clash_in_use(card) is some(other) { return other }
-  @waiting_safety_cards(guide).first_where(waiting => safety.clash(card, waiting))
+  safety.Rivals { in_use: @cards_in_use(), waiting }
 }

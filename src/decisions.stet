@@ -34,6 +34,7 @@ export mutation send_back(
 ) {
   saved = db.signal_as_seen(as_head_guide(user), seen)
   proposal = saved.proposal else fail calls.invalid("Nothing is waiting for approval.")
+  if proposal.sent_back is not none { fail calls.invalid("That has already been sent back.") }
   returned = Signal { ..saved, proposal: Proposal { ..proposal, sent_back: reason } }
   db.save_signal(edit tx, seen.value.id, returned, :sent_back(reason), proposal.version)
 }
@@ -61,5 +62,7 @@ export mutation retire(user: User, edit db: State, edit tx: Tx, seen: Seen<Stamp
 }
 
 fn check_may_be_used(db: State, head: Guide, card: Card) {
-  if db.obstacle(head, card) is some(other) { fail calls.invalid(safety.explain_clash(other)) }
+  if db.rivals(head).obstacle(card) is some(other) {
+    fail calls.invalid(safety.explain_clash(other))
+  }
 }

@@ -89,7 +89,8 @@ test "a creature can't take a safety signal, whatever its second hand does" {
     stonefish = propose(head, "Stonefish", fin)
     for second_hand in SecondHand.all {
       propose_edit(head, stonefish, "Stonefish", Gesture { ..fist_on_chest, second_hand })
-      expect entry_for(head, stonefish).obstacle?.id == air
+      rivals = head.send(Server.proposals.rivals())
+      expect rivals.obstacle(entry_for(head, stonefish).latest)?.id == air
       expect approve_as(head, stonefish) fails e
         and e.message.contains("safety signal “Low on air”")
     }
@@ -288,5 +289,21 @@ test "the head guide reserves a signal, releases it and retires it" with test_ta
     ]
     tab.click("Review")
     expect tab.texts(css("h2, h3")) == ["Waiting (0)", "Retired (1)", "Shark"]
+  })
+}
+
+test "two proposals that look alike warn of each other before either is approved" with test_tabs {
+  play(() => {
+    head = head_guide()
+    _ = (propose(head, "Moray", jaws), propose(head, "Crocodilefish", jaws))
+    tab = head.open_tab("/review")
+    expect tab.texts(css(".night-check b")) == ["Crocodilefish", "Moray"]
+
+    // Proposed creatures don't hold up a safety signal, though it holds them up.
+    _ = propose(head, "Cramp", jaws, :safety)
+    wait(15s)
+    expect tab.is_disabled("Approve Moray")
+    tab.click("Approve Cramp")
+    expect versions_in_use(head) == [named("Cramp", jaws)]
   })
 }

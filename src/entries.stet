@@ -10,24 +10,21 @@ pub data Entry {
   latest: Card,  // This is the proposed version, if there is one.
   standing: Standing,
   proposal: ShownProposal?,
-  obstacle: Card?,  // What keeps the proposal from being approved.
   edit_refusal: Text?,
   may_withdraw: Bool,
   may_decide: Bool,
 }
 
 pub fn Entry.new(db: State, guide: Guide, id: Str, saved: Signal) -> Entry {
-  latest = Card { id, kind: saved.kind, version: saved.latest() }
   Entry {
     stamp: Stamp { id, revision: saved.revision },
-    latest,
+    latest: Card { id, kind: saved.kind, version: saved.latest() },
     standing: saved.standing,
     proposal: saved.proposal.map(proposal => ShownProposal {
       author: account.name_of(db, proposal.author_id),
       made_at: proposal.made_at,
       sent_back: proposal.sent_back,
     }),
-    obstacle: if saved.proposal is none { none } else { db.obstacle(guide, latest) },
     edit_refusal: guide.refusal(saved, :propose).map(reason => Text(reason)),
     may_withdraw: saved.proposal is not none and guide.refusal(saved, :withdraw) is none,
     may_decide: guide.is_head,

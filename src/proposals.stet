@@ -2,6 +2,7 @@
 import calls { Edit, Seen }
 import unicode
 import server/backend { Tx, User }
+import ../share/safety { Rivals }
 import ../share/signal { Card, Kind, SignalName, Stamp, Version }
 import ./entries { Entry }
 import ./starter_set
@@ -36,10 +37,7 @@ export query entry(user: User, db: State, id: Text) -> Entry {
   Entry(db, guide, id, db.signal(guide, id))
 }
 
-// What a proposal is compared with: the signals in use, and the safety signals that are waiting.
-export query rivals(user: User, db: State) -> List<Card> {
-  db.cards_in_use() + db.waiting_safety_cards(as_guide(user))
-}
+export query rivals(user: User, db: State) -> Rivals { db.rivals(as_guide(user)) }
 
 // Returns the new signal's id.
 export mutation add(user: User, edit db: State, edit tx: Tx, kind: Kind, version: Version) -> Text {

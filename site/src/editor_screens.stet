@@ -3,6 +3,7 @@ import editing { Draft }
 import router
 import widgets/toasts
 import /share/gesture { Gesture }
+import /share/safety { Rivals }
 import /share/signal { Card, Kind, Version }
 import /src/book
 import /src/proposals
@@ -95,7 +96,7 @@ view EditorFields(
   edit draft: Draft<Version>,
   id: Str,
   kind: Kind,
-  rivals: [Card],
+  rivals: Rivals,
   children: view(),
   on.cancel,
 ) {

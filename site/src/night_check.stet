@@ -2,17 +2,17 @@
 import /share/alternatives
 import /share/gesture { Gesture }
 import /share/likeness { Pair }
-import /share/safety
+import /share/safety { Rivals }
 import /share/signal { Card }
 import ./drawing/diver { Diver }
 import ./pairs { verdict }
 import ./parts { SafetyBadge }
 
-pub view NightCheck(card: Card, rivals: [Card]) {
-  live found = likeness.pairs_with(card, rivals, :night)
+pub view NightCheck(card: Card, rivals: Rivals) {
+  live found = likeness.pairs_with(card, rivals.all(), :night)
 
   <div class="night-check" aria-live="polite">
-    if rivals.first_where(other => safety.clash(card, other)) is some(other) {
+    if rivals.obstacle(card) is some(other) {
       <p class="alert danger">"It can't be approved. {safety.explain_clash(other)}"</p>
     } else if @found.is_empty() {
       <p class="alert success">"Nothing else looks like it, by day or at night."</p>
@@ -22,16 +22,19 @@ pub view NightCheck(card: Card, rivals: [Card]) {
       </p>
     }
     <ul>
-      for i, pair in @found key i { <Rival pair={pair}/> }
+      for i, pair in @found key i {
+        <Rival pair={pair} is_waiting={rivals.waiting.has(pair.second)}/>
+      }
     </ul>
   </div>
 }
 
-view Rival(pair: Pair) {
+view Rival(pair: Pair, is_waiting: Bool) {
   <li>
     <Diver gesture={pair.second.version.gesture} light={:night}/>
     <div>
       <b>{pair.second.version.name}</b>
+      if is_waiting { <span class="muted">" (proposed)"</span> }
       <small>
         {verdict(pair.likeness)} if pair.is_clearer_by_day() { " at night" }
       </small>
@@ -42,9 +45,9 @@ view Rival(pair: Pair) {
 
 const most_suggestions = 6
 
-pub view Suggestions(card: Card, rivals: [Card], on.pick: Gesture) {
-  live is_clear = likeness.pairs_with(card, rivals, :night).is_empty()
-  live found = alternatives.clear_of(card, rivals)
+pub view Suggestions(card: Card, rivals: Rivals, on.pick: Gesture) {
+  live is_clear = likeness.pairs_with(card, rivals.all(), :night).is_empty()
+  live found = alternatives.clear_of(card, rivals.all())
 
   if @is_clear or @found.is_empty() { return }
   <div class="suggestions">

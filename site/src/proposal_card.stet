@@ -4,6 +4,7 @@ import locale
 import widgets/dialog
 import widgets/toasts
 import /share/likeness { Feature }
+import /share/safety { Rivals }
 import /share/signal { Card, Version }
 import /src/decisions
 import /src/entries { Entry }
@@ -13,7 +14,7 @@ import ./night_check { NightCheck }
 import ./pairs { label_of }
 import ./parts { DayAndNight, SafetyBadge }
 
-pub view ProposalCard(entry: Entry, rivals: [Card], on.withdrawn) {
+pub view ProposalCard(entry: Entry, rivals: Rivals, on.withdrawn) {
   live version = entry.latest.version
 
   proposal = entry.proposal else return
@@ -30,8 +31,14 @@ pub view ProposalCard(entry: Entry, rivals: [Card], on.withdrawn) {
       </div>
       <p>{describe(@version.gesture, :day)} <span class="muted">" {@version.tip}"</span></p>
       if entry.standing is :in_use(in_use) { <Changes from={in_use} to={@version}/> }
+      if entry.standing is :retired(_) { <p>"This would bring a retired signal back."</p> }
       if proposal.sent_back is some(reason) { <p class="alert">"Sent back: {reason}"</p> }
-      <Buttons entry={entry} is_waiting={proposal.sent_back is none} on.withdrawn={on.withdrawn()}/>
+      <Buttons
+        entry={entry}
+        is_waiting={proposal.sent_back is none}
+        is_blocked={rivals.obstacle(entry.latest) is not none}
+        on.withdrawn={on.withdrawn()}
+      />
     </div>
     <NightCheck card={entry.latest} rivals={rivals}/>
   </article>
@@ -53,11 +60,15 @@ view Changes(from: Version, to: Version) {
 
 view Change(label: Str, was: Str, now: Str) {
   if was != now {
-    <li>"{label}: " <del>{was}</del> " → " <ins>{now}</ins></li>
+    <li>"{label}: " <del>{or_nothing(was)}</del> " → " <ins>{or_nothing(now)}</ins></li>
   }
 }
 
-view Buttons(entry: Entry, is_waiting: Bool, on.withdrawn) {
+fn or_nothing(text: Str) -> Text {
+  if text.is_blank() { "(none)" } else { text }
+}
+
+view Buttons(entry: Entry, is_waiting: Bool, is_blocked: Bool, on.withdrawn) {
   live decision = calls.deciding_on(entry.stamp)
   live name = entry.latest.version.name
   var is_sending_back = false
@@ -67,7 +78,7 @@ view Buttons(entry: Entry, is_waiting: Bool, on.withdrawn) {
       <button
         class="primary"
         aria-label="Approve {@name}"
-        disabled={entry.obstacle is not none}
+        disabled={is_blocked}
         on.click={
           await Server.decisions.approve(@decision.seen)
           toasts.show("Approved, and now in use", kind: :success)

@@ -14,7 +14,8 @@ view ReviewScreen() at "/review" in Shell {
   live retired = await Server.proposals.retired()
   live waiting = @entries.filter(entry => entry.proposal?.sent_back is none)
   live sent_back = @entries.filter(entry => entry.proposal?.sent_back is not none)
-  live approvable = @waiting.filter(entry => entry.may_decide and entry.obstacle is none)
+  live approvable =
+    @waiting.filter(entry => entry.may_decide and @rivals.obstacle(entry.latest) is none)
 
   <title>"Review"</title>
   <header>
