@@ -1,5 +1,6 @@
 // Every briefing, with the latest dive first.
 import fields
+import locale
 import time
 import extra/data_table
 import /src/account
@@ -41,6 +42,7 @@ view BriefingsScreen() at "/briefings" in Shell {
     view cell(row, field) {
       match field {
         "site" => <a class="row-link" href="/briefings/{row.id}">{row.site}</a>
+        "date" => "{locale.date(row.date)}"
         else => "{@table.cell_text(row, field)}"
       }
     }

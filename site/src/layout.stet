@@ -32,7 +32,7 @@ pub view Shell(children: view()) in Layout {
   task live { await Server.follow_changes() }
 
   <div class="shell">
-    <header>
+    <header class="dark">
       <a class="brand" href="/"><Icon name={icons.hand}/>"Dive Signal Book"</a>
       <nav>
         <a href="/" aria-current={current_in("")}><Icon name={icons.book_open}/>"Book"</a>

@@ -12,7 +12,13 @@
   stroke-linecap: round;
   stroke-linejoin: round;
 }
-.diver { width: 100%; aspect-ratio: 1; background: var(--water); border-radius: var(--radius); print-color-adjust: exact }
+.diver {
+  width: 100%;
+  aspect-ratio: 1;
+  background: var(--water);
+  border-radius: var(--radius);
+  print-color-adjust: exact;
+}
 
 /* On paper a night drawing keeps its torch, and saves the ink of the dark water. */
 @media screen {
@@ -50,9 +56,15 @@
 
 /* A hand acts out its movement while the pointer is over its drawing. */
 @media (prefers-reduced-motion: no-preference) {
-  :is(.diver, .signal-card):hover .first-hand > g { animation: sway .55s ease-in-out infinite alternate }
-  :is(.diver, .signal-card):hover .first-hand > :is(.moves-up, .moves-down) { animation: sway 1s ease-out infinite }
-  :is(.diver, .signal-card):hover .first-hand > .moves-circle { animation: orbit 1.1s linear infinite }
+  :is(.diver, .signal-card):hover .first-hand > g {
+    animation: sway .55s ease-in-out infinite alternate;
+  }
+  :is(.diver, .signal-card):hover .first-hand > :is(.moves-up, .moves-down) {
+    animation: sway 1s ease-out infinite;
+  }
+  :is(.diver, .signal-card):hover .first-hand > .moves-circle {
+    animation: orbit 1.1s linear infinite;
+  }
 }
 .moves-up { --from: translateY(10px); --to: translateY(-16px) }
 .moves-down { --from: translateY(-12px); --to: translateY(14px) }

@@ -1,20 +1,85 @@
-form.editor { display: grid; grid-template-columns: minmax(0, 1fr) 24rem; grid-template-rows: auto 1fr; gap: 1.25rem 2.5rem; align-items: start; max-width: none }
+form.editor {
+  display: grid;
+  grid-template-columns: minmax(0, 1fr) 24rem;
+  grid-template-rows: auto 1fr;
+  gap: 1.25rem 2.5rem;
+  align-items: start;
+  max-width: none;
+}
 .editor > * { grid-column: 1 }
-.editor > .preview { grid-area: 1 / 2 / span 2; position: sticky; top: 4.5rem; display: grid; gap: .9rem }
+.editor > .preview {
+  grid-area: 1 / 2 / span 2;
+  position: sticky;
+  top: 4.5rem;
+  display: grid;
+  gap: .9rem;
+}
+
+/* The form's end may be far below its button, so a refusal stays in sight. */
+.editor > .form-error {
+  position: sticky;
+  bottom: 4.5rem;
+  padding: .75rem;
+  border: 1px solid;
+  border-radius: var(--radius);
+  background: var(--background);
+}
 
 .tiles { min-width: 0; margin: 0; padding: 0; border: 0 }
-.tiles > div { display: grid; grid-template-columns: repeat(auto-fill, minmax(4.6rem, 1fr)); gap: .4rem }
-label.tile { position: relative; display: flex; flex-direction: column; align-items: center; gap: .25rem; width: auto; padding: .4rem .2rem; border: 1px solid var(--border); border-radius: var(--radius); font-size: .75rem; font-weight: 400; line-height: 1.15; text-align: center; cursor: pointer }
+.tiles > div {
+  display: grid;
+  grid-template-columns: repeat(auto-fill, minmax(4.6rem, 1fr));
+  gap: .4rem;
+}
+label.tile {
+  position: relative;
+  display: flex;
+  flex-direction: column;
+  align-items: center;
+  gap: .25rem;
+  width: auto;
+  padding: .4rem .2rem;
+  border: 1px solid var(--border);
+  border-radius: var(--radius);
+  font-size: .75rem;
+  font-weight: 400;
+  line-height: 1.15;
+  text-align: center;
+  cursor: pointer;
+}
 label.tile:hover { border-color: var(--primary) }
-label.tile:has(:checked) { border-color: var(--primary); box-shadow: 0 0 0 1px var(--primary); background: color-mix(in oklab, var(--primary) 14%, transparent) }
+label.tile:has(:checked) {
+  border-color: var(--primary);
+  box-shadow: 0 0 0 1px var(--primary);
+  background: color-mix(in oklab, var(--primary) 14%, transparent);
+}
 label.tile:has(:focus-visible) { outline: 2px solid var(--ring); outline-offset: 2px }
-.tile input { position: absolute; inset: 0; width: 100%; height: 100%; margin: 0; opacity: 0; cursor: inherit }
-.pictogram { width: 3.2rem; height: 3rem; --suit: light-dark(#1d4460, #4a7a9c); --motion: light-dark(#cf3a12, #ffc24b) }
+.tile input {
+  position: absolute;
+  inset: 0;
+  width: 100%;
+  height: 100%;
+  margin: 0;
+  opacity: 0;
+  cursor: inherit;
+}
+.pictogram {
+  width: 3.2rem;
+  height: 3rem;
+  --suit: light-dark(#1d4460, #4a7a9c);
+  --motion: light-dark(#cf3a12, #ffc24b);
+}
 .pictogram .spot { fill: #ff9f1c; fill-opacity: 1 }
 
 .night-check > * { margin: 0 }
 .night-check ul { max-height: 15rem; overflow-y: auto; padding: 0; list-style: none }
-.night-check li { display: grid; grid-template-columns: 3.25rem 1fr auto; gap: .75rem; align-items: center; margin: .5rem 0 0 }
+.night-check li {
+  display: grid;
+  grid-template-columns: 3.25rem 1fr auto;
+  gap: .75rem;
+  align-items: center;
+  margin: .5rem 0 0;
+}
 .night-check small { display: block; color: var(--muted-foreground) }
 .suggestions { display: flex; flex-wrap: wrap; gap: .35rem }
 .suggestions p { width: 100%; margin: 0; font-size: .85rem }
@@ -24,5 +89,14 @@ label.tile:has(:focus-visible) { outline: 2px solid var(--ring); outline-offset:
   form.editor { display: flex; flex-direction: column; align-items: stretch }
   .editor > .preview { display: contents }
   .editor > .naming { order: -2 }
-  .preview > .day-and-night { order: -1; position: sticky; top: 0; z-index: 1; grid-template-columns: 8rem 8rem; justify-content: center; padding-block: .5rem; background: var(--background) }
+  .preview > .day-and-night {
+    order: -1;
+    position: sticky;
+    top: 3.25rem;
+    z-index: 1;
+    grid-template-columns: 8rem 8rem;
+    justify-content: center;
+    padding-block: .5rem;
+    background: var(--background);
+  }
 }

@@ -1,23 +1,40 @@
 .dive-notes { font-size: 1.1rem; white-space: pre-line; overflow-wrap: anywhere }
-.pair-notes { display: grid; grid-template-columns: repeat(auto-fill, minmax(min(20rem, 100%), 1fr)); gap: .7rem 1.25rem; padding: 0; list-style: none }
-.pair-notes li { margin: 0; padding-inline-start: .7rem; border-inline-start: 3px solid #f0a81d; break-inside: avoid }
+.pair-notes {
+  display: grid;
+  grid-template-columns: repeat(auto-fill, minmax(min(20rem, 100%), 1fr));
+  gap: .7rem 1.25rem;
+  padding: 0;
+  list-style: none;
+}
+.pair-notes li {
+  margin: 0;
+  padding-inline-start: .7rem;
+  border-inline-start: 3px solid #f0a81d;
+  break-inside: avoid;
+}
 .pair-notes li.identical { border-color: var(--destructive); color: var(--destructive) }
 .pair-notes small { display: block }
 
-form.briefing-editor { display: grid; grid-template-columns: 1fr 2fr; gap: 1.5rem 2.5rem; align-items: start; max-width: none }
+form.briefing-editor {
+  display: grid;
+  grid-template-columns: 1fr 2fr;
+  gap: 1.5rem 2.5rem;
+  align-items: start;
+  max-width: none;
+}
 .briefing-editor > footer { grid-column: 1 / -1; justify-content: start }
 .briefing-editor > .creatures { --gap: .45rem }
 .briefing-editor h2 { margin-top: 1rem }
 .lineup { display: grid; grid-template-columns: repeat(auto-fill, minmax(6.5rem, 1fr)); gap: .6rem }
-.lineup > li { position: relative; display: block }
-.lineup > li > button { position: absolute; top: .2rem; left: .2rem; background: var(--background) }
+.lineup > li { position: relative; display: block; padding: .3rem }
+.lineup > li > button { position: absolute; top: .2rem; left: .2rem; color: #7fa6bd }
 @media (max-width: 48rem) {
   form.briefing-editor { grid-template-columns: minmax(0, 1fr) }
 }
 
 /* A typical sheet fits on one side of paper. */
 @media print {
-  .screen-only { display: none }
+  .screen-only, .shell > header { display: none }
   main.flow { gap: .5rem }
   main.flow > section { margin-top: .3rem; padding-top: .4rem }
   .signal-grid { grid-template-columns: repeat(6, 1fr); gap: .5rem }
@@ -27,6 +44,10 @@ form.briefing-editor { display: grid; grid-template-columns: 1fr 2fr; gap: 1.5re
   .pair-notes small { font-size: inherit }
   .sheet-safety { break-inside: avoid }
   .sheet-safety .signal-grid { grid-template-columns: repeat(3, 1fr) }
-  .sheet-safety .signal-card { display: grid; grid-template: auto auto 1fr / 4.5rem 1fr; column-gap: .5rem }
+  .sheet-safety .signal-card {
+    display: grid;
+    grid-template: auto auto 1fr / 4.5rem 1fr;
+    column-gap: .5rem;
+  }
   .sheet-safety .diver { grid-row: span 3 }
 }
