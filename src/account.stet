@@ -1,5 +1,5 @@
 // Joining, signing in, and a user's own account.
-import calls
+import calls { Edit }
 import server/backend { Password, Session, User }
 import ../share/joining { anyone_may_join }
 import ./account_mail
@@ -10,7 +10,7 @@ pub type UserName = state.UserName
 
 pub fn name_of(db: State, user_id: Str) -> Text { db.names.get(user_id) else "" }
 
-pub data Profile { name: Text, role: Role, is_guide: Bool, is_head_guide: Bool }
+pub data Profile { name: UserName, role: Role, is_guide: Bool, is_head_guide: Bool }
 
 export query me(user: User, db: State) -> Profile {
   Profile {
@@ -21,7 +21,11 @@ export query me(user: User, db: State) -> Profile {
   }
 }
 
-export mutation rename(user: User, edit db: State, name: UserName) { db.names.put(user.id, name) }
+export mutation rename(user: User, edit db: State, typed: Edit<UserName>) -> UserName {
+  name = typed.over(db.names.get(user.id) else panic("every account has a name"))
+  db.names.put(user.id, name)
+  name
+}
 
 // The page calls this twice: the first call mails a code, and the second brings it. Without that, a
 // stranger could take someone's address, and be given their records by staff who go by it. The

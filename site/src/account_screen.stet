@@ -1,15 +1,22 @@
 // A user's own account.
+import editing { Draft }
 import /src/account
 import ./layout { Field, Shell }
 
 view AccountScreen() at "/account" in Shell {
   live me = await Server.account.me()
+  var draft = Draft.of(@me.name)
   var is_changed = false
 
   <title>"Your account"</title>
   <header><hgroup><h1>"Your account"</h1><p>"{@me.name} · {@me.role.label}"</p></hgroup></header>
-  <form class="card short-form" on.submit={await Server.account.rename(form)}>
-    <Field label="Your name" name="name" value={@me.name} required autocomplete="name"/>
+  <form
+    class="card short-form"
+    edits={edit @draft}
+    key={1}
+    on.submit={await Server.account.rename(form)}
+  >
+    <Field label="Your name" value={edit @draft} required autocomplete="name"/>
     <button>"Change name"</button>
   </form>
   <form
