@@ -22,6 +22,21 @@ spec fn State.is_safe_at_night(self) -> Bool {
 
 pub proof fn an_empty_book_is_safe() { claim State {}.is_safe_at_night() }
 
+// No signal that has changed since `before` is part of a clash.
+pub spec fn State.changes_are_clear(self, before: State) -> Bool {
+  every id: Text {
+    every other_id: Text {
+      if @signals.row(id) is some(saved)
+          and saved.card_in_use(id) is some(card)
+          and @signals.row(other_id) is some(rival)
+          and rival.card_in_use(other_id) is some(other)
+          and safety.clash(card, other) {
+        before.signals.row(id) is some(earlier) and identical(earlier, saved)
+      }
+    }
+  }
+}
+
 fn State.clash_in_use(self, card: Card) -> Card? {
   claim (result is none) == every id: Text {
     if @signals.row(id) is some(saved) and saved.card_in_use(id) is some(other) {

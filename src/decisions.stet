@@ -13,7 +13,10 @@ export mutation approve(user: User, edit db: State, edit tx: Tx, seen: Seen<Stam
 // Approves all of them, or none.
 export mutation approve_all(user: User, edit db: State, edit tx: Tx, seen: Seen<List<Stamp>>) {
   head = as_head_guide(user)
+  spec start = db
   for stamp in seen.value {
+    invariant db.changes_are_clear(start)
+
     approve_waiting(edit db, edit tx, head, stamp.id, db.signal_as_seen(head, Seen.of(stamp)))
   }
 }
@@ -45,13 +48,8 @@ export mutation set_kind(user: User, edit db: State, edit tx: Tx, seen: Seen<Sta
   saved = db.signal_as_seen(head, seen)
   if saved.kind == kind { return }
   if saved.in_use() is some(version) { check_may_be_used(db, head, Card { id, kind, version }) }
-  db.save_signal(
-    edit tx,
-    id,
-    Signal { ..saved, kind },
-    :marked(kind),
-    saved.in_use() else saved.latest(),
-  )
+  shown = saved.in_use() else saved.latest()
+  db.save_signal(edit tx, id, Signal { ..saved, kind }, :marked(kind), shown)
 }
 
 export mutation retire(user: User, edit db: State, edit tx: Tx, seen: Seen<Stamp>) {
