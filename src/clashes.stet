@@ -3,7 +3,7 @@ part of state
 
 // The book's main promise. It's spelled out feature by feature, so that a slip in the code that
 // compares signals can't change it too.
-spec fn State.is_safe_at_night(self) -> Bool {
+pub spec fn State.is_safe_at_night(self) -> Bool {
   every creature_id: Text {
     every safety_id: Text {
       if @signals.row(creature_id) is some(creature)
@@ -35,6 +35,11 @@ pub spec fn State.changes_are_clear(self, before: State) -> Bool {
       }
     }
   }
+}
+
+pub proof fn clear_changes_keep_it_safe(before: State, after: State) {
+  require after.changes_are_clear(before)
+  claim if before.is_safe_at_night() { after.is_safe_at_night() }
 }
 
 fn State.clash_in_use(self, card: Card) -> Card? {

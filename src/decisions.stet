@@ -49,7 +49,9 @@ export mutation set_kind(user: User, edit db: State, edit tx: Tx, seen: Seen<Sta
   if saved.kind == kind { return }
   if saved.in_use() is some(version) { check_may_be_used(db, head, Card { id, kind, version }) }
   shown = saved.in_use() else saved.latest()
+  spec start = db
   db.save_signal(edit tx, id, Signal { ..saved, kind }, :marked(kind), shown)
+  proof state.clear_changes_keep_it_safe(start, db)
 }
 
 export mutation retire(user: User, edit db: State, edit tx: Tx, seen: Seen<Stamp>) {

@@ -63,7 +63,7 @@ pub State is saved_state.Stored {
 
     none_lost = signals.all_changes(
       before.signals,
-      (_, was, now) => now is not none or was is none or was?.standing == :never_approved,
+      (_, was, now) => was_ever_approved(now) or not was_ever_approved(was),
     )
     kept_signals = tx.keeps_rule("a signal that has been approved is never deleted", none_lost)
     proved require kept_signals
@@ -98,11 +98,9 @@ pub State is saved_state.Stored {
     proved require kept_apart
 
     // At a start, `before` is empty.
-    checks.guard_rule(
-      "the book starts with no clash",
-      before.signals.size() > 0 or after.has_no_clashes(),
-    )
-    proved require if before.is_safe_at_night() and checks.have_passed() {
+    starts_clear = before.signals.size() > 0 or after.has_no_clashes()
+    checks.guard_rule("the book starts with no clash", starts_clear)
+    proved require if before.is_safe_at_night() and starts_clear and checks.have_passed() {
       after.is_safe_at_night()
     }
   }
@@ -116,4 +114,8 @@ fn respects_authors(was: Signal?, now: Signal?, user_id: Str, by_head_guide: Boo
   is_honest = later is none or later?.author_id == user_id or (by_head_guide and is_same_work)
   was_free = was?.waiting() is none or earlier?.author_id == user_id
   earlier == later or (is_honest and (was_free or by_head_guide))
+}
+
+fn was_ever_approved(row: Signal?) -> Bool {
+  row is some(saved) and saved.standing != :never_approved
 }
