@@ -2,10 +2,12 @@ import server/access_test { Customer }
 import server/scenarios { anonymous }
 import server/two_worlds
 import ./account { joined, signed_in }
-import ./boat { editing, fin, head_guide, jaws, named, new_diver, put_in_use }
+import ./boat { editing, fin, head_guide, jaws, named, new_diver, put_in_use, seen_by }
+import ./briefings { brief, dive_at }
 import ./main { play }
 import ./people { invited }
 import ./proposals
+import ./decisions
 
 // This fails if a user can see or change what's another's, or use what's only for staff. It finds
 // each export by itself, and the list has those that are meant to be shared.
@@ -54,13 +56,18 @@ const only_for_head_guides = """
   /_calls/people/set_disabled
   """
 
-// This is called for each of two users, on one server. If the test can't make an export work, it
-// prints a line to add here, and a release waits for that.
+// This is called for each of two divers, on one server.
 fn set_up_users(name: Str) -> Customer {
   (user, signed_out, admin) = (joined(name), joined("old-{name}"), signed_in("admin"))
   expect signed_out.post("/_calls/sign_out", "").status() == 204
   ((guide, _), (leaver, leaver_id)) =
     (invited("guide-{name}", :guide), invited("left-{name}", :guide))
+
+  // The test may reserve the first diver's signals for safety, so the second needs another gesture.
+  gesture = if name == access_test.names[0] { fin } else { jaws }
+  creatures = ["Shark", "Moray"].map(creature => put_in_use(admin, "{creature} {name}", gesture))
+  _ = brief(guide, dive_at("Reef", creatures))
+  admin.send(Server.decisions.retire(seen_by(admin, creatures[0])))
   Customer {
     people: [user],
     staff: [copy admin, copy guide],  // They may see every user's data.

@@ -12,7 +12,7 @@ import ./main { play }
 
 with scenarios
 
-fn dive_at(
+pub fn dive_at(
   site: Str,
   creatures: List<Text> = [],
   light: Light = :day,
@@ -21,7 +21,7 @@ fn dive_at(
   Dive { site, date: time.Date.parse(date) else panic("not a date"), light, creatures }
 }
 
-fn brief(guide: TestClient, dive: Dive) -> Text { guide.send(Server.briefings.add(dive)) }
+pub fn brief(guide: TestClient, dive: Dive) -> Text { guide.send(Server.briefings.add(dive)) }
 
 fn deleting(reader: TestClient, id: Str) -> calls.ExportCall<()> {
   Server.briefings.delete(Seen.of(reader.send(Server.briefings.one(id))))
