@@ -38,8 +38,11 @@ Someone who isn't signed in sees nothing.
 ## Other rules that you'd notice
 - Two signals are look-alikes if they differ in one feature or in none. By day four features count, and at night three, since the second hand holds the torch.
 - No two signals share a name, whatever its capitals or spacing. That includes proposed names and retired signals.
+- A proposal is compared with the signals in use and with the other proposals that are waiting. One that matches a safety signal can be sent, but not approved.
+- "Approve all" approves every proposal that it counted, or none if one has changed.
 - A signal has one proposal at a time. Once it has been sent back, which takes a reason, any guide may rework it.
 - Withdrawing a signal that was never approved deletes it, with its history.
 - A retired signal comes back by being proposed and approved again.
 - Marking or unmarking a safety signal takes effect at once. A guide's proposal for a signal that becomes a safety signal stays, and is then the head guide's to deal with.
+- A briefing has up to 30 creatures, and may have a date in the past.
 - A briefing sheet has every safety signal, and its creatures in the order that the guide chose. It always shows the signals in use now, even for a dive that has passed, and says how many of its creatures' signals have been retired.
