@@ -148,3 +148,19 @@ test "only guides can open a signal that isn't in use" with test_tabs {
     expect new_diver("dina").open_tab(address).is_visible("That signal isn't in the book.")
   })
 }
+
+test "a signal is drawn with the hand and the mark that were picked, in both lights"
+    with test_tabs {
+  play(() => {
+    tab = head_guide().open_tab("/propose")
+    tab.type("Name", "Dolphin")
+    for choice in ["Hooked finger", "Ripples"] { tab.click(choice) }
+    fingers = tab.attribute(css("[value=hook] + svg .hand-palm + .hand-finger"), "d")
+    mark = tab.attribute(css("[value=ripple] + svg .motion"), "d")
+    tab.click("Send for approval")
+    expect tab.attribute(css(".portrait .by-day .hand-palm + .hand-finger"), "d") == fingers
+    expect tab.attribute(css(".portrait .by-night .hand-palm + .hand-finger"), "d") == fingers
+    expect tab.attribute(css(".portrait .by-day .motion"), "d") == mark
+    expect tab.attribute(css(".portrait .by-night .motion"), "d") == mark
+  })
+}
