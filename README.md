@@ -30,7 +30,7 @@ For every change that the server can make (src/rules.stet):
 
 For the functions that the screens rely on:
 - The book is built from just the versions that are in use.
-- The search for pairs finds every pair that differs in one feature or none, and no others. At night it ignores the second hand.
+- The search of a book or a sheet finds every pair that differs in one feature or none, and no others. At night it ignores the second hand.
 - A sheet has every safety signal that it's given, and no creature that wasn't chosen.
 - A suggested change leaves a signal at least two features from each one that it was compared with.
 
@@ -40,7 +40,8 @@ The proofs take the word of Stet's store and its sign-in for what those do.
 - That what's allowed succeeds, is recorded in the history, and is saved once through lost replies, races and crashes.
 - That a diver can't see proposals, and that a decision from an outdated screen is refused.
 - That a safety signal is reserved while it's still waiting, and that names are unique.
-- That the pairs are listed once each and worst first, and that a sheet has all of its creatures, in order, with their look-alikes.
+- That the pairs that were found are all listed, once each and worst first, and that one signal's own list of look-alikes is complete.
+- That a sheet has all of its creatures, in order, with their look-alikes.
 - Accounts, and everything on the screens. Whether a drawing looks like its gesture was judged by eye.
 
 ## Where things are
