@@ -58,6 +58,12 @@ pub fn look_alike(a: Card, b: Card, light: Light) -> Bool {
   compare(a.version.gesture, b.version.gesture, light) != :distinct
 }
 
+// The claims above count what's in `Feature`. This one would notice if a feature were left out.
+pub proof fn only_twins_are_called_identical(a: Gesture, b: Gesture) {
+  claim (compare(a, b, :day) == :same) == (a == b)
+  claim (compare(a, b, :night) == :same) == (Gesture { ..a, second_hand: b.second_hand } == b)
+}
+
 // Returns the positions of each pair that a diver could confuse, with the earlier one first.
 fn pair_positions(cards: [Card], light: Light) -> List<(Size, Size)> {
   claim every pair in result {
@@ -70,9 +76,16 @@ fn pair_positions(cards: [Card], light: Light) -> List<(Size, Size)> {
     }
   }
 
+  claim result.all_distinct(pair => pair)
+
   var found = List<(Size, Size)>()
   for first in 0..cards.size {
+    invariant found.all_distinct(pair => pair) and found.all(pair => pair.0 < first)
+
     for second in first + 1..cards.size {
+      invariant found.all_distinct(pair => pair)
+      invariant found.all(pair => pair.0 < first or (pair.0 == first and pair.1 < second))
+
       if look_alike(cards[first], cards[second], light) { found.push((first, second)) }
     }
   }
@@ -98,13 +111,69 @@ fn worst_first(pairs: [Pair]) -> List<Pair> {
   pairs.sorted_by(pair => (not pair.involves_safety(), pair.likeness != :same))
 }
 
+spec fn is_worst_first(pairs: [Pair]) -> Bool {
+  every i in 1..pairs.size { danger(pairs[i - 1]) >= danger(pairs[i]) }
+}
+
+spec fn danger(pair: Pair) -> Int {
+  between_creatures = pair.first.kind == :creature and pair.second.kind == :creature
+  (if between_creatures { 0 } else { 2 }) + (if pair.likeness == :same { 1 } else { 0 })
+}
+
+// The two do look alike, and the pair says rightly what tells them apart.
+spec fn Pair.is_true_in(self, light: Light) -> Bool {
+  look_alike(@first, @second, light)
+    and @likeness == compare(@first.version.gesture, @second.version.gesture, light)
+}
+
+pub spec fn has_every_look_alike(pairs: [Pair], cards: [Card], light: Light) -> Bool {
+  every i in 0..cards.size {
+    every j in i + 1..cards.size {
+      if look_alike(cards[i], cards[j], light) {
+        any pair in pairs { pair.first == cards[i] and pair.second == cards[j] }
+      }
+    }
+  }
+}
+
+pub spec fn has_only_look_alikes(pairs: [Pair], cards: [Card], light: Light) -> Bool {
+  every pair in pairs {
+    pair.is_true_in(light) and any i in 0..cards.size {
+      any j in i + 1..cards.size { pair.first == cards[i] and pair.second == cards[j] }
+    }
+  }
+}
+
 pub fn pairs_among(cards: [Card], light: Light) -> List<Pair> {
+  claim has_every_look_alike(result, cards, light)
+  claim has_only_look_alikes(result, cards, light)
+  claim is_worst_first(result)
+  claim if cards.all_distinct(card => card.id) {
+    result.all_distinct(pair => (pair.first.id, pair.second.id))
+  }
+
   worst_first(pair_positions(cards, light).map(((i, j)) => Pair(cards[i], cards[j], light)))
 }
 
 // The pairs that `card` is the first of. Another version of the same signal doesn't count, since
 // only one of them is ever in use.
 pub fn pairs_with(card: Card, others: [Card], light: Light) -> List<Pair> {
+  claim every other in others {
+    if other.id != card.id and look_alike(card, other, light) {
+      any pair in result { pair.second == other }
+    }
+  }
+
+  claim every pair in result {
+    pair.is_true_in(light)
+      and pair.first == card
+      and others.has(pair.second)
+      and pair.second.id != card.id
+  }
+
+  claim result.size == others.count(other => other.id != card.id and look_alike(card, other, light))
+  claim is_worst_first(result)
+
   alike = others.filter(other => other.id != card.id and look_alike(card, other, light))
   worst_first(alike.map(other => Pair(card, other, light)))
 }
