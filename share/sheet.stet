@@ -14,15 +14,62 @@ pub fn Sheet.new(chosen_ids: [Text], light: Light, in_use: [Card]) -> Sheet {
     if card.kind == :safety { result.safety.has(card) }
   }
 
-  claim every card in result.safety { in_use.has(card) }
-  claim every card in result.creatures { in_use.has(card) and chosen_ids.has(card.id) }
+  claim every card in result.safety { in_use.has(card) and card.kind == :safety }
+  claim result.safety.size == in_use.count(card => card.kind == :safety)
+  claim every card in result.creatures {
+    in_use.has(card) and card.kind == :creature and chosen_ids.has(card.id)
+  }
 
-  chosen =
-    chosen_ids.filter_map(id => in_use.first_where(card => card.id == id).map(card => copy card))
+  // Every chosen creature that has a signal is there, in the order that the guide chose.
+  claim result.creatures.map(card => card.id) == creature_ids(chosen_ids, in_use)
+  claim result.retired_count == chosen_ids.count(id => in_use.all(card => card.id != id))
+
+  claim likeness.has_every_look_alike(result.look_alikes, result.safety + result.creatures, light)
+  claim likeness.has_only_look_alikes(result.look_alikes, result.safety + result.creatures, light)
+
+  // No diver is briefed on a creature that could be taken for a safety signal without a warning.
+  claim every creature in result.creatures {
+    every reserved in in_use {
+      if reserved.kind == :safety and likeness.look_alike(reserved, creature, light) {
+        any pair in result.look_alikes { pair.first == reserved and pair.second == creature }
+      }
+    }
+  }
+
+  var creatures = List<Card>(), retired_count = 0
+  for at, id in chosen_ids {
+    invariant creatures.map(card => card.id) == creature_ids(chosen_ids[..at], in_use)
+    invariant retired_count == chosen_ids[..at].count(done => in_use.all(card => card.id != done))
+
+    match in_use.first_where(card => card.id == id) {
+      // One that has since been reserved for safety is shown with the safety signals.
+      some(card) => if card.kind == :creature { creatures.push(card) }
+      none => retired_count += 1
+    }
+  }
+
   safety = in_use.filter(card => card.kind == :safety)
-
-  // One that has since been reserved for safety is shown with the safety signals.
-  creatures = chosen.filter(card => card.kind == :creature)
   look_alikes = likeness.pairs_among(safety + creatures, light)
-  Sheet { safety, creatures, look_alikes, retired_count: chosen_ids.size - chosen.size }
+  proof covers_both_sections(look_alikes, safety, creatures, light)
+  Sheet { safety, creatures, look_alikes, retired_count }
+}
+
+spec fn creature_ids(ids: [Text], in_use: [Card]) -> [Text] {
+  ids.filter(id => in_use.first_where(card => card.id == id)?.kind == :creature)
+}
+
+proof fn covers_both_sections(pairs: [Pair], safety: [Card], creatures: [Card], light: Light) {
+  require likeness.has_every_look_alike(pairs, safety + creatures, light)
+  claim every i in 0..safety.size {
+    every j in 0..creatures.size {
+      if likeness.look_alike(safety[i], creatures[j], light) {
+        any pair in pairs { pair.first == safety[i] and pair.second == creatures[j] }
+      }
+    }
+  }
+
+  prove every i in 0..safety.size { identical((safety + creatures)[i], safety[i]) }
+  prove every j in 0..creatures.size {
+    identical((safety + creatures)[safety.size + j], creatures[j])
+  }
 }
