@@ -22,19 +22,24 @@ pub fn as_head_guide(user: User) -> Guide {
 
 // Everyone who is signed in may see these.
 pub fn State.cards_in_use(self) -> List<Card> {
-  claim every card in result {
-    @signals.row(card.id) is some(saved)
-      and saved.kind == card.kind
-      and saved.standing == :in_use(card.version)
-  }
-
-  claim every id: Text {
-    if @signals.row(id) is some(saved) and saved.standing is :in_use(version) {
-      result.has(Card { id, kind: saved.kind, version })
-    }
-  }
+  claim @are_just_those_in_use(result)
 
   @signals.all().to_list().filter_map(((id, saved)) => saved.card_in_use(id))
+}
+
+pub spec fn State.are_just_those_in_use(self, cards: [Card]) -> Bool {
+  has_no_others = every card in cards { @has_in_use(card) }
+  has_no_others and every id: Text {
+    if @signals.row(id) is some(saved) and saved.standing is :in_use(version) {
+      cards.has(Card { id, kind: saved.kind, version })
+    }
+  }
+}
+
+pub spec fn State.has_in_use(self, card: Card) -> Bool {
+  @signals.row(card.id) is some(saved)
+    and saved.kind == card.kind
+    and saved.standing == :in_use(card.version)
 }
 
 pub fn State.all_signals(self, _guide: Guide) -> List<(Text, Signal)> { @signals.all().to_list() }

@@ -65,6 +65,28 @@ fn State.has_no_clashes(self) -> Bool {
 }
 
 pub fn State.rivals(self, _guide: Guide) -> safety.Rivals {
+  claim @are_just_those_in_use(result.in_use)
+
+  // Every gesture that's waiting is there, under its own signal's id and kind.
+  claim every id: Text {
+    if @signals.row(id) is some(saved)
+        and saved.proposal is some(proposal)
+        and proposal.sent_back is none {
+      result.waiting.has(Card { id, kind: saved.kind, version: proposal.version })
+        or (saved.standing is :in_use(version) and version.gesture == proposal.version.gesture)
+    }
+  }
+
+  // Nothing else is, so a proposal that has been sent back holds nothing up.
+  claim every card in result.waiting {
+    @signals.row(card.id) is some(saved)
+      and saved.kind == card.kind
+      and saved.proposal is some(proposal)
+      and proposal.sent_back is none
+      and proposal.version == card.version
+      and card.version.gesture != saved.in_use()?.gesture
+  }
+
   var waiting = List<Card>()
   for row in @signals.all() {
     saved = row.value()

@@ -100,6 +100,23 @@ test "a creature can't take a safety signal, whatever its second hand does" {
   })
 }
 
+test "a waiting edit to a safety signal reserves both gestures, until it's sent back or withdrawn" {
+  play(() => {
+    head = head_guide()
+    stop = put_in_use(head, "Stop", jaws, :safety)
+    propose_edit(head, stop, "Stop", fin)
+    (moray, shark) = (propose(head, "Moray", jaws), propose(head, "Shark", fin))
+    for creature in [copy moray, copy shark] {
+      expect approve_as(head, creature) fails e and e.message.contains("safety signal “Stop”")
+    }
+
+    seen = seen_by(head, stop)
+    head.send(each(Server.decisions.send_back(seen, "No."), Server.proposals.withdraw(seen)))
+    approve_as(head, shark)
+    expect approve_as(head, moray) fails e and e.message.contains("safety signal “Stop”")
+  })
+}
+
 test "a safety signal waits until the creature that it matches is retired, which then can't return" {
   play(() => {
     head = head_guide()
