@@ -1,5 +1,6 @@
 // These tests break each rule in rules.stet on purpose. The mutations never do, so nothing else
-// would notice if a rule were weakened or removed.
+// would notice if a rule were weakened or removed. Each names the rule that has to refuse a change,
+// so that no other rule can cover for it.
 import time
 import ../share/gesture { Gesture, Shape }
 
@@ -44,99 +45,133 @@ table role_of(user_id: Str) -> Role {
   else   => :guide
 }
 
-fn is_allowed(user_id: Str, make_edit: fn(edit State)) -> Bool {
-  before = sample_state()
-  var after = copy before
-  var tx = saved_state.fake_tx(user_id, Moment.epoch(), role_of(user_id).rank())
-  make_edit(edit after)
-  saved_state.run_rules(before, after, edit tx)
-  tx.broken_rule is none
+// A change that someone is making to the sample state.
+type Change { before: State, after: State, tx: saved_state.Tx }
+
+fn made_by(user_id: Str, before: State = sample_state()) -> Change {
+  tx = saved_state.fake_tx(user_id, Moment.epoch(), role_of(user_id).rank())
+  Change { before: copy before, after: copy before, tx }
 }
 
-fn is_only_for_head_guide(make_edit: fn(edit State)) -> Bool {
-  is_allowed("head", make_edit)
-    and not is_allowed("gus", make_edit)
-    and not is_allowed("dina", make_edit)
+// Returns the first rule that the change breaks, or none if it's allowed.
+fn Change.broken_rule(take self) -> Text? {
+  saved_state.run_rules(@before, @after, edit @tx)
+  @tx.broken_rule.map(rule => "{rule}")
+}
+
+fn Change.editing(take self, make_edit: fn(edit State)) -> Change {
+  make_edit(edit @after)
+  self
+}
+
+fn Change.saving(take self, id: Str, changed: Signal, deed: Deed = :proposed) -> Change {
+  @after.save_signal(edit @tx, id, changed, deed, changed.latest())
+  self
+}
+
+fn Change.removing(take self, id: Str) -> Change {
+  @after.remove_signal(id)
+  self
+}
+
+fn retired_turtle() -> Signal {
+  Signal { kind: :creature, standing: :retired(version("Turtle", :horns)) }
 }
 
 test "only a guide can set someone else's name" {
-  expect is_allowed(each("dina", "gus"), db => db.names.put("dina", "Dina"))
-  expect not is_allowed("dina", db => db.names.put("gus", "Gus"))
+  expect made_by(each("dina", "gus")).editing(db => db.names.put("dina", "Dina")).broken_rule()
+    is none
+  expect made_by("dina").editing(db => db.names.put("gus", "Gus")).broken_rule()
+    == "only a guide can set someone else's name"
 }
 
-test "only the head guide takes a signal out of use" {
-  retired = Signal { kind: :creature, standing: :retired(version("Turtle", :horns)) }
-  expect is_only_for_head_guide(db => db.signals.put("turtle", retired))
+test "only the head guide puts a signal into use, or takes one out of use" {
+  (id, changed, deed) = each(
+    ("ray", approved(:creature, "Ray", :flat), Deed.approved),
+    ("turtle", retired_turtle(), Deed.retired),
+  )
+
+  expect made_by("head").saving(id, changed, deed).broken_rule() is none
+  expect made_by(each("gus", "dina")).saving(id, changed, deed).broken_rule()
+    == "only the head guide puts a signal into use, or takes one out of use"
 }
 
 test "only the head guide changes a safety signal" {
-  expect is_only_for_head_guide(
-    db => db.signals.put("air", approved(:creature, "Low on air", :fist))
+  rule = "only the head guide changes a safety signal"
+  (id, marked) = each(
+    ("air", approved(:creature, "Low on air", :fist)),
+    ("turtle", approved(:safety, "Turtle", :horns)),
   )
-  expect is_only_for_head_guide(db => db.signals.put("turtle", approved(:safety, "Turtle", :horns)))
-  expect not is_allowed(
-    "gus",
-    db => db.signals.put("up", proposed("gus", :safety, "Up", :thumb_up)),
-  )
+
+  expect made_by("head").saving(id, marked, :marked(marked.kind)).broken_rule() is none
+  expect made_by(each("gus", "dina")).saving(id, marked, :marked(marked.kind)).broken_rule() == rule
+  expect made_by("gus").saving("up", proposed("gus", :safety, "Up", :thumb_up)).broken_rule()
+    == rule
 }
 
 test "only guides change the book" {
-  expect is_allowed("gus", db => db.signals.put("eel", proposed("gus", :creature, "Eel", :beak)))
-  expect not is_allowed(
-    "dina",
-    db => db.signals.put("eel", proposed("dina", :creature, "Eel", :beak)),
-  )
+  expect made_by("gus").saving("eel", proposed("gus", :creature, "Eel", :beak)).broken_rule()
+    is none
+  expect made_by("dina").saving("eel", proposed("dina", :creature, "Eel", :beak)).broken_rule()
+    == "only guides change the book"
 }
 
 test "a proposal is its author's own" {
+  rule = "a proposal is its author's own"
   forged = proposed("gus", :creature, "Eel", :beak)
-  expect not is_allowed(each("mona", "head"), db => db.signals.put(each("eel", "ray"), forged))
-  expect not is_allowed(
-    "mona",
-    db => db.signals.put("ray", proposed("mona", :creature, "Ray", :claw)),
-  )
-  expect not is_allowed("mona", db => db.signals.remove("ray"))
-  expect is_allowed(each("gus", "head"), db => db.signals.remove("ray"))
+  expect made_by(each("mona", "head")).saving(each("eel", "ray"), forged).broken_rule() == rule
+  expect made_by("mona").saving("ray", proposed("mona", :creature, "Ray", :claw)).broken_rule()
+    == rule
+  expect made_by("mona").removing("ray").broken_rule() == rule
+  expect made_by(each("gus", "head")).removing("ray").broken_rule() is none
 }
 
 test "a signal that has been approved is never deleted" {
-  expect not is_allowed("head", db => db.signals.remove("turtle"))
+  retired = made_by("head").saving("turtle", retired_turtle(), :retired).after
+  expect made_by("head", retired).removing("turtle").broken_rule()
+    == "a signal that has been approved is never deleted"
 }
 
-test "only the head guide approves, and only what was waiting" {
-  expect is_only_for_head_guide(db => db.signals.put("ray", approved(:creature, "Ray", :flat)))
+test "what goes into use is what was waiting" {
   unseen = approved(:creature, "Eel", :beak)
-  expect not is_allowed("head", db => db.signals.put(each("ray", "turtle", "eel"), unseen))
+  expect made_by("head").saving(each("ray", "turtle", "eel"), unseen, :approved).broken_rule()
+    == "what goes into use is what was waiting"
 }
 
 test "no edit takes a signal out of use" {
-  expect not is_allowed(
-    "head",
-    db => db.signals.put("turtle", proposed("head", :creature, "Turtle", :claw)),
-  )
+  rule = "no edit takes a signal out of use"
+  edited = proposed("head", :creature, "Turtle", :claw)
+  expect made_by("head").saving("turtle", edited).broken_rule() == rule
+  expect made_by("head").removing("turtle").broken_rule() == rule
 }
 
 test "no creature signal matches a safety signal at night" {
-  var before = sample_state()
   (kind, shape) = each((Kind.creature, Shape.fist), (Kind.safety, Shape.horns))
-  before.signals.put("new", proposed("head", kind, "New", shape))
-  var after = copy before, tx = saved_state.fake_tx("head", Moment.epoch(), Role.head_guide.rank())
-  after.signals.put("new", approved(kind, "New", shape))
-  saved_state.run_rules(before, after, edit tx)
-  expect tx.broken_rule is some(rule) and "{rule}".contains("matches a safety signal")
+  waiting =
+    made_by("head").editing(db => db.signals.put("new", proposed("head", kind, "New", shape))).after
+  expect made_by("head", waiting)
+      .saving("new", approved(kind, "New", shape), :approved)
+      .broken_rule()
+    == "no creature signal matches a safety signal at night"
 }
 
 test "a signal's history is never rewritten" {
-  expect not is_allowed("head", db => db.events.put(("turtle", "1"), approval_by("gus")))
-  expect not is_allowed("head", db => db.events.remove(("turtle", "1")))
+  rule = "a signal's history is never rewritten"
+  expect made_by("head")
+      .editing(db => db.events.put(("turtle", "1"), approval_by("gus")))
+      .broken_rule()
+    == rule
+  expect made_by("head").editing(db => db.events.remove(("turtle", "1"))).broken_rule() == rule
 }
 
 test "only its author or the head guide changes a briefing" {
-  expect is_allowed(each("gus", "head"), db => db.briefings.remove("reef"))
-  expect not is_allowed("mona", db => db.briefings.remove("reef"))
-  expect not is_allowed(
-    each("gus", "head"),
-    db => db.briefings.put(each("reef", "new"), briefing_by("mona")),
-  )
-  expect not is_allowed("dina", db => db.briefings.put("new", briefing_by("dina")))
+  rule = "only its author or the head guide changes a briefing"
+  expect made_by(each("gus", "head")).editing(db => db.briefings.remove("reef")).broken_rule()
+    is none
+  expect made_by("mona").editing(db => db.briefings.remove("reef")).broken_rule() == rule
+  forging = made_by(each("gus", "head"))
+    .editing(db => db.briefings.put(each("reef", "new"), briefing_by("mona")))
+  expect forging.broken_rule() == rule
+  expect made_by("dina").editing(db => db.briefings.put("new", briefing_by("dina"))).broken_rule()
+    == rule
 }
