@@ -68,6 +68,15 @@ pub State is saved_state.Stored {
     kept_signals = tx.keeps_rule("a signal that has been approved is never deleted", none_lost)
     proved require kept_signals
 
+    // A decision names the revision that it was taken on, so no two states may share one.
+    revision_rises = signals.all_changes(before.signals, (_, was, now) => {
+      (some(earlier), some(later)) = (was?.revision, now?.revision) else return true
+      later > earlier
+    })
+
+    kept_revisions = tx.keeps_rule("a signal's revision rises at every change", revision_rises)
+    proved require kept_revisions
+
     only_added = events.all_changes(
       before.events,
       (key, was, now) => was is none or (now is none and not signals.has(key.0)),

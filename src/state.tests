@@ -155,6 +155,21 @@ test "no creature signal matches a safety signal at night" {
     == "no creature signal matches a safety signal at night"
 }
 
+test "a signal's revision rises at every change" {
+  start = made_by("gus")
+    .editing(db => {
+      _ = db.signals.update("ray", ray => { ray.revision = 1 })
+    }).after
+
+  reworked = proposed("gus", :creature, "Ray", :beak)
+  revision = each(0, 1, 2)  // It's 1 at the start.
+  change = made_by("gus", start)
+    .saving("ray", reworked)
+    .editing(db => db.signals.put("ray", Signal { ..reworked, revision }))
+  expect change.broken_rule()
+    == if revision == 2 { none } else { some("a signal's revision rises at every change") }
+}
+
 test "a signal's history is never rewritten" {
   rule = "a signal's history is never rewritten"
   expect made_by("head")
