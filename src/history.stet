@@ -7,6 +7,12 @@ pub type Deed = proposed | approved | sent_back(Reason) | withdrew | marked(Kind
 pub data Event { deed: Deed, version: Version, actor_id: Text, at: Moment }
 
 pub fn State.add_signal(edit self, edit tx: saved_state.Tx, id: Str, added: Signal) {
+  claim @records_changes(old self)
+  claim (old self).signals.row(id) is none
+  claim every key: (Text, Text) {
+    if (old self).events.row(key) is some(event) { identical(@events.row(key), some(event)) }
+  }
+
   @signals.insert(id, added)
   @record(edit tx, id, :proposed, added.latest())
 }
@@ -36,3 +42,13 @@ fn State.record(edit self, edit tx: saved_state.Tx, id: Str, deed: Deed, version
 pub fn State.history_of(self, _guide: Guide, id: Str) -> List<Event> {
   @events.all().under(id).reversed().values()
 }
+
+// Each signal that has changed since `before` has a longer history, and none has a shorter one.
+pub spec fn State.records_changes(self, before: State) -> Bool {
+  every id: Text {
+    is_unchanged = identical(@signals.row(id), before.signals.row(id))
+    @entry_count(id) >= before.entry_count(id) + (if is_unchanged { 0 } else { 1 })
+  }
+}
+
+spec fn State.entry_count(self, id: Text) -> Int { @events.count_in(:under(id)) }

@@ -47,8 +47,13 @@ export mutation add(user: User, edit db: State, edit tx: Tx, kind: Kind, version
 // Leaves out any whose name is taken, so it's harmless to do twice.
 export mutation add_starter_set(user: User, edit db: State, edit tx: Tx) {
   head = as_head_guide(user)
+  spec start = db
   for kind in Kind.all {
+    invariant db.changes_are_clear(start) and db.records_changes(start)
+
     for version in starter_set.versions(kind) {
+      invariant db.changes_are_clear(start) and db.records_changes(start)
+
       if db.id_named(head, version.name) is none {
         _ = propose_new(edit db, edit tx, head, kind, version)
       }

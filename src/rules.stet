@@ -84,6 +84,29 @@ pub State is saved_state.Stored {
     kept_history = tx.keeps_rule("a signal's history is never rewritten", only_added)
     proved require kept_history
 
+    is_recorded = signals.all_changes(before.signals, (id, _, now) => {
+      now is none or events.count_under(id) > before.events.count_under(id)
+    })
+
+    kept_record = tx.keeps_rule("every change to a signal is in its history", is_recorded)
+    proved require kept_record
+
+    is_signed = events.all_changes(before.events, (_, _, now) => {
+      event = now else return true
+      event.actor_id == tx.user_id and event.at == tx.now
+    })
+
+    kept_signed = tx.keeps_rule("an entry says who made the change, and when", is_signed)
+    proved require kept_signed
+
+    is_truthful = events.all_changes(before.events, (key, _, now) => {
+      event = now else return true
+      signals.get(key.0) is some(saved) and event.describes(before.signals.get(key.0), saved)
+    })
+
+    kept_truthful = tx.keeps_rule("an entry says what was really done", is_truthful)
+    proved require kept_truthful
+
     only_own_briefings = briefings.all_changes(before.briefings, (_, was, now) => {
       author_id = was?.author_id else tx.user_id
       (now is none or now?.author_id == author_id)
@@ -123,6 +146,30 @@ fn respects_authors(was: Signal?, now: Signal?, user_id: Str, by_head_guide: Boo
   is_honest = later is none or later?.author_id == user_id or (by_head_guide and is_same_work)
   was_free = was?.waiting() is none or earlier?.author_id == user_id
   earlier == later or (is_honest and (was_free or by_head_guide))
+}
+
+// Whether the event's deed, done to its version, is all that took a signal from `was` to `now`.
+fn Event.describes(self, was: Signal?, now: Signal) -> Bool {
+  earlier = was else return @deed == :proposed and now.waiting() == @version
+  same_kind = now.kind == earlier.kind
+  same_standing = now.standing == earlier.standing
+  same_proposal = now.proposal == earlier.proposal
+  did_nothing_else = match @deed {
+    :proposed | :sent_back(_) | :withdrew => same_kind and same_standing
+    :approved => same_kind and now.proposal is none
+    :marked(_) => same_standing and same_proposal
+    :retired => same_kind and same_proposal
+  }
+
+  did_nothing_else and match @deed {
+    :proposed => earlier.waiting() != @version and now.waiting() == @version
+    :approved => earlier.waiting() == @version and now.in_use() == @version
+    :sent_back(reason) => earlier.waiting() == @version and now.proposal?.sent_back == reason
+    :withdrew => earlier.proposal?.version == @version and now.proposal is none
+    :marked(kind) =>
+      not same_kind and now.kind == kind and (now.in_use() else now.latest()) == @version
+    :retired => earlier.in_use() == @version and now.standing == :retired(@version)
+  }
 }
 
 fn was_ever_approved(row: Signal?) -> Bool {

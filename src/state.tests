@@ -179,6 +179,84 @@ test "a signal's history is never rewritten" {
   expect made_by("head").editing(db => db.events.remove(("turtle", "1"))).broken_rule() == rule
 }
 
+test "every change to a signal is in its history" {
+  rule = "every change to a signal is in its history"
+  eel = Signal { ..proposed("gus", :creature, "Eel", :beak), revision: 1 }
+  id = each("eel", "ray")
+  expect made_by("gus").saving(id, eel).broken_rule() is none
+  expect made_by("gus").editing(db => db.signals.put(id, eel)).broken_rule() == rule
+
+  // An entry for another signal won't do.
+  two_changes = made_by("gus")
+    .saving("crab", proposed("gus", :creature, "Crab", :claw))
+    .editing(db => db.signals.put(id, eel))
+  expect two_changes.broken_rule() == rule
+}
+
+// The head guide changes a signal, and records `entry` for it.
+fn recording(id: Str, changed: Signal, entry: Event, before: State = sample_state()) -> Change {
+  made_by("head", before).editing(db => {
+    db.signals.put(id, Signal { ..changed, revision: 1 })
+    db.events.insert((id, "2"), entry)
+  })
+}
+
+test "an entry says who made the change, and when" {
+  honest = Event { ..approval_by("head"), deed: :retired }
+  forged = each(Event { ..honest, actor_id: "gus" }, Event { ..honest, at: honest.at + 1s })
+  expect recording("turtle", retired_turtle(), honest).broken_rule() is none
+  expect recording("turtle", retired_turtle(), forged).broken_rule()
+    == "an entry says who made the change, and when"
+}
+
+test "an entry says what was really done" {
+  rule = "an entry says what was really done"
+  waiting = Proposal {
+    version: version("Turtle", :claw),
+    author_id: "head",
+    made_at: Moment.epoch(),
+  }
+
+  reworked = Proposal { ..waiting, version: version("Turtle", :beak) }
+  in_use = version("Turtle", :horns)
+  turtle = Signal { kind: :creature, standing: :in_use(in_use), proposal: waiting }
+  start = made_by("head").editing(db => db.signals.put("turtle", turtle)).after
+  changes: List<(Deed, Version, Signal)> = [
+    (:proposed, reworked.version, Signal { ..turtle, proposal: reworked }),
+    (:approved, waiting.version, approved(:creature, "Turtle", :claw)),
+    (
+      :sent_back("No."),
+      waiting.version,
+      Signal { ..turtle, proposal: Proposal { ..waiting, sent_back: "No." } },
+    ),
+    (
+      :sent_back("Later."),
+      waiting.version,
+      Signal { ..turtle, proposal: Proposal { ..waiting, sent_back: "Later." } },
+    ),
+    (:withdrew, waiting.version, Signal { ..turtle, proposal: none }),
+    (:marked(:safety), in_use, Signal { ..turtle, kind: :safety }),
+    (:retired, in_use, Signal { ..turtle, standing: :retired(in_use) }),
+  ]
+
+  for (deed, done_to, changed) in changes {
+    honest = Event { ..approval_by("head"), deed, version: done_to }
+    expect recording("turtle", changed, honest, start).broken_rule() is none
+    for (other_deed, _, _) in changes {
+      if other_deed == deed { continue }
+      expect recording("turtle", changed, Event { ..honest, deed: other_deed }, start).broken_rule()
+        == rule
+    }
+
+    other_version = Event { ..honest, version: version("Turtle", :ring) }
+    expect recording("turtle", changed, other_version, start).broken_rule() == rule
+    for id in ["turtle", "nothing"] {
+      made_up = made_by("head", start).editing(db => db.events.insert((id, "2"), honest))
+      expect made_up.broken_rule() == rule
+    }
+  }
+}
+
 test "only its author or the head guide changes a briefing" {
   rule = "only its author or the head guide changes a briefing"
   expect made_by(each("gus", "head")).editing(db => db.briefings.remove("reef")).broken_rule()
