@@ -57,6 +57,37 @@ fn State.clash_in_use(self, card: Card) -> Card? {
   none
 }
 
+// Whether `card` is a creature signal that matches a safety signal which is waiting for approval.
+fn State.is_reserved_by_proposal(self, card: Card) -> Bool {
+  claim result == any id: Text { @signals.row(id) is some(saved) and saved.reserves(id, card) }
+
+  for row in @signals.all() {
+    if row.value().reserves(row.key(), card) { return true }
+  }
+
+  false
+}
+
+fn Signal.reserves(self, id: Str, card: Card) -> Bool {
+  @kind == :safety
+    and @waiting() is some(version)
+    and safety.clash(card, Card { id, kind: @kind, version })
+}
+
+// No signal that has changed since `before` is in use with a gesture that a proposal reserves.
+pub spec fn State.changes_take_nothing_reserved(self, before: State) -> Bool {
+  every id: Text {
+    every other_id: Text {
+      if @signals.row(id) is some(saved)
+          and saved.card_in_use(id) is some(card)
+          and @signals.row(other_id) is some(rival)
+          and rival.reserves(other_id, card) {
+        before.signals.row(id) is some(earlier) and identical(earlier, saved)
+      }
+    }
+  }
+}
+
 fn State.has_no_clashes(self) -> Bool {
   claim if result { @is_safe_at_night() }
 

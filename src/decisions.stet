@@ -16,6 +16,7 @@ export mutation approve_all(user: User, edit db: State, edit tx: Tx, seen: Seen<
   spec start = db
   for stamp in seen.value {
     invariant db.changes_are_clear(start)
+    invariant db.changes_take_nothing_reserved(start)
     invariant db.records_changes(start)
 
     approve_waiting(edit db, edit tx, head, stamp.id, db.signal_as_seen(head, Seen.of(stamp)))

@@ -31,6 +31,15 @@ pub State is saved_state.Stored {
     kept_waiting = tx.keeps_rule("what goes into use is what was waiting", was_waiting)
     proved require kept_waiting
 
+    takes_none_reserved = signals.all_changes(before.signals, (id, was, now) => {
+      card = now?.card_in_use(id) else return true
+      card == was?.card_in_use(id) or not after.is_reserved_by_proposal(card)
+    })
+
+    kept_reserved =
+      tx.keeps_rule("a safety signal is reserved while it's waiting", takes_none_reserved)
+    proved require kept_reserved
+
     only_retired = signals.all_changes(before.signals, (_, was, now) => {
       version = was?.in_use() else return true
       now?.in_use() is not none

@@ -155,6 +155,14 @@ test "no creature signal matches a safety signal at night" {
     == "no creature signal matches a safety signal at night"
 }
 
+test "a safety signal is reserved while it's waiting" {
+  kind = each(Kind.safety, Kind.creature)
+  start = made_by("head").saving("stop", proposed("head", kind, "Stop", :flat)).after
+  approval = made_by("head", start).saving("ray", approved(:creature, "Ray", :flat), :approved)
+  expect approval.broken_rule()
+    == if kind == :safety { some("a safety signal is reserved while it's waiting") } else { none }
+}
+
 test "a signal's revision rises at every change" {
   start = made_by("gus")
     .editing(db => {
