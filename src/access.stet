@@ -83,6 +83,14 @@ pub fn State.signal_to_change(self, guide: Guide, id: Str, action: SignalAction)
   saved
 }
 
+// The signal that a stamp names, if it's still at that revision.
+pub spec fn State.stamped(self, stamp: Stamp) -> Signal? {
+  saved = try @signals.row(stamp.id)
+  if saved.revision == stamp.revision { saved } else { none }
+}
+
+pub spec fn State.saved_signal(self, id: Text) -> Signal? { @signals.row(id) }
+
 pub fn Signal.check_seen(self, seen: Seen<Stamp>) {
   seen.check_unchanged(Stamp { id: seen.value.id, revision: @revision })
 }

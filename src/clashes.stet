@@ -88,6 +88,16 @@ pub spec fn State.changes_take_nothing_reserved(self, before: State) -> Bool {
   }
 }
 
+// Neither a signal in use nor a waiting safety signal stands in the way of `card`.
+pub spec fn State.has_room_for(self, card: Card) -> Bool {
+  every id: Text {
+    if @signals.row(id) is some(saved) {
+      not saved.reserves(id, card)
+        and not (saved.card_in_use(id) is some(other) and safety.clash(card, other))
+    }
+  }
+}
+
 fn State.has_no_clashes(self) -> Bool {
   claim if result { @is_safe_at_night() }
 

@@ -3,24 +3,49 @@ import calls { Seen }
 import server/backend { Tx, User }
 import ../share/safety
 import ../share/signal { Card, Kind, Reason, Stamp }
-import ./state { as_head_guide, Guide, Proposal, Signal, State }
+import ./state { as_head_guide, Guide, is_head_guide, Proposal, Signal, State }
 
 export mutation approve(user: User, edit db: State, edit tx: Tx, seen: Seen<Stamp>) {
+  spec shown = waiting_card(old db, seen.value)
+  claim succeeds == (is_head_guide(user) and shown is some(card) and (old db).has_room_for(card))
+  claim if succeeds { shown is some(card) and db.has_in_use(card) }
+
   (head, id) = (as_head_guide(user), seen.value.id)
   approve_waiting(edit db, edit tx, head, id, db.signal_as_seen(head, seen))
 }
 
 // Approves all of them, or none.
 export mutation approve_all(user: User, edit db: State, edit tx: Tx, seen: Seen<List<Stamp>>) {
+  claim if succeeds {
+    every stamp in seen.value {
+      waiting_card(old db, stamp) is some(card) and db.has_in_use(card)
+    }
+  }
+
   head = as_head_guide(user)
   spec start = db
-  for stamp in seen.value {
+  for at, stamp in seen.value {
     invariant db.changes_are_clear(start)
     invariant db.changes_take_nothing_reserved(start)
     invariant db.records_changes(start)
+    invariant every id: Text {
+      db.saved_signal(id)?.proposal is none
+        or identical(db.saved_signal(id), start.saved_signal(id))
+    }
+
+    invariant every done in seen.value[..at] {
+      waiting_card(start, done) is some(card)
+        and db.has_in_use(card)
+        and db.saved_signal(done.id)?.proposal is none
+    }
 
     approve_waiting(edit db, edit tx, head, stamp.id, db.signal_as_seen(head, Seen.of(stamp)))
   }
+}
+
+spec fn waiting_card(db: State, stamp: Stamp) -> Card? {
+  saved = try db.stamped(stamp)
+  Card { id: stamp.id, kind: saved.kind, version: try saved.waiting() }
 }
 
 fn approve_waiting(edit db: State, edit tx: Tx, head: Guide, id: Str, saved: Signal) {
@@ -37,6 +62,11 @@ export mutation send_back(
   seen: Seen<Stamp>,
   reason: Reason,
 ) {
+  claim succeeds == (is_head_guide(user) and waiting_card(old db, seen.value) is not none)
+  claim if succeeds {
+    db.saved_signal(seen.value.id)?.proposal?.sent_back == reason
+  }
+
   saved = db.signal_as_seen(as_head_guide(user), seen)
   proposal = saved.proposal else fail calls.invalid("Nothing is waiting for approval.")
   if proposal.sent_back is not none { fail calls.invalid("That has already been sent back.") }
@@ -46,6 +76,13 @@ export mutation send_back(
 
 // Marks a signal as reserved for safety, or unmarks it.
 export mutation set_kind(user: User, edit db: State, edit tx: Tx, seen: Seen<Stamp>, kind: Kind) {
+  spec was = (old db).stamped(seen.value)
+  spec would_clash = was?.kind != kind
+    and was?.in_use() is some(version)
+    and not (old db).has_room_for(Card { id: seen.value.id, kind, version })
+  claim succeeds == (is_head_guide(user) and was is not none and not would_clash)
+  claim if succeeds { db.saved_signal(seen.value.id)?.kind == kind }
+
   (head, id) = (as_head_guide(user), seen.value.id)
   saved = db.signal_as_seen(head, seen)
   if saved.kind == kind { return }
@@ -57,6 +94,11 @@ export mutation set_kind(user: User, edit db: State, edit tx: Tx, seen: Seen<Sta
 }
 
 export mutation retire(user: User, edit db: State, edit tx: Tx, seen: Seen<Stamp>) {
+  claim succeeds == (is_head_guide(user) and (old db).stamped(seen.value)?.in_use() is not none)
+  claim if succeeds {
+    db.saved_signal(seen.value.id)?.standing is some(:retired(_))
+  }
+
   saved = db.signal_as_seen(as_head_guide(user), seen)
   version = saved.in_use() else fail calls.invalid("That signal isn't in use.")
   retired = Signal { ..saved, standing: :retired(version) }

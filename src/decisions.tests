@@ -277,6 +277,33 @@ test "Approve is stopped once if the proposal changed while it was on the screen
   })
 }
 
+test "a decision is stopped if the signal changes while its question is on the screen"
+    with test_tabs {
+  play(() => {
+    (head, gus) = (head_guide(), new_guide("gus"))
+    (shark, _) = (put_in_use(head, "Shark", fin), propose(gus, "Moray", jaws))
+    propose_edit(gus, shark, "Shark", jaws)
+    decisions: List<(Text, List<Text>, Text)> = [
+      ("/review", ["Approve all 2 that can be"], "Approve them"),
+      ("/review", ["Send back Shark"], "Send it back"),
+      ("/review", ["Withdraw Shark"], "Withdraw it"),
+      ("/signals/{shark}", ["Manage", "Reserve for safety"], "Reserve it"),
+      ("/signals/{shark}", ["Manage", "Retire"], "Retire it"),
+    ]
+
+    (address, presses, answer) = decisions[each(0..5)]
+    tab = head.open_tab(address)
+    for label in presses { tab.click(label) }
+    if answer == "Send it back" { tab.type("What should change?", "That's a moray.") }
+    propose_edit(gus, shark, "Shark", fist_on_chest)
+    undecided = head.send(Server.proposals.open())
+    wait(15s)
+    tab.click(answer)
+    expect tab.has_text(css("body"), "has changed since")
+    expect head.send(Server.proposals.open()) == undecided
+  })
+}
+
 test "a guide withdraws a new signal from its own page" with test_tabs {
   play(() => {
     gus = new_guide("gus")

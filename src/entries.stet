@@ -16,6 +16,13 @@ pub data Entry {
 }
 
 pub fn Entry.new(db: State, guide: Guide, id: Str, saved: Signal) -> Entry {
+  // The stamp that a decision sends back is for the very signal that's shown beside it.
+  claim result.stamp == Stamp { id, revision: saved.revision }
+  claim result.latest.id == id
+    and result.latest.kind == saved.kind
+    and result.standing == saved.standing
+  claim if saved.proposal is some(proposal) { result.latest.version == proposal.version }
+
   Entry {
     stamp: Stamp { id, revision: saved.revision },
     latest: Card { id, kind: saved.kind, version: saved.latest() },

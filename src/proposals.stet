@@ -94,6 +94,13 @@ export mutation change(
 }
 
 export mutation withdraw(user: User, edit db: State, edit tx: Tx, seen: Seen<Stamp>) {
+  claim succeeds
+    == ((old db).stamped(seen.value) is some(was)
+      and was.proposal is some(proposal)
+      and (state.is_head_guide(user)
+        or (state.is_guide(user) and was.kind == :creature and proposal.author_id == user.id)))
+  claim if succeeds { db.saved_signal(seen.value.id)?.proposal is none }
+
   id = seen.value.id
   saved = db.signal_to_change(as_guide(user), id, :withdraw)
   saved.check_seen(seen)
