@@ -2,7 +2,9 @@ import server/access_test { Customer }
 import server/scenarios { anonymous }
 import server/two_worlds
 import ./account { joined, signed_in }
-import ./boat { editing, fin, head_guide, jaws, named, new_diver, put_in_use, seen_by }
+import ./boat {
+  editing, fin, head_guide, jaws, named, new_diver, propose, propose_edit, put_in_use, seen_by,
+}
 import ./briefings { brief, dive_at }
 import ./main { play }
 import ./people { invited }
@@ -46,6 +48,47 @@ test "a diver can't tell what has been proposed" with scenarios {
     _ = worlds.secretly(owner: head, outsiders: [dina, anonymous()], () => {
       _ = head.send(change)
       head.post_call(Server.proposals.add(:creature, named("Moray", jaws)))
+    })
+  })
+}
+
+test "a diver can't tell that a proposal was sent back, or why" with scenarios {
+  set_time_limit(5m)
+  two_worlds.run(play, worlds => {
+    (head, dina) = (head_guide(), new_diver("dina"))
+    (shark, moray) = (put_in_use(head, "Shark", fin), propose(head, "Moray", jaws))
+    _ = brief(head, dive_at("Reef", [copy shark]))
+    propose_edit(head, shark, "Reef shark", jaws)
+    (edited, added) = (seen_by(head, shark), seen_by(head, moray))
+    _ = worlds.secretly(owner: head, outsiders: [dina, anonymous()], () => {
+      head.send(Server.decisions.send_back(edited, "That's a moray."))
+      head.post_call(Server.decisions.send_back(added, "It looks rude."))
+    })
+
+    // The stamp is out of date in one world only, which a refusal mustn't give away.
+    expect dina.post_call(Server.decisions.retire(edited)).status() == 403
+    expect dina.post_call(Server.decisions.approve_all(Seen.of([edited.value]))).status() == 403
+  })
+}
+
+test "a diver can't tell what becomes of a retired signal" with scenarios {
+  set_time_limit(5m)
+  two_worlds.run(play, worlds => {
+    (head, dina) = (head_guide(), new_diver("dina"))
+    ids = ["Shark", "Ray", "Eel", "Crab"].map(name => put_in_use(head, name, fin))
+    _ = brief(head, dive_at("Reef", copy ids))  // This still gives divers their ids.
+    for id in ids { head.send(Server.decisions.retire(seen_by(head, id))) }
+    propose_edit(head, ids[2], "Moray", jaws)
+    propose_edit(head, ids[3], "Lobster", jaws)
+    revival = editing(head, ids[0], named("Reef shark", jaws))
+    marking = Server.decisions.set_kind(seen_by(head, ids[1]), :safety)
+    sending_back = Server.decisions.send_back(seen_by(head, ids[2]), "It looks rude.")
+    withdrawal = Server.proposals.withdraw(seen_by(head, ids[3]))
+    _ = worlds.secretly(owner: head, outsiders: [dina, anonymous()], () => {
+      _ = head.send(revival)
+      head.send(marking)
+      head.send(sending_back)
+      head.post_call(withdrawal)
     })
   })
 }
