@@ -9,6 +9,11 @@ pub fn is_head_guide(user: User) -> Bool { user.role >= Role.head_guide.rank() }
 pub check Guide { pub readonly id: Text, pub readonly is_head: Bool }
 
 pub fn as_guide(user: User) -> Guide {
+  claim succeeds == (user.role > Role.diver.rank())
+  claim if succeeds {
+    result.id == user.id and result.is_head == is_head_guide(user)
+  }
+
   if not is_guide(user) { fail calls.forbidden("That's only for the boat's guides.") }
   Guide { id: user.id, is_head: is_head_guide(user) }
 }
@@ -23,6 +28,7 @@ pub fn as_head_guide(user: User) -> Guide {
 // Everyone who is signed in may see these.
 pub fn State.cards_in_use(self) -> List<Card> {
   claim @are_just_those_in_use(result)
+  claim result.all_distinct(card => card.id)
 
   @signals.all().to_list().filter_map(((id, saved)) => saved.card_in_use(id))
 }

@@ -11,12 +11,24 @@ pub fn in_order(db: State) -> List<Card> {
   db.cards_in_use().sorted_by(card => (Int(card.kind), unicode.name_key(card.version.name)))
 }
 
-export query in_use(_: User, db: State) -> List<Card> { in_order(db) }
+export query in_use(_: User, db: State) -> List<Card> {
+  claim succeeds and db.are_just_those_in_use(result) and result.all_distinct(card => card.id)
+
+  in_order(db)
+}
 
 // `card` is the version in use, if there is one. A diver gets nothing else.
 pub data SignalPage { card: Card, entry: Entry? = none, history: List<ShownEvent> = [] }
 
 export query page(user: User, db: State, id: Text) -> SignalPage {
+  claim if not is_guide(user) { succeeds == (db.saved_signal(id)?.in_use() is not none) }
+  claim if succeeds and not is_guide(user) {
+    result.card.id == id
+      and db.has_in_use(result.card)
+      and result.entry is none
+      and result.history.is_empty()
+  }
+
   approved = db.cards_in_use().first_where(card => card.id == id)
   if not is_guide(user) {
     return SignalPage { card: approved else fail calls.not_found("That signal isn't in the book.") }

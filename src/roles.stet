@@ -15,6 +15,9 @@ pub table Role.rank(self) -> Int {
   :head_guide => 5
 }
 
+// The rules and the mutations both go by these ranks, so they'd agree on a wrong one.
+claim Role.diver.rank() < Role.guide.rank() < Role.head_guide.rank()
+
 pub fn with_rank(rank: Int) -> Role {
   Role.all.filter(role => role.rank() <= rank).max_by(role => role.rank()) else :diver
 }
