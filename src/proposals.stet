@@ -109,9 +109,9 @@ export mutation withdraw(user: User, edit db: State, edit tx: Tx, seen: Seen<Sta
   db.save_signal(edit tx, id, Signal { ..saved, proposal: none }, :withdrew, saved.latest())
 }
 
-// Trims the name, and refuses one that another signal has.
+// Puts one plain space between the name's words, and refuses a name that another signal has.
 fn with_checked_name(db: State, guide: Guide, id: Str, version: Version) -> Version {
-  name = SignalName.of(unicode.trim(version.name))
+  name = SignalName.of(unicode.words(version.name).join(" "))
     else fail calls.invalid("Enter a name.", field: "name")
   if db.id_named(guide, name) is some(other_id) and other_id != id {
     fail calls.invalid(

@@ -8,6 +8,7 @@ import ./boat {
 }
 import ./main { play }
 import ./book
+import ./decisions
 
 with scenarios
 
@@ -72,6 +73,16 @@ test "a name can't be used twice, however it's typed" {
     expect propose(gus, " LION fish", jaws) fails e and e.message.contains("already")
     expect propose_edit(gus, moray, "lionfish", jaws) fails e and e.message.contains("already")
     propose_edit(gus, moray, "MORAY", jaws)
+  })
+}
+
+test "no kind of space sets a name apart, even from a retired signal's" {
+  play(() => {
+    head = head_guide()
+    head.send(Server.decisions.retire(seen_by(head, put_in_use(head, "Reef shark", fin))))
+    for space in ["", " ", "  ", "\t", "\u{a0}", "\u{2009}", "\u{3000}"] {
+      expect propose(head, "Reef{space}shark", jaws) fails e and e.message.contains("already")
+    }
   })
 }
 
