@@ -178,3 +178,23 @@ test "a suggestion sets a signal apart with one press" with test_tabs {
     expect tab.is_visible("Nothing else looks like it, by day or at night.")
   })
 }
+
+test "the editor warns of both versions of a signal that's being edited, and counts it once"
+    with test_tabs {
+  play(() => {
+    head = head_guide()
+    (shark, whitetip) = (put_in_use(head, "Shark", fin), propose(head, "Whitetip", fin))
+    propose_edit(head, shark, "Reef shark", fin)
+    tab = head.open_tab("/signals/{whitetip}/edit")
+    expect tab.texts(css(".night-check b")) == ["Shark"]
+
+    propose_edit(head, shark, "Reef shark", Gesture { ..fin, movement: :tap })
+    wait(15s)
+    expect tab.texts(css(".night-check b")) == ["Shark", "Reef shark"]
+    expect tab.texts(css(".night-check .alert")) == ["It could be taken for 1 other signal."]
+
+    head.send(Server.decisions.send_back(seen_by(head, shark), "Fins don't tap."))
+    wait(15s)
+    expect tab.texts(css(".night-check b")) == ["Shark"]
+  })
+}

@@ -11,6 +11,9 @@ import ./parts { SafetyBadge }
 pub view NightCheck(card: Card, rivals: Rivals) {
   live found = likeness.pairs_with(card, rivals.all(), :night)
 
+  // A signal that's being edited may be listed in both of its versions.
+  live signal_count = Set.of(@found.map(pair => pair.second.id)).size
+
   <div class="night-check" aria-live="polite">
     if rivals.obstacle(card) is some(other) {
       <p class="alert danger">"It can't be approved. {safety.explain_clash(other)}"</p>
@@ -18,7 +21,7 @@ pub view NightCheck(card: Card, rivals: Rivals) {
       <p class="alert success">"Nothing else looks like it, by day or at night."</p>
     } else {
       <p class="alert warning">
-        "It could be taken for {@found.size.with_noun("other signal", "other signals")}."
+        "It could be taken for {@signal_count.with_noun("other signal", "other signals")}."
       </p>
     }
     <ul>
