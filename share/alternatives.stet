@@ -14,6 +14,10 @@ pub fn clear_of(card: Card, others: [Card]) -> List<Alternative> {
     }
   }
 
+  claim every found in result {
+    compare(found.gesture, card.version.gesture, :day) is :one_apart(_)
+  }
+
   one_change_from(card.version.gesture).filter(candidate => others.all(other => {
     other.id == card.id or compare(candidate.gesture, other.version.gesture, :night) == :distinct
   }))
