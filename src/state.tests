@@ -187,6 +187,13 @@ test "a signal's history is never rewritten" {
   expect made_by("head").editing(db => db.events.remove(("turtle", "1"))).broken_rule() == rule
 }
 
+test "a deleted signal takes its own history with it, and no other's" {
+  start = made_by("gus").saving("ray", proposed("gus", :creature, "Ray", :claw)).after
+  deletion = made_by("gus", start).removing("ray")
+  expect deletion.after.events.all().keys() == [("turtle", "1")]
+  expect deletion.broken_rule() is none
+}
+
 test "every change to a signal is in its history" {
   rule = "every change to a signal is in its history"
   eel = Signal { ..proposed("gus", :creature, "Eel", :beak), revision: 1 }

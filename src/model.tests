@@ -1,0 +1,170 @@
+// Runs generated steps on both the server and a plain model of NOTES.md, and compares them after
+// each one. The model calls none of the server's code.
+import server/scenarios { kill, start, TestClient }
+import ../share/gesture { Gesture }
+import ../share/signal { Kind, Standing, Version }
+import ./boat { editing, fin, head_guide, jaws, new_guide, seen_by }
+import ./book
+import ./decisions
+import ./entries { Deed }
+import ./main { play }
+import ./proposals
+
+table Person | shown_as: Str {
+  head       | "Head guide"
+  gus        | "gus"
+  mona       | "mona"
+}
+
+// With so few gestures, signals often match. The two fins are the same at night.
+table Look | gesture: Gesture {
+  one_fin  | fin
+  two_fins | Gesture { ..fin, second_hand: :mirrors }
+  bite     | jaws
+}
+
+type Action = rework(Person, Look) | withdraw(Person) | approve | send_back | mark(Kind) | retire
+type Slot = first | second | third
+type Steps = List<(Slot, Action)> where it.size <= 40
+
+data Draft { version: Version, author: Person, is_sent_back: Bool = false }
+
+data Row {
+  id: Text,
+  kind: Kind,
+  standing: Standing = :never_approved,
+  draft: Draft?,
+  history: List<(Deed, Text)>,  // The oldest comes first.
+}
+
+fn Row.in_use(self) -> Version? {
+  if @standing is :in_use(version) { version } else { none }
+}
+
+fn Row.waiting(self) -> Version? {
+  if @draft is some(draft) and not draft.is_sent_back { draft.version } else { none }
+}
+
+fn Row.is_deleted(self) -> Bool { @standing == :never_approved and @draft is none }
+
+fn version_for(slot: Slot, look: Look) -> Version {
+  Version { name: slot.name, gesture: look.gesture, tip: look.name }
+}
+
+fn match_at_night(one: Version?, other: Version?) -> Bool {
+  (some(a), some(b)) = (one?.gesture, other?.gesture) else return false
+  (a.shape, a.movement, a.place) == (b.shape, b.movement, b.place)
+}
+
+fn is_blocked(rows: [Row], id: Str, kind: Kind, version: Version?) -> Bool {
+  rows.filter(other => other.id != id and other.kind != kind).any(other => {
+    match_at_night(version, other.in_use())
+      or (kind == :creature and match_at_night(version, other.waiting()))
+  })
+}
+
+// Returns the row as the action leaves it, or none if the action is refused.
+fn Row.after(self, action: Action, slot: Slot, rows: [Row]) -> Row? {
+  match action {
+    :rework(author, look) => {
+      version = version_for(slot, look)
+      is_free = @kind == :creature and (@waiting() is none or @draft?.author == author)
+      if not (author == :head or is_free) or version == @in_use() { return none }
+      if version == @waiting() { return self }
+      Row { ..self, draft: Draft { version, author } }.noting(:proposed, author)
+    }
+    :withdraw(person) => {
+      draft = try @draft
+      if person != :head and (@kind == :safety or draft.author != person) { return none }
+      Row { ..self, draft: none }.noting(:withdrew, person)
+    }
+    :approve => {
+      version = try @waiting()
+      if is_blocked(rows, @id, @kind, version) { return none }
+      Row { ..self, standing: :in_use(version), draft: none }.noting(:approved, :head)
+    }
+    :send_back => {
+      draft = try @draft
+      if draft.is_sent_back { return none }
+      Row { ..self, draft: Draft { ..draft, is_sent_back: true } }.noting(:sent_back("No."), :head)
+    }
+    :mark(kind) => {
+      if kind == @kind { return self }
+      if is_blocked(rows, @id, kind, @in_use()) { return none }
+      Row { ..self, kind }.noting(:marked(kind), :head)
+    }
+    :retire => Row { ..self, standing: :retired(try @in_use()) }.noting(:retired, :head)
+  }
+}
+
+fn Row.noting(take self, deed: Deed, person: Person) -> Row {
+  @history.push((deed, person.shown_as))
+  self
+}
+
+fn is_accepted(crew: [TestClient], id: Str, slot: Slot, action: Action) -> Bool {
+  head = crew[Int(Person.head)]
+  seen = seen_by(head, id)
+  reply = match action {
+    :rework(author, look) => crew[Int(author)].post_call(editing(head, id, version_for(slot, look)))
+    :withdraw(person) => crew[Int(person)].post_call(Server.proposals.withdraw(seen))
+    :approve => head.post_call(Server.decisions.approve(seen))
+    :send_back => head.post_call(Server.decisions.send_back(seen, "No."))
+    :mark(kind) => head.post_call(Server.decisions.set_kind(seen, kind))
+    :retire => head.post_call(Server.decisions.retire(seen))
+  }
+
+  expect reply.status() < 500
+  reply.status() == 200
+}
+
+// The first slot starts as the head guide's safety signal, and the others as the guides' creatures.
+fn add_row(crew: [TestClient], slot: Slot) -> Row {
+  author = Person.all[Int(slot)]
+  kind = if author == :head { Kind.safety } else { Kind.creature }
+  version = version_for(slot, Look.all[Int(slot)])
+  id = crew[Int(author)].send(Server.proposals.add(kind, version))
+  Row { id, kind, draft: Draft { version, author }, history: [] }.noting(:proposed, author)
+}
+
+fn expect_same(head: TestClient, rows: [Row]) {
+  in_use = head.send(Server.book.in_use())
+  retired = head.send(Server.proposals.retired())
+  open = head.send(Server.proposals.open())
+  expect head.send(Server.proposals.waiting_count()) == rows.count(row => row.waiting() is not none)
+  for row in rows {
+    expect in_use.first_where(card => card.id == row.id)?.version == row.in_use()
+    expect retired.any(card => card.id == row.id) == (row.standing is :retired(_))
+    page = head.send(Server.book.page(row.id))
+    entry = page.entry else panic("a guide is sent the entry")
+    expect open.has(entry) == (row.draft is not none)
+    expect entry.latest.kind == row.kind and entry.standing == row.standing
+    expect entry.proposal.map(it => (entry.latest.version, it.author, it.sent_back is not none))
+      == row.draft.map(it => (it.version, Text(it.author.shown_as), it.is_sent_back))
+    expect page.history.map(event => (event.deed, event.actor)).reversed() == row.history
+  }
+}
+
+test "the server agrees with a plain model of the book" (steps: Steps) with scenarios {
+  set_time_limit(5m)
+  play(() => {
+    crew = [head_guide(), new_guide("gus"), new_guide("mona")]
+    var rows = Slot.all.map(slot => add_row(crew, slot))
+    for (slot, action) in steps {
+      at = Int(slot)
+      expected = rows[at].after(action, slot, rows)
+      expect is_accepted(crew, rows[at].id, slot, action) == (expected is not none)
+      if expected is some(changed) { rows[at] = changed }
+      if rows[at].is_deleted() {
+        expect crew[0].send(Server.book.page(rows[at].id)) fails e and e.kind is :not_found
+        rows[at] = add_row(crew, slot)
+      }
+
+      expect_same(crew[0], rows)
+    }
+
+    kill()
+    start([])
+    expect_same(crew[0], rows)
+  })
+}
