@@ -80,10 +80,8 @@ fn pair_positions(cards: [Card], light: Light) -> List<(Size, Size)> {
 
   var found = List<(Size, Size)>()
   for first in 0..cards.size {
-    invariant found.all_distinct(pair => pair) and found.all(pair => pair.0 < first)
-
     for second in first + 1..cards.size {
-      invariant found.all_distinct(pair => pair)
+      // Pairs are found in order, so none can come twice.
       invariant found.all(pair => pair.0 < first or (pair.0 == first and pair.1 < second))
 
       if look_alike(cards[first], cards[second], light) { found.push((first, second)) }

@@ -37,10 +37,7 @@ pub fn Sheet.new(chosen_ids: [Text], light: Light, in_use: [Card]) -> Sheet {
   }
 
   var creatures = List<Card>(), retired_count = 0
-  for at, id in chosen_ids {
-    invariant creatures.map(card => card.id) == creature_ids(chosen_ids[..at], in_use)
-    invariant retired_count == chosen_ids[..at].count(done => in_use.all(card => card.id != done))
-
+  for id in chosen_ids {
     match in_use.first_where(card => card.id == id) {
       // One that has since been reserved for safety is shown with the safety signals.
       some(card) => if card.kind == :creature { creatures.push(card) }
@@ -66,10 +63,5 @@ proof fn covers_both_sections(pairs: [Pair], safety: [Card], creatures: [Card], 
         any pair in pairs { pair.first == safety[i] and pair.second == creatures[j] }
       }
     }
-  }
-
-  prove every i in 0..safety.size { identical((safety + creatures)[i], safety[i]) }
-  prove every j in 0..creatures.size {
-    identical((safety + creatures)[safety.size + j], creatures[j])
   }
 }

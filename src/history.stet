@@ -7,6 +7,7 @@ pub type Deed = proposed | approved | sent_back(Reason) | withdrew | marked(Kind
 pub data Event { deed: Deed, version: Version, actor_id: Text, at: Moment }
 
 pub fn State.add_signal(edit self, edit tx: saved_state.Tx, id: Str, added: Signal) {
+  // The rules about history and revisions need these, for a change that adds several signals.
   claim @records_changes(old self)
   claim (old self).signals.row(id) is none
   claim every key: (Text, Text) {
