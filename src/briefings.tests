@@ -43,6 +43,8 @@ test "everyone reads a briefing, but only its author or the head guide changes i
     outdated = deleting(allowed, id)
     expect allowed.send(moving).site == "Daedalus"
     expect allowed.send(outdated) fails e and e.code == "changed_elsewhere"
+    late_edit = Server.briefings.change(id, Edit.of(dive_at("Elphinstone"), dive_at("Brothers")))
+    expect allowed.send(late_edit) fails e and e.code == "changed_elsewhere"
     allowed.send(deleting(allowed, id))
     expect gus.send(Server.briefings.one(id)) fails e and e.kind is :not_found
   })

@@ -55,6 +55,17 @@ test "a guide can't touch another's waiting proposal, but the head guide can" {
   })
 }
 
+test "an edit from an outdated form doesn't undo a newer one" {
+  play(() => {
+    (head, gus) = (head_guide(), new_guide("gus"))
+    shark = propose(gus, "Shark", fin)
+    outdated = editing(head, shark, named("Reef shark", fin))
+    propose_edit(gus, shark, "Shark", jaws)
+    expect head.send(outdated) fails e and e.code == "changed_elsewhere"
+    expect entry_for(head, shark).latest.version == named("Shark", jaws)
+  })
+}
+
 test "only the head guide adds or changes a safety signal" {
   play(() => {
     gus = new_guide("gus")
