@@ -30,10 +30,10 @@ Someone who isn't signed in sees nothing.
 4. An edit, even of a name or a tip, waits for approval while the old version stays in use. What goes into use is exactly what was waiting.
 5. A signal that has ever been approved is never deleted.
 6. Nobody proposes in someone else's name, and no guide overwrites another's waiting proposal.
-7. Nobody approves, sends back or withdraws a version that they haven't been shown.
+7. Nobody approves, sends back, withdraws, marks or retires a version that they haven't been shown.
 8. A diver never sees a signal that isn't in use.
 9. Only its author or the head guide changes a briefing.
-10. A signal's history is never rewritten.
+10. A signal's history has every change to it, with who really made it and when, and is never rewritten.
 
 ## Other rules that you'd notice
 - Two signals are look-alikes if they differ in one feature or in none. By day four features count, and at night three, since the second hand holds the torch.

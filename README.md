@@ -21,27 +21,40 @@ Open http://127.0.0.1:8081 and sign in with those details, as the head guide. Th
 
 ## What's proved
 For every change that the server can make (src/rules.stet):
-- No creature signal in use has the same hand shape, movement and place as a safety signal in use.
+- No creature signal in use has the same hand shape, movement and place as a safety signal in use. Nor does one go into use while it matches a safety signal that's waiting.
 - Only a head guide changes what's in use, or adds, changes, marks or unmarks a safety signal. A diver changes no signal.
 - What goes into use is exactly what was waiting. A signal only leaves use by being retired, and one that has been approved is never deleted.
 - Nobody proposes in another's name, and only a head guide touches someone else's waiting proposal.
-- An entry in a signal's history is never changed, nor removed while the signal exists.
+- A signal's revision rises whenever it changes.
+- Adding or changing a signal adds an entry to its history. Every new entry has the person who made the change, its time, what was really done, and to which version.
+- An entry is never changed, nor removed while its signal exists.
 - Only guides write briefings, and only its author or a head guide changes one.
 
-For the functions that the screens rely on:
-- The book is built from just the versions that are in use.
-- The search of a book or a sheet finds every pair that differs in one feature or none, and no others. At night it ignores the second hand.
-- A sheet has every safety signal that it's given, and no creature that wasn't chosen.
-- A suggested change leaves a signal at least two features from each one that it was compared with.
+For today's mutations and queries, so a new one needs its own claims:
+- Approving, sending back, withdrawing, marking and retiring each succeed just when the person may do it, they name the signal's current revision, there's something to act on, and no other signal is in the way. Each then does what was asked. If "Approve all" succeeds, each version that it named was current, and is now in use.
+- The revision that a guide is sent comes from the same row as the proposal that's sent with it.
+- The book has each version in use once, and nothing else.
+- What a diver is sent for a signal's page, even a refusal, depends only on what's in use for that signal (src/privacy.stet). A diver never passes the test that the guides' queries make.
+- The list that a proposal is compared with has every signal in use and every gesture that's waiting, and nothing else.
 
-The proofs take the word of Stet's store and its sign-in for what those do.
+For the functions that the screens call (share/):
+- The look-alikes of a book, a sheet or one signal are all the pairs that differ in one feature or none, and no others. Each pair has the right verdict, and at night the second hand is ignored. A book's and a signal's are listed once each, with the worst first.
+- A sheet's safety section has just the safety signals that it's given. Its creatures are just the chosen ones that have a creature signal in use, in the guide's order, and those that have no signal are counted as retired.
+- A suggestion changes one feature, and leaves a signal at least two features from each one that it was compared with.
+
+The proofs take the word of Stet's store and its sign-in for what those do, and say nothing of a call that panics. They stop at the screens: which lists a screen passes to these functions, what it draws, and which revision it sends back are only tested. Rows that an earlier release saved are taken as they are, apart from the checks below.
+
+## What's checked as it runs
+- On every change, that only a guide sets someone else's name.
+- On every change and at a start, that no two signals have the same name, apart from capitals and plain spaces.
+- When a new release starts, that no saved creature signal in use matches a safety signal in use.
 
 ## What's only tested
-- That what's allowed succeeds, is recorded in the history, and is saved once through lost replies, races and crashes.
-- That a diver can't see proposals, and that a decision from an outdated screen is refused.
-- That a safety signal is reserved while it's still waiting, and that names are unique.
-- That the pairs that were found are all listed, once each and worst first, and that one signal's own list of look-alikes is complete.
-- That a sheet has all of its creatures, in order, with their look-alikes.
+- That a fair proposal, edit, batch or briefing is accepted and saved as it was sent. src/model.tests compares proposals, decisions, the review queue and the order of a history with a plain model.
+- That a change is saved once through lost replies, races and crashes, and that an edit from an outdated form is refused.
+- That no other route tells a diver of a proposal, a reason for sending one back, or a change to a retired signal. That leaves out how long a reply takes, and the route that sets a password.
+- That other kinds of space in a name are made plain, and that a deleted signal's history goes with it.
+- That no helpful suggestion is missed, the order of the book, and which pairs are marked as worse at night.
 - Accounts, and everything on the screens. Whether a drawing looks like its gesture was judged by eye.
 
 ## Where things are
