@@ -32,10 +32,10 @@ For every change that the server can make (src/rules.stet):
 
 For today's mutations and queries, so a new one needs its own claims:
 - Approving, sending back, withdrawing, marking and retiring each succeed just when the person may do it, they name the signal's current revision, there's something to act on, and no other signal is in the way. Each then does what was asked. If "Approve all" succeeds, each version that it named was current, and is now in use.
-- The revision that a guide is sent comes from the same row as the proposal that's sent with it.
+- What's built to show a guide has the revision and the proposal of one and the same row. That the queries pass it on is only tested.
 - The book has each version in use once, and nothing else.
 - What a diver is sent for a signal's page, even a refusal, depends only on what's in use for that signal (src/privacy.stet). A diver never passes the test that the guides' queries make.
-- The list that a proposal is compared with has every signal in use and every gesture that's waiting, and nothing else.
+- The list that a proposal is compared with has every signal in use and every gesture that's waiting, and nothing else. That its query passes it on to the editor is only tested.
 
 For the functions that the screens call (share/):
 - The look-alikes of a book, a sheet or one signal are all the pairs that differ in one feature or none, and no others. Each pair has the right verdict, and at night the second hand is ignored. A book's and a signal's are listed once each, with the worst first.
