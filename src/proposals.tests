@@ -97,6 +97,23 @@ test "no kind of space sets a name apart, even from a retired signal's" {
   })
 }
 
+test "a mark that can't be seen doesn't get a safety signal's name through" {
+  play(() => {
+    (_, gus) = (put_in_use(head_guide(), "Stop", fin, :safety), new_guide("gus"))
+    moray = propose(gus, "Moray", jaws)
+    for name in ["Stop\u{200f}", "St\u{ad}op", "St\u{200b}op"] {
+      expect propose(gus, name, jaws) fails e and e.message.contains("already")
+      expect propose_edit(gus, moray, name, jaws) fails e and e.message.contains("already")
+    }
+  })
+}
+
+test "a name has to have something that can be seen" {
+  play(() => {
+    expect propose(new_guide("gus"), "\u{200e}", jaws) fails e and e.message == "Enter a name."
+  })
+}
+
 test "of three guides who propose the same creature at once, one succeeds" {
   play(() => {
     guides = ["gus", "mona", "omar"].map(name => new_guide(name))
