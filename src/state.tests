@@ -283,3 +283,43 @@ test "only its author or the head guide changes a briefing" {
   expect made_by("dina").editing(db => db.briefings.put("new", briefing_by("dina"))).broken_rule()
     == rule
 }
+
+// ## Names
+
+// Every character that Unicode lists as leaving no mark.
+fn unseen_chars() -> List<Char> {
+  var found = List<Char>()
+  for property in ["White_Space", "Default_Ignorable_Code_Point", "Cc"] {
+    for range in (unicode.property_ranges(property) else panic("no such property")).chunks(2) {
+      for code in range[0]..=range[1] { found.push(Char.of(u32(code)) else panic("a surrogate")) }
+    }
+  }
+
+  found
+}
+
+// The odd name may be the saved one, since earlier releases kept any kind of space.
+test "two names that read alike are one name, whichever of them is saved" {
+  guide = Guide { id: "gus", is_head: false }
+  (start, end) = each(("", "Manta"), ("Man", "ta"), ("Manta", ""))
+  for unseen in unseen_chars() {
+    spellings: List<Text> = ["{start}{unseen}{end}", "MANTA"]
+    for at, saved in spellings {
+      var db = State {}
+      db.signals.insert("manta", approved(:creature, saved, :flat))
+      expect db.id_named(guide, spellings[1 - at]) == "manta"
+      expect db.id_named(guide, "Mantas") is none
+    }
+  }
+}
+
+test "a signal holds every spelling of both its old name and its proposed one" {
+  (guide, old_one) = (Guide { id: "gus", is_head: false }, version("Manta\u{a0}ray", :flat))
+  var db = State {}
+  db.signals.insert("manta", Signal {
+    ..proposed("gus", :creature, "Devil\tray", :flat),
+    standing: each(Standing.in_use(old_one), Standing.retired(old_one)),
+  })
+
+  expect db.id_named(guide, each("Manta ray", "Devil ray")) == "manta"
+}
