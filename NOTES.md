@@ -37,7 +37,7 @@ Someone who isn't signed in sees nothing.
 
 ## Other rules that you'd notice
 - Two signals are look-alikes if they differ in one feature or in none. By day four features count, and at night three, since the second hand holds the torch.
-- No two signals share a name, whatever its capitals or spacing. That includes proposed names and retired signals. A name is saved with one plain space between its words.
+- No two signals share a name, whatever its capitals, spacing or invisible characters. That includes proposed names and retired signals. A name is saved with one plain space between its words.
 - A proposal is compared with the signals in use and with the other proposals that are waiting. One that matches a safety signal can be sent, but not approved.
 - "Approve all" approves every proposal that it counted, or none if one has changed.
 - A signal has one proposal at a time. Once it has been sent back, which takes a reason, any guide may rework it.

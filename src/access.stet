@@ -54,8 +54,15 @@ pub fn State.signal(self, _guide: Guide, id: Str) -> Signal {
   @signals.get(id) else fail calls.not_found("That signal isn't in the book.")
 }
 
+// The index is asked first, so that if two saved names read alike, each signal can keep its own.
 pub fn State.id_named(self, _guide: Guide, name: Str) -> Text? {
-  @signals.find(it => it.name, name_key(name))?.0
+  if @signals.find(it => it.name, name_key(name)) is some((id, _)) { return id }
+  reading = as_read(name)
+  for row in @signals.all() {
+    if row.value().has_name_read_as(reading) { return row.key() }
+  }
+
+  none
 }
 
 // ## Changing signals

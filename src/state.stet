@@ -59,8 +59,23 @@ pub SignalIndexes is store.Indexes<Text, Signal> {
   }
 }
 
-// "Lion fish" and "lionfish" are the same name.
+// "Lion fish" and "lionfish" are the same name. The index can't go by `as_read`, since saved names
+// may read alike, and a server won't start if two of them share a key.
 fn name_key(name: Str) -> Text { unicode.name_key(name).replace(" ", "") }
+
+// A name without its capitals, its spaces, or anything else that leaves no mark.
+pub fn as_read(name: Str) -> Text {
+  unicode.name_key(unicode.split_where(name, is_unseen).join(""))
+}
+
+fn is_unseen(c: Char) -> Bool {
+  c.is_space() or unicode.is_default_ignorable(c) or unicode.category(c) == :control
+}
+
+fn Signal.has_name_read_as(self, reading: Str) -> Bool {
+  as_read(@latest().name) == reading
+    or (@standing is :in_use(version) | :retired(version) and as_read(version.name) == reading)
+}
 
 pub data Briefing { dive: Dive, author_id: Text }
 

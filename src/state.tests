@@ -323,3 +323,11 @@ test "a signal holds every spelling of both its old name and its proposed one" {
 
   expect db.id_named(guide, each("Manta ray", "Devil ray")) == "manta"
 }
+
+test "two signals that were saved with names that read alike each keep their own" {
+  guide = Guide { id: "head", is_head: true }
+  var db = State {}
+  db.signals.insert("stop", approved(:safety, "Stop", :flat))
+  db.signals.insert("twin", approved(:creature, "Stop\u{200f}", :fist))
+  expect db.id_named(guide, "Stop") == "stop" and db.id_named(guide, "Stop\u{200f}") == "twin"
+}
