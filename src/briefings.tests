@@ -198,3 +198,13 @@ test "a guide is told if a creature is retired while they write, or if they choo
     expect tab.count(css(".sheet-creatures h3")) == 29
   })
 }
+
+test "a briefing's creatures are still chosen after a reload" with test_tabs {
+  set_time_limit(120s)
+  play(() => {
+    tab = head_of_full_book().open_tab("/briefings/new")
+    for creature in ["Turtle", "Octopus"] { pick(tab, creature) }
+    tab.reload()
+    expect tab.texts(css(".lineup small")) == ["Turtle", "Octopus"]
+  })
+}

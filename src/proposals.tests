@@ -226,3 +226,12 @@ test "the editor warns of both versions of a signal that's being edited, and cou
     expect tab.texts(css(".night-check b")) == ["Shark"]
   })
 }
+
+test "a gesture that came from a suggestion is still chosen after a reload" with test_tabs {
+  play(() => {
+    tab = head_of_full_book().open_tab("/propose")
+    for label in ["Flat hand", "Held still", "At the mouth", "Try Moves up"] { tab.click(label) }
+    tab.reload()
+    expect ["Flat hand", "Moves up", "At the mouth"].all(label => tab.is_checked(label))
+  })
+}
