@@ -145,7 +145,7 @@ test "briefings are listed latest first, and one that has passed says so" with t
   })
 }
 
-fn pick(tab: BrowserTab, creature: Str) {
+pub fn pick(tab: BrowserTab, creature: Str) {
   tab.type("Creatures to look for", creature)
   tab.click(css("[role=option]", text: creature))
 }

@@ -1,0 +1,105 @@
+// What becomes of work that hasn't been sent yet, in each of the editors.
+import test_tabs { BrowserTab, css }
+import server/scenarios { TestClient }
+import ./boat { fin, fist_on_chest, head_guide, jaws, propose, put_in_use, seen_by }
+import ./briefings { brief, dive_at, pick }
+import ./main { play }
+import ./proposals
+
+with scenarios, test_tabs
+
+table Editor   | button: Str {
+  new_signal   | "Send for approval"
+  old_signal   | "Send for approval"
+  new_briefing | "Save the sheet"
+  old_briefing | "Save the sheet"
+}
+
+// Fills a small book, and opens the editor on it.
+fn Editor.open(self, head: TestClient) -> BrowserTab {
+  _ = (put_in_use(head, "Shark", fin), put_in_use(head, "Stonefish", fist_on_chest))
+  moray = put_in_use(head, "Moray", jaws)
+  address: Text = match self {
+    :new_signal => "/propose"
+    :old_signal => "/signals/{moray}/edit"
+    :new_briefing => "/briefings/new"
+    :old_briefing => "/briefings/{brief(head, dive_at("Reef", [moray]))}/edit"
+  }
+
+  head.open_tab(address)
+}
+
+// Uses every kind of control that the editor has, apart from dragging.
+fn Editor.fill(self, tab: BrowserTab) {
+  if self is :new_signal | :old_signal {
+    tab.type("Name", "Cramp")
+    for label in ["Flat hand", "Held still", "At the mouth", "Try Moves up"] { tab.click(label) }
+    if self == :new_signal { tab.click("Reserve it for safety") }
+  } else {
+    tab.type("Dive site", "Daedalus")
+    tab.type("Date", "2027-03-09")
+    tab.type("Light", "Night dive")
+    for creature in ["Stonefish", "Shark"] { pick(tab, creature) }
+  }
+}
+
+fn Editor.contents(self, tab: BrowserTab) -> List<Text> {
+  if self is :new_signal | :old_signal {
+    is_for_safety = self == :new_signal and tab.is_checked("Reserve it for safety")
+    [tab.value("Name"), tab.name_of(css(".day-and-night .by-day")), "{is_for_safety}"]
+  } else {
+    ["Dive site", "Date", "Light"].map(label => tab.value(label)) + tab.texts(css(".lineup small"))
+  }
+}
+
+type Interruption = reload | other_screen | closed_tab
+
+test "an editor still has all that was entered after an interruption" {
+  set_time_limit(5m)
+  play(() => {
+    (head, editor) = (head_guide(), each(Editor.all))
+    var tab = editor.open(head)
+    editor.fill(tab)
+    (address, entered) = (tab.address(), editor.contents(tab))
+    match each(Interruption.all) {
+      :reload => tab.reload()
+      :other_screen => {
+        tab.click("Look-alikes")
+        tab.back()
+      }
+      :closed_tab => {
+        tab.close()
+        tab = head.open_tab(address)
+      }
+    }
+
+    expect editor.contents(tab) == entered
+  })
+}
+
+test "work that was canceled, or sent as something new, doesn't come back" {
+  set_time_limit(5m)
+  play(() => {
+    editor = each(Editor.all)
+    tab = editor.open(head_guide())
+    (address, at_first) = (tab.address(), editor.contents(tab))
+    editor.fill(tab)
+    is_sent = editor is :new_signal | :new_briefing and each(true, false)
+    tab.click(if is_sent { editor.button } else { "Cancel" })
+    tab.visit(address)
+    expect editor.contents(tab) == at_first
+  })
+}
+
+test "what was typed can still be read if its signal is withdrawn meanwhile" {
+  play(() => {
+    head = head_guide()
+    shark = propose(head, "Shark", fin)
+    tab = head.open_tab("/signals/{shark}/edit")
+    tab.type("Tip for divers (optional)", "Look into the blue.")
+    head.send(Server.proposals.withdraw(seen_by(head, shark)))
+    scenarios.wait(15s)
+    expect tab.is_visible("That signal isn't in the book.")
+    expect tab.screen().contains("Look into the blue.")
+  })
+}
