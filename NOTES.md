@@ -46,3 +46,4 @@ Someone who isn't signed in sees nothing.
 - Marking or unmarking a safety signal takes effect at once. A guide's proposal for a signal that becomes a safety signal stays, and is then the head guide's to deal with.
 - A briefing has up to 30 creatures, and may have a date in the past.
 - A briefing sheet has every safety signal, and its creatures in the order that the guide chose. It always shows the signals in use now, even for a dive that has passed, and says how many of its creatures' signals have been retired.
+- A signal or a briefing that hasn't been sent is kept on that device, for that account, until it's sent, canceled or discarded. Signing out doesn't erase it.

@@ -1,4 +1,5 @@
 // Writing a briefing, or changing one.
+import drafts
 import editing { Draft }
 import locale
 import router
@@ -30,6 +31,7 @@ view NewBriefingScreen() at "/briefings/new" in Shell {
       router.push("/briefings/{id}")
     }
   >
+    <drafts.Autosave name="briefing"/>
     <BriefingFields draft={edit @draft} in_use={@in_use} on.cancel={router.push("/briefings")}/>
   </form>
 }
@@ -50,6 +52,7 @@ view EditBriefingScreen(id: Text) at "/briefings/{id}/edit" in Shell {
       router.push("/briefings/{id}")
     }
   >
+    <drafts.Autosave name="briefing"/>
     <BriefingFields
       draft={edit @draft}
       in_use={@in_use}
@@ -95,6 +98,15 @@ view BriefingFields(edit draft: Draft<Dive>, in_use: [Card], on.cancel) {
   </div>
   <footer>
     <button class="primary">"Save the sheet"</button>
-    <button type="button" class="ghost" on.click={on.cancel()}>"Cancel"</button>
+    <button
+      type="button"
+      class="ghost"
+      on.click={
+        form.reset()
+        on.cancel()
+      }
+    >
+      "Cancel"
+    </button>
   </footer>
 }

@@ -1,4 +1,5 @@
 // Proposing a new signal, or an edit to one. The preview shows its look-alikes as it's chosen.
+import drafts
 import editing { Draft }
 import router
 import widgets/toasts
@@ -15,12 +16,23 @@ import /src/account
 
 const first_gesture = Gesture(:claw, :tap, :side, :unused)
 
+// The tick is part of the draft, so that a safety signal can't come back from a reload as a
+// creature.
+data NewSignal { version: Version, is_for_safety: Bool = false }
+
+fn kind_of(is_for_safety: Bool) -> Kind {
+  if is_for_safety { :safety } else { :creature }
+}
+
+fn send(new: NewSignal) -> Text {
+  await Server.proposals.add(kind_of(new.is_for_safety), new.version)
+}
+
 view NewSignalScreen() at "/propose" in Shell {
   live me = await Server.account.me()
   live rivals = await Server.proposals.rivals()
-  var draft = Draft<Version>.blank().preset((edit new) => new.gesture.set(first_gesture))
-  var is_for_safety = false
-  live kind = if @is_for_safety { Kind.safety } else { Kind.creature }
+  var draft = Draft<NewSignal>.blank().preset((edit new) => new.version.gesture.set(first_gesture))
+  live kind = kind_of(@draft.is_for_safety.value() == true)
 
   <title>"Propose a signal"</title>
   <header>
@@ -33,20 +45,23 @@ view NewSignalScreen() at "/propose" in Shell {
     edits={edit @draft}
     key={1}
     on.submit={
-      id = await Server.proposals.add(@kind, form)
+      id = await send(form)
       form.reset()
       show_sent(id)
     }
   >
+    <drafts.Autosave name="signal"/>
     <EditorFields
-      draft={edit @draft}
+      draft={edit @draft.version}
       id=""
       kind={@kind}
       rivals={@rivals}
       on.cancel={router.push("/")}
     >
       if @me.is_head_guide {
-        <label><input type="checkbox" checked={edit @is_for_safety}/>"Reserve it for safety"</label>
+        <label>
+          <input type="checkbox" checked={edit @draft.is_for_safety}/>"Reserve it for safety"
+        </label>
       }
     </EditorFields>
   </form>
@@ -77,6 +92,7 @@ view EditSignalScreen(id: Text) at "/signals/{id}/edit" in Shell {
       show_sent(id)
     }
   >
+    <drafts.Autosave name="signal"/>
     <EditorFields
       draft={edit @draft}
       id={id}
@@ -115,7 +131,16 @@ view EditorFields(
     }
     <div class="row">
       <button class="primary">"Send for approval"</button>
-      <button type="button" class="ghost" on.click={on.cancel()}>"Cancel"</button>
+      <button
+        type="button"
+        class="ghost"
+        on.click={
+          form.reset()
+          on.cancel()
+        }
+      >
+        "Cancel"
+      </button>
     </div>
   </aside>
 }

@@ -88,7 +88,7 @@ label.tile:has(:focus-visible) { outline: 2px solid var(--ring); outline-offset:
 @media (max-width: 56rem) {
   form.editor { display: flex; flex-direction: column; align-items: stretch }
   .editor > .preview { display: contents }
-  .editor > .naming { order: -2 }
+  .editor > :is(:first-child, .naming) { order: -2 }
   .preview > .day-and-night {
     order: -1;
     position: sticky;

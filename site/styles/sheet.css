@@ -22,7 +22,8 @@ form.briefing-editor {
   align-items: start;
   max-width: none;
 }
-.briefing-editor > footer { grid-column: 1 / -1; justify-content: start }
+.briefing-editor > :not(.stack) { grid-column: 1 / -1 }
+.briefing-editor > footer { justify-content: start }
 .briefing-editor > .creatures { --gap: .45rem }
 .briefing-editor h2 { margin-top: 1rem }
 .lineup { display: grid; grid-template-columns: repeat(auto-fill, minmax(6.5rem, 1fr)); gap: .6rem }
