@@ -27,14 +27,15 @@ pub view Diver(gesture: Gesture, light: Light) {
     if pose.spot_at(gesture.place) is some(spot) {
       <circle class="spot" cx={spot.x} cy={spot.y} r="9"/>
     }
+    if @second is some(second) {
+      <Hand shape={second.shape} class="second-hand" transform="{second.transform()} scale(-1 1)"/>
+    }
+    // The signing hand goes on top, so that its shape can always be seen.
     <g class="first-hand" transform="translate({@first.at.x} {@first.at.y})">
       <g class="moves-{gesture.movement.name}">
         <Hand shape={@first.shape} transform="rotate({@first.turn})"/>
       </g>
     </g>
-    if @second is some(second) {
-      <Hand shape={second.shape} class="second-hand" transform="{second.transform()} scale(-1 1)"/>
-    }
     <Motion movement={gesture.movement} transform="translate({@mark.x} {@mark.y})"/>
   </svg>
 }
