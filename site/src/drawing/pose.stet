@@ -70,3 +70,8 @@ test "both hands and the mark are inside the drawing" (gesture: Gesture) {
     expect 18 <= point.x <= 226 and 18 <= point.y <= 226
   }
 }
+
+test "a thumb at the throat isn't turned on its side, though a flat hand is" {
+  expect first_hand(Gesture(:thumb_up, :still, :throat, :unused)).turn == 0
+  expect first_hand(Gesture(:flat, :sideways, :throat, :unused)).turn == 90
+}
