@@ -35,7 +35,9 @@ pub fn motion_at(place: Place) -> Point {
 }
 
 // `turn` is in degrees, clockwise.
-pub data HandPose { shape: Shape, at: Point, turn: Int = 0 }
+pub type HandPose { pub readonly shape: Shape, pub readonly at: Point, pub readonly turn: Int = 0 }
+  // A thumb's direction is its meaning, so it never leans nearer to sideways than to upright.
+  claim if @shape is :thumb_up | :thumb_down { -45 < @turn < 45 }
 
 pub fn HandPose.transform(self) -> Text { "translate({@at.x} {@at.y}) rotate({@turn})" }
 
