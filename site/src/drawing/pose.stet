@@ -42,7 +42,7 @@ pub type HandPose { pub readonly shape: Shape, pub readonly at: Point, pub reado
 pub fn HandPose.transform(self) -> Text { "translate({@at.x} {@at.y}) rotate({@turn})" }
 
 pub fn first_hand(gesture: Gesture) -> HandPose {
-  turn = if gesture.place == :throat {
+  turn = if gesture.place == :throat and gesture.shape is not :thumb_up | :thumb_down {
     90
   } else if gesture.second_hand == :crossed {
     -25
