@@ -23,7 +23,9 @@ pub view History(events: [ShownEvent]) {
           <div>
             <p><b>{happened.actor}</b> " {in_words(happened.deed)}"</p>
             <small class="muted">
-              "{locale.date_time(happened.at)} · {happened.version.name} · {describe(happened.version.gesture, :day)}"
+              "{locale.date_time(happened.at)} · "
+              <bdi>{happened.version.name}</bdi>
+              " · {describe(happened.version.gesture, :day)}"
             </small>
           </div>
         </li>

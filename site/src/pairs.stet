@@ -49,7 +49,8 @@ pub view PairNotes(pairs: [Pair]) {
     for i, pair in pairs key i {
       (first, second) = (pair.first.version, pair.second.version)
       <li class.identical={pair.likeness == :same}>
-        <b>"{first.name} / {second.name}"</b>
+        // Without <bdi>, two names that are read from the right would swap places.
+        <b><bdi>{first.name}</bdi> " / " <bdi>{second.name}</bdi></b>
         <small>
           if pair.likeness is :one_apart(feature) {
             "{feature.label}: {label_of(feature, first.gesture).lower_ascii()} / {label_of(feature, second.gesture).lower_ascii()}"

@@ -26,7 +26,7 @@ pub view ProposalCard(entry: Entry, rivals: Rivals, on.withdrawn) {
         <h3><a href="/signals/{entry.stamp.id}">{@version.name}</a></h3>
         <SafetyBadge kind={entry.latest.kind}/>
         <small class="muted">
-          "Proposed by {proposal.author}, {locale.date_time(proposal.made_at)}"
+          "Proposed by " <bdi>{proposal.author}</bdi> ", {locale.date_time(proposal.made_at)}"
         </small>
       </div>
       <p>{describe(@version.gesture, :day)} <span class="muted">" {@version.tip}"</span></p>
@@ -60,7 +60,12 @@ view Changes(from: Version, to: Version) {
 
 view Change(label: Str, was: Str, now: Str) {
   if was != now {
-    <li>"{label}: " <del>{or_nothing(was)}</del> " → " <ins>{or_nothing(now)}</ins></li>
+    <li>
+      "{label}: "
+      <del><bdi>{or_nothing(was)}</bdi></del>
+      " → "
+      <ins><bdi>{or_nothing(now)}</bdi></ins>
+    </li>
   }
 }
 
