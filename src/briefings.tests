@@ -208,3 +208,12 @@ test "a briefing's creatures are still chosen after a reload" with test_tabs {
     expect tab.texts(css(".lineup small")) == ["Turtle", "Octopus"]
   })
 }
+
+test "a creature is found even with the space that a phone adds after a word" with test_tabs {
+  set_time_limit(120s)
+  play(() => {
+    tab = head_of_full_book().open_tab("/briefings/new")
+    tab.type("Creatures to look for", "Octopus ")
+    expect tab.texts(css("[role=option]")) == ["Octopus"]
+  })
+}
