@@ -9,7 +9,7 @@ import ./drawing/diver { Diver }
 pub view CreaturePicker(ids: List<Text>, in_use: [Card], light: Light, on.change: List<Text>) {
   var search = ""
   live offered = in_use.filter(
-    card => card.kind == :creature and text_search.contains(card.version.name, @search)
+    card => card.kind == :creature and text_search.contains(card.version.name, @search.trim())
   )
   live chosen = ids.map(id => option_for(id, in_use))
 
