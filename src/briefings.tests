@@ -217,3 +217,16 @@ test "a creature is found even with the space that a phone adds after a word" wi
     expect tab.texts(css("[role=option]")) == ["Octopus"]
   })
 }
+
+test "a sheet that was left open overnight says that its dive has passed" with test_tabs {
+  set_time_limit(120s)
+  play(() => {
+    head = head_guide()
+    tab = head.open_tab("/briefings/{brief(head, dive_at("Reef", date: "2027-03-01"))}")
+    tab.hide()
+    wait(20h)
+    tab.show()
+    wait(2m)
+    expect tab.has_text(css("main"), "This dive has passed.")
+  })
+}
