@@ -230,3 +230,20 @@ test "a sheet that was left open overnight says that its dive has passed" with t
     expect tab.has_text(css("main"), "This dive has passed.")
   })
 }
+
+test "after midnight, a screen that was left open reads like one that has just been opened"
+    with test_tabs {
+  set_time_limit(5m)
+  play(() => {
+    head = head_guide()
+    shark = put_in_use(head, "Shark", fin)
+    sheets = ["2027-02-28", "2027-03-01", "2027-03-02"].map(date => {
+      "/briefings/{brief(head, dive_at("Reef", [copy shark], date: date))}"
+    })
+
+    wait(14h + 58m)  // A scene starts at 09:00.
+    tab = head.open_tab(each(sheets + ["/briefings", "/signals/{shark}"]))
+    wait(4m)
+    expect tab.texts(css("main")) == head.open_tab(tab.address()).texts(css("main"))
+  })
+}
