@@ -19,6 +19,13 @@ view SheetScreen(id: Text) at "/briefings/{id}" in Shell {
   live built = Sheet(@planned.creatures, @planned.light, @in_use)
   var today = locale.local_date(Clock.now())
 
+  task follow_the_date {
+    loop {
+      await sleep(1m)
+      @today = locale.local_date(Clock.now())
+    }
+  }
+
   <title>"{@planned.site} briefing"</title>
   <header>
     <hgroup>
