@@ -26,3 +26,14 @@ test "two Arabic names stay in the order of the words and the arrow around them"
     expect are_left_to_right(tab, ".pair-notes b > *")
   })
 }
+
+test "a long name in a sheet's warnings fits a phone" {
+  set_time_limit(120s)
+  play(() => {
+    head = head_guide()
+    ids = ["W".repeat(40), "Shark"].map(name => put_in_use(head, name, fin))
+    tab = head.open_tab("/briefings/{brief(head, dive_at("Reef", ids))}")
+    tab.resize(390, 800)
+    expect not tab.overflows_horizontally(css("html"))
+  })
+}
