@@ -1,9 +1,14 @@
 // How the screens show the names that people type.
+import calls { Edit }
 import test_tabs { BrowserTab, css }
 import server/scenarios
+import ../share/dive { Dive }
 import ../share/gesture { Gesture }
-import ./boat { fin, head_guide, propose_edit, put_in_use }
+import ../share/signal { Version }
+import ./account
+import ./boat { approve_as, editing, fin, head_guide, propose, propose_edit, put_in_use, seen_by }
 import ./briefings { brief, dive_at }
+import ./decisions
 import ./main { play }
 
 with scenarios, test_tabs
@@ -35,5 +40,39 @@ test "a long name in a sheet's warnings fits a phone" {
     tab = head.open_tab("/briefings/{brief(head, dive_at("Reef", ids))}")
     tab.resize(390, 800)
     expect not tab.overflows_horizontally(css("html"))
+  })
+}
+
+test "every screen fits a phone, with the longest word that each field takes" {
+  set_time_limit(5m)
+  play(() => {
+    head = head_guide()
+    _ = head.send(Server.account.rename(Edit.of("Head guide", "W".repeat(100))))
+    ids = ["W", "M"].map(letter => put_in_use(head, letter.repeat(40), fin))
+    _ = head.send(editing(head, ids[0], Version {
+      name: "W".repeat(40),
+      gesture: fin,
+      tip: "W".repeat(200),
+    }))
+
+    approve_as(head, ids[0])
+    propose_edit(head, ids[0], "O".repeat(40), fin)
+    head.send(Server.decisions.send_back(seen_by(head, ids[0]), "W".repeat(300)))
+    _ = propose(head, "Q".repeat(40), fin, :safety)
+    sheet = brief(head, Dive { ..dive_at("W".repeat(60), copy ids), notes: "W".repeat(600) })
+    addresses: List<Text> = [
+      "/", "/look-alikes", "/signals/{ids[0]}", "/signals/{ids[0]}/edit", "/review", "/briefings",
+      "/briefings/{sheet}", "/briefings/{sheet}/edit", "/people", "/account",
+    ]
+
+    tab = head.open_tab("/")
+    tab.resize(390, 800)
+    var too_wide = List<Text>()
+    for address in addresses {
+      tab.visit(address)
+      if tab.overflows_horizontally(css("html")) { too_wide.push(address) }
+    }
+
+    expect too_wide == []
   })
 }
