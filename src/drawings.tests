@@ -1,5 +1,5 @@
 // How the screens draw a gesture.
-import test_tabs { css }
+import test_tabs { BrowserTab, css }
 import server/scenarios
 import ../share/gesture { Gesture, SecondHand }
 import ./boat { head_guide, put_in_use }
@@ -24,5 +24,27 @@ test "nothing but the movement's mark is ever painted after the signing hand" {
       tab.click(second_hand.label)
       expect tab.count(css(".first-hand + :last-child > .motion")) == 2  // by day and at night
     }
+  })
+}
+
+// Whether the signing hand in `drawing` leaves its resting place once the Tab key reaches
+// `control`.
+fn moves_by_keyboard(tab: BrowserTab, control: Str, drawing: Str) -> Bool {
+  hand = css("{drawing} .first-hand > g")
+  resting = tab.bounding_box(hand).width
+  tab.press_in(control, "shift+tab")
+  tab.press("tab")
+  expect tab.is_focused(control)
+  any _ in 0..5 { (tab.bounding_box(hand).width - resting).abs() > 0.1 }
+}
+
+const rocking = Gesture(:point, :rock, :chest, :unused)
+
+test "a signal in the book acts out its movement for someone with only a keyboard" {
+  set_time_limit(120s)
+  play(() => {
+    head = head_guide()
+    _ = put_in_use(head, "Garden eel", rocking)
+    expect moves_by_keyboard(head.open_tab("/"), css(".signal-card a"), ".signal-card")
   })
 }
