@@ -2,7 +2,7 @@
 import test_tabs { BrowserTab, css }
 import server/scenarios
 import ../share/gesture { Gesture, SecondHand }
-import ./boat { head_guide, put_in_use }
+import ./boat { head_guide, propose, put_in_use }
 import ./main { play }
 
 with scenarios, test_tabs
@@ -46,5 +46,22 @@ test "a signal in the book acts out its movement for someone with only a keyboar
     head = head_guide()
     _ = put_in_use(head, "Garden eel", rocking)
     expect moves_by_keyboard(head.open_tab("/"), css(".signal-card a"), ".signal-card")
+  })
+}
+
+test "a keyboard plays a movement wherever signals are compared, reviewed or made" {
+  set_time_limit(120s)
+  play(() => {
+    head = head_guide()
+    ids = ["Garden eel", "Pipefish"].map(name => put_in_use(head, name, rocking))
+    _ = propose(head, "Seahorse", rocking)
+    screens: List<(Text, Text, Text)> = [
+      ("/look-alikes", ".signal-card:first-child a", ".signal-card:first-child"),
+      ("/review", ".proposal h3 a", ".day-and-night .by-day"),
+      ("/signals/{ids[0]}/edit", "[value=rock]", ".day-and-night .by-day"),
+    ]
+
+    (address, control, drawing) = each(screens)
+    expect moves_by_keyboard(head.open_tab(address), css(control), drawing)
   })
 }
