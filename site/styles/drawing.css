@@ -54,16 +54,15 @@
 .hand-palm { fill: var(--hand) }
 .second-hand { --hand: #f6b26b }
 
-/* A hand acts out its movement while the pointer is over its drawing. */
+/* A hand acts out its movement while the pointer or the keyboard is on its signal. */
 @media (prefers-reduced-motion: no-preference) {
-  :is(.diver, .signal-card):hover .first-hand > g {
-    animation: sway .55s ease-in-out infinite alternate;
-  }
-  :is(.diver, .signal-card):hover .first-hand > :is(.moves-up, .moves-down) {
-    animation: sway 1s ease-out infinite;
-  }
-  :is(.diver, .signal-card):hover .first-hand > .moves-circle {
-    animation: orbit 1.1s linear infinite;
+  :is(.diver, .signal-card):hover,
+  .signal-card:has(:focus-visible),
+  .proposal:has(h3 :focus-visible) .day-and-night,
+  .editor:has(.tile :focus-visible) .day-and-night {
+    .first-hand > g { animation: sway .55s ease-in-out infinite alternate }
+    .first-hand > :is(.moves-up, .moves-down) { animation: sway 1s ease-out infinite }
+    .first-hand > .moves-circle { animation: orbit 1.1s linear infinite }
   }
 }
 .moves-up { --from: translateY(10px); --to: translateY(-16px) }
