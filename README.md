@@ -31,7 +31,8 @@ For every change that the server can make (src/rules.stet):
 - Only guides write briefings, and only its author or a head guide changes one.
 
 For today's mutations and queries, so a new one needs its own claims:
-- Approving, sending back, withdrawing, marking and retiring each succeed just when the person may do it, they name the signal's current revision, there's something to act on, and no other signal is in the way. Each then does what was asked. If "Approve all" succeeds, each version that it named was current, and is now in use.
+- Approving, sending back, withdrawing, marking and retiring each succeed just when the person may do it, they name the signal's current revision, there's something to act on, and no other signal is in the way. Each then does what was asked. If "Approve all" succeeds, each version that it named was current, and is now in use. None of these touches a signal that it didn't name.
+- An edit, even the head guide's, changes neither what's in use nor what's for safety. If it's accepted, the version that it returns is waiting.
 - What's built to show a guide has the revision and the proposal of one and the same row. That the queries pass it on is only tested.
 - The book has each version in use once, and nothing else.
 - What a diver is sent for a signal's page, even a refusal, depends only on what's in use for that signal (src/privacy.stet). A diver never passes the test that the guides' queries make.

@@ -104,6 +104,13 @@ pub spec fn State.stamped(self, stamp: Stamp) -> Signal? {
 
 pub spec fn State.saved_signal(self, id: Text) -> Signal? { @signals.row(id) }
 
+// Apart from the signals that the stamps name, each is just as it was `before`.
+pub spec fn State.changes_only(self, before: State, stamps: [Stamp]) -> Bool {
+  every id: Text {
+    stamps.any(stamp => stamp.id == id) or identical(@signals.row(id), before.signals.row(id))
+  }
+}
+
 pub fn Signal.check_seen(self, seen: Seen<Stamp>) {
   seen.check_unchanged(Stamp { id: seen.value.id, revision: @revision })
 }

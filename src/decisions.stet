@@ -9,6 +9,7 @@ export mutation approve(user: User, edit db: State, edit tx: Tx, seen: Seen<Stam
   spec shown = waiting_card(old db, seen.value)
   claim succeeds == (is_head_guide(user) and shown is some(card) and (old db).has_room_for(card))
   claim if succeeds { shown is some(card) and db.has_in_use(card) }
+  claim db.changes_only(old db, [seen.value])
 
   (head, id) = (as_head_guide(user), seen.value.id)
   approve_waiting(edit db, edit tx, head, id, db.signal_as_seen(head, seen))
@@ -21,6 +22,8 @@ export mutation approve_all(user: User, edit db: State, edit tx: Tx, seen: Seen<
       waiting_card(old db, stamp) is some(card) and db.has_in_use(card)
     }
   }
+
+  claim db.changes_only(old db, seen.value)
 
   head = as_head_guide(user)
   spec start = db
@@ -70,6 +73,8 @@ export mutation send_back(
     db.saved_signal(seen.value.id)?.proposal?.sent_back == reason
   }
 
+  claim db.changes_only(old db, [seen.value])
+
   saved = db.signal_as_seen(as_head_guide(user), seen)
   proposal = saved.proposal else fail calls.invalid("Nothing is waiting for approval.")
   if proposal.sent_back is not none { fail calls.invalid("That has already been sent back.") }
@@ -85,6 +90,7 @@ export mutation set_kind(user: User, edit db: State, edit tx: Tx, seen: Seen<Sta
     and not (old db).has_room_for(Card { id: seen.value.id, kind, version })
   claim succeeds == (is_head_guide(user) and was is not none and not would_clash)
   claim if succeeds { db.saved_signal(seen.value.id)?.kind == kind }
+  claim db.changes_only(old db, [seen.value])
 
   (head, id) = (as_head_guide(user), seen.value.id)
   saved = db.signal_as_seen(head, seen)
@@ -101,6 +107,8 @@ export mutation retire(user: User, edit db: State, edit tx: Tx, seen: Seen<Stamp
   claim if succeeds {
     db.saved_signal(seen.value.id)?.standing is some(:retired(_))
   }
+
+  claim db.changes_only(old db, [seen.value])
 
   saved = db.signal_as_seen(as_head_guide(user), seen)
   version = saved.in_use() else fail calls.invalid("That signal isn't in use.")

@@ -81,6 +81,14 @@ export mutation change(
   id: Text,
   typed: Edit<Version>,
 ) -> Version {
+  // The rules let a head guide change what's in use, but an edit mustn't, even if it's theirs.
+  claim every any_id: Text {
+    db.saved_signal(any_id)?.standing == (old db).saved_signal(any_id)?.standing
+      and db.saved_signal(any_id)?.kind == (old db).saved_signal(any_id)?.kind
+  }
+
+  claim if succeeds { db.saved_signal(id)?.waiting() == result }
+
   guide = as_guide(user)
   saved = db.signal_to_change(guide, id, :propose)
   version = with_checked_name(db, guide, id, typed.over(saved.latest()))
@@ -100,6 +108,7 @@ export mutation withdraw(user: User, edit db: State, edit tx: Tx, seen: Seen<Sta
       and (state.is_head_guide(user)
         or (state.is_guide(user) and was.kind == :creature and proposal.author_id == user.id)))
   claim if succeeds { db.saved_signal(seen.value.id)?.proposal is none }
+  claim db.changes_only(old db, [seen.value])
 
   id = seen.value.id
   saved = db.signal_to_change(as_guide(user), id, :withdraw)
