@@ -53,7 +53,7 @@ The proofs take the word of Stet's store and its sign-in for what those do, and 
 ## What's only tested
 - That a fair proposal, edit, batch or briefing is accepted and saved as it was sent. src/model.tests compares proposals, decisions, the review queue and the order of a history with a plain model.
 - That a change is saved once through lost replies, races and crashes, and that an edit from an outdated form is refused.
-- That no other route tells a diver of a proposal, a reason for sending one back, or a change to a retired signal. That leaves out how long a reply takes, and the route that sets a password.
+- That no other route tells a diver of a proposal, a reason for sending one back, or a change to a retired signal. That leaves out how long a reply takes.
 - That other kinds of space in a name are made plain, and that a deleted signal's history goes with it.
 - That no helpful suggestion is missed, the order of the book, and which pairs are marked as worse at night.
 - Accounts, and everything on the screens. Whether a drawing looks like its gesture was judged by eye.

@@ -1,7 +1,7 @@
 import server/access_test { Customer }
-import server/scenarios { anonymous }
+import server/scenarios { TestClient, anonymous, checkpoint }
 import server/two_worlds
-import ./account { joined, signed_in }
+import ./account { joined, mailed_code, signed_in }
 import ./boat {
   editing, fin, head_guide, jaws, named, new_diver, propose, propose_edit, put_in_use, seen_by,
 }
@@ -10,6 +10,7 @@ import ./main { play }
 import ./people { invited }
 import ./proposals
 import ./decisions
+import ./reset
 
 // This fails if a user can see or change what's another's, or use what's only for staff. It finds
 // each export by itself, and the list has those that are meant to be shared.
@@ -49,6 +50,8 @@ test "a diver can't tell what has been proposed" with scenarios {
       _ = head.send(change)
       head.post_call(Server.proposals.add(:creature, named("Moray", jaws)))
     })
+
+    accept_invitations(head, [dina, anonymous()])
   })
 }
 
@@ -68,6 +71,7 @@ test "a diver can't tell that a proposal was sent back, or why" with scenarios {
     // The stamp is out of date in one world only, which a refusal mustn't give away.
     expect dina.post_call(Server.decisions.retire(edited)).status() == 403
     expect dina.post_call(Server.decisions.approve_all(Seen.of([edited.value]))).status() == 403
+    accept_invitations(head, [dina, anonymous()])
   })
 }
 
@@ -90,7 +94,18 @@ test "a diver can't tell what becomes of a retired signal" with scenarios {
       head.send(sending_back)
       head.post_call(withdrawal)
     })
+
+    accept_invitations(head, [dina, anonymous()])
   })
+}
+
+// two_worlds can't make up a mailed code, so each outsider sets a password with a real one.
+fn accept_invitations(head: TestClient, outsiders: [TestClient]) {
+  for number, outsider in outsiders {
+    since = checkpoint()
+    head.send(Server.people.invite("Guest", "guest{number}@example.com", :diver))
+    outsider.send(Server.reset.set_password(mailed_code("guest{number}", since), "a-password"))
+  }
 }
 
 // List what a lower role may use after `except`, so that a route that's added later is refused too.
