@@ -1,13 +1,21 @@
 # Notes
 
 ## Open questions
-The brief leaves these open. Each says what the app does until the owner decides otherwise.
+The brief leaves these open. Each says what the app does until the owner decides otherwise. Settle the first three before a release, since each lets a signal mislead a diver.
 
+- **May a creature take a gesture that was a safety signal's until just now?** Yes, as soon as that signal is changed, retired or unmarked, and with no warning, though divers and printed sheets may still give it the old meaning. The gesture could stay reserved until the head guide frees it.
+- **Does a guide's waiting edit survive when its signal is marked for safety?** Yes, and "Approve all" includes it, so a guide's gesture can replace a safety signal among a batch of creatures. Marking could send the edit back, or the batch could leave it out.
+- **Does a waiting edit survive when its signal is retired?** Yes, and "Approve all" then brings the signal back, though nobody has proposed it since. Only its own card says so. Retiring could send the edit back.
 - **What if a safety signal would match a creature signal that's already in use?** The brief only forbids the other order, but the danger is the same. The head guide is refused, and told which creature signal to change or retire first. Nothing leaves the book by itself.
 - **Is a safety signal reserved before it's approved?** Yes. A creature signal can't be approved if it matches either the version in use or the one that's waiting.
 - **May two safety signals match, or two creature signals?** Yes. They're shown as look-alikes, and the head guide decides.
 - **Who approves the head guide's own edits?** The head guide does, as a separate step. A boat may have more than one head guide, so that the job can be handed over.
 - **May guests read the book?** Yes. Anyone who can reach the app may join as a diver, and so can read the briefings, with their sites and dates. To admit only those who are invited, change share/joining.stet.
+- **May two people go by the same name?** Yes. A guide can rename themselves as a colleague, or as "Head guide", and their proposals, briefings and past history then show that name. Names could be unique among guides, or be set by the head guide.
+- **May a guide take over a colleague's sent-back signal, and then withdraw it?** Yes. Reworking makes it theirs, so if it was never approved they can delete it, with its history and the head guide's reason. Deleting could be left to its first author and the head guide.
+- **May a guide enable a diver whom the head guide has disabled?** Yes. Enabling could be left to the head guide.
+- **Are names different if only their punctuation or alphabet is?** Yes, so "Something’s wrong" with a curly apostrophe can be proposed beside "Something's wrong". Punctuation could be ignored, as spaces are.
+- **Should one account be limited?** Nothing limits how fast anyone saves, or how many signals and briefings a guide adds. The list of briefings is sent whole, which is 9 MB for 5,000 full ones. src/routes.stet could set a rate, and old briefings could be archived.
 
 ## Rules that always hold
 | | Diver | Guide | Head guide |
@@ -20,7 +28,8 @@ The brief leaves these open. Each says what the app does until the owner decides
 | Edit or delete a briefing | | their own | any |
 | Approve, send back or retire a signal | | | yes |
 | Add or change a safety signal, or mark or unmark one | | | yes |
-| Invite and disable people, and see their addresses | | invites and disables divers | yes, and gives roles |
+| See everyone's email address | | yes | yes |
+| Invite, disable and enable people | | divers | anyone else, and gives roles |
 
 Someone who isn't signed in sees nothing.
 
@@ -29,11 +38,11 @@ Someone who isn't signed in sees nothing.
 3. Only the head guide adds or changes a safety signal, or says which signals are for safety.
 4. An edit, even of a name or a tip, waits for approval while the old version stays in use. What goes into use is exactly what was waiting.
 5. A signal that has ever been approved is never deleted.
-6. Nobody proposes in someone else's name, and no guide overwrites another's waiting proposal.
+6. Nobody proposes from someone else's account, and no guide overwrites another's waiting proposal.
 7. Nobody approves, sends back, withdraws, marks or retires a version that they haven't been shown.
 8. A diver never sees a signal that isn't in use.
 9. Only its author or the head guide changes a briefing.
-10. A signal's history has every change to it, with who really made it and when, and is never rewritten.
+10. A signal's history has every change to it, with the account that made it and when, and is never rewritten.
 
 ## Other rules that you'd notice
 - Two signals are look-alikes if they differ in one feature or in none. By day four features count, and at night three, since the second hand holds the torch.

@@ -24,10 +24,10 @@ For every change that the server can make (src/rules.stet):
 - No creature signal in use has the same hand shape, movement and place as a safety signal in use. Nor does one go into use while it matches a safety signal that's waiting.
 - Only a head guide changes what's in use, or adds, changes, marks or unmarks a safety signal. A diver changes no signal.
 - What goes into use is exactly what was waiting. A signal only leaves use by being retired, and one that has been approved is never deleted.
-- Nobody proposes in another's name, and only a head guide touches someone else's waiting proposal.
+- A proposal is saved under the account that made it, and only a head guide touches someone else's waiting proposal. The screens show an account's current name, which needn't be unique.
 - A signal's revision rises whenever it changes.
-- Adding or changing a signal adds an entry to its history. Every new entry has the person who made the change, its time, what was really done, and to which version.
-- An entry is never changed, nor removed while its signal exists.
+- Adding or changing a signal adds an entry to its history. Every new entry has the account that made the change, its time, what was really done, and to which version.
+- An entry is never changed, nor removed while its signal exists. Deleting a signal that was never approved leaves no record.
 - Only guides write briefings, and only its author or a head guide changes one.
 
 For today's mutations and queries, so a new one needs its own claims:
@@ -38,10 +38,11 @@ For today's mutations and queries, so a new one needs its own claims:
 - What a diver is sent for a signal's page, even a refusal, depends only on what's in use for that signal (src/privacy.stet). A diver never passes the test that the guides' queries make.
 - The list that a proposal is compared with has every signal in use and every gesture that's waiting, and nothing else. That its query passes it on to the editor is only tested.
 
-For the functions that the screens call (share/):
+For the functions that the screens call (share/ and site/src/drawing/):
 - The look-alikes of a book, a sheet or one signal are all the pairs that differ in one feature or none, and no others. Each pair has the right verdict, and at night the second hand is ignored. A book's and a signal's are listed once each, with the worst first.
 - A sheet's safety section has just the safety signals that it's given. Its creatures are just the chosen ones that have a creature signal in use, in the guide's order, and those that have no signal are counted as retired.
 - A suggestion changes one feature, and leaves a signal at least two features from each one that it was compared with.
+- No pose in a drawing turns a thumb up or a thumb down on its side.
 
 The proofs take the word of Stet's store and its sign-in for what those do, and say nothing of a call that panics. They stop at the screens: which lists a screen passes to these functions, what it draws, and which revision it sends back are only tested. Rows that an earlier release saved are taken as they are, apart from the checks below.
 
@@ -54,8 +55,9 @@ The proofs take the word of Stet's store and its sign-in for what those do, and 
 - That a fair proposal, edit, batch or briefing is accepted and saved as it was sent. src/model.tests compares proposals, decisions, the review queue and the order of a history with a plain model.
 - That a change is saved once through lost replies, races and crashes, and that an edit from an outdated form is refused.
 - That no other route tells a diver of a proposal, a reason for sending one back, or a change to a retired signal. That leaves out how long a reply takes.
-- That other kinds of space in a name are made plain, and that a deleted signal's history goes with it.
+- That no other kind of space and no invisible character sets two names apart, and that a deleted signal's history goes with it.
 - That no helpful suggestion is missed, the order of the book, and which pairs are marked as worse at night.
+- That an editor keeps unsent work through a reload, another screen or a closed tab.
 - Accounts, and everything on the screens. Whether a drawing looks like its gesture was judged by eye.
 
 ## Where things are
@@ -63,7 +65,7 @@ The proofs take the word of Stet's store and its sign-in for what those do, and 
 - src/ is the server. state.stet has what's saved, and access.stet says who may do what. The .tests files open the real page as several people.
 - site/ is the page, and site/src/drawing/ draws the divers.
 
-The page uses Stet's look, data table, sortable list, multi-select, dialogs, menus, toasts and icons. It leaves out the tabs, since day and night redraw one list and aren't separate panels, and the diff view, since an edit changes a few short fields and not a document.
+The page uses Stet's look, data table, sortable list, multi-select, dialogs, autosave, menus, toasts and icons. It leaves out the tabs, since day and night redraw one list and aren't separate panels, and the diff view, since an edit changes a few short fields and not a document.
 
 ## Putting it online
 Stet's pages are experimental, and `stet doc KNOWN.pages` lists their known bugs.
