@@ -2,7 +2,7 @@
 // each one. The model calls none of the server's code.
 import server/scenarios { kill, start, TestClient }
 import ../share/gesture { Gesture }
-import ../share/signal { Kind, Standing, Version }
+import ../share/signal { Kind, Reason, Standing, Version }
 import ./boat { editing, fin, head_guide, jaws, new_guide, seen_by }
 import ./book
 import ./decisions
@@ -27,7 +27,7 @@ type Action = rework(Person, Look) | withdraw(Person) | approve | send_back | ma
 type Slot = first | second | third
 type Steps = List<(Slot, Action)> where it.size <= 40
 
-data Draft { version: Version, author: Person, is_sent_back: Bool = false }
+data Draft { version: Version, author: Person, sent_back: Reason? = none }
 
 data Row {
   id: Text,
@@ -42,7 +42,7 @@ fn Row.in_use(self) -> Version? {
 }
 
 fn Row.waiting(self) -> Version? {
-  if @draft is some(draft) and not draft.is_sent_back { draft.version } else { none }
+  if @draft is some(draft) and draft.sent_back is none { draft.version } else { none }
 }
 
 fn Row.is_deleted(self) -> Bool { @standing == :never_approved and @draft is none }
@@ -84,17 +84,27 @@ fn Row.after(self, action: Action, slot: Slot, rows: [Row]) -> Row? {
       Row { ..self, standing: :in_use(version), draft: none }.noting(:approved, :head)
     }
     :send_back => {
-      draft = try @draft
-      if draft.is_sent_back { return none }
-      Row { ..self, draft: Draft { ..draft, is_sent_back: true } }.noting(:sent_back("No."), :head)
+      if @waiting() is none { return none }
+      @sending_back("No.")
     }
     :mark(kind) => {
       if kind == @kind { return self }
       if is_blocked(rows, @id, kind, @in_use()) { return none }
-      Row { ..self, kind }.noting(:marked(kind), :head)
+      marked = Row { ..self, kind }.noting(:marked(kind), :head)
+      if kind == :creature or @in_use() is none { return marked }
+      marked.sending_back("Marked for safety.")
     }
-    :retire => Row { ..self, standing: :retired(try @in_use()) }.noting(:retired, :head)
+    :retire => {
+      retired = Row { ..self, standing: :retired(try @in_use()) }.noting(:retired, :head)
+      retired.sending_back("Retired.")
+    }
   }
+}
+
+fn Row.sending_back(self, reason: Reason) -> Row {
+  draft = @draft else return self
+  if draft.sent_back is not none { return self }
+  Row { ..self, draft: Draft { ..draft, sent_back: reason } }.noting(:sent_back(reason), :head)
 }
 
 fn Row.noting(take self, deed: Deed, person: Person) -> Row {
@@ -139,8 +149,10 @@ fn expect_same(head: TestClient, rows: [Row]) {
     entry = page.entry else panic("a guide is sent the entry")
     expect open.has(entry) == (row.draft is not none)
     expect entry.latest.kind == row.kind and entry.standing == row.standing
-    expect entry.proposal.map(it => (entry.latest.version, it.author, it.sent_back is not none))
-      == row.draft.map(it => (it.version, Text(it.author.shown_as), it.is_sent_back))
+    expect entry.proposal.map(it => (entry.latest.version, it.author, it.sent_back))
+      == row.draft.map(
+        it => (it.version, Text(it.author.shown_as), it.sent_back.map(why => Text(why)))
+      )
     expect page.history.map(event => (event.deed, event.actor)).reversed() == row.history
   }
 }

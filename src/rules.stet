@@ -49,6 +49,16 @@ pub State is saved_state.Stored {
     kept_in_use = tx.keeps_rule("no edit takes a signal out of use", only_retired)
     proved require kept_in_use
 
+    // An edit is written for a signal as it stands, so it can't wait on into another role.
+    none_outlives = signals.all_changes(before.signals, (_, was, now) => {
+      if was?.in_use() is none or now?.waiting() is none { return true }
+      now?.in_use() is not none and (was?.kind == :safety or now?.kind == :creature)
+    })
+
+    kept_edits =
+      tx.keeps_rule("no edit is left waiting when its signal is marked or retired", none_outlives)
+    proved require kept_edits
+
     no_safety_changed = signals.all_changes(
       before.signals,
       (_, was, now) => was?.kind != :safety and now?.kind != :safety,

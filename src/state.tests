@@ -145,6 +145,24 @@ test "no edit takes a signal out of use" {
   expect made_by("head").removing("turtle").broken_rule() == rule
 }
 
+const turtle_edit = Proposal {
+  version: version("Turtle", :claw),
+  author_id: "head",
+  made_at: Moment.epoch(),
+}
+
+test "no edit is left waiting when its signal is marked or retired" {
+  edited = Signal { ..approved(:creature, "Turtle", :horns), proposal: turtle_edit }
+  start = made_by("head").editing(db => db.signals.put("turtle", edited)).after
+  (changed, deed) = each(
+    (Signal { ..edited, kind: :safety }, Deed.marked(:safety)),
+    (Signal { ..retired_turtle(), proposal: turtle_edit }, Deed.retired),
+  )
+
+  expect made_by("head", start).saving("turtle", changed, deed).broken_rule()
+    == "no edit is left waiting when its signal is marked or retired"
+}
+
 test "no creature signal matches a safety signal at night" {
   (kind, shape) = each((Kind.creature, Shape.fist), (Kind.safety, Shape.horns))
   waiting =
@@ -235,7 +253,7 @@ test "an entry says what was really done" {
   reworked = Proposal { ..waiting, version: version("Turtle", :beak) }
   in_use = version("Turtle", :horns)
   turtle = Signal { kind: :creature, standing: :in_use(in_use), proposal: waiting }
-  start = made_by("head").editing(db => db.signals.put("turtle", turtle)).after
+  edited = made_by("head").editing(db => db.signals.put("turtle", turtle)).after
   changes: List<(Deed, Version, Signal)> = [
     (:proposed, reworked.version, Signal { ..turtle, proposal: reworked }),
     (:approved, waiting.version, approved(:creature, "Turtle", :claw)),
@@ -250,11 +268,12 @@ test "an entry says what was really done" {
       Signal { ..turtle, proposal: Proposal { ..waiting, sent_back: "Later." } },
     ),
     (:withdrew, waiting.version, Signal { ..turtle, proposal: none }),
-    (:marked(:safety), in_use, Signal { ..turtle, kind: :safety }),
-    (:retired, in_use, Signal { ..turtle, standing: :retired(in_use) }),
+    (:marked(:safety), in_use, approved(:safety, "Turtle", :horns)),
+    (:retired, in_use, retired_turtle()),
   ]
 
   for (deed, done_to, changed) in changes {
+    start = if deed is :marked(_) | :retired { sample_state() } else { copy edited }
     honest = Event { ..approval_by("head"), deed, version: done_to }
     expect recording("turtle", changed, honest, start).broken_rule() is none
     for (other_deed, _, _) in changes {
