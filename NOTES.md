@@ -1,11 +1,9 @@
 # Notes
 
 ## Open questions
-The brief leaves these open. Each says what the app does until the owner decides otherwise. Settle the first three before a release, since each lets a signal mislead a diver.
+The brief leaves these open. Each says what the app does until the owner decides otherwise. Settle the first before a release, since it lets a signal mislead a diver.
 
 - **May a creature take a gesture that was a safety signal's until just now?** Yes, as soon as that signal is changed, retired or unmarked, and with no warning, though divers and printed sheets may still give it the old meaning. The gesture could stay reserved until the head guide frees it.
-- **Does a guide's waiting edit survive when its signal is marked for safety?** Yes, and "Approve all" includes it, so a guide's gesture can replace a safety signal among a batch of creatures. Marking could send the edit back, or the batch could leave it out.
-- **Does a waiting edit survive when its signal is retired?** Yes, and "Approve all" then brings the signal back, though nobody has proposed it since. Only its own card says so. Retiring could send the edit back.
 - **What if a safety signal would match a creature signal that's already in use?** The brief only forbids the other order, but the danger is the same. The head guide is refused, and told which creature signal to change or retire first. Nothing leaves the book by itself.
 - **Is a safety signal reserved before it's approved?** Yes. A creature signal can't be approved if it matches either the version in use or the one that's waiting.
 - **May two safety signals match, or two creature signals?** Yes. They're shown as look-alikes, and the head guide decides.
@@ -43,6 +41,7 @@ Someone who isn't signed in sees nothing.
 8. A diver never sees a signal that isn't in use.
 9. Only its author or the head guide changes a briefing.
 10. A signal's history has every change to it, with the account that made it and when, and is never rewritten.
+11. An edit that was waiting when its signal in use was marked for safety or retired never goes into use, unless it's proposed again.
 
 ## Other rules that you'd notice
 - Two signals are look-alikes if they differ in one feature or in none. By day four features count, and at night three, since the second hand holds the torch.
@@ -52,7 +51,8 @@ Someone who isn't signed in sees nothing.
 - A signal has one proposal at a time. Once it has been sent back, which takes a reason, any guide may rework it.
 - Withdrawing a signal that was never approved deletes it, with its history.
 - A retired signal comes back by being proposed and approved again.
-- Marking or unmarking a safety signal takes effect at once. A guide's proposal for a signal that becomes a safety signal stays, and is then the head guide's to deal with.
+- Marking or unmarking a safety signal takes effect at once. Once a signal is marked, its proposal is the head guide's to deal with.
+- Marking a signal that's in use sends back its waiting edit, whoever wrote it, with the reason "Marked for safety." Retiring does so with "Retired." An edit that was already sent back keeps its reason. A proposal for a signal that isn't in use stays waiting, and unmarking sends nothing back.
 - A briefing has up to 30 creatures, and may have a date in the past.
 - A briefing sheet has every safety signal, and its creatures in the order that the guide chose. It always shows the signals in use now, even for a dive that has passed, and says how many of its creatures' signals have been retired.
 - A signal or a briefing that hasn't been sent is kept on that device, for that account, until it's sent, canceled or discarded. Signing out doesn't erase it.

@@ -75,11 +75,19 @@ export mutation send_back(
 
   claim db.changes_only(old db, [seen.value])
 
-  saved = db.signal_as_seen(as_head_guide(user), seen)
+  head = as_head_guide(user)
+  saved = db.signal_as_seen(head, seen)
   proposal = saved.proposal else fail calls.invalid("Nothing is waiting for approval.")
   if proposal.sent_back is not none { fail calls.invalid("That has already been sent back.") }
+  send_back_any_waiting(edit db, edit tx, head, seen.value.id, reason)
+}
+
+fn send_back_any_waiting(edit db: State, edit tx: Tx, head: Guide, id: Str, reason: Reason) {
+  saved = db.signal(head, id)
+  proposal = saved.proposal else return
+  if proposal.sent_back is not none { return }
   returned = Signal { ..saved, proposal: Proposal { ..proposal, sent_back: reason } }
-  db.save_signal(edit tx, seen.value.id, returned, :sent_back(reason), proposal.version)
+  db.save_signal(edit tx, id, returned, :sent_back(reason), proposal.version)
 }
 
 // Marks a signal as reserved for safety, or unmarks it.
@@ -99,6 +107,10 @@ export mutation set_kind(user: User, edit db: State, edit tx: Tx, seen: Seen<Sta
   shown = saved.in_use() else saved.latest()
   spec start = db
   db.save_signal(edit tx, id, Signal { ..saved, kind }, :marked(kind), shown)
+  if kind == :safety and saved.in_use() is not none {
+    send_back_any_waiting(edit db, edit tx, head, id, "Marked for safety.")
+  }
+
   proof state.clear_changes_keep_it_safe(start, db)
 }
 
@@ -110,10 +122,11 @@ export mutation retire(user: User, edit db: State, edit tx: Tx, seen: Seen<Stamp
 
   claim db.changes_only(old db, [seen.value])
 
-  saved = db.signal_as_seen(as_head_guide(user), seen)
+  (head, id) = (as_head_guide(user), seen.value.id)
+  saved = db.signal_as_seen(head, seen)
   version = saved.in_use() else fail calls.invalid("That signal isn't in use.")
-  retired = Signal { ..saved, standing: :retired(version) }
-  db.save_signal(edit tx, seen.value.id, retired, :retired, version)
+  db.save_signal(edit tx, id, Signal { ..saved, standing: :retired(version) }, :retired, version)
+  send_back_any_waiting(edit db, edit tx, head, id, "Retired.")
 }
 
 fn check_may_be_used(db: State, head: Guide, card: Card) {

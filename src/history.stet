@@ -14,6 +14,8 @@ pub fn State.add_signal(edit self, edit tx: saved_state.Tx, id: Str, added: Sign
     if (old self).events.row(key) is some(event) { identical(@events.row(key), some(event)) }
   }
 
+  claim if added.waiting() is not none { @only_records_additions(old self) }
+
   @signals.insert(id, added)
   @record(edit tx, id, :proposed, added.latest())
 }
@@ -49,6 +51,21 @@ pub spec fn State.records_changes(self, before: State) -> Bool {
   every id: Text {
     is_unchanged = identical(@signals.row(id), before.signals.row(id))
     @entry_count(id) >= before.entry_count(id) + (if is_unchanged { 0 } else { 1 })
+  }
+}
+
+// No signal in `before` has changed, and each entry that's new proposes a signal that's new too.
+pub spec fn State.only_records_additions(self, before: State) -> Bool {
+  keeps_signals = every id: Text {
+    before.signals.row(id) is none or identical(@signals.row(id), before.signals.row(id))
+  }
+
+  keeps_signals and every key: (Text, Text) {
+    if @events.row(key) is some(event) and not identical(before.events.row(key), some(event)) {
+      event.deed == :proposed
+        and before.signals.row(key.0) is none
+        and @signals.row(key.0)?.waiting() == event.version
+    }
   }
 }
 

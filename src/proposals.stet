@@ -50,9 +50,11 @@ export mutation add_starter_set(user: User, edit db: State, edit tx: Tx) {
   spec start = db
   for kind in Kind.all {
     invariant db.changes_are_clear(start) and db.records_changes(start)
+    invariant db.only_records_additions(start)
 
     for version in starter_set.versions(kind) {
       invariant db.changes_are_clear(start) and db.records_changes(start)
+      invariant db.only_records_additions(start)
 
       if db.id_named(head, version.name) is none {
         _ = propose_new(edit db, edit tx, head, kind, version)

@@ -40,24 +40,25 @@ pub State is saved_state.Stored {
       tx.keeps_rule("a safety signal is reserved while it's waiting", takes_none_reserved)
     proved require kept_reserved
 
-    only_retired = signals.all_changes(before.signals, (_, was, now) => {
-      version = was?.in_use() else return true
-      now?.in_use() is not none
-        or (now?.standing == :retired(version) and now?.proposal == was?.proposal)
-    })
-
-    kept_in_use = tx.keeps_rule("no edit takes a signal out of use", only_retired)
-    proved require kept_in_use
-
     // An edit is written for a signal as it stands, so it can't wait on into another role.
     none_outlives = signals.all_changes(before.signals, (_, was, now) => {
-      if was?.in_use() is none or now?.waiting() is none { return true }
-      now?.in_use() is not none and (was?.kind == :safety or now?.kind == :creature)
+      is_marked = was?.kind == :creature and now?.kind == :safety
+      is_retired = now?.standing is some(:retired(_))
+      was?.in_use() is none or not (is_marked or is_retired) or now?.waiting() is none
     })
 
     kept_edits =
       tx.keeps_rule("no edit is left waiting when its signal is marked or retired", none_outlives)
     proved require kept_edits
+
+    only_retired = signals.all_changes(before.signals, (_, was, now) => {
+      version = was?.in_use() else return true
+      now?.in_use() is not none
+        or (now?.standing == :retired(version) and now?.proposal == was?.proposal_left("Retired."))
+    })
+
+    kept_in_use = tx.keeps_rule("no edit takes a signal out of use", only_retired)
+    proved require kept_in_use
 
     no_safety_changed = signals.all_changes(
       before.signals,
@@ -126,6 +127,18 @@ pub State is saved_state.Stored {
     kept_truthful = tx.keeps_rule("an entry says what was really done", is_truthful)
     proved require kept_truthful
 
+    has_both_entries = signals.all_changes(before.signals, (id, was, now) => {
+      (some(earlier), some(later)) = (was, now) else return true
+      reason = later.proposal?.sent_back else return true
+      if earlier.waiting() is none { return true }
+      after.adds_entry(before, id, :sent_back(reason))
+        and (later.kind == earlier.kind or after.adds_entry(before, id, :marked(later.kind)))
+        and (later.standing == earlier.standing or after.adds_entry(before, id, :retired))
+    })
+
+    kept_both = tx.keeps_rule("sending an edit back has an entry of its own", has_both_entries)
+    proved require kept_both
+
     only_own_briefings = briefings.all_changes(before.briefings, (_, was, now) => {
       author_id = was?.author_id else tx.user_id
       (now is none or now?.author_id == author_id)
@@ -167,17 +180,46 @@ fn respects_authors(was: Signal?, now: Signal?, user_id: Str, by_head_guide: Boo
   earlier == later or (is_honest and (was_free or by_head_guide))
 }
 
-// Whether the event's deed, done to its version, is all that took a signal from `was` to `now`.
+fn State.adds_entry(self, before: State, id: Str, deed: Deed) -> Bool {
+  not @events.all_changes(before.events, (key, _, now) => key.0 != id or now?.deed != deed)
+}
+
+// The proposal once it has been sent back for `reason`, if it was waiting.
+fn Signal.proposal_left(self, reason: Reason) -> Proposal? {
+  proposal = try @proposal
+  Proposal { ..proposal, sent_back: proposal.sent_back else reason }
+}
+
+// Whether `now` is this signal in use, marked for safety with its edit sent back.
+fn Signal.is_marked_in(self, now: Signal) -> Bool {
+  @in_use() is not none
+    and now.standing == @standing
+    and (@kind, now.kind) == (:creature, :safety)
+    and now.proposal == @proposal_left("Marked for safety.")
+}
+
+// Whether `now` is this signal in use, retired with its edit sent back.
+fn Signal.is_retired_in(self, now: Signal) -> Bool {
+  @in_use() is some(version)
+    and now.standing == :retired(version)
+    and now.kind == @kind
+    and now.proposal == @proposal_left("Retired.")
+}
+
+// Whether the event's deed, done to its version, is all that took a signal from `was` to `now`,
+// apart from an edit's being sent back as its signal is marked or retired.
 fn Event.describes(self, was: Signal?, now: Signal) -> Bool {
   earlier = was else return @deed == :proposed and now.waiting() == @version
   same_kind = now.kind == earlier.kind
   same_standing = now.standing == earlier.standing
   same_proposal = now.proposal == earlier.proposal
   did_nothing_else = match @deed {
-    :proposed | :sent_back(_) | :withdrew => same_kind and same_standing
+    :proposed | :withdrew => same_kind and same_standing
+    :sent_back(_) =>
+      (same_kind and same_standing) or earlier.is_marked_in(now) or earlier.is_retired_in(now)
     :approved => same_kind and now.proposal is none
-    :marked(_) => same_standing and same_proposal
-    :retired => same_kind and same_proposal
+    :marked(_) => (same_standing and same_proposal) or earlier.is_marked_in(now)
+    :retired => earlier.is_retired_in(now)
   }
 
   did_nothing_else and match @deed {

@@ -291,6 +291,37 @@ test "an entry says what was really done" {
   }
 }
 
+test "an edit that's sent back by marking or retiring has the right reason, and its own entry" {
+  in_use = version("Turtle", :horns)
+  edited = Signal { kind: :creature, standing: :in_use(in_use), proposal: turtle_edit }
+  start = made_by("head").editing(db => db.signals.put("turtle", edited)).after
+  (changed, deed, right_reason) = each(
+    (Signal { ..edited, kind: :safety }, Deed.marked(:safety), "Marked for safety."),
+    (retired_turtle(), Deed.retired, "Retired."),
+  )
+
+  reason = each(right_reason, "No.")
+  returned = Signal { ..changed, proposal: Proposal { ..turtle_edit, sent_back: reason } }
+  entries = [
+    Event { ..approval_by("head"), deed },
+    Event { ..approval_by("head"), deed: :sent_back(reason), version: turtle_edit.version },
+  ]
+
+  (first, second) = (each(0, 1), each(0, 1))
+  change = recording("turtle", returned, entries[first], start)
+    .editing(db => db.events.insert(("turtle", "3"), entries[second]))
+  expect change.broken_rule()
+    == if reason != right_reason and deed == :retired {
+      some("no edit takes a signal out of use")
+    } else if reason != right_reason {
+      some("an entry says what was really done")
+    } else if first == second {
+      some("sending an edit back has an entry of its own")
+    } else {
+      none
+    }
+}
+
 test "only its author or the head guide changes a briefing" {
   rule = "only its author or the head guide changes a briefing"
   expect made_by(each("gus", "head")).editing(db => db.briefings.remove("reef")).broken_rule()

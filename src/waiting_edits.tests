@@ -1,10 +1,11 @@
 // What becomes of a waiting edit when the head guide decides something else about its signal.
+import tasks
 import server/scenarios { TestClient }
 import ../share/gesture { Gesture }
-import ../share/signal { Card, Version }
+import ../share/signal { Card, Kind, Version }
 import ./boat {
-  approve_as, editing, entry_for, fin, head_of_full_book, id_in_use, named, new_guide, propose_edit,
-  seen_by, versions_in_use,
+  approve_as, approving_everything, editing, entry_for, fin, head_guide, head_of_full_book,
+  id_in_use, jaws, named, new_guide, propose, put_in_use, propose_edit, seen_by, versions_in_use,
 }
 import ./book
 import ./decisions
@@ -48,5 +49,59 @@ test "a retired signal doesn't come back by an edit that was waiting" {
     _ = mona.send(editing(mona, turtle, edited))
     approve_as(head, turtle)
     expect versions_in_use(gus).has(edited)
+  })
+}
+
+test "a new signal that's marked for safety stays waiting, and is approved as one" {
+  play(() => {
+    (head, gus) = (head_of_full_book(), new_guide("gus"))
+    cold = propose(gus, "Cold", Gesture(:fist, :rock, :chest, :unused))
+    head.send(Server.decisions.set_kind(seen_by(head, cold), :safety))
+    approve_as(head, cold)
+    expect gus.send(Server.book.in_use()).first_where(card => card.id == cold)?.kind == :safety
+  })
+}
+
+test "unmarking sends nothing back, and nor does marking a retired signal" {
+  play(() => {
+    head = head_guide()
+    (stop, shark) = (put_in_use(head, "Stop", jaws, :safety), put_in_use(head, "Shark", fin))
+    head.send(Server.decisions.retire(seen_by(head, shark)))
+    (id, kind) = each((stop, Kind.creature), (shark, Kind.safety))
+    propose_edit(head, id, "Crab", rocking_claw)
+    head.send(Server.decisions.set_kind(seen_by(head, id), kind))
+    expect approve_as(head, id) succeeds
+  })
+}
+
+test "an edit that was already sent back keeps its reason" {
+  play(() => {
+    head = head_guide()
+    shark = put_in_use(head, "Shark", fin)
+    propose_edit(head, shark, "Shark", jaws)
+    head.send(Server.decisions.send_back(seen_by(head, shark), "That's a moray."))
+    seen = seen_by(head, shark)
+    head.send(each(Server.decisions.set_kind(seen, :safety), Server.decisions.retire(seen)))
+    expect entry_for(head, shark).proposal?.sent_back == "That's a moray."
+    expect head.send(Server.book.page(shark)).history.count(it => it.deed is :sent_back(_)) == 1
+  })
+}
+
+test "if an edit is approved as its signal is marked or retired, only one of them happens" {
+  play(() => {
+    head = head_guide()
+    shark = put_in_use(head, "Shark", fin)
+    propose_edit(new_guide("gus"), shark, "Shark", jaws)
+    seen = seen_by(head, shark)
+    racing = [
+      each(Server.decisions.set_kind(seen, :safety), Server.decisions.retire(seen)),
+      approving_everything(head),
+    ]
+
+    simulate(only: [], () => {
+      replies = tasks.map_index(2, i => head.post_call(racing[i]))
+      expect replies.count(reply => reply.status() == 200) == 1
+      expect replies.count(reply => reply.contains("changed_elsewhere")) == 1
+    })
   })
 }
