@@ -1,5 +1,6 @@
 // What becomes of a waiting edit when the head guide decides something else about its signal.
 import tasks
+import test_tabs { css }
 import server/scenarios { TestClient }
 import ../share/gesture { Gesture }
 import ../share/signal { Card, Kind, Version }
@@ -103,5 +104,57 @@ test "if an edit is approved as its signal is marked or retired, only one of the
       expect replies.count(reply => reply.status() == 200) == 1
       expect replies.count(reply => reply.contains("changed_elsewhere")) == 1
     })
+  })
+}
+
+// ## Through the page
+
+const warning = "Its waiting edit will be sent back."
+
+test "the head guide is told that an edit will be sent back, and the history shows that it was"
+    with test_tabs {
+  play(() => {
+    head = head_guide()
+    shark = put_in_use(head, "Shark", fin)
+    propose_edit(each(new_guide("gus"), copy head), shark, "Shark", jaws)
+    (choice, answer, deed, reason) = each(
+      ("Reserve for safety", "Reserve it", "reserved it for safety", "Marked for safety."),
+      ("Retire", "Retire it", "retired it", "Retired."),
+    )
+
+    tab = head.open_tab("/signals/{shark}")
+    for label in ["Manage", choice] { tab.click(label) }
+    expect tab.has_text(css("dialog"), warning)
+    tab.click(answer)
+    expect tab.texts(css(".history p"))[..2]
+      == ["Head guide sent it back: {reason}", "Head guide {deed}"]
+    tab.click("Review")
+    expect tab.texts(css("h2"))[..2] == ["Waiting (0)", "Sent back (1)"]
+    expect tab.is_visible("Sent back: {reason}")
+
+    // The same edit can be proposed again, with nothing retyped.
+    for label in ["Rework Shark", "Send for approval", "Approve Shark"] { tab.click(label) }
+    expect versions_in_use(head) == [named("Shark", jaws)]
+  })
+}
+
+test "the head guide isn't warned when nothing will be sent back" with test_tabs {
+  play(() => {
+    head = head_guide()
+    (plain, returned) = (put_in_use(head, "Shark", fin), put_in_use(head, "Ray", fin))
+    (new, stop) = (propose(head, "Crab", rocking_claw), put_in_use(head, "Stop", jaws, :safety))
+    propose_edit(head, returned, "Manta", fin)
+    head.send(Server.decisions.send_back(seen_by(head, returned), "No."))
+    propose_edit(head, stop, "Halt", jaws)
+    (id, choice) = each(
+      (plain, "Retire"),
+      (returned, "Reserve for safety"),
+      (new, "Reserve for safety"),
+      (stop, "Make it a creature signal"),
+    )
+
+    tab = head.open_tab("/signals/{id}")
+    for label in ["Manage", choice] { tab.click(label) }
+    expect tab.count(css("dialog")) == 1 and not tab.has_text(css("dialog"), warning)
   })
 }

@@ -8,10 +8,13 @@ import /src/entries { Entry }
 
 pub view HeadGuideMenu(entry: Entry) {
   live decision = calls.deciding_on(entry.stamp)
+  live has_waiting_edit =
+    entry.standing is :in_use(_) and entry.proposal is some(it) and it.sent_back is none
+  live edit_warning = if @has_waiting_edit { " Its waiting edit will be sent back." } else { "" }
 
   fn reserve() {
     detail =
-      "It will be on every briefing sheet while it's in use, and only the head guide can change it."
+      "It will be on every briefing sheet while it's in use, and only the head guide can change it.{@edit_warning}"
     if await dialog.confirm(
       "Reserve this signal for safety?",
       detail: detail,
@@ -35,7 +38,7 @@ pub view HeadGuideMenu(entry: Entry) {
   }
 
   fn retire() {
-    detail = "It leaves the book and every briefing sheet, until it's proposed and approved again."
+    detail = "It leaves the book and every briefing sheet, until it's proposed and approved again.{@edit_warning}"
     if await dialog.confirm(
       "Retire this signal?",
       detail: detail,
