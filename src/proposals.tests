@@ -114,6 +114,19 @@ test "a name has to have something that can be seen" {
   })
 }
 
+test "punctuation doesn't get a name through, and is no name by itself" {
+  play(() => {
+    (_, gus) = (head_of_full_book(), new_guide("gus"))
+    for name in ["Something’s wrong", "Somethings wrong", "Blue spotted ray"] {
+      expect propose(gus, name, jaws) fails e and e.message.contains("already")
+    }
+
+    expect propose(gus, "???", jaws) fails e and e.message == "Enter a name."
+    triggerfish = propose(gus, "Picasso's triggerfish", jaws)
+    expect entry_for(gus, triggerfish).latest.version.name == "Picasso's triggerfish"
+  })
+}
+
 test "of three guides who propose the same creature at once, one succeeds" {
   play(() => {
     guides = ["gus", "mona", "omar"].map(name => new_guide(name))
