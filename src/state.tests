@@ -336,24 +336,30 @@ test "only its author or the head guide changes a briefing" {
 
 // ## Names
 
-// Every character that Unicode lists as leaving no mark.
-fn unseen_chars() -> List<Char> {
+fn chars_in(ranges: List<Int>?) -> List<Char> {
   var found = List<Char>()
-  for property in ["White_Space", "Default_Ignorable_Code_Point", "Cc"] {
-    for range in (unicode.property_ranges(property) else panic("no such property")).chunks(2) {
-      for code in range[0]..=range[1] { found.push(Char.of(u32(code)) else panic("a surrogate")) }
-    }
+  for range in (ranges else panic("no such set of characters")).chunks(2) {
+    for code in range[0]..=range[1] { found.push(Char.of(u32(code)) else panic("a surrogate")) }
   }
 
   found
+}
+
+// Every character that Unicode lists as leaving no mark or as punctuation, and the symbols that get
+// typed for an apostrophe or a hyphen.
+fn unread_chars() -> List<Char> {
+  properties = ["White_Space", "Default_Ignorable_Code_Point", "Cc", "Dash"]
+  properties.flat_map(property => chars_in(unicode.property_ranges(property)))
+    + chars_in(unicode.category_ranges("P"))
+    + ['`', '´', 'ʼ']
 }
 
 // The odd name may be the saved one, since earlier releases kept any kind of space.
 test "two names that read alike are one name, whichever of them is saved" {
   guide = Guide { id: "gus", is_head: false }
   (start, end) = each(("", "Manta"), ("Man", "ta"), ("Manta", ""))
-  for unseen in unseen_chars() {
-    spellings: List<Text> = ["{start}{unseen}{end}", "MANTA"]
+  for unread in unread_chars() {
+    spellings: List<Text> = ["{start}{unread}{end}", "MANTA"]
     for at, saved in spellings {
       var db = State {}
       db.signals.insert("manta", approved(:creature, saved, :flat))
@@ -361,6 +367,17 @@ test "two names that read alike are one name, whichever of them is saved" {
       expect db.id_named(guide, "Mantas") is none
     }
   }
+}
+
+test "what isn't read is no name by itself" {
+  expect unread_chars().filter(unread => not as_read("{unread}").is_empty()) == []
+}
+
+test "a digit, an accent, a picture or a letter of another alphabet sets a name apart" {
+  var db = State {}
+  db.signals.insert("stop", approved(:safety, "Stop", :flat))
+  other = each("Stop 2", "Stöp", "Stop 🐙", "St\u{43e}p", "St\u{3bf}p")
+  expect db.id_named(Guide { id: "gus", is_head: false }, other) is none
 }
 
 test "a signal holds every spelling of both its old name and its proposed one" {
