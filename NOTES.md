@@ -12,7 +12,6 @@ The brief leaves these open. Each says what the app does until the owner decides
 - **May two people go by the same name?** Yes. A guide can rename themselves as a colleague, or as "Head guide", and their proposals, briefings and past history then show that name. Names could be unique among guides, or be set by the head guide.
 - **May a guide take over a colleague's sent-back signal, and then withdraw it?** Yes. Reworking makes it theirs, so if it was never approved they can delete it, with its history and the head guide's reason. Deleting could be left to its first author and the head guide.
 - **May a guide enable a diver whom the head guide has disabled?** Yes. Enabling could be left to the head guide.
-- **Are names different if only their punctuation or alphabet is?** Yes, so "Something’s wrong" with a curly apostrophe can be proposed beside "Something's wrong". Punctuation could be ignored, as spaces are.
 - **Should one account be limited?** Nothing limits how fast anyone saves, or how many signals and briefings a guide adds. The list of briefings is sent whole, which is 9 MB for 5,000 full ones. src/routes.stet could set a rate, and old briefings could be archived.
 
 ## Rules that always hold
@@ -45,7 +44,9 @@ Someone who isn't signed in sees nothing.
 
 ## Other rules that you'd notice
 - Two signals are look-alikes if they differ in one feature or in none. By day four features count, and at night three, since the second hand holds the torch.
-- No two signals share a name, whatever its capitals, spacing or invisible characters. That includes proposed names and retired signals. A name is saved with one plain space between its words.
+- No two signals share a name, whatever its capitals, spacing, punctuation or invisible characters, and those alone are no name. That includes proposed names and retired signals. A name is saved with its punctuation, and with one plain space between its words.
+- Accents, digits, emoji and symbols such as + set names apart, except for the few that pass for an apostrophe or a hyphen, such as ` and ´.
+- An edit may keep a name that its signal was saved with, even if that now reads like another's or is only punctuation.
 - A proposal is compared with the signals in use and with the other proposals that are waiting. One that matches a safety signal can be sent, but not approved.
 - "Approve all" approves every proposal that it counted, or none if one has changed.
 - A signal has one proposal at a time. Once it has been sent back, which takes a reason, any guide may rework it.

@@ -55,10 +55,13 @@ The proofs take the word of Stet's store and its sign-in for what those do, and 
 - That a fair proposal, edit, batch or briefing is accepted and saved as it was sent. src/model.tests compares proposals, decisions, the review queue and the order of a history with a plain model.
 - That a change is saved once through lost replies, races and crashes, and that an edit from an outdated form is refused.
 - That no other route tells a diver of a proposal, a reason for sending one back, or a change to a retired signal. That leaves out how long a reply takes.
-- That no other kind of space and no invisible character sets two names apart, and that a deleted signal's history goes with it.
+- That no other kind of space, no punctuation and no invisible character sets two names apart, and that a deleted signal's history goes with it.
 - That no helpful suggestion is missed, the order of the book, and which pairs are marked as worse at night.
 - That an editor keeps unsent work through a reload, another screen or a closed tab.
 - Accounts, and everything on the screens. Whether a drawing looks like its gesture was judged by eye.
+
+## What it doesn't stop
+- Letters of different alphabets stay different, even where they look the same. So "Stop" with a Cyrillic o can be proposed beside "Stop".
 
 ## Where things are
 - share/ has the four lists, and the comparisons that both sides use. Start at gesture.stet and likeness.stet.

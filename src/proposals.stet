@@ -122,10 +122,12 @@ export mutation withdraw(user: User, edit db: State, edit tx: Tx, seen: Seen<Sta
 
 // Puts one plain space between the name's words, and refuses a name that another signal has.
 fn with_checked_name(db: State, guide: Guide, id: Str, version: Version) -> Version {
+  // A saved name stays usable, even if it would be refused today.
+  if db.is_saved_as(guide, id, version.name) { return version }
   if state.as_read(version.name).is_empty() { fail calls.invalid("Enter a name.", field: "name") }
   name = SignalName.of(unicode.words(version.name).join(" "))
     else panic("tidying a name's spaces leaves what can be seen, and adds nothing")
-  if db.id_named(guide, name) is some(other_id) and other_id != id {
+  if db.id_named(guide, name, besides: id) is not none {
     fail calls.invalid(
       "A signal called “{name}” is already in use, proposed or retired. Edit that one instead.",
       field: "name",

@@ -9,6 +9,7 @@ import ./boat {
 import ./main { play }
 import ./book
 import ./decisions
+import ./state { book_with }
 
 with scenarios
 
@@ -125,6 +126,21 @@ test "punctuation doesn't get a name through, and is no name by itself" {
     triggerfish = propose(gus, "Picasso's triggerfish", jaws)
     expect entry_for(gus, triggerfish).latest.version.name == "Picasso's triggerfish"
   })
+}
+
+// The name that's saved when the signal called `was` is edited, in a book that has twins.
+fn renaming(was: Str, typed: Str) -> Text {
+  (db, guide) = book_with(["Stop!", "Stop?", "???", "!!!", "Manta ray"])
+  with_checked_name(db, guide, was, named(typed, jaws)).name
+}
+
+test "a saved name that would be refused today can be kept, but not brought closer to another" {
+  for name in ["Stop!", "Stop?", "???", "!!!"] { expect renaming(name, name) == name }
+  expect renaming("Stop?", "STOP?") == "STOP?"
+  expect renaming("Manta ray", "Manta-ray") == "Manta-ray"
+  expect renaming("Stop!", "Stop?\u{200f}") fails e and e.message.contains("already")
+  expect renaming("Stop?", "Stop!\u{200f}") fails e and e.message.contains("already")
+  expect renaming("???", "?") fails e and e.message == "Enter a name."
 }
 
 test "of three guides who propose the same creature at once, one succeeds" {

@@ -63,18 +63,26 @@ pub SignalIndexes is store.Indexes<Text, Signal> {
 // may read alike, and a server won't start if two of them share a key.
 fn name_key(name: Str) -> Text { unicode.name_key(name).replace(" ", "") }
 
-// A name without its capitals, its spaces, or anything else that leaves no mark.
+// A name without its capitals, its spaces, its punctuation, or anything that leaves no mark.
 pub fn as_read(name: Str) -> Text {
-  unicode.name_key(unicode.split_where(name, is_unseen).join(""))
+  unicode.name_key(unicode.split_where(name, is_unread).join(""))
 }
 
-fn is_unseen(c: Char) -> Bool {
-  c.is_space() or unicode.is_default_ignorable(c) or unicode.category(c) == :control
+fn is_unread(c: Char) -> Bool {
+  match unicode.category(c) {
+    :connector_punctuation | :dash_punctuation | :open_punctuation | :close_punctuation
+      | :initial_punctuation | :final_punctuation | :other_punctuation | :control => true
+    else => c.is_space() or unicode.is_default_ignorable(c) or passes_for_punctuation(c)
+  }
 }
 
-fn Signal.has_name_read_as(self, reading: Str) -> Bool {
-  as_read(@latest().name) == reading
-    or (@standing is :in_use(version) | :retired(version) and as_read(version.name) == reading)
+// Unicode doesn't count these as punctuation, but they look like an apostrophe or a hyphen.
+fn passes_for_punctuation(c: Char) -> Bool { c is '`' | '´' | 'ʼ' | '−' | '⁻' | '₋' }
+
+// Whether `fits` is true of its proposed name, or of the one that it has in use or was retired
+// with.
+fn Signal.has_name(self, fits: fn(Str) -> Bool) -> Bool {
+  fits(@latest().name) or (@standing is :in_use(version) | :retired(version) and fits(version.name))
 }
 
 pub data Briefing { dive: Dive, author_id: Text }

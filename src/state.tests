@@ -398,3 +398,10 @@ test "two signals that were saved with names that read alike each keep their own
   db.signals.insert("twin", approved(:creature, "Stop\u{200f}", :fist))
   expect db.id_named(guide, "Stop") == "stop" and db.id_named(guide, "Stop\u{200f}") == "twin"
 }
+
+// A book as an earlier release could have saved it, and a guide. Each signal's id is its name.
+pub fn book_with(names: [Str]) -> (State, Guide) {
+  var db = State {}
+  for name in names { db.signals.insert(name, approved(:creature, name, :flat)) }
+  (db, Guide { id: "gus", is_head: false })
+}
