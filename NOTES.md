@@ -1,32 +1,26 @@
 # Notes
 
 ## Open questions
-The brief leaves these open. Each says what the app does until the owner decides otherwise. Settle the first before a release, since it lets a signal mislead a diver.
+None holds up a release. The ticket on old gestures left these open, and each says what the app does.
 
-- **May a creature take a gesture that was a safety signal's until just now?** Yes, as soon as that signal is changed, retired or unmarked, and with no warning, though divers and printed sheets may still give it the old meaning. The gesture could stay reserved until the head guide frees it.
-- **What if a safety signal would match a creature signal that's already in use?** The brief only forbids the other order, but the danger is the same. The head guide is refused, and told which creature signal to change or retire first. Nothing leaves the book by itself.
-- **Is a safety signal reserved before it's approved?** Yes. A creature signal can't be approved if it matches either the version in use or the one that's waiting.
-- **May two safety signals match, or two creature signals?** Yes. They're shown as look-alikes, and the head guide decides.
-- **Who approves the head guide's own edits?** The head guide does, as a separate step. A boat may have more than one head guide, so that the job can be handed over.
-- **May guests read the book?** Yes. Anyone who can reach the app may join as a diver, and so can read the briefings, with their sites and dates. To admit only those who are invited, change share/joining.stet.
-- **May two people go by the same name?** Yes. A guide can rename themselves as a colleague, or as "Head guide", and their proposals, briefings and past history then show that name. Names could be unique among guides, or be set by the head guide.
-- **May a guide take over a colleague's sent-back signal, and then withdraw it?** Yes. Reworking makes it theirs, so if it was never approved they can delete it, with its history and the head guide's reason. Deleting could be left to its first author and the head guide.
-- **May a guide enable a diver whom the head guide has disabled?** Yes. Enabling could be left to the head guide.
-- **Should one account be limited?** Nothing limits how fast anyone saves, or how many signals and briefings a guide adds. The list of briefings is sent whole, which is 9 MB for 5,000 full ones. src/routes.stet could set a rate, and old briefings could be archived.
+- **What if one safety signal leaves the same gesture behind twice?** It's listed twice, each with its own name and date, and both must be freed, as for two signals.
+- **May a guide withdraw the invitation of someone who is disabled?** No. That would free the address, so the person could be let in again without the head guide.
 
 ## Rules that always hold
 | | Diver | Guide | Head guide |
 |-|-|-|-|
 | Read the signals in use, their look-alikes and the briefings | yes | yes | yes |
-| See proposals, retired signals and a signal's history | | yes | yes |
+| See proposals, retired signals, old gestures and a signal's history | | yes | yes |
 | Propose a creature signal, or an edit to one | | yes | yes |
 | Rework a waiting proposal, or withdraw a proposal | | their own | any |
 | Write a briefing | | yes | yes |
 | Edit or delete a briefing | | their own | any |
 | Approve, send back or retire a signal | | | yes |
 | Add or change a safety signal, or mark or unmark one | | | yes |
+| Free an old gesture | | | yes |
 | See everyone's email address | | yes | yes |
-| Invite, disable and enable people | | divers | anyone else, and gives roles |
+| Invite and disable people | | divers | anyone else, and gives roles |
+| Enable someone who is disabled | | | yes |
 
 Someone who isn't signed in sees nothing.
 
@@ -41,6 +35,7 @@ Someone who isn't signed in sees nothing.
 9. Only its author or the head guide changes a briefing.
 10. A signal's history has every change to it, with the account that made it and when, and is never rewritten.
 11. An edit that was waiting when its signal in use was marked for safety or retired never goes into use, unless it's proposed again.
+12. No creature signal in use matches a safety signal's old gesture, with the second hand ignored, until the head guide has freed it.
 
 ## Other rules that you'd notice
 - Two signals are look-alikes if they differ in one feature or in none. By day four features count, and at night three, since the second hand holds the torch.
@@ -48,8 +43,12 @@ Someone who isn't signed in sees nothing.
 - Accents, digits, emoji and symbols such as + set names apart, except for the few that pass for an apostrophe or a hyphen, such as ` and ´.
 - An edit may keep a name that its signal was saved with, even if that now reads like another's or is only punctuation.
 - A proposal is compared with the signals in use and with the other proposals that are waiting. One that matches a safety signal can be sent, but not approved.
-- "Approve all" approves every proposal that it counted, or none if one has changed.
-- A signal has one proposal at a time. Once it has been sent back, which takes a reason, any guide may rework it.
+- A safety signal is reserved before it's approved. A creature signal can't be approved if it matches either the version in use or the one that's waiting.
+- A safety signal can't go into use while it matches a creature signal in use. The head guide is told which creature signal to change or retire first. Nothing leaves the book by itself.
+- Two safety signals may match, and so may two creature signals. They're shown as look-alikes, and the head guide decides.
+- The head guide approves their own edits, as a separate step. A boat may have more than one head guide, so that the job can be handed over.
+- "Approve all" leaves out what can't be approved. It approves every proposal that it counted, or none if one has changed.
+- A signal has one proposal at a time. Once it has been sent back, which takes a reason, any guide may rework it, unless it's for a safety signal. That makes it theirs, so they may then withdraw it.
 - Withdrawing a signal that was never approved deletes it, with its history.
 - A retired signal comes back by being proposed and approved again.
 - Marking or unmarking a safety signal takes effect at once. Once a signal is marked, its proposal is the head guide's to deal with.
@@ -57,3 +56,14 @@ Someone who isn't signed in sees nothing.
 - A briefing has up to 30 creatures, and may have a date in the past.
 - A briefing sheet has every safety signal, and its creatures in the order that the guide chose. It always shows the signals in use now, even for a dive that has passed, and says how many of its creatures' signals have been retired.
 - A signal or a briefing that hasn't been sent is kept on that device, for that account, until it's sent, canceled or discarded. Signing out doesn't erase it.
+- Anyone who can reach the app may join as a diver, and so can read the briefings, with their sites and dates.
+- Two people may go by the same name. A guide can rename themselves as a colleague, and their proposals, briefings and past history then show that name.
+
+### Old gestures
+- When a safety signal in use is retired, or an edit to its hand shape, movement or place is approved, the old shape, movement and place stay reserved. They add up if it changes again. Unmarking reserves nothing.
+- No creature signal goes into use with one, by approval or by unmarking, even the signal that left it. It can still be proposed. The editor and the review say why it can't be approved, and name the safety signal as it was then called.
+- No suggestion lands on one, and a gesture that's reserved gets suggestions even if it has no look-alike.
+- A safety signal may take one, which doesn't free it.
+- The review screen lists them, each with its drawing, its old name and since when. They're on no sheet and among no look-alikes.
+- The head guide frees one at a time, after confirming, and the signal's history records it. Nothing else frees one. If two signals left the same gesture behind, both must be freed.
+- A book that was saved before these rules opens with no old gesture reserved, and its waiting edits as they were.
