@@ -1,6 +1,6 @@
 // What guides do to other people's accounts. Each can change those of a lower rank, and head guides
 // can also demote or disable each other. Nobody can change their own, so a head guide is always
-// left.
+// left. Only a head guide lets someone who is disabled back in.
 //
 // Nothing here sets a password or an address, since whoever can do that can sign in as anyone, and
 // read what's private to them. People choose their own passwords, by a link that's mailed to them.
@@ -47,10 +47,11 @@ export query list(staff: Staff) -> List<Person> {
     role: roles.with_rank(member.role),
     is_invited: member.invited,
     is_disabled: member.disabled,
-    may_change: member.role < staff.role
-      or (member.role == staff.role
-        and staff.role >= Role.head_guide.rank()
-        and member.id != staff.id),
+    may_change: if staff.role >= Role.head_guide.rank() {
+      member.role <= staff.role and member.id != staff.id
+    } else {
+      member.role < staff.role and not member.disabled
+    },
   })
 }
 
@@ -75,6 +76,8 @@ Invitation is backend.Change {
 
 // Removes someone who hasn't accepted, which ends their link and frees their address.
 export mutation withdraw(staff: Staff, edit db: State, edit tx: Tx, id: Text) {
+  // Otherwise a guide could undo the disabling, by inviting them afresh.
+  if tx.members.get(id)?.disabled == true { roles.check_at_least(staff.role, :head_guide) }
   members.withdraw_invitation(edit tx, id, members.as_staff(staff), database)
   db.names.remove(id)
 }
@@ -92,9 +95,12 @@ export mutation set_disabled(
   id: Text,
   is_disabled: Bool,
 ) {
+  claim before members.enable(_, _, _, _) { staff.role >= Role.head_guide.rank() }
+
   if is_disabled {
     members.disable(edit tx, id, members.as_staff(staff), database)
   } else {
+    roles.check_at_least(staff.role, :head_guide)
     members.enable(edit tx, id, members.as_staff(staff), database)
   }
 }

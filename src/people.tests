@@ -59,3 +59,41 @@ test "a head guide can disable another, even the first, but not themselves" with
     expect ann.send(Server.people.set_disabled(ann_id, true)) fails e and e.kind is :forbidden
   })
 }
+
+test "only the head guide enables someone, though a guide may disable a diver"
+    with scenarios, test_tabs {
+  play(() => {
+    (head, (gus, _), (_, dina_id)) = (signed_in("admin"), invited("gus", :guide), invited("dina"))
+    each(copy head, copy gus).send(Server.people.set_disabled(dina_id, true))
+    expect not gus.open_tab("/people").is_visible("Manage dina@example.com")
+    expect gus.send(Server.people.set_disabled(dina_id, false)) fails e and e.kind is :forbidden
+    expect is_disabled(head, dina_id)
+
+    office = head.open_tab("/people")
+    for label in ["Manage dina@example.com", "Enable"] { office.click(label) }
+    expect not is_disabled(head, dina_id)
+    deck = gus.open_tab("/people")
+    for label in ["Manage dina@example.com", "Disable"] { deck.click(label) }
+    expect is_disabled(head, dina_id)
+  })
+}
+
+test "a guide can't let a disabled guest back in by inviting them afresh" with scenarios {
+  play(() => {
+    (head, (gus, _)) = (signed_in("admin"), invited("gus", :guide))
+    inviting = Server.people.invite("dina", "dina@example.com", :diver)
+    gus.send(inviting)
+    gus.send(Server.people.withdraw(id_of(gus, "dina")))
+    gus.send(inviting)
+    dina_id = id_of(gus, "dina")
+    head.send(Server.people.set_disabled(dina_id, true))
+    expect gus.send(inviting) fails e and e.code == "taken"
+    expect gus.send(Server.people.withdraw(dina_id)) fails e and e.kind is :forbidden
+    expect is_disabled(head, dina_id)
+    head.send(Server.people.withdraw(dina_id))
+  })
+}
+
+fn is_disabled(staff: TestClient, id: Str) -> Bool {
+  staff.send(Server.people.list()).any(person => person.id == id and person.is_disabled)
+}
