@@ -20,7 +20,27 @@ pub spec fn State.is_safe_at_night(self) -> Bool {
   }
 }
 
-pub proof fn an_empty_book_is_safe() { claim State {}.is_safe_at_night() }
+// Nor does a creature signal in use match what any safety signal once was, until that's freed.
+pub spec fn State.is_clear_of_old_gestures(self) -> Bool {
+  every creature_id: Text {
+    every owner_id: Text {
+      if @signals.row(creature_id) is some(creature)
+          and creature.kind == :creature
+          and creature.standing is :in_use(a)
+          and @signals.row(owner_id) is some(owner) {
+        every left in owner.old_gestures {
+          a.gesture.shape != left.version.gesture.shape
+            or a.gesture.movement != left.version.gesture.movement
+            or a.gesture.place != left.version.gesture.place
+        }
+      }
+    }
+  }
+}
+
+pub proof fn an_empty_book_is_safe() {
+  claim State {}.is_safe_at_night() and State {}.is_clear_of_old_gestures()
+}
 
 // No signal that has changed since `before` is part of a clash.
 pub spec fn State.changes_are_clear(self, before: State) -> Bool {
@@ -57,8 +77,8 @@ fn State.clash_in_use(self, card: Card) -> Card? {
   none
 }
 
-// Whether `card` is a creature signal that matches a safety signal which is waiting for approval.
-fn State.is_reserved_by_proposal(self, card: Card) -> Bool {
+// Whether `card` is a creature signal that matches a waiting safety signal or an old gesture.
+fn State.is_reserved(self, card: Card) -> Bool {
   claim result == any id: Text { @signals.row(id) is some(saved) and saved.reserves(id, card) }
 
   for row in @signals.all() {
@@ -69,12 +89,13 @@ fn State.is_reserved_by_proposal(self, card: Card) -> Bool {
 }
 
 fn Signal.reserves(self, id: Str, card: Card) -> Bool {
-  @kind == :safety
-    and @waiting() is some(version)
-    and safety.clash(card, Card { id, kind: @kind, version })
+  @old_gestures.any(left => left.holds_up(card))
+    or (@kind == :safety
+      and @waiting() is some(version)
+      and safety.clash(card, Card { id, kind: @kind, version }))
 }
 
-// No signal that has changed since `before` is in use with a gesture that a proposal reserves.
+// No signal that has changed since `before` is in use with a gesture that's reserved.
 pub spec fn State.changes_take_nothing_reserved(self, before: State) -> Bool {
   every id: Text {
     every other_id: Text {
@@ -88,7 +109,7 @@ pub spec fn State.changes_take_nothing_reserved(self, before: State) -> Bool {
   }
 }
 
-// Neither a signal in use nor a waiting safety signal stands in the way of `card`.
+// No signal in use, waiting safety signal or old gesture stands in the way of `card`.
 pub spec fn State.has_room_for(self, card: Card) -> Bool {
   every id: Text {
     if @signals.row(id) is some(saved) {
@@ -99,14 +120,35 @@ pub spec fn State.has_room_for(self, card: Card) -> Bool {
 }
 
 fn State.has_no_clashes(self) -> Bool {
-  claim if result { @is_safe_at_night() }
+  claim if result { @is_safe_at_night() and @is_clear_of_old_gestures() }
 
-  cards = @cards_in_use()
-  cards.all(a => cards.all(b => not safety.clash(a, b)))
+  (cards, reserved) = (@cards_in_use(), @old_gestures())
+  cards.all(a => cards.all(b => not safety.clash(a, b)) and not reserved.any(it => it.holds_up(a)))
+}
+
+fn State.old_gestures(self) -> List<OldGesture> {
+  claim @are_just_the_old_gestures(result)
+
+  var found = List<OldGesture>()
+  for row in @signals.all() { found.extend(row.value().old_gestures) }
+  found
+}
+
+spec fn State.are_just_the_old_gestures(self, listed: [OldGesture]) -> Bool {
+  has_no_others = every left in listed {
+    any id: Text {
+      @signals.row(id) is some(saved) and saved.old_gestures.has(left)
+    }
+  }
+
+  has_no_others and every id: Text {
+    if @signals.row(id) is some(saved) { saved.old_gestures.all(left => listed.has(left)) }
+  }
 }
 
 pub fn State.rivals(self, _guide: Guide) -> safety.Rivals {
   claim @are_just_those_in_use(result.in_use)
+  claim @are_just_the_old_gestures(result.old_gestures)
 
   // Every gesture that's waiting is there, under its own signal's id and kind.
   claim every id: Text {
@@ -139,5 +181,5 @@ pub fn State.rivals(self, _guide: Guide) -> safety.Rivals {
     }
   }
 
-  safety.Rivals { in_use: @cards_in_use(), waiting }
+  safety.Rivals { in_use: @cards_in_use(), waiting, old_gestures: @old_gestures() }
 }

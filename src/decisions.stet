@@ -1,8 +1,9 @@
 // What only the head guide does. Each decision is about a signal as they saw it.
 import calls { Seen }
 import server/backend { Tx, User }
-import ../share/safety
-import ../share/signal { Card, Kind, Reason, Stamp }
+import ../share/likeness { compare }
+import ../share/safety { OldGesture }
+import ../share/signal { Card, Kind, Reason, Stamp, Standing }
 import ./state { as_head_guide, Guide, is_head_guide, Proposal, Signal, State }
 
 export mutation approve(user: User, edit db: State, edit tx: Tx, seen: Seen<Stamp>) {
@@ -57,8 +58,22 @@ spec fn waiting_card(db: State, stamp: Stamp) -> Card? {
 fn approve_waiting(edit db: State, edit tx: Tx, head: Guide, id: Str, saved: Signal) {
   version = saved.waiting() else fail calls.invalid("Nothing is waiting for approval.")
   check_may_be_used(db, head, Card { id, kind: saved.kind, version })
-  approved = Signal { ..saved, standing: :in_use(version), proposal: none }
+  approved = Signal { ..with_standing(saved, id, :in_use(version), tx.now), proposal: none }
   db.save_signal(edit tx, id, approved, :approved, version)
+}
+
+// If this makes a safety signal give up its gesture, that stays reserved.
+fn with_standing(saved: Signal, id: Str, standing: Standing, now: Moment) -> Signal {
+  var changed = Signal { ..saved, standing }
+  version = saved.in_use() else return changed
+  keeps_gesture =
+    standing is :in_use(next) and compare(version.gesture, next.gesture, :night) == :same
+  if saved.kind == :safety and not keeps_gesture {
+    stamp = Stamp { id, revision: saved.revision }
+    changed.old_gestures.push(OldGesture { stamp, version, since: now })
+  }
+
+  changed
 }
 
 export mutation send_back(
@@ -125,12 +140,11 @@ export mutation retire(user: User, edit db: State, edit tx: Tx, seen: Seen<Stamp
   (head, id) = (as_head_guide(user), seen.value.id)
   saved = db.signal_as_seen(head, seen)
   version = saved.in_use() else fail calls.invalid("That signal isn't in use.")
-  db.save_signal(edit tx, id, Signal { ..saved, standing: :retired(version) }, :retired, version)
+  retired = with_standing(saved, id, :retired(version), tx.now)
+  db.save_signal(edit tx, id, retired, :retired, version)
   send_back_any_waiting(edit db, edit tx, head, id, "Retired.")
 }
 
 fn check_may_be_used(db: State, head: Guide, card: Card) {
-  if db.rivals(head).obstacle(card) is some(other) {
-    fail calls.invalid(safety.explain_clash(other))
-  }
+  if db.rivals(head).obstacle(card) is some(obstacle) { fail calls.invalid(obstacle.explain()) }
 }

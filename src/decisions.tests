@@ -90,7 +90,8 @@ test "a creature can't take a safety signal, whatever its second hand does" {
     for second_hand in SecondHand.all {
       propose_edit(head, stonefish, "Stonefish", Gesture { ..fist_on_chest, second_hand })
       rivals = head.send(Server.proposals.rivals())
-      expect rivals.obstacle(entry_for(head, stonefish).latest)?.id == air
+      expect rivals.obstacle(entry_for(head, stonefish).latest) is some(:signal(it))
+        and it.id == air
       expect approve_as(head, stonefish) fails e
         and e.message.contains("safety signal “Low on air”")
     }
@@ -138,6 +139,11 @@ test "a signal can't be marked or unmarked while it has a twin of its own kind" 
     marking = Server.decisions.set_kind(seen_by(head, one), other_kind)
     expect head.send(marking) fails e and e.message.contains("“Twin”")
     head.send(Server.decisions.retire(seen_by(head, twin)))
+    if kind == :safety {
+      expect head.send(marking) fails e and e.message.contains("old gesture")
+      return
+    }
+
     head.send(marking)
     expect head.send(Server.book.in_use()).map(card => card.kind) == [other_kind]
   })

@@ -34,6 +34,7 @@ data Row {
   kind: Kind,
   standing: Standing = :never_approved,
   draft: Draft?,
+  old_gestures: List<Version> = [],
   history: List<(Deed, Text)>,  // The oldest comes first.
 }
 
@@ -57,6 +58,8 @@ fn match_at_night(one: Version?, other: Version?) -> Bool {
 }
 
 fn is_blocked(rows: [Row], id: Str, kind: Kind, version: Version?) -> Bool {
+  old_gestures = rows.flat_map(row => row.old_gestures)
+  if kind == :creature and old_gestures.any(left => match_at_night(version, left)) { return true }
   rows.filter(other => other.id != id and other.kind != kind).any(other => {
     match_at_night(version, other.in_use())
       or (kind == :creature and match_at_night(version, other.waiting()))
@@ -81,7 +84,8 @@ fn Row.after(self, action: Action, slot: Slot, rows: [Row]) -> Row? {
     :approve => {
       version = try @waiting()
       if is_blocked(rows, @id, @kind, version) { return none }
-      Row { ..self, standing: :in_use(version), draft: none }.noting(:approved, :head)
+      kept = if match_at_night(version, @in_use()) { self } else { @leaving_gesture() }
+      Row { ..kept, standing: :in_use(version), draft: none }.noting(:approved, :head)
     }
     :send_back => {
       if @waiting() is none { return none }
@@ -95,10 +99,15 @@ fn Row.after(self, action: Action, slot: Slot, rows: [Row]) -> Row? {
       marked.sending_back("Marked for safety.")
     }
     :retire => {
-      retired = Row { ..self, standing: :retired(try @in_use()) }.noting(:retired, :head)
-      retired.sending_back("Retired.")
+      retired = Row { ..@leaving_gesture(), standing: :retired(try @in_use()) }
+      retired.noting(:retired, :head).sending_back("Retired.")
     }
   }
+}
+
+fn Row.leaving_gesture(take self) -> Row {
+  if @kind == :safety and @in_use() is some(version) { @old_gestures.push(version) }
+  self
 }
 
 fn Row.sending_back(self, reason: Reason) -> Row {
@@ -141,10 +150,12 @@ fn expect_same(head: TestClient, rows: [Row]) {
   in_use = head.send(Server.book.in_use())
   retired = head.send(Server.proposals.retired())
   open = head.send(Server.proposals.open())
+  reserved = head.send(Server.proposals.rivals()).old_gestures
   expect head.send(Server.proposals.waiting_count()) == rows.count(row => row.waiting() is not none)
   for row in rows {
     expect in_use.first_where(card => card.id == row.id)?.version == row.in_use()
     expect retired.any(card => card.id == row.id) == (row.standing is :retired(_))
+    expect reserved.filter(it => it.stamp.id == row.id).map(it => it.version) == row.old_gestures
     page = head.send(Server.book.page(row.id))
     entry = page.entry else panic("a guide is sent the entry")
     expect open.has(entry) == (row.draft is not none)

@@ -51,10 +51,12 @@ export mutation add_starter_set(user: User, edit db: State, edit tx: Tx) {
   for kind in Kind.all {
     invariant db.changes_are_clear(start) and db.records_changes(start)
     invariant db.only_records_additions(start)
+    invariant if start.is_clear_of_old_gestures() { db.is_clear_of_old_gestures() }
 
     for version in starter_set.versions(kind) {
       invariant db.changes_are_clear(start) and db.records_changes(start)
       invariant db.only_records_additions(start)
+      invariant if start.is_clear_of_old_gestures() { db.is_clear_of_old_gestures() }
 
       if db.id_named(head, version.name) is none {
         _ = propose_new(edit db, edit tx, head, kind, version)

@@ -33,12 +33,25 @@ pub State is saved_state.Stored {
 
     takes_none_reserved = signals.all_changes(before.signals, (id, was, now) => {
       card = now?.card_in_use(id) else return true
-      card == was?.card_in_use(id) or not after.is_reserved_by_proposal(card)
+      card == was?.card_in_use(id) or not after.is_reserved(card)
     })
 
     kept_reserved =
-      tx.keeps_rule("a safety signal is reserved while it's waiting", takes_none_reserved)
+      tx.keeps_rule("no creature signal takes a gesture that's reserved", takes_none_reserved)
     proved require kept_reserved
+
+    none_forgotten = signals.all_changes(before.signals, (id, was, now) => {
+      later = now else return true  // A signal that has been in use is never deleted.
+      earlier = was else return later.old_gestures.is_empty()
+      version =
+        earlier.gesture_given_up(later) else return later.old_gestures == earlier.old_gestures
+
+      left = OldGesture { stamp: Stamp { id, revision: earlier.revision }, version, since: tx.now }
+      later.old_gestures == earlier.old_gestures + [left]
+    })
+
+    kept_old_gestures = tx.keeps_rule("a safety signal's old gesture is reserved", none_forgotten)
+    proved require kept_old_gestures
 
     // An edit is written for a signal as it stands, so it can't wait on into another role.
     none_outlives = signals.all_changes(before.signals, (_, was, now) => {
@@ -167,6 +180,13 @@ pub State is saved_state.Stored {
     proved require if before.is_safe_at_night() and starts_clear and checks.have_passed() {
       after.is_safe_at_night()
     }
+
+    proved require if before.is_safe_at_night()
+        and before.is_clear_of_old_gestures()
+        and starts_clear
+        and checks.have_passed() {
+      after.is_clear_of_old_gestures()
+    }
   }
 }
 
@@ -178,6 +198,15 @@ fn respects_authors(was: Signal?, now: Signal?, user_id: Str, by_head_guide: Boo
   is_honest = later is none or later?.author_id == user_id or (by_head_guide and is_same_work)
   was_free = was?.waiting() is none or earlier?.author_id == user_id
   earlier == later or (is_honest and (was_free or by_head_guide))
+}
+
+// The version in use, if this is a safety signal and `now` no longer has its shape, movement and
+// place in use.
+fn Signal.gesture_given_up(self, now: Signal) -> Version? {
+  if @kind != :safety { return none }
+  version = try @in_use()
+  (a, b) = (version.gesture, now.in_use()?.gesture else return version)
+  if (a.shape, a.movement, a.place) == (b.shape, b.movement, b.place) { none } else { version }
 }
 
 fn State.adds_entry(self, before: State, id: Str, deed: Deed) -> Bool {

@@ -12,7 +12,7 @@ import server/members
 import server/saved_state
 import server/store
 import ../share/dive { Dive }
-import ../share/safety
+import ../share/safety { OldGesture }
 import ../share/signal { Card, Kind, Reason, Stamp, Standing, Version }
 import ./roles { Role }
 
@@ -24,8 +24,13 @@ pub type UserName = Text
 pub data Proposal { version: Version, author_id: Text, made_at: Moment, sent_back: Reason? = none }
 
 // A proposal sits beside the version in use, so that an edit can't disturb it.
-pub data Signal { kind: Kind, standing: Standing, proposal: Proposal? = none, revision: Int = 0 }
-  where standing != :never_approved or proposal is not none
+pub data Signal {
+  kind: Kind,
+  standing: Standing,
+  proposal: Proposal? = none,
+  revision: Int = 0,
+  old_gestures: List<OldGesture> = [],  // The oldest comes first.
+} where standing != :never_approved or proposal is not none
 
 pub fn Signal.in_use(self) -> Version? {
   if @standing is :in_use(version) { version } else { none }

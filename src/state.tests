@@ -178,7 +178,55 @@ test "a safety signal is reserved while it's waiting" {
   start = made_by("head").saving("stop", proposed("head", kind, "Stop", :flat)).after
   approval = made_by("head", start).saving("ray", approved(:creature, "Ray", :flat), :approved)
   expect approval.broken_rule()
-    == if kind == :safety { some("a safety signal is reserved while it's waiting") } else { none }
+    == if kind == :safety {
+      some("no creature signal takes a gesture that's reserved")
+    } else {
+      none
+    }
+}
+
+const old_air = OldGesture {
+  stamp: Stamp { id: "air", revision: 0 },
+  version: version("Low on air", :fist),
+  since: Moment.epoch(),
+}
+
+fn retired_air(old_gestures: List<OldGesture>) -> Signal {
+  Signal { kind: :safety, standing: :retired(old_air.version), old_gestures }
+}
+
+test "a safety signal's old gesture is reserved" {
+  rule = "a safety signal's old gesture is reserved"
+  expect made_by("head").saving("air", retired_air([old_air]), :retired).broken_rule() is none
+  wrong: List<OldGesture> = each(
+    [],
+    [old_air, old_air],
+    [OldGesture { ..old_air, version: version("Low on air", :claw) }],
+    [OldGesture { ..old_air, since: old_air.since + 1s }],
+  )
+
+  expect made_by("head").saving("air", retired_air(wrong), :retired).broken_rule() == rule
+
+  // A creature leaves none, and an old one isn't dropped along the way.
+  turtle = Signal { ..retired_turtle(), old_gestures: [old_air] }
+  expect made_by("head").saving("turtle", turtle, :retired).broken_rule() == rule
+  start = made_by("head").editing(db => db.signals.put("air", retired_air([old_air]))).after
+  unmarked = Signal { ..retired_air([]), kind: :creature }
+  expect made_by("head", start).saving("air", unmarked, :marked(:creature)).broken_rule() == rule
+}
+
+test "no creature signal takes an old gesture" {
+  kind = each(Kind.safety, Kind.creature)
+  start = made_by("head")
+    .editing(db => db.signals.put("air", retired_air([old_air])))
+    .editing(db => db.signals.put("new", proposed("head", kind, "New", :fist))).after
+  approval = made_by("head", start).saving("new", approved(kind, "New", :fist), :approved)
+  expect approval.broken_rule()
+    == if kind == :safety {
+      none
+    } else {
+      some("no creature signal takes a gesture that's reserved")
+    }
 }
 
 test "a signal's revision rises at every change" {

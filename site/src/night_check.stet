@@ -15,8 +15,8 @@ pub view NightCheck(card: Card, rivals: Rivals) {
   live signal_count = Set.of(@found.map(pair => pair.second.id)).size
 
   <div class="night-check" aria-live="polite">
-    if rivals.obstacle(card) is some(other) {
-      <p class="alert danger">"It can't be approved. {safety.explain_clash(other)}"</p>
+    if rivals.obstacle(card) is some(obstacle) {
+      <p class="alert danger">"It can't be approved. {obstacle.explain()}"</p>
     } else if @found.is_empty() {
       <p class="alert success">"Nothing else looks like it, by day or at night."</p>
     } else {

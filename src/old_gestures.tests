@@ -1,0 +1,161 @@
+// A safety signal's old gesture stays reserved until the head guide frees it.
+import calls { Seen }
+import test_tabs { css }
+import server/scenarios { kill, start, TestClient }
+import ../share/gesture { Gesture, SecondHand }
+import ../share/safety { OldGesture }
+import ../share/signal { Version }
+import ./boat {
+  approve_as, approving_everything, editing, entry_for, fin, fist_on_chest, head_guide,
+  head_of_full_book, id_in_use, jaws, new_guide, propose, propose_edit, put_in_use, seen_by,
+  versions_in_use,
+}
+import ./decisions
+import ./main { play }
+import ./proposals
+
+with scenarios
+
+// At night this is the starter set's "Out of air".
+const cutthroat = Gesture(:flat, :sideways, :throat, :mirrors)
+
+fn old_gestures(guide: TestClient) -> List<OldGesture> {
+  guide.send(Server.proposals.rivals()).old_gestures
+}
+
+fn old_names(guide: TestClient) -> List<Text> { old_gestures(guide).map(it => it.version.name) }
+
+fn put_edit_in_use(head: TestClient, id: Str, name: Str, gesture: Gesture) {
+  propose_edit(head, id, name, gesture)
+  approve_as(head, id)
+}
+
+fn retire_as(head: TestClient, id: Str) { head.send(Server.decisions.retire(seen_by(head, id))) }
+
+fn unmark_as(head: TestClient, id: Str) {
+  head.send(Server.decisions.set_kind(seen_by(head, id), :creature))
+}
+
+// Gives "Out of air" a new gesture, and returns its id.
+fn change_out_of_air(head: TestClient) -> Text {
+  air = id_in_use(head, "Out of air")
+  put_edit_in_use(head, air, "Out of air", fist_on_chest)
+  air
+}
+
+test "a creature can't take the old “Out of air”, even after a restart" {
+  play(() => {
+    (head, gus) = (head_of_full_book(), new_guide("gus"))
+    _ = change_out_of_air(head)
+    eel = propose(gus, "Cutthroat eel", cutthroat)
+    expect approve_as(head, eel) fails e and e.message.contains("“Out of air”")
+    kill()
+    start([])
+    expect approve_as(head, eel) fails e and e.message.contains("“Out of air”")
+    expect old_names(gus) == ["Out of air"]
+  })
+}
+
+test "old gestures add up, each under the name that it had, whatever the second hand does" {
+  play(() => {
+    head = head_guide()
+    stop = put_in_use(head, "Stop", fin, :safety)
+    put_edit_in_use(head, stop, "Halt", jaws)
+    put_edit_in_use(head, stop, "Wait", fist_on_chest)
+    retire_as(head, stop)
+    expect old_names(head) == ["Stop", "Halt", "Wait"]
+    shark = put_in_use(head, "Shark", cutthroat)
+    (name, gesture) = each(("Stop", fin), ("Halt", jaws), ("Wait", fist_on_chest))
+    for second_hand in SecondHand.all {
+      propose_edit(head, shark, "Shark", Gesture { ..gesture, second_hand })
+      expect approve_as(head, shark) fails e and e.message.contains("“{name}”")
+    }
+  })
+}
+
+test "a change to any one of shape, movement and place leaves an old gesture" {
+  play(() => {
+    head = head_guide()
+    changed = each(
+      Gesture { ..fin, shape: :claw },
+      Gesture { ..fin, movement: :tap },
+      Gesture { ..fin, place: :ear },
+    )
+
+    stop = put_in_use(head, "Stop", fin, :safety)
+    propose_edit(head, stop, "Stop", changed)
+    expect old_gestures(head).is_empty()
+    head.send(approving_everything(head))
+    expect old_gestures(head).map(it => it.version.gesture) == [fin]
+  })
+}
+
+test "a new tip or second hand, unmarking, and a creature's changes reserve nothing" {
+  play(() => {
+    head = head_of_full_book()
+    air = id_in_use(head, "Low on air")
+    gesture = Gesture(:fist, :still, :chest, :points)
+    _ = head.send(editing(head, air, Version { name: "Low on air", gesture, tip: "At 50 bar." }))
+    approve_as(head, air)
+    unmark_as(head, id_in_use(head, "Turn around"))
+    retire_as(head, id_in_use(head, "Octopus"))
+    put_edit_in_use(head, id_in_use(head, "Turtle"), "Turtle", jaws)
+    expect old_gestures(head).is_empty()
+  })
+}
+
+test "a signal can't become a creature with its own old gesture" {
+  play(() => {
+    head = head_guide()
+    stop = put_in_use(head, "Stop", fin, :safety)
+    retire_as(head, stop)
+    if each(true, false) {
+      put_edit_in_use(head, stop, "Halt", fin)
+      expect unmark_as(head, stop) fails e and e.message.contains("“Stop”")
+    } else {
+      unmark_as(head, stop)
+      expect put_edit_in_use(head, stop, "Shark", fin) fails e and e.message.contains("“Stop”")
+    }
+
+    expect old_names(head) == ["Stop"]
+  })
+}
+
+test "a batch can't hand a creature the gesture that a safety signal gives up in it" {
+  play(() => {
+    head = head_guide()
+    stop = put_in_use(head, "Stop", fin, :safety)
+    propose_edit(head, stop, "Stop", jaws)
+    stamps = [stop, propose(head, "Shark", fin)].map(id => entry_for(head, id).stamp)
+    expect head.send(Server.decisions.approve_all(Seen.of(stamps))) fails e
+      and e.message.contains("an old gesture")
+    expect old_gestures(head).is_empty()
+  })
+}
+
+// ## Through the page
+
+test "the editor and the review say why, and “Approve all” leaves the creature out" with test_tabs {
+  play(() => {
+    (head, gus) = (head_of_full_book(), new_guide("gus"))
+    put_edit_in_use(head, id_in_use(head, "Out of air"), "No air", fist_on_chest)
+    why = "It can't be approved. Without the second hand, this is an old gesture of the safety signal “Out of air”. It stays reserved until the head guide frees it."
+    deck = gus.open_tab("/propose")
+    deck.type("Name", "Cutthroat eel")
+    for choice in ["Flat hand", "Side to side", "At the throat", "Mirrors the first"] {
+      deck.click(choice)
+    }
+
+    expect deck.texts(css(".night-check .alert")) == [why]
+    expect deck.count(css(".night-check li")) == 0  // It's no look-alike.
+    deck.click("Send for approval")
+
+    _ = (propose(gus, "Moray", jaws), propose(gus, "Shark", fin))
+    office = head.open_tab("/review")
+    expect office.texts(css(".alert.danger")) == [why]
+      and office.is_disabled("Approve Cutthroat eel")
+    for label in ["Approve all 2 that can be", "Approve them"] { office.click(label) }
+    expect office.texts(css(".proposal h3")) == ["Cutthroat eel"]
+    expect versions_in_use(gus).size == 26
+  })
+}
