@@ -3,7 +3,8 @@ import server/scenarios { TestClient, anonymous, checkpoint }
 import server/two_worlds
 import ./account { joined, mailed_code, signed_in }
 import ./boat {
-  editing, fin, head_guide, jaws, named, new_diver, propose, propose_edit, put_in_use, seen_by,
+  approve_as, editing, fin, head_guide, jaws, named, new_diver, propose, propose_edit, put_in_use,
+  seen_by,
 }
 import ./briefings { brief, dive_at }
 import ./main { play }
@@ -45,12 +46,13 @@ test "a diver can't tell what has been proposed" with scenarios {
   two_worlds.run(play, worlds => {
     (head, dina) = (head_guide(), new_diver("dina"))
     shark = put_in_use(head, "Shark", fin)
-    change = editing(head, shark, named("Reef shark", jaws))
+    (change, seen) = (editing(head, shark, named("Reef shark", jaws)), seen_by(head, shark))
     _ = worlds.secretly(owner: head, outsiders: [dina, anonymous()], () => {
       _ = head.send(change)
       head.post_call(Server.proposals.add(:creature, named("Moray", jaws)))
     })
 
+    try_deciding(dina, seen.value)
     accept_invitations(head, [dina, anonymous()])
   })
 }
@@ -68,9 +70,7 @@ test "a diver can't tell that a proposal was sent back, or why" with scenarios {
       head.post_call(Server.decisions.send_back(added, "It looks rude."))
     })
 
-    // The stamp is out of date in one world only, which a refusal mustn't give away.
-    expect dina.post_call(Server.decisions.retire(edited)).status() == 403
-    expect dina.post_call(Server.decisions.approve_all(Seen.of([edited.value]))).status() == 403
+    try_deciding(dina, edited.value)
     accept_invitations(head, [dina, anonymous()])
   })
 }
@@ -87,16 +87,39 @@ test "a diver can't tell what becomes of a retired signal" with scenarios {
     revival = editing(head, ids[0], named("Reef shark", jaws))
     marking = Server.decisions.set_kind(seen_by(head, ids[1]), :safety)
     sending_back = Server.decisions.send_back(seen_by(head, ids[2]), "It looks rude.")
-    withdrawal = Server.proposals.withdraw(seen_by(head, ids[3]))
+    withdrawn = seen_by(head, ids[3])
     _ = worlds.secretly(owner: head, outsiders: [dina, anonymous()], () => {
       _ = head.send(revival)
       head.send(marking)
       head.send(sending_back)
-      head.post_call(withdrawal)
+      head.post_call(Server.proposals.withdraw(withdrawn))
     })
 
+    try_deciding(dina, withdrawn.value)
     accept_invitations(head, [dina, anonymous()])
   })
+}
+
+test "a diver can't tell whether an old gesture is still reserved" with scenarios {
+  set_time_limit(5m)
+  two_worlds.run(play, worlds => {
+    (head, dina) = (head_guide(), new_diver("dina"))
+    stop = put_in_use(head, "Stop", fin, :safety)
+    propose_edit(head, stop, "Stop", jaws)
+    approve_as(head, stop)
+    stamp = head.send(Server.proposals.rivals()).old_gestures[0].stamp
+    freeing = Server.decisions.free(stamp)
+    _ = worlds.secretly(owner: head, outsiders: [dina, anonymous()], () => head.post_call(freeing))
+    try_deciding(dina, stamp)
+    accept_invitations(head, [dina, anonymous()])
+  })
+}
+
+// The stamp is out of date in one world only, which a refusal mustn't give away.
+fn try_deciding(diver: TestClient, stamp: Stamp) {
+  expect diver.post_call(Server.decisions.retire(Seen.of(stamp))).status() == 403
+  expect diver.post_call(Server.decisions.approve_all(Seen.of([stamp]))).status() == 403
+  expect diver.post_call(Server.decisions.free(stamp)).status() == 403
 }
 
 // two_worlds can't make up a mailed code, so each outsider sets a password with a real one.

@@ -145,6 +145,28 @@ export mutation retire(user: User, edit db: State, edit tx: Tx, seen: Seen<Stamp
   send_back_any_waiting(edit db, edit tx, head, id, "Retired.")
 }
 
+// Lets creatures have the one old gesture that `stamp` names. An old gesture never changes, so
+// nothing else about its signal has to be as it was seen.
+export mutation free(user: User, edit db: State, edit tx: Tx, stamp: Stamp) {
+  claim succeeds == (is_head_guide(user) and times_reserved(old db, stamp) > 0)
+  claim if succeeds {
+    times_reserved(db, stamp) == times_reserved(old db, stamp) - 1
+  }
+
+  claim db.changes_only(old db, [stamp])
+
+  var saved = db.signal(as_head_guide(user), stamp.id)
+  at = saved.old_gestures.find_where(left => left.stamp == stamp)
+    else fail calls.invalid("That gesture has already been freed.")
+  freed = saved.old_gestures.remove(at)
+  db.save_signal(edit tx, stamp.id, saved, :freed, freed.version)
+}
+
+spec fn times_reserved(db: State, stamp: Stamp) -> Int {
+  saved = db.saved_signal(stamp.id) else return 0
+  saved.old_gestures.count(left => left.stamp == stamp)
+}
+
 fn check_may_be_used(db: State, head: Guide, card: Card) {
   if db.rivals(head).obstacle(card) is some(obstacle) { fail calls.invalid(obstacle.explain()) }
 }

@@ -141,7 +141,7 @@ test "a signal can't be marked or unmarked while it has a twin of its own kind" 
     head.send(Server.decisions.retire(seen_by(head, twin)))
     if kind == :safety {
       expect head.send(marking) fails e and e.message.contains("old gesture")
-      return
+      head.send(Server.decisions.free(head.send(Server.proposals.rivals()).old_gestures[0].stamp))
     }
 
     head.send(marking)

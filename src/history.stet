@@ -1,9 +1,9 @@
 // Every change to a signal is made here, so that each one is recorded.
 part of state
 
-pub type Deed = proposed | approved | sent_back(Reason) | withdrew | marked(Kind) | retired
+pub type Deed = proposed | approved | sent_back(Reason) | withdrew | marked(Kind) | retired | freed
 
-// `version` is the one that the deed was done to.
+// `version` is the one that the deed was done to. For `freed`, that's the one with the old gesture.
 pub data Event { deed: Deed, version: Version, actor_id: Text, at: Moment }
 
 pub fn State.add_signal(edit self, edit tx: saved_state.Tx, id: Str, added: Signal) {

@@ -23,7 +23,15 @@ table Look | gesture: Gesture {
   bite     | jaws
 }
 
-type Action = rework(Person, Look) | withdraw(Person) | approve | send_back | mark(Kind) | retire
+type Action =
+  | rework(Person, Look)
+  | withdraw(Person)
+  | approve
+  | send_back
+  | mark(Kind)
+  | retire
+  | free(Person)
+
 type Slot = first | second | third
 type Steps = List<(Slot, Action)> where it.size <= 40
 
@@ -102,6 +110,10 @@ fn Row.after(self, action: Action, slot: Slot, rows: [Row]) -> Row? {
       retired = Row { ..@leaving_gesture(), standing: :retired(try @in_use()) }
       retired.noting(:retired, :head).sending_back("Retired.")
     }
+    :free(person) => {
+      if person != :head or @old_gestures.is_empty() { return none }
+      Row { ..self, old_gestures: @old_gestures[..@old_gestures.size - 1] }.noting(:freed, :head)
+    }
   }
 }
 
@@ -131,6 +143,11 @@ fn is_accepted(crew: [TestClient], id: Str, slot: Slot, action: Action) -> Bool 
     :send_back => head.post_call(Server.decisions.send_back(seen, "No."))
     :mark(kind) => head.post_call(Server.decisions.set_kind(seen, kind))
     :retire => head.post_call(Server.decisions.retire(seen))
+    :free(person) => {
+      reserved = head.send(Server.proposals.rivals()).old_gestures
+      newest = reserved.last_where(it => it.stamp.id == id)?.stamp else seen.value
+      crew[Int(person)].post_call(Server.decisions.free(newest))
+    }
   }
 
   expect reply.status() < 500

@@ -1,5 +1,6 @@
 // A safety signal's old gesture stays reserved until the head guide frees it.
 import calls { Seen }
+import tasks
 import test_tabs { css }
 import server/scenarios { kill, start, TestClient }
 import ../share/gesture { Gesture, SecondHand }
@@ -7,9 +8,10 @@ import ../share/safety { OldGesture }
 import ../share/signal { Version }
 import ./boat {
   approve_as, approving_everything, editing, entry_for, fin, fist_on_chest, head_guide,
-  head_of_full_book, id_in_use, jaws, new_guide, propose, propose_edit, put_in_use, seen_by,
-  versions_in_use,
+  head_of_full_book, id_in_use, jaws, new_diver, new_guide, propose, propose_edit, put_in_use,
+  seen_by, versions_in_use,
 }
+import ./book
 import ./decisions
 import ./main { play }
 import ./proposals
@@ -36,6 +38,8 @@ fn unmark_as(head: TestClient, id: Str) {
   head.send(Server.decisions.set_kind(seen_by(head, id), :creature))
 }
 
+fn free_as(guide: TestClient, left: OldGesture) { guide.send(Server.decisions.free(left.stamp)) }
+
 // Gives "Out of air" a new gesture, and returns its id.
 fn change_out_of_air(head: TestClient) -> Text {
   air = id_in_use(head, "Out of air")
@@ -43,16 +47,25 @@ fn change_out_of_air(head: TestClient) -> Text {
   air
 }
 
-test "a creature can't take the old “Out of air”, even after a restart" {
+test "a creature can't take the old “Out of air”, even after a restart, until it's freed" {
   play(() => {
     (head, gus) = (head_of_full_book(), new_guide("gus"))
-    _ = change_out_of_air(head)
+    air = change_out_of_air(head)
     eel = propose(gus, "Cutthroat eel", cutthroat)
     expect approve_as(head, eel) fails e and e.message.contains("“Out of air”")
     kill()
     start([])
     expect approve_as(head, eel) fails e and e.message.contains("“Out of air”")
     expect old_names(gus) == ["Out of air"]
+
+    (left, dina) = (old_gestures(gus)[0], new_diver("dina"))
+    expect free_as(gus, left) fails e and e.message == "Only the head guide can do that."
+    expect old_gestures(dina) fails e and e.kind is :forbidden
+    expect free_as(dina, left) fails e and e.kind is :forbidden
+    free_as(head, left)
+    newest = gus.send(Server.book.page(air)).history[0]
+    expect newest.deed == :freed and newest.version == left.version
+    approve_as(head, eel)
   })
 }
 
@@ -130,6 +143,53 @@ test "a batch can't hand a creature the gesture that a safety signal gives up in
     expect head.send(Server.decisions.approve_all(Seen.of(stamps))) fails e
       and e.message.contains("an old gesture")
     expect old_gestures(head).is_empty()
+  })
+}
+
+test "if two signals left the same gesture behind, both must be freed" {
+  play(() => {
+    (head, gus) = (head_of_full_book(), new_guide("gus"))
+    retire_as(head, id_in_use(head, "Stop"))
+    halt = put_in_use(head, "Halt", Gesture(:flat, :still, :in_front, :unused), :safety)
+    expect unmark_as(head, halt) fails e and e.message.contains("“Stop”")
+    retire_as(head, halt)
+    expect old_names(head) == ["Stop", "Halt"]
+    free_as(head, old_gestures(head)[0])
+    flounder = propose(gus, "Flounder", Gesture(:flat, :still, :in_front, :beneath))
+    expect approve_as(head, flounder) fails e and e.message.contains("“Halt”")
+    free_as(head, old_gestures(head)[0])
+    approve_as(head, flounder)
+  })
+}
+
+test "freeing a gesture twice doesn't free it for a later time that it was left behind" {
+  play(() => {
+    head = head_guide()
+    stop = put_in_use(head, "Stop", fin, :safety)
+    for gesture in [jaws, fin, jaws] { put_edit_in_use(head, stop, "Stop", gesture) }
+    freeing = Server.decisions.free(old_gestures(head)[0].stamp)
+    simulate(only: [], () => {
+      replies = tasks.map_index(2, _ => head.post_call(freeing))
+      expect replies.count(reply => reply.status() == 200) == 1
+      expect replies.count(reply => reply.contains("already been freed")) == 1
+    })
+
+    expect old_gestures(head).map(it => it.version.gesture) == [jaws, fin]
+  })
+}
+
+test "if a safety signal is retired as its twin is being approved, the creature is still refused" {
+  play(() => {
+    head = head_guide()
+    (stop, shark) = (put_in_use(head, "Stop", fin, :safety), propose(head, "Shark", fin))
+    racing = [
+      Server.decisions.retire(seen_by(head, stop)),
+      Server.decisions.approve(seen_by(head, shark)),
+    ]
+
+    simulate(only: [], () => {
+      expect tasks.map_index(2, i => head.post_call(racing[i]).status()) == [200, 400]
+    })
   })
 }
 

@@ -43,14 +43,19 @@ pub State is saved_state.Stored {
     none_forgotten = signals.all_changes(before.signals, (id, was, now) => {
       later = now else return true  // A signal that has been in use is never deleted.
       earlier = was else return later.old_gestures.is_empty()
-      version =
-        earlier.gesture_given_up(later) else return later.old_gestures == earlier.old_gestures
+      if earlier.gesture_given_up(later) is some(version) {
+        stamp = Stamp { id, revision: earlier.revision }
+        left = OldGesture { stamp, version, since: tx.now }
+        return later.old_gestures == earlier.old_gestures + [left]
+      }
 
-      left = OldGesture { stamp: Stamp { id, revision: earlier.revision }, version, since: tx.now }
-      later.old_gestures == earlier.old_gestures + [left]
+      // `describes` sees to it that such an entry goes with just one fewer.
+      later.old_gestures == earlier.old_gestures
+        or (by_head_guide and after.adds_entry(before, id, :freed))
     })
 
-    kept_old_gestures = tx.keeps_rule("a safety signal's old gesture is reserved", none_forgotten)
+    kept_old_gestures =
+      tx.keeps_rule("an old gesture is reserved until the head guide frees it", none_forgotten)
     proved require kept_old_gestures
 
     // An edit is written for a signal as it stands, so it can't wait on into another role.
@@ -249,6 +254,7 @@ fn Event.describes(self, was: Signal?, now: Signal) -> Bool {
     :approved => same_kind and now.proposal is none
     :marked(_) => (same_standing and same_proposal) or earlier.is_marked_in(now)
     :retired => earlier.is_retired_in(now)
+    :freed => same_kind and same_standing and same_proposal
   }
 
   did_nothing_else and match @deed {
@@ -259,6 +265,14 @@ fn Event.describes(self, was: Signal?, now: Signal) -> Bool {
     :marked(kind) =>
       not same_kind and now.kind == kind and (now.in_use() else now.latest()) == @version
     :retired => earlier.in_use() == @version and now.standing == :retired(@version)
+    :freed => is_one_fewer(earlier.old_gestures, now.old_gestures, @version)
+  }
+}
+
+// Whether `now` lacks just one of the old gestures in `was`, which is of this version.
+fn is_one_fewer(was: [OldGesture], now: [OldGesture], version: Version) -> Bool {
+  now.size == was.size - 1 and any at in 0..was.size {
+    was[at].version == version and now[..at] == was[..at] and now[at..] == was[at + 1..]
   }
 }
 

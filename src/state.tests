@@ -195,8 +195,8 @@ fn retired_air(old_gestures: List<OldGesture>) -> Signal {
   Signal { kind: :safety, standing: :retired(old_air.version), old_gestures }
 }
 
-test "a safety signal's old gesture is reserved" {
-  rule = "a safety signal's old gesture is reserved"
+test "an old gesture is reserved until the head guide frees it" {
+  rule = "an old gesture is reserved until the head guide frees it"
   expect made_by("head").saving("air", retired_air([old_air]), :retired).broken_rule() is none
   wrong: List<OldGesture> = each(
     [],
@@ -213,6 +213,25 @@ test "a safety signal's old gesture is reserved" {
   start = made_by("head").editing(db => db.signals.put("air", retired_air([old_air]))).after
   unmarked = Signal { ..retired_air([]), kind: :creature }
   expect made_by("head", start).saving("air", unmarked, :marked(:creature)).broken_rule() == rule
+}
+
+test "only the head guide frees an old gesture, one at a time, and the entry says which" {
+  older = OldGesture { ..old_air, version: version("Air", :beak) }
+  unmarked = Signal { ..retired_air([older, old_air]), kind: :creature }
+  start = made_by("head").editing(db => db.signals.put("air", unmarked)).after
+  freed = Signal { ..unmarked, old_gestures: [older] }
+  expect made_by("head", start).saving("air", freed, :freed).broken_rule() is none
+  expect made_by("gus", start).saving("air", freed, :freed).broken_rule()
+    == "an old gesture is reserved until the head guide frees it"
+  wrong = each(
+    Signal { ..unmarked, old_gestures: [] },
+    Signal { ..unmarked, old_gestures: [old_air] },
+    Signal { ..freed, kind: :safety },
+    copy unmarked,
+  )
+
+  expect made_by("head", start).saving("air", wrong, :freed).broken_rule()
+    == "an entry says what was really done"
 }
 
 test "no creature signal takes an old gesture" {
