@@ -6,7 +6,9 @@ import ../share/dive { Dive }
 import ../share/gesture { Gesture }
 import ../share/signal { Version }
 import ./account
-import ./boat { approve_as, editing, fin, head_guide, propose, propose_edit, put_in_use, seen_by }
+import ./boat {
+  approve_as, editing, fin, head_guide, jaws, propose, propose_edit, put_in_use, seen_by,
+}
 import ./briefings { brief, dive_at }
 import ./decisions
 import ./main { play }
@@ -59,6 +61,9 @@ test "every screen fits a phone, with the longest word that each field takes" {
     propose_edit(head, ids[0], "O".repeat(40), fin)
     head.send(Server.decisions.send_back(seen_by(head, ids[0]), "W".repeat(300)))
     _ = propose(head, "Q".repeat(40), fin, :safety)
+    retired = put_in_use(head, "G".repeat(40), jaws, :safety)
+    head.send(Server.decisions.retire(seen_by(head, retired)))
+    _ = propose(head, "D".repeat(40), jaws)
     sheet = brief(head, Dive { ..dive_at("W".repeat(60), copy ids), notes: "W".repeat(600) })
     addresses: List<Text> = [
       "/", "/look-alikes", "/signals/{ids[0]}", "/signals/{ids[0]}/edit", "/review", "/briefings",

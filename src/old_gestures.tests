@@ -2,7 +2,7 @@
 import calls { Seen }
 import tasks
 import test_tabs { css }
-import server/scenarios { kill, start, TestClient }
+import server/scenarios { kill, start, TestClient, wait }
 import ../share/gesture { Gesture, SecondHand }
 import ../share/safety { OldGesture }
 import ../share/signal { Version }
@@ -12,6 +12,7 @@ import ./boat {
   seen_by, versions_in_use,
 }
 import ./book
+import ./briefings { brief, dive_at }
 import ./decisions
 import ./main { play }
 import ./proposals
@@ -217,5 +218,57 @@ test "the editor and the review say why, and “Approve all” leaves the creatu
     for label in ["Approve all 2 that can be", "Approve them"] { office.click(label) }
     expect office.texts(css(".proposal h3")) == ["Cutthroat eel"]
     expect versions_in_use(gus).size == 26
+  })
+}
+
+test "guides see the reserved gestures, and the head guide frees one after confirming"
+    with test_tabs {
+  play(() => {
+    (head, gus) = (head_of_full_book(), new_guide("gus"))
+    expect gus.open_tab("/review").texts(css("h2")) == ["Waiting (0)"]
+    air = change_out_of_air(head)
+    wait(48h)
+    office = head.open_tab("/signals/{id_in_use(head, "Stop")}")
+    for label in ["Manage", "Retire"] { office.click(label) }
+    expect office.has_text(css("dialog"), "Its gesture stays reserved until you free it.")
+    office.click("Retire it")
+    _ = propose(gus, "Cutthroat eel", cutthroat)
+
+    deck = gus.open_tab("/review")
+    expect deck.texts(css("h2")) == ["Waiting (1)", "Reserved gestures (2)", "Retired (1)"]
+    expect deck.texts(css(".old-gestures h3")) == ["Out of air", "Stop"]
+    expect deck.attribute(css(".old-gestures li:first-child svg"), "aria-label")
+      == "Flat hand, side to side, at the throat."
+    dates = deck.texts(css(".old-gestures li .muted"))
+    expect dates[0].starts_with("Since Mar 1, 2027") and dates[1].starts_with("Since Mar 3, 2027")
+    expect deck.count(css(".old-gestures button")) == 0
+
+    office.visit("/review")
+    button = "Free Out of air: Flat hand, side to side, at the throat."
+    for label in [button, "Cancel"] { office.click(label) }
+    expect office.is_disabled("Approve Cutthroat eel")
+    for label in [button, "Free it"] { office.click(label) }
+    expect office.texts(css(".old-gestures h3")) == ["Stop"]
+    office.click("Approve Cutthroat eel")
+    expect office.is_visible("Nothing is waiting for approval.")
+    office.visit("/signals/{air}")
+    expect office.texts(css(".history p"))[0] == "Head guide freed this old gesture"
+    expect office.texts(css(".history small"))[0].ends_with("side to side, at the throat.")
+  })
+}
+
+test "an old gesture is on no sheet and among no look-alikes" with test_tabs {
+  play(() => {
+    head = head_guide()
+    stop = put_in_use(head, "Stop", fin, :safety)
+    put_edit_in_use(head, stop, "Halt", jaws)
+    shark = put_in_use(head, "Shark", Gesture { ..fin, movement: :rock })
+    sheet = brief(head, dive_at("Reef", [copy shark]))
+    tab = each(copy head, new_diver("dina")).open_tab("/")
+    addresses: List<Text> = ["/", "/look-alikes", "/signals/{shark}", "/briefings/{sheet}"]
+    for address in addresses {
+      tab.visit(address)
+      expect not tab.screen().contains("Stop") and tab.count(css(".pair, .pair-notes li")) == 0
+    }
   })
 }

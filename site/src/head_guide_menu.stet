@@ -38,7 +38,8 @@ pub view HeadGuideMenu(entry: Entry) {
   }
 
   fn retire() {
-    detail = "It leaves the book and every briefing sheet, until it's proposed and approved again.{@edit_warning}"
+    kept = if entry.latest.kind == :safety { " Its gesture stays reserved until you free it." } else { "" }
+    detail = "It leaves the book and every briefing sheet, until it's proposed and approved again.{kept}{@edit_warning}"
     if await dialog.confirm(
       "Retire this signal?",
       detail: detail,

@@ -1,14 +1,18 @@
-// The proposals that are waiting for the head guide, and those that have been sent back.
+// The proposals that are waiting for the head guide, those that have been sent back, and what's
+// reserved or retired.
 import calls
 import widgets/dialog
 import /share/signal { Stamp }
+import /src/account
 import /src/decisions
 import /src/proposals
 import ./layout { Shell }
+import ./old_gestures { OldGestures }
 import ./parts { SignalGrid }
 import ./proposal_card { ProposalCard }
 
 view ReviewScreen() at "/review" in Shell {
+  live me = await Server.account.me()
   live entries = await Server.proposals.open()
   live rivals = await Server.proposals.rivals()
   live retired = await Server.proposals.retired()
@@ -40,6 +44,7 @@ view ReviewScreen() at "/review" in Shell {
       for entry in @sent_back key entry.stamp.id { <ProposalCard entry={entry} rivals={@rivals}/> }
     </section>
   }
+  <OldGestures reserved={@rivals.old_gestures} may_free={@me.is_head_guide}/>
   if not @retired.is_empty() {
     <section>
       <h2>"Retired ({@retired.size})"</h2><SignalGrid cards={@retired} light={:day}/>

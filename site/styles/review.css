@@ -15,6 +15,9 @@
   .proposal { grid-template-columns: repeat(auto-fit, minmax(min(18rem, 100%), 1fr)) }
 }
 
+/* The button sits above the link that covers its card. */
+.old-gestures button { position: relative; margin-top: .35rem }
+
 .history { padding: 0; list-style: none; overflow-wrap: anywhere }
 .history li {
   display: grid;
