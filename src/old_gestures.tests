@@ -272,3 +272,16 @@ test "an old gesture is on no sheet and among no look-alikes" with test_tabs {
     }
   })
 }
+
+test "the editor suggests a way off an old gesture, and never onto one" with test_tabs {
+  play(() => {
+    head = head_guide()
+    stop = put_in_use(head, "Stop", fin, :safety)
+    put_edit_in_use(head, stop, "Stop", Gesture { ..fin, movement: :up })
+    retire_as(head, stop)
+    tab = head.open_tab("/signals/{propose(head, "Shark", fin)}/edit")
+    expect not tab.is_visible("Try Moves up")
+    tab.click("Try Moves down")
+    expect tab.is_visible("Nothing else looks like it, by day or at night.")
+  })
+}
