@@ -13,8 +13,7 @@ pub view HeadGuideMenu(entry: Entry) {
   live edit_warning = if @has_waiting_edit { " Its waiting edit will be sent back." } else { "" }
 
   fn reserve() {
-    detail =
-      "It will be on every briefing sheet while it's in use, and only the head guide can change it.{@edit_warning}"
+    detail = "It will be on every briefing sheet while it's in use, and only the head guide can change it.{@edit_warning}"
     if await dialog.confirm(
       "Reserve this signal for safety?",
       detail: detail,
@@ -38,7 +37,12 @@ pub view HeadGuideMenu(entry: Entry) {
   }
 
   fn retire() {
-    kept = if entry.latest.kind == :safety { " Its gesture stays reserved until you free it." } else { "" }
+    kept = if entry.latest.kind == :safety {
+      " Its gesture stays reserved until you free it."
+    } else {
+      ""
+    }
+
     detail = "It leaves the book and every briefing sheet, until it's proposed and approved again.{kept}{@edit_warning}"
     if await dialog.confirm(
       "Retire this signal?",

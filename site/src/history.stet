@@ -11,7 +11,7 @@ table in_words(deed: Deed) -> Text {
   :marked(:safety)   => "reserved it for safety"
   :marked(:creature) => "made it a creature signal"
   :retired           => "retired it"
-  :freed => "freed this old gesture"
+  :freed             => "freed this old gesture"
 }
 
 pub view History(events: [ShownEvent]) {

@@ -49,7 +49,8 @@ view Rival(pair: Pair, is_waiting: Bool) {
 const most_suggestions = 6
 
 pub view Suggestions(card: Card, rivals: Rivals, on.pick: Gesture) {
-  live is_clear = likeness.pairs_with(card, rivals.all(), :night).is_empty() and rivals.obstacle(card) is none
+  live is_clear =
+    likeness.pairs_with(card, rivals.all(), :night).is_empty() and rivals.obstacle(card) is none
   live found = alternatives.clear_of(card, rivals.all(), rivals.old_gestures)
 
   if @is_clear or @found.is_empty() { return }

@@ -1,4 +1,5 @@
-// The gestures that safety signals have left behind, which no creature may take until they're freed.
+// The gestures that safety signals have left behind, which no creature may take until they're
+// freed.
 import locale
 import widgets/dialog
 import widgets/toasts
@@ -43,7 +44,11 @@ view OldGestureCard(left: OldGesture, may_free: Bool) {
     <p>{@features}</p>
     <p class="muted">"Since {locale.date_time(left.since)}"</p>
     if may_free {
-      <button class="small" aria-label="Free {left.version.name}: {@features}" on.click={await free()}>
+      <button
+        class="small"
+        aria-label="Free {left.version.name}: {@features}"
+        on.click={await free()}
+      >
         "Free"
       </button>
     }
