@@ -122,16 +122,12 @@ pub spec fn State.has_room_for(self, card: Card) -> Bool {
 fn State.has_no_clashes(self) -> Bool {
   claim if result { @is_safe_at_night() and @is_clear_of_old_gestures() }
 
-  (cards, reserved) = (@cards_in_use(), @old_gestures())
-  cards.all(a => cards.all(b => not safety.clash(a, b)) and not reserved.any(it => it.holds_up(a)))
-}
+  cards = @cards_in_use()
+  for row in @signals.all() {
+    if row.value().old_gestures.any(left => cards.any(card => left.holds_up(card))) { return false }
+  }
 
-fn State.old_gestures(self) -> List<OldGesture> {
-  claim @are_just_the_old_gestures(result)
-
-  var found = List<OldGesture>()
-  for row in @signals.all() { found.extend(row.value().old_gestures) }
-  found
+  cards.all(a => cards.all(b => not safety.clash(a, b)))
 }
 
 spec fn State.are_just_the_old_gestures(self, listed: [OldGesture]) -> Bool {
@@ -170,9 +166,10 @@ pub fn State.rivals(self, _guide: Guide) -> safety.Rivals {
       and card.version.gesture != saved.in_use()?.gesture
   }
 
-  var waiting = List<Card>()
+  var waiting = List<Card>(), old_gestures = List<OldGesture>()
   for row in @signals.all() {
     saved = row.value()
+    old_gestures.extend(saved.old_gestures)
     version = saved.waiting() else continue
 
     // An edit that keeps the gesture in use would only be listed twice.
@@ -181,5 +178,5 @@ pub fn State.rivals(self, _guide: Guide) -> safety.Rivals {
     }
   }
 
-  safety.Rivals { in_use: @cards_in_use(), waiting, old_gestures: @old_gestures() }
+  safety.Rivals { in_use: @cards_in_use(), waiting, old_gestures }
 }
