@@ -1,7 +1,7 @@
 # Notes
 
 ## Open questions
-None holds up a release. The ticket on old gestures left these open, and each says what the app does.
+Neither holds up a release. Each says what the app does until the owner decides otherwise.
 
 - **What if one safety signal leaves the same gesture behind twice?** It's listed twice, each with its own name and date, and both must be freed, as for two signals.
 - **May a guide withdraw the invitation of someone who is disabled?** No. That would free the address, so the person could be let in again without the head guide.
