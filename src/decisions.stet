@@ -29,10 +29,11 @@ export mutation approve_all(user: User, edit db: State, edit tx: Tx, seen: Seen<
   head = as_head_guide(user)
   spec start = db
   for at, stamp in seen.value {
-    // These three carry rules.stet through the batch.
+    // These four carry rules.stet through the batch.
     invariant db.changes_are_clear(start)
     invariant db.changes_take_nothing_reserved(start)
     invariant db.records_changes(start)
+    invariant db.only_records_approvals(start)
 
     // What's still waiting is as it was at the start, and what has been approved stays in use.
     invariant every id: Text {

@@ -33,6 +33,10 @@ pub fn State.save_signal(
 }
 
 pub fn State.remove_signal(edit self, id: Str) {
+  claim every key: (Text, Text) {
+    @events.row(key) is none or identical(@events.row(key), (old self).events.row(key))
+  }
+
   @signals.remove(id)
   for key in @events.all().under(id).keys() { @events.remove(key) }
 }
@@ -65,6 +69,19 @@ pub spec fn State.only_records_additions(self, before: State) -> Bool {
       event.deed == :proposed
         and before.signals.row(key.0) is none
         and @signals.row(key.0)?.waiting() == event.version
+    }
+  }
+}
+
+// Each entry that's new since `before` approves what was waiting then, which is now in use.
+pub spec fn State.only_records_approvals(self, before: State) -> Bool {
+  every key: (Text, Text) {
+    if @events.row(key) is some(event) and not identical(before.events.row(key), some(event)) {
+      event.deed == :approved
+        and before.signals.row(key.0) is some(earlier)
+        and earlier.waiting() == event.version
+        and @has_in_use(Card { id: key.0, kind: earlier.kind, version: event.version })
+        and @signals.row(key.0)?.proposal is none
     }
   }
 }
