@@ -3,8 +3,8 @@
 ## Open questions
 Neither holds up a release. Each says what the app does until the owner decides otherwise.
 
-- **What if one safety signal leaves the same gesture behind twice?** It's listed twice, each with its own name and date, and both must be freed, as for two signals.
-- **May a guide withdraw the invitation of someone who is disabled?** No. That would free the address, so the person could be let in again without the head guide.
+- **Should a safety signal that uses a second hand say "Two-handed by day" on a night sheet?** It doesn't. Only creatures do, since only they can be given a night form.
+- **May a signal be marked for safety if only its retired or sent-back version has a night form?** Yes. Guides still see that version as it was, but the editor drops its night form, so that can't come into use.
 
 ## Rules that always hold
 | | Diver | Guide | Head guide |
@@ -24,10 +24,10 @@ Neither holds up a release. Each says what the app does until the owner decides 
 
 Someone who isn't signed in sees nothing.
 
-1. No creature signal in use matches a safety signal in use once the second hand is ignored.
+1. Neither form of a creature signal in use matches a safety signal in use once the second hand is ignored.
 2. Only the head guide puts a signal into use, or takes one out of use.
 3. Only the head guide adds or changes a safety signal, or says which signals are for safety.
-4. An edit, even of a name or a tip, waits for approval while the old version stays in use. What goes into use is exactly what was waiting.
+4. An edit, even of a name, a tip or a night form, waits for approval while the old version stays in use. What goes into use is exactly what was waiting.
 5. A signal that has ever been approved is never deleted.
 6. Nobody proposes from someone else's account, and no guide overwrites another's waiting proposal.
 7. Nobody approves, sends back, withdraws, marks or retires a version that they haven't been shown.
@@ -35,16 +35,21 @@ Someone who isn't signed in sees nothing.
 9. Only its author or the head guide changes a briefing.
 10. A signal's history has every change to it, with the account that made it and when, and is never rewritten.
 11. An edit that was waiting when its signal in use was marked for safety or retired never goes into use, unless it's proposed again.
-12. No creature signal in use matches a safety signal's old gesture, with the second hand ignored, until the head guide has freed it.
+12. Neither form of a creature signal in use matches a safety signal's old gesture, with the second hand ignored, until the head guide has freed it.
+13. No safety signal has a night form, in use or waiting.
+14. A sheet shows each signal's approved form for that dive's light, and its warnings are about exactly the forms that it shows.
 
 ## Other rules that you'd notice
-- Two signals are look-alikes if they differ in one feature or in none. By day four features count, and at night three, since the second hand holds the torch.
+- Two signals are look-alikes if they differ in one feature or in none. By day the day gestures are compared, in four features. At night a signal counts by its night form if it has one, and three features count, since the second hand holds the torch.
+- The editor, the review and a signal's page name the look-alikes of both lights, and say which light. Each is listed once, and drawn in the light where it's harder to tell apart, or at night if that's a tie.
+- "Worse at night" marks a pair that's drawn at night, if it differs in fewer features then than by day.
+- The editor suggests changes for each form that has a look-alike. A suggestion changes one feature, which may be the second hand, and leaves that form with no look-alike in any light that it's used in.
 - No two signals share a name, whatever its capitals, spacing, punctuation or invisible characters, and those alone are no name. That includes proposed names and retired signals. A name is saved with its punctuation, and with one plain space between its words.
 - Accents, digits, emoji and symbols such as + set names apart, except for the few that pass for an apostrophe or a hyphen, such as ` and ´.
 - An edit may keep a name that its signal was saved with, even if that now reads like another's or is only punctuation.
 - A proposal is compared with the signals in use and with the other proposals that are waiting. One that matches a safety signal can be sent, but not approved.
-- A safety signal is reserved before it's approved. A creature signal can't be approved if it matches either the version in use or the one that's waiting.
-- A safety signal can't go into use while it matches a creature signal in use. The head guide is told which creature signal to change or retire first. Nothing leaves the book by itself.
+- A safety signal is reserved before it's approved. A creature signal can't be approved if either of its forms matches the version in use or the one that's waiting.
+- A safety signal can't go into use while it matches either form of a creature signal in use. The head guide is told which creature signal to change or retire first. Nothing leaves the book by itself.
 - Two safety signals may match, and so may two creature signals. They're shown as look-alikes, and the head guide decides.
 - The head guide approves their own edits, as a separate step. A boat may have more than one head guide, so that the job can be handed over.
 - "Approve all" leaves out what can't be approved. It approves every proposal that it counted, or none if one has changed.
@@ -55,15 +60,26 @@ Someone who isn't signed in sees nothing.
 - Marking a signal that's in use sends back its waiting edit, whoever wrote it, with the reason "Marked for safety." Retiring does so with "Retired." An edit that was already sent back keeps its reason. A proposal for a signal that isn't in use stays waiting, and unmarking sends nothing back.
 - A briefing has up to 30 creatures, and may have a date in the past.
 - A briefing sheet has every safety signal, and its creatures in the order that the guide chose. It always shows the signals in use now, even for a dive that has passed, and says how many of its creatures' signals have been retired.
+- On a sheet, each card that's identical to others in that dive's light says "Same as" and names them, on screen and in print. That goes for safety signals too.
 - A signal or a briefing that hasn't been sent is kept on that device, for that account, until it's sent, canceled or discarded. Signing out doesn't erase it.
 - Anyone who can reach the app may join as a diver, and so can read the briefings, with their sites and dates.
+- A guide can't withdraw the invitation of someone who is disabled. That would free the address, so the person could be let in again without the head guide.
 - Two people may go by the same name. A guide can rename themselves as a colleague, and their proposals, briefings and past history then show that name.
+
+### Night forms
+- A creature signal may have one night form: a hand shape, a movement, a place and an optional tip of up to 200 characters. It has no second hand, and may repeat the day's gesture, which is what the editor starts it from.
+- Wherever a signal is shown at night, its night form and that form's tip replace the day's, marked "Night form". If it has no tip, none is shown. Looking a signal up goes by the form for the chosen light, and a signal's page gives both.
+- The review and the history show a night form with its tip. Once a signal's history has one, its other entries say "No night form".
+- Whatever keeps a day gesture out of use keeps a night form out too, and both must be clear. A refusal names the other signal, and says so if a night form is the cause.
+- No night form is offered or accepted for a safety signal. Marking a signal is refused while its version in use has one, or, if none is in use, while its waiting version has.
+- The editor of a night briefing names the chosen creatures that use a second hand and have no night form. It can still be saved, and their cards on the sheet say "Two-handed by day".
+- Books and unsent work from before night forms open with none, and the starter set has none.
 
 ### Old gestures
 - When a safety signal in use is retired, or an edit to its hand shape, movement or place is approved, the old shape, movement and place stay reserved. They add up if it changes again. Unmarking reserves nothing.
-- No creature signal goes into use with one, by approval or by unmarking, even the signal that left it. It can still be proposed. The editor and the review say why it can't be approved, and name the safety signal as it was then called.
+- No creature signal goes into use with one as either of its forms, by approval or by unmarking, even the signal that left it. It can still be proposed. The editor and the review say why it can't be approved, and name the safety signal as it was then called.
 - No suggestion lands on one, and a gesture that's reserved gets suggestions even if it has no look-alike.
 - A safety signal may take one, which doesn't free it.
 - The review screen lists them, each with its drawing, its old name and since when. They're on no sheet and among no look-alikes.
-- The head guide frees one at a time, after confirming, and the signal's history records it. Nothing else frees one. If two signals left the same gesture behind, both must be freed.
+- The head guide frees one at a time, after confirming, and the signal's history records it. Nothing else frees one. If two signals left the same gesture behind, or one left it twice, it's listed twice, each with its own name and date, and both must be freed.
 - A book that was saved before these rules opens with no old gesture reserved, and its waiting edits as they were.
