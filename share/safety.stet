@@ -1,21 +1,48 @@
 // What keeps a signal from going into use.
+import ./gesture { Gesture }
 import ./likeness { compare }
 import ./signal { Card, Stamp, Version }
 
-// Whether one is a creature signal and the other a safety signal that it would be read as at night.
+// Whether one is a creature signal, and the other a safety signal that either of its forms matches.
 pub fn clash(a: Card, b: Card) -> Bool {
-  spec x = a.version.gesture
-  spec y = b.version.gesture
   claim result
     == (a.id != b.id
-      and a.kind != b.kind
-      and x.shape == y.shape
-      and x.movement == y.movement
-      and x.place == y.place)
+      and ((a.kind == :creature and b.kind == :safety and takes(a.version, b.version.gesture))
+        or (a.kind == :safety and b.kind == :creature and takes(b.version, a.version.gesture))))
 
-  a.id != b.id
-    and a.kind != b.kind
-    and compare(a.version.gesture, b.version.gesture, :night) == :same
+  if a.id == b.id or a.kind == b.kind { return false }
+  if a.kind == :creature {
+    return matching_forms(a.version, b.version.gesture) is not none
+  }
+
+  matching_forms(b.version, a.version.gesture) is not none
+}
+
+type Forms = day | night | both
+
+// Which of a creature's forms would be read as `reserved`, with the second hand ignored.
+fn matching_forms(creature: Version, reserved: Gesture) -> Forms? {
+  by_day = compare(creature.gesture, reserved, :night) == :same
+  at_night = creature.night is some(form) and compare(form.gesture(), reserved, :night) == :same
+  match (by_day, at_night) {
+    (true, true) => :both
+    (true, false) => :day
+    (false, true) => :night
+    (false, false) => none
+  }
+}
+
+// Whether either form has the shape, movement and place of `reserved`. It's spelled out feature by
+// feature, so that a slip in the code that compares signals can't change it too.
+pub spec fn takes(creature: Version, reserved: Gesture) -> Bool {
+  day = creature.gesture
+  (day.shape == reserved.shape
+      and day.movement == reserved.movement
+      and day.place == reserved.place)
+    or (creature.night is some(night)
+      and night.shape == reserved.shape
+      and night.movement == reserved.movement
+      and night.place == reserved.place)
 }
 
 // What a safety signal was until it was changed or retired. Divers and printed sheets may still use
@@ -24,15 +51,9 @@ pub data OldGesture { stamp: Stamp, version: Version, since: Moment }
 
 // This holds up even the signal that left it, if that has become a creature.
 pub fn OldGesture.holds_up(self, card: Card) -> Bool {
-  spec x = @version.gesture
-  spec y = card.version.gesture
-  claim result
-    == (card.kind == :creature
-      and x.shape == y.shape
-      and x.movement == y.movement
-      and x.place == y.place)
+  claim result == (card.kind == :creature and takes(card.version, @version.gesture))
 
-  card.kind == :creature and compare(@version.gesture, card.version.gesture, :night) == :same
+  card.kind == :creature and matching_forms(card.version, @version.gesture) is not none
 }
 
 // What a proposal is compared with.
@@ -70,11 +91,32 @@ pub fn Rivals.obstacle(self, card: Card) -> Obstacle? {
   :signal(try @waiting.first_where(other => other.kind == :safety and clash(card, other)))
 }
 
-// Tells a guide why their signal can't go into use.
-pub fn Obstacle.explain(self) -> Text {
+// Tells a guide why `card`, which this is in the way of, can't go into use.
+pub fn Obstacle.explain(self, card: Card) -> Text {
   match self {
-    :signal(other) if other.kind == :safety => "Without the second hand, this is the safety signal “{other.version.name}”. It needs another hand shape, movement or place."
-    :signal(other) => "Without the second hand, this is the creature signal “{other.version.name}”. Change or retire that one first."
-    :old_gesture(left) => "Without the second hand, this is an old gesture of the safety signal “{left.version.name}”. It stays reserved until the head guide frees it."
+    :signal(other) if other.kind == :safety => {
+      forms = matching_forms(card.version, other.version.gesture)
+      taken = own_match(forms, "the safety signal “{other.version.name}”")
+      "{taken} It needs another hand shape, movement or place."
+    }
+    :signal(other) =>
+      creature_match(matching_forms(other.version, card.version.gesture), other.version.name)
+    :old_gesture(left) => {
+      forms = matching_forms(card.version, left.version.gesture)
+      taken = own_match(forms, "an old gesture of the safety signal “{left.version.name}”")
+      "{taken} It stays reserved until the head guide frees it."
+    }
   }
+}
+
+table own_match(forms: Forms?, reserved: Str) -> Text {
+  some(:night) | _ => "Its night form is the same as {reserved}."
+  some(:both)  | _ => "Without the second hand, this is {reserved}, and so is its night form."
+  _            | _ => "Without the second hand, this is {reserved}."
+}
+
+table creature_match(forms: Forms?, name: Str) -> Text {
+  some(:night) | _ => "Without the second hand, this is the night form of the creature signal “{name}”. Change or remove that night form first."
+  some(:both)  | _ => "Without the second hand, this is both the creature signal “{name}” and its night form. Change or retire that one first."
+  _            | _ => "Without the second hand, this is the creature signal “{name}”. Change or retire that one first."
 }

@@ -1,5 +1,5 @@
 // What both the server and the page know of a signal.
-import ./gesture { Gesture }
+import ./gesture { Gesture, Movement, Place, Shape }
 
 pub type Kind = safety | creature
 
@@ -9,8 +9,13 @@ pub type SignalName = Text
 
 pub type Tip = Text where it.char_count() <= 200, "Keep the tip to 200 characters."
 
+// How a creature is signed after dark, when the second hand holds a torch.
+pub data NightForm { shape: Shape, movement: Movement, place: Place, tip: Tip }
+
+pub fn NightForm.gesture(self) -> Gesture { Gesture(@shape, @movement, @place, :unused) }
+
 // One version of a signal. This is what a guide proposes, and what the head guide approves.
-pub data Version { name: SignalName, gesture: Gesture, tip: Tip }
+pub data Version { name: SignalName, gesture: Gesture, tip: Tip, night: NightForm? = none }
 
 // A version as it's shown, with the id and the kind of its signal.
 pub data Card { key id: Text, kind: Kind, version: Version }

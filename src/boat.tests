@@ -1,8 +1,8 @@
 // The people and the signals that the scenes share.
 import calls { Edit, ExportCall, Seen }
 import server/scenarios { TestClient }
-import ../share/gesture { Gesture }
-import ../share/signal { Kind, Stamp, Version }
+import ../share/gesture { Gesture, Movement, Place, Shape }
+import ../share/signal { Kind, NightForm, Stamp, Version }
 import ./account { joined, signed_in }
 import ./book
 import ./decisions
@@ -79,4 +79,27 @@ pub fn head_of_full_book() -> TestClient {
 pub fn id_in_use(reader: TestClient, name: Str) -> Text {
   reader.send(Server.book.in_use()).first_where(card => card.version.name == name)?.id
     else panic("not in use")
+}
+
+pub fn night_form(shape: Shape, movement: Movement, place: Place) -> NightForm {
+  NightForm { shape, movement, place, tip: "" }
+}
+
+// A night form for the starter set's "Crocodilefish", which sets it apart from "Giant moray".
+pub const one_jaw = NightForm {
+  shape: :beak,
+  movement: :sideways,
+  place: :chest,
+  tip: "One jaw, sweeping the sand.",
+}
+
+// Proposes to add, change or remove the night form of a signal in use, and returns its id.
+pub fn propose_night_form(guide: TestClient, name: Str, night: NightForm?) -> Text {
+  id = id_in_use(guide, name)
+  _ = guide.send(editing(guide, id, Version { ..entry_for(guide, id).latest.version, night }))
+  id
+}
+
+pub fn put_night_form_in_use(head: TestClient, name: Str, night: NightForm?) {
+  approve_as(head, propose_night_form(head, name, night))
 }

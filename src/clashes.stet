@@ -1,8 +1,7 @@
 // Keeping creature signals apart from safety signals.
 part of state
 
-// The book's main promise. It's spelled out feature by feature, so that a slip in the code that
-// compares signals can't change it too.
+// The book's main promise: neither form of a creature signal in use matches a safety signal in use.
 pub spec fn State.is_safe_at_night(self) -> Bool {
   every creature_id: Text {
     every safety_id: Text {
@@ -12,15 +11,13 @@ pub spec fn State.is_safe_at_night(self) -> Bool {
           and reserved.kind == :safety
           and creature.standing is :in_use(a)
           and reserved.standing is :in_use(b) {
-        a.gesture.shape != b.gesture.shape
-          or a.gesture.movement != b.gesture.movement
-          or a.gesture.place != b.gesture.place
+        not safety.takes(a, b.gesture)
       }
     }
   }
 }
 
-// Nor does a creature signal in use match what any safety signal once was, until that's freed.
+// Nor does either form match what any safety signal once was, until that's freed.
 pub spec fn State.is_clear_of_old_gestures(self) -> Bool {
   every creature_id: Text {
     every owner_id: Text {
@@ -28,11 +25,7 @@ pub spec fn State.is_clear_of_old_gestures(self) -> Bool {
           and creature.kind == :creature
           and creature.standing is :in_use(a)
           and @signals.row(owner_id) is some(owner) {
-        every left in owner.old_gestures {
-          a.gesture.shape != left.version.gesture.shape
-            or a.gesture.movement != left.version.gesture.movement
-            or a.gesture.place != left.version.gesture.place
-        }
+        every left in owner.old_gestures { not safety.takes(a, left.version.gesture) }
       }
     }
   }
@@ -142,6 +135,12 @@ spec fn State.are_just_the_old_gestures(self, listed: [OldGesture]) -> Bool {
   }
 }
 
+fn Signal.has_gestures_in_use(self, version: Version) -> Bool {
+  @standing is :in_use(used)
+    and used.gesture == version.gesture
+    and used.night?.gesture() == version.night?.gesture()
+}
+
 pub fn State.rivals(self, _guide: Guide) -> safety.Rivals {
   claim @are_just_those_in_use(result.in_use)
   claim @are_just_the_old_gestures(result.old_gestures)
@@ -152,7 +151,9 @@ pub fn State.rivals(self, _guide: Guide) -> safety.Rivals {
         and saved.proposal is some(proposal)
         and proposal.sent_back is none {
       result.waiting.has(Card { id, kind: saved.kind, version: proposal.version })
-        or (saved.standing is :in_use(version) and version.gesture == proposal.version.gesture)
+        or (saved.standing is :in_use(version)
+          and version.gesture == proposal.version.gesture
+          and version.night?.gesture() == proposal.version.night?.gesture())
     }
   }
 
@@ -163,7 +164,7 @@ pub fn State.rivals(self, _guide: Guide) -> safety.Rivals {
       and saved.proposal is some(proposal)
       and proposal.sent_back is none
       and proposal.version == card.version
-      and card.version.gesture != saved.in_use()?.gesture
+      and not saved.has_gestures_in_use(card.version)
   }
 
   var waiting = List<Card>(), old_gestures = List<OldGesture>()
@@ -172,8 +173,8 @@ pub fn State.rivals(self, _guide: Guide) -> safety.Rivals {
     old_gestures.extend(saved.old_gestures)
     version = saved.waiting() else continue
 
-    // An edit that keeps the gesture in use would only be listed twice.
-    if version.gesture != saved.in_use()?.gesture {
+    // An edit that keeps the gestures in use would only be listed twice.
+    if not saved.has_gestures_in_use(version) {
       waiting.push(Card { id: row.key(), kind: saved.kind, version })
     }
   }

@@ -169,5 +169,5 @@ spec fn times_reserved(db: State, stamp: Stamp) -> Int {
 }
 
 fn check_may_be_used(db: State, head: Guide, card: Card) {
-  if db.rivals(head).obstacle(card) is some(obstacle) { fail calls.invalid(obstacle.explain()) }
+  if db.rivals(head).obstacle(card) is some(obstacle) { fail calls.invalid(obstacle.explain(card)) }
 }

@@ -3,6 +3,7 @@
 // so that no other rule can cover for it.
 import time
 import ../share/gesture { Gesture, Shape }
+import ../share/signal { NightForm }
 
 fn version(name: Str, shape: Shape) -> Version {
   Version {
@@ -246,6 +247,34 @@ test "no creature signal takes an old gesture" {
     } else {
       some("no creature signal takes a gesture that's reserved")
     }
+}
+
+fn with_night_form(name: Str, by_day: Shape, at_night: Shape) -> Version {
+  night = NightForm { shape: at_night, movement: :still, place: :chest, tip: "" }
+  Version { ..version(name, by_day), night }
+}
+
+fn waiting_as(kind: Kind, version: Version) -> Signal {
+  proposal = Proposal { version, author_id: "head", made_at: Moment.epoch() }
+  Signal { kind, standing: :never_approved, proposal }
+}
+
+test "neither form of a creature signal takes a safety signal, or a gesture that's reserved" {
+  (air, rule) = each(
+    (approved(:safety, "Low on air", :fist), "no creature signal matches a safety signal at night"),
+    (
+      proposed("head", :safety, "Low on air", :fist),
+      "no creature signal takes a gesture that's reserved",
+    ),
+    (retired_air([old_air]), "no creature signal takes a gesture that's reserved"),
+  )
+
+  new = each(with_night_form("New", :beak, :fist), with_night_form("New", :fist, :beak))
+  start = made_by("head")
+    .editing(db => db.signals.put("air", air))
+    .editing(db => db.signals.put("new", waiting_as(:creature, new))).after
+  in_use = Signal { kind: :creature, standing: :in_use(new) }
+  expect made_by("head", start).saving("new", in_use, :approved).broken_rule() == rule
 }
 
 test "a signal's revision rises at every change" {

@@ -16,7 +16,7 @@ pub view NightCheck(card: Card, rivals: Rivals) {
 
   <div class="night-check" aria-live="polite">
     if rivals.obstacle(card) is some(obstacle) {
-      <p class="alert danger">"It can't be approved. {obstacle.explain()}"</p>
+      <p class="alert danger">"It can't be approved. {obstacle.explain(card)}"</p>
     } else if @found.is_empty() {
       <p class="alert success">"Nothing else looks like it, by day or at night."</p>
     } else {
