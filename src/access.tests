@@ -1,10 +1,11 @@
 import server/access_test { Customer }
 import server/scenarios { TestClient, anonymous, checkpoint }
 import server/two_worlds
+import ../share/signal { Version }
 import ./account { joined, mailed_code, signed_in }
 import ./boat {
-  approve_as, editing, fin, head_guide, jaws, named, new_diver, propose, propose_edit, put_in_use,
-  seen_by,
+  approve_as, editing, fin, head_guide, jaws, named, new_diver, one_jaw, propose, propose_edit,
+  put_in_use, seen_by,
 }
 import ./briefings { brief, dive_at }
 import ./main { play }
@@ -148,6 +149,8 @@ fn set_up_users(name: Str) -> Customer {
   gesture = if name == access_test.names[0] { fin } else { jaws }
   creatures = ["Shark", "Moray"].map(creature => put_in_use(admin, "{creature} {name}", gesture))
   _ = brief(guide, dive_at("Reef", creatures))
+  eel = Version { ..named("Eel {name}", gesture), night: one_jaw }
+  _ = guide.send(Server.proposals.add(:creature, eel))
   admin.send(Server.decisions.retire(seen_by(admin, creatures[0])))
   Customer {
     people: [user],

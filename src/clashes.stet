@@ -31,7 +31,18 @@ pub spec fn State.is_clear_of_old_gestures(self) -> Bool {
   }
 }
 
+// A safety signal is the same in any light, and so is any version that could be approved for it.
+pub spec fn State.has_one_form_for_safety(self) -> Bool {
+  every id: Text {
+    if @signals.row(id) is some(saved) and saved.kind == :safety {
+      (if saved.standing is :in_use(version) { version.night is none })
+        and (if saved.waiting() is some(version) { version.night is none })
+    }
+  }
+}
+
 pub proof fn an_empty_book_is_safe() {
+  claim State {}.has_one_form_for_safety()
   claim State {}.is_safe_at_night() and State {}.is_clear_of_old_gestures()
 }
 

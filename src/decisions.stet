@@ -112,13 +112,21 @@ export mutation set_kind(user: User, edit db: State, edit tx: Tx, seen: Seen<Sta
   spec would_clash = was?.kind != kind
     and was?.in_use() is some(version)
     and not (old db).has_room_for(Card { id: seen.value.id, kind, version })
-  claim succeeds == (is_head_guide(user) and was is not none and not would_clash)
+  spec has_night_form = if was?.in_use() is some(version) {
+    version.night is not none
+  } else {
+    was?.waiting()?.night is not none
+  }
+
+  spec is_held_up = would_clash or (was?.kind == :creature and kind == :safety and has_night_form)
+  claim succeeds == (is_head_guide(user) and was is not none and not is_held_up)
   claim if succeeds { db.saved_signal(seen.value.id)?.kind == kind }
   claim db.changes_only(old db, [seen.value])
 
   (head, id) = (as_head_guide(user), seen.value.id)
   saved = db.signal_as_seen(head, seen)
   if saved.kind == kind { return }
+  if kind == :safety { check_has_no_night_form(saved) }
   if saved.in_use() is some(version) { check_may_be_used(db, head, Card { id, kind, version }) }
   shown = saved.in_use() else saved.latest()
   spec start = db
@@ -128,6 +136,14 @@ export mutation set_kind(user: User, edit db: State, edit tx: Tx, seen: Seen<Sta
   }
 
   proof state.clear_changes_keep_it_safe(start, db)
+}
+
+// An edit to a signal in use doesn't count, since marking sends it back.
+fn check_has_no_night_form(saved: Signal) {
+  version = saved.in_use() else (saved.waiting() else return)
+  if version.night is not none {
+    fail calls.invalid("A safety signal is the same in any light. Remove its night form first.")
+  }
 }
 
 export mutation retire(user: User, edit db: State, edit tx: Tx, seen: Seen<Stamp>) {

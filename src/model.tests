@@ -1,8 +1,8 @@
 // Runs generated steps on both the server and a plain model of NOTES.md, and compares them after
 // each one. The model calls none of the server's code.
 import server/scenarios { kill, start, TestClient }
-import ../share/gesture { Gesture }
-import ../share/signal { Kind, Reason, Standing, Version }
+import ../share/gesture { Gesture, Movement, Place, Shape }
+import ../share/signal { Kind, NightForm, Reason, Standing, Version }
 import ./boat { editing, fin, head_guide, jaws, new_guide, seen_by }
 import ./book
 import ./decisions
@@ -17,10 +17,12 @@ table Person | shown_as: Str {
 }
 
 // With so few gestures, signals often match. The two fins are the same at night.
-table Look | gesture: Gesture {
-  one_fin  | fin
-  two_fins | Gesture { ..fin, second_hand: :mirrors }
-  bite     | jaws
+table Look      | gesture: Gesture                         | night: NightForm? {
+  one_fin       | fin                                      | none
+  two_fins      | Gesture { ..fin, second_hand: :mirrors } | none
+  bite          | jaws                                     | none
+  bite_then_fin | jaws                                     | NightForm { shape: :flat, movement: :still, place: :forehead, tip: "Fin" }
+  fin_then_bite | fin                                      | NightForm { shape: :beak, movement: :open_close, place: :in_front, tip: "" }
 }
 
 type Action =
@@ -57,12 +59,18 @@ fn Row.waiting(self) -> Version? {
 fn Row.is_deleted(self) -> Bool { @standing == :never_approved and @draft is none }
 
 fn version_for(slot: Slot, look: Look) -> Version {
-  Version { name: slot.name, gesture: look.gesture, tip: look.name }
+  Version { name: slot.name, gesture: look.gesture, tip: look.name, night: look.night }
+}
+
+fn forms_of(version: Version?) -> List<(Shape, Movement, Place)> {
+  day = version?.gesture else return []
+  var forms: List<(Shape, Movement, Place)> = [(day.shape, day.movement, day.place)]
+  if version?.night is some(night) { forms.push((night.shape, night.movement, night.place)) }
+  forms
 }
 
 fn match_at_night(one: Version?, other: Version?) -> Bool {
-  (some(a), some(b)) = (one?.gesture, other?.gesture) else return false
-  (a.shape, a.movement, a.place) == (b.shape, b.movement, b.place)
+  forms_of(one).any(form => forms_of(other).has(form))
 }
 
 fn is_blocked(rows: [Row], id: Str, kind: Kind, version: Version?) -> Bool {
@@ -81,6 +89,7 @@ fn Row.after(self, action: Action, slot: Slot, rows: [Row]) -> Row? {
       version = version_for(slot, look)
       is_free = @kind == :creature and (@waiting() is none or @draft?.author == author)
       if not (author == :head or is_free) or version == @in_use() { return none }
+      if @kind == :safety and look.night is not none { return none }
       if version == @waiting() { return self }
       Row { ..self, draft: Draft { version, author } }.noting(:proposed, author)
     }
@@ -102,6 +111,8 @@ fn Row.after(self, action: Action, slot: Slot, rows: [Row]) -> Row? {
     :mark(kind) => {
       if kind == @kind { return self }
       if is_blocked(rows, @id, kind, @in_use()) { return none }
+      judged = if @in_use() is none { @waiting() } else { @in_use() }
+      if kind == :safety and judged?.night is not none { return none }
       marked = Row { ..self, kind }.noting(:marked(kind), :head)
       if kind == :creature or @in_use() is none { return marked }
       marked.sending_back("Marked for safety.")

@@ -1,13 +1,13 @@
 // Night forms are kept apart from safety signals, as day gestures are.
 import tasks
 import test_tabs { css }
-import server/scenarios
+import server/scenarios { TestClient }
 import ../share/gesture { Gesture }
 import ../share/signal { Version }
 import ./boat {
-  approve_as, fin, fist_on_chest, head_guide, head_of_full_book, id_in_use, jaws, named, new_guide,
-  night_form, one_jaw, propose, propose_edit, propose_night_form, put_in_use, put_night_form_in_use,
-  seen_by,
+  approve_as, editing, entry_for, fin, fist_on_chest, head_guide, head_of_full_book, id_in_use,
+  jaws, named, new_guide, night_form, one_jaw, propose, propose_edit, propose_night_form,
+  put_in_use, put_night_form_in_use, seen_by,
 }
 import ./decisions
 import ./main { play }
@@ -124,5 +124,61 @@ test "if a signal is marked as a night form like it is being approved, only one 
       expect replies.count(reply => reply.status() == 200) == 1
       expect replies.count(reply => reply.contains("night form")) == 1
     })
+  })
+}
+
+// ## A safety signal is the same in any light
+
+fn mark_as(head: TestClient, id: Str) {
+  head.send(Server.decisions.set_kind(seen_by(head, id), :safety))
+}
+
+const remove_it_first = "A safety signal is the same in any light. Remove its night form first."
+
+test "a signal can't be marked while it has a night form in use, even if its removal is waiting" {
+  play(() => {
+    head = head_of_full_book()
+    put_night_form_in_use(head, "Turtle", night_form(:horns, :rock, :chest))
+    expect mark_as(head, id_in_use(head, "Turtle")) fails e and e.message == remove_it_first
+    turtle = propose_night_form(head, "Turtle", none)
+    expect mark_as(head, turtle) fails e and e.message == remove_it_first
+    approve_as(head, turtle)
+    expect mark_as(head, turtle) succeeds
+  })
+}
+
+test "a signal that isn't in use can't be marked while a night form is waiting" {
+  play(() => {
+    head = head_guide()
+    moray = propose(head, "Moray", jaws)
+    if each(true, false) {
+      approve_as(head, moray)
+      put_night_form_in_use(head, "Moray", one_jaw)
+      head.send(Server.decisions.retire(seen_by(head, moray)))
+    }
+
+    _ = head.send(editing(head, moray, Version { ..named("Moray", jaws), night: one_jaw }))
+    expect mark_as(head, moray) fails e and e.message == remove_it_first
+    head.send(Server.decisions.send_back(seen_by(head, moray), "No."))
+    mark_as(head, moray)
+    expect approve_as(head, moray) fails e and e.message == "Nothing is waiting for approval."
+  })
+}
+
+test "marking sends back a night form, and even the head guide can't give a safety signal one" {
+  play(() => {
+    (head, gus) = (head_of_full_book(), new_guide("gus"))
+    octopus = propose_night_form(gus, "Octopus", one_jaw)
+    mark_as(head, octopus)
+    expect entry_for(gus, octopus).proposal?.sent_back == "Marked for safety."
+
+    refusal = "A safety signal is the same in any light, so it can't have a night form."
+    for name in ["Octopus", "Stop"] {
+      expect propose_night_form(head, name, one_jaw) fails e and e.message == refusal
+    }
+
+    cold = Version { ..named("Cold", fist_on_chest), night: one_jaw }
+    expect head.send(Server.proposals.add(:safety, cold)) fails e and e.message == refusal
+    expect head.send(Server.proposals.waiting_count()) == 0
   })
 }

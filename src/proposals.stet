@@ -67,6 +67,7 @@ export mutation add_starter_set(user: User, edit db: State, edit tx: Tx) {
 
 fn propose_new(edit db: State, edit tx: Tx, guide: Guide, kind: Kind, version: Version) -> Text {
   guide.check_may_add(kind)
+  check_night_form(kind, version)
   id = tx.new_id()
   proposal = Proposal {
     version: with_checked_name(db, guide, id, version),
@@ -96,6 +97,7 @@ export mutation change(
   guide = as_guide(user)
   saved = db.signal_to_change(guide, id, :propose)
   version = with_checked_name(db, guide, id, typed.over(saved.latest()))
+  check_night_form(saved.kind, version)
   if version == saved.in_use() { fail calls.invalid("That's the same as the version in use.") }
   if version != saved.waiting() {
     proposal = Proposal { version, author_id: guide.id, made_at: tx.now }
@@ -120,6 +122,12 @@ export mutation withdraw(user: User, edit db: State, edit tx: Tx, seen: Seen<Sta
   if saved.proposal is none { fail calls.invalid("There's no proposal to withdraw.") }
   if saved.standing == :never_approved { return db.remove_signal(id) }
   db.save_signal(edit tx, id, Signal { ..saved, proposal: none }, :withdrew, saved.latest())
+}
+
+fn check_night_form(kind: Kind, version: Version) {
+  if kind == :safety and version.night is not none {
+    fail calls.invalid("A safety signal is the same in any light, so it can't have a night form.")
+  }
 }
 
 // Puts one plain space between the name's words, and refuses a name that another signal has.

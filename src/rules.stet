@@ -192,6 +192,16 @@ pub State is saved_state.Stored {
         and checks.have_passed() {
       after.is_clear_of_old_gestures()
     }
+
+    adds_no_night_form = after.signals.all_changes(before.signals, (_, was, now) => {
+      not is_safety_with_night_form(now) or is_safety_with_night_form(was)
+    })
+
+    kept_same = checks.keeps_rule("a safety signal has no night form", adds_no_night_form)
+    proved require kept_same
+    proved require if before.has_one_form_for_safety() and checks.have_passed() {
+      after.has_one_form_for_safety()
+    }
   }
 }
 
@@ -274,6 +284,10 @@ fn is_one_fewer(was: [OldGesture], now: [OldGesture], version: Version) -> Bool 
   now.size == was.size - 1 and any at in 0..was.size {
     was[at].version == version and now[..at] == was[..at] and now[at..] == was[at + 1..]
   }
+}
+
+fn is_safety_with_night_form(row: Signal?) -> Bool {
+  row?.kind == :safety and (row?.in_use()?.night is not none or row?.waiting()?.night is not none)
 }
 
 fn was_ever_approved(row: Signal?) -> Bool {

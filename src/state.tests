@@ -277,6 +277,18 @@ test "neither form of a creature signal takes a safety signal, or a gesture that
   expect made_by("head", start).saving("new", in_use, :approved).broken_rule() == rule
 }
 
+test "a safety signal has no night form" {
+  rule = "a safety signal has no night form"
+  (kind, new) = (each(Kind.safety, Kind.creature), with_night_form("New", :beak, :claw))
+  expect made_by("head").saving("new", waiting_as(kind, new)).broken_rule()
+    == if kind == :safety { some(rule) } else { none }
+
+  creature = each(waiting_as(:creature, new), Signal { kind: :creature, standing: :in_use(new) })
+  start = made_by("head").editing(db => db.signals.put("new", creature)).after
+  marked = Signal { ..creature, kind: :safety }
+  expect made_by("head", start).saving("new", marked, :marked(:safety)).broken_rule() == rule
+}
+
 test "a signal's revision rises at every change" {
   start = made_by("gus")
     .editing(db => {
