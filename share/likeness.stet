@@ -13,6 +13,13 @@ pub table Feature | label: Str {
 
 pub type Likeness = same | one_apart(Feature) | distinct
 
+// Nothing depends on how far apart two distinct signals are.
+table steps_apart(likeness: Likeness) -> Int {
+  :same         => 0
+  :one_apart(_) => 1
+  :distinct     => 2
+}
+
 pub fn compare(a: Gesture, b: Gesture, light: Light) -> Likeness {
   claim match result {
     :same => difference_count(a, b, light) == 0
@@ -47,15 +54,24 @@ spec fn difference_count(a: Gesture, b: Gesture, light: Light) -> Int {
   Feature.all.count(feature => differ_in(a, b, feature, light))
 }
 
-// A guide who has checked the list for the night has seen every pair that matters by day too.
+// Only a night form can make two signals easier to tell apart at night than by day.
 pub proof fn darkness_never_helps(a: Gesture, b: Gesture) {
   claim if compare(a, b, :day) != :distinct { compare(a, b, :night) != :distinct }
 }
 
 pub fn look_alike(a: Card, b: Card, light: Light) -> Bool {
-  claim result == (difference_count(a.version.gesture, b.version.gesture, light) <= 1)
+  claim result == (distance(a, b, light) <= 1)
 
-  compare(a.version.gesture, b.version.gesture, light) != :distinct
+  likeness_of(a, b, light) != :distinct
+}
+
+// Compares the forms that two signals have in this light.
+pub fn likeness_of(a: Card, b: Card, light: Light) -> Likeness {
+  compare(a.version.gesture_in(light), b.version.gesture_in(light), light)
+}
+
+spec fn distance(a: Card, b: Card, light: Light) -> Int {
+  difference_count(a.version.gesture_in(light), b.version.gesture_in(light), light)
 }
 
 // The claims above count what's in `Feature`. This one would notice if a feature were left out.
@@ -91,17 +107,22 @@ fn pair_positions(cards: [Card], light: Light) -> List<(Size, Size)> {
   found
 }
 
-pub data Pair { first: Card, second: Card, likeness: Likeness }
+pub data Pair { first: Card, second: Card, light: Light, likeness: Likeness }
 
 fn Pair.new(first: Card, second: Card, light: Light) -> Pair {
-  Pair { first, second, likeness: compare(first.version.gesture, second.version.gesture, light) }
+  Pair { first, second, light, likeness: likeness_of(first, second, light) }
 }
 
 pub fn Pair.involves_safety(self) -> Bool { @first.kind == :safety or @second.kind == :safety }
 
-// Whether the pair is easier to tell apart by day than in the light that it was found in.
+// Whether the pair differs in more features by day than in the light that it was found in.
 pub fn Pair.is_clearer_by_day(self) -> Bool {
-  compare(@first.version.gesture, @second.version.gesture, :day) != @likeness
+  claim if @is_true_in(@light) {
+    result
+      == (@light == :night and distance(@first, @second, :night) < distance(@first, @second, :day))
+  }
+
+  steps_apart(@likeness) < steps_apart(likeness_of(@first, @second, :day))
 }
 
 // A pair with a safety signal comes before the rest, and then one that can't be told apart at all.
@@ -121,7 +142,9 @@ spec fn danger(pair: Pair) -> Int {
 // The two do look alike, and the pair says rightly what tells them apart.
 spec fn Pair.is_true_in(self, light: Light) -> Bool {
   look_alike(@first, @second, light)
-    and @likeness == compare(@first.version.gesture, @second.version.gesture, light)
+    and @light == light
+    and @likeness
+      == compare(@first.version.gesture_in(light), @second.version.gesture_in(light), light)
 }
 
 pub spec fn has_every_look_alike(pairs: [Pair], cards: [Card], light: Light) -> Bool {
@@ -153,25 +176,43 @@ pub fn pairs_among(cards: [Card], light: Light) -> List<Pair> {
   worst_first(pair_positions(cards, light).map(((i, j)) => Pair(cards[i], cards[j], light)))
 }
 
-// The pairs that `card` is the first of. Another version of the same signal doesn't count, since
-// only one of them is ever in use.
-pub fn pairs_with(card: Card, others: [Card], light: Light) -> List<Pair> {
+// The pairs that `card` is the first of, by day or at night. Each is given in the light where it's
+// harder to tell apart. Another version of the same signal doesn't count, since only one of them is
+// ever in use.
+pub fn pairs_with(card: Card, others: [Card]) -> List<Pair> {
   claim every other in others {
-    if other.id != card.id and look_alike(card, other, light) {
-      any pair in result { pair.second == other }
+    every light: Light {
+      if other.id != card.id and look_alike(card, other, light) {
+        any pair in result { pair.second == other }
+      }
     }
   }
 
   claim every pair in result {
-    pair.is_true_in(light)
+    pair.is_true_in(pair.light)
       and pair.first == card
       and others.has(pair.second)
       and pair.second.id != card.id
   }
 
-  claim result.size == others.count(other => other.id != card.id and look_alike(card, other, light))
+  claim every pair in result {
+    (pair.light == :day)
+      == (distance(card, pair.second, :day) < distance(card, pair.second, :night))
+  }
+
+  claim result.size == others.count(other => other.id != card.id and ever_alike(card, other))
   claim is_worst_first(result)
 
-  alike = others.filter(other => other.id != card.id and look_alike(card, other, light))
-  worst_first(alike.map(other => Pair(card, other, light)))
+  alike = others.filter(other => other.id != card.id and ever_alike(card, other))
+  worst_first(alike.map(other => Pair(card, other, worse_light(card, other))))
+}
+
+fn ever_alike(a: Card, b: Card) -> Bool { look_alike(a, b, :night) or look_alike(a, b, :day) }
+
+fn worse_light(a: Card, b: Card) -> Light {
+  if steps_apart(likeness_of(a, b, :day)) < steps_apart(likeness_of(a, b, :night)) {
+    :day
+  } else {
+    :night
+  }
 }

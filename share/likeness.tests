@@ -1,9 +1,14 @@
-import ./signal { Kind, Version }
+import ./gesture { Movement, Place }
+import ./signal { Kind, NightForm, Version }
 
 const fin = Gesture { shape: :flat, movement: :still, place: :forehead, second_hand: :unused }
 
 fn card(name: Str, gesture: Gesture, kind: Kind = :creature) -> Card {
   Card { id: name, kind, version: Version { name, gesture, tip: "" } }
+}
+
+fn with_night(plain: Card, night: NightForm?) -> Card {
+  Card { ..plain, version: Version { ..plain.version, night } }
 }
 
 fn names(pairs: [Pair]) -> List<Text> { pairs.map(pair => "{pair.first.id}-{pair.second.id}") }
@@ -31,7 +36,21 @@ test "pairs with a safety signal come first, and then those that are identical" 
   expect names(pairs_among(cards, :day)) == ["a-d", "a-b", "b-c"]
   expect names(pairs_among(cards, :night).filter(pair => pair.is_clearer_by_day()))
     == ["b-c", "a-c"]
-  expect names(pairs_with(cards[1], cards, :night)) == ["b-c", "b-a"]
+  expect names(pairs_with(cards[1], cards)) == ["b-c", "b-a"]
+}
+
+test "a pair with a night form is only worse at night if it then differs in fewer features" {
+  // By day the two differ in the second hand.
+  (movement, place, light, is_worse) = each(
+    (Movement.still, Place.forehead, Light.night, true),
+    (Movement.still, Place.chest, Light.night, false),
+    (Movement.tap, Place.chest, Light.day, false),
+  )
+
+  night = NightForm { shape: :flat, movement, place, tip: "" }
+  mine = with_night(card("mine", Gesture { ..fin, second_hand: :mirrors }), night)
+  expect pairs_with(mine, [card("other", fin)]).map(it => (it.light, it.is_clearer_by_day()))
+    == [(light, is_worse)]
 }
 
 test "a book of one signal, or of none, has no pairs" {
@@ -39,11 +58,12 @@ test "a book of one signal, or of none, has no pairs" {
 }
 
 test "each pair is listed once, and from both of its sides" (
-  gestures: List<Gesture>,
+  forms: List<(Gesture, NightForm?)>,
   light: Light,
 ) {
-  cards = List.filled_by(gestures.size, i => card("{i}", gestures[i]))
+  cards = List.filled_by(forms.size, i => with_night(card("{i}", forms[i].0), forms[i].1))
   listed = names(pairs_among(cards, light))
   expect Set.of(listed).size == listed.size
-  expect cards.sum(one => pairs_with(one, cards, light).size) == 2 * listed.size
+  from_each_side = cards.flat_map(one => pairs_with(one, cards))
+  expect from_each_side.count(pair => look_alike(pair.first, pair.second, light)) == 2 * listed.size
 }

@@ -1,5 +1,6 @@
 // What both the server and the page know of a signal.
 import ./gesture { Gesture, Movement, Place, Shape }
+import ./likeness { Light }
 
 pub type Kind = safety | creature
 
@@ -16,6 +17,27 @@ pub fn NightForm.gesture(self) -> Gesture { Gesture(@shape, @movement, @place, :
 
 // One version of a signal. This is what a guide proposes, and what the head guide approves.
 pub data Version { name: SignalName, gesture: Gesture, tip: Tip, night: NightForm? = none }
+
+// The night form, if that's what is used in this light.
+pub fn Version.night_form_in(self, light: Light) -> read NightForm? {
+  if light == :night { @night } else { none }
+}
+
+// What divers sign in this light. Whatever draws a signal or compares two goes by this.
+pub fn Version.gesture_in(self, light: Light) -> Gesture {
+  claim if light == :night and @night is some(form) {
+    result == Gesture {
+      shape: form.shape,
+      movement: form.movement,
+      place: form.place,
+      second_hand: :unused,
+    }
+  } else {
+    result == @gesture
+  }
+
+  @night_form_in(light)?.gesture() else @gesture
+}
 
 // A version as it's shown, with the id and the kind of its signal.
 pub data Card { key id: Text, kind: Kind, version: Version }

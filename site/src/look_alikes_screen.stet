@@ -18,7 +18,7 @@ view LookAlikesScreen(edit light: Light = :night) at "/look-alikes" in Shell {
     <hgroup>
       <h1>"Look-alikes"</h1>
       <p>
-        "Pairs that differ in one feature or none. At night the second hand holds the torch, so it doesn't count."
+        "Pairs that differ in one feature or none. At night the second hand holds the torch, so it doesn't count, and a signal goes by its night form if it has one."
       </p>
     </hgroup>
     <LightSwitch light={edit @light}/>
@@ -33,19 +33,11 @@ view LookAlikesScreen(edit light: Light = :night) at "/look-alikes" in Shell {
   if @shown.is_empty() {
     <p class="empty">"No two signals look alike in this light."</p>
   }
-  <PairGroup
-    title="With a safety signal"
-    pairs={@shown.filter(pair => pair.involves_safety())}
-    light={@light}
-  />
-  <PairGroup
-    title="Between creatures"
-    pairs={@shown.filter(pair => not pair.involves_safety())}
-    light={@light}
-  />
+  <PairGroup title="With a safety signal" pairs={@shown.filter(pair => pair.involves_safety())}/>
+  <PairGroup title="Between creatures" pairs={@shown.filter(pair => not pair.involves_safety())}/>
 }
 
-view PairGroup(title: Str, pairs: [Pair], light: Light) {
+view PairGroup(title: Str, pairs: [Pair]) {
   var limit = pairs_at_a_time
 
   if pairs.is_empty() { return }
@@ -53,7 +45,7 @@ view PairGroup(title: Str, pairs: [Pair], light: Light) {
     <h2>"{title} ({pairs.size})"</h2>
     <ul class="pair-grid">
       for i, pair in pairs[..min(@limit, pairs.size)] key i {
-        <PairCard pair={pair} light={light}/>
+        <PairCard pair={pair}/>
       }
     </ul>
     if pairs.size > @limit {

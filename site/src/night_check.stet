@@ -1,18 +1,22 @@
 // Says whether a proposed version could be approved, and what it would look like if it were.
 import /share/alternatives
 import /share/gesture { Gesture }
-import /share/likeness { Pair }
+import /share/likeness { Light, Pair }
 import /share/safety { Rivals }
 import /share/signal { Card }
 import ./drawing/diver { Diver }
-import ./pairs { verdict }
-import ./parts { SafetyBadge }
+import ./pairs { verdicts }
+import ./parts { NightFormBadge, SafetyBadge }
 
 pub view NightCheck(card: Card, rivals: Rivals) {
-  live found = likeness.pairs_with(card, rivals.all(), :night)
+  live found = likeness.pairs_with(card, rivals.all())
 
   // A signal that's being edited may be listed in both of its versions.
   live signal_count = Set.of(@found.map(pair => pair.second.id)).size
+
+  fn is_clear_in(light: Light) -> Bool {
+    not @found.any(pair => likeness.look_alike(card, pair.second, light))
+  }
 
   <div class="night-check" aria-live="polite">
     if rivals.obstacle(card) is some(obstacle) {
@@ -24,6 +28,10 @@ pub view NightCheck(card: Card, rivals: Rivals) {
         "It could be taken for {@signal_count.with_noun("other signal", "other signals")}."
       </p>
     }
+    if not @found.is_empty() {
+      if is_clear_in(:day) { <p class="clear">"Nothing looks like it by day."</p> }
+      if is_clear_in(:night) { <p class="clear">"Nothing looks like it at night."</p> }
+    }
     <ul>
       for i, pair in @found key i {
         <Rival pair={pair} is_waiting={rivals.waiting.has(pair.second)}/>
@@ -34,13 +42,12 @@ pub view NightCheck(card: Card, rivals: Rivals) {
 
 view Rival(pair: Pair, is_waiting: Bool) {
   <li>
-    <Diver gesture={pair.second.version.gesture} light={:night}/>
+    <Diver gesture={pair.second.version.gesture_in(pair.light)} light={pair.light}/>
     <div>
       <b>{pair.second.version.name}</b>
       if is_waiting { <span class="muted">" (proposed)"</span> }
-      <small>
-        {verdict(pair.likeness)} if pair.is_clearer_by_day() { " at night" }
-      </small>
+      for line in verdicts(pair) { <small>{line}</small> }
+      <NightFormBadge version={pair.second.version} light={pair.light}/>
     </div>
     <SafetyBadge kind={pair.second.kind}/>
   </li>
@@ -50,7 +57,7 @@ const most_suggestions = 6
 
 pub view Suggestions(card: Card, rivals: Rivals, on.pick: Gesture) {
   live is_clear =
-    likeness.pairs_with(card, rivals.all(), :night).is_empty() and rivals.obstacle(card) is none
+    likeness.pairs_with(card, rivals.all()).is_empty() and rivals.obstacle(card) is none
   live found = alternatives.clear_of(card, rivals.all(), rivals.old_gestures)
 
   if @is_clear or @found.is_empty() { return }

@@ -2,7 +2,7 @@
 import icons { Icon }
 import /share/gesture { Gesture }
 import /share/likeness { Light }
-import /share/signal { Card, Kind, Standing }
+import /share/signal { Card, Kind, Standing, Version }
 import ./drawing/diver { describe, Diver }
 
 pub table dive_label(light: Light) -> Literal {
@@ -24,6 +24,12 @@ pub view LightSwitch(edit light: Light) {
 pub view SafetyBadge(kind: Kind) {
   if kind == :safety {
     <span class="badge danger"><Icon name={icons.life_buoy}/>"Safety"</span>
+  }
+}
+
+pub view NightFormBadge(version: Version, light: Light) {
+  if version.night_form_in(light) is not none {
+    <span class="badge night-form"><Icon name={icons.flashlight}/>"Night form"</span>
   }
 }
 

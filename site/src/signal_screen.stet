@@ -65,9 +65,8 @@ view Features(gesture: Gesture) {
   </dl>
 }
 
-// Every pair that looks alike by day does at night too, so the night's list is the whole of them.
 view LookAlikes(card: Card, in_use: [Card]) {
-  live found = likeness.pairs_with(card, in_use, :night)
+  live found = likeness.pairs_with(card, in_use)
 
   <section>
     <h2>"Could be taken for"</h2>
@@ -75,7 +74,7 @@ view LookAlikes(card: Card, in_use: [Card]) {
       <p class="muted">"Nothing in use looks like it, by day or at night."</p>
     }
     <ul class="pair-grid">
-      for pair in @found key pair.second.id { <PairCard pair={pair} light={:night}/> }
+      for pair in @found key pair.second.id { <PairCard pair={pair} names_lights/> }
     </ul>
   </section>
 }

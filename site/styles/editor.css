@@ -80,6 +80,7 @@ label.tile:has(:focus-visible) { outline: 2px solid var(--ring); outline-offset:
   align-items: center;
   margin: .5rem 0 0;
 }
+.night-check .clear { margin-top: .5rem; font-size: .85rem }
 .night-check small { display: block; color: var(--muted-foreground) }
 .suggestions { display: flex; flex-wrap: wrap; gap: .35rem }
 .suggestions p { width: 100%; margin: 0; font-size: .85rem }

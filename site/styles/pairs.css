@@ -21,11 +21,12 @@
 .pair h4 { margin: .5rem 0 .2rem }
 .pair.identical { border-color: var(--destructive) }
 .pair.identical > h3 { color: var(--destructive) }
-.signal-card > .badge {
+.signal-card > .badge.danger {
   position: absolute;
   top: .4rem;
   left: .4rem;
   color: #fff;
   background: #c2261b;
 }
-.badge.night { color: #ffe9a3; background: #14304f }
+.badge:is(.night, .night-form) { color: #ffe9a3; background: #14304f }
+.signal-card > .night-form { margin-bottom: .25rem }

@@ -1,0 +1,109 @@
+// Writing a night form, and how the screens show and compare one.
+import test_tabs { BrowserTab, css }
+import server/scenarios { TestClient }
+import ./boat {
+  head_of_full_book, id_in_use, new_diver, new_guide, night_form, propose_night_form,
+  put_night_form_in_use, one_jaw,
+}
+import ./main { play }
+
+with scenarios, test_tabs
+
+// ## Look-alikes
+
+// The pairs by day, those at night, and those that are identical at night.
+fn pair_counts(reader: TestClient) -> List<Text> {
+  reader.open_tab("/look-alikes").texts(css(".stats dd"))
+}
+
+// All that the card of a pair says, or nothing if the screen has no such pair.
+fn pair_card(tab: BrowserTab, first: Str, second: Str) -> List<Text> {
+  for number in 1..=tab.count(css(".pair")) {
+    for list in ["section:first-of-type", "section:nth-of-type(2)"] {
+      said = tab.texts(css("{list} .pair:nth-child({number}) :is(h3, h4, mark, .badge)"))
+      if said.has(first) and said.has(second) { return said }
+    }
+  }
+
+  []
+}
+
+fn head_of_book_with_three_night_forms() -> TestClient {
+  head = head_of_full_book()
+  put_night_form_in_use(head, "Reef shark", night_form(:two_fingers, :sideways, :forehead))
+  put_night_form_in_use(head, "Octopus", night_form(:ring, :wiggle, :mouth))
+  put_night_form_in_use(head, "Crocodilefish", night_form(:beak, :open_close, :chest))
+  head
+}
+
+test "a pair may be alike by day only, at night only, or in a different way in each light" {
+  play(() => {
+    (_, dina) = (head_of_book_with_three_night_forms(), new_diver("dina"))
+    expect pair_counts(dina) == ["4", "10", "0"]
+    tab = dina.open_tab("/look-alikes")
+    expect pair_card(tab, "Stop", "Reef shark") == []
+    expect pair_card(tab, "Anemonefish", "Octopus") == [
+      "Only the movement differs",
+      "Worse at night",
+      "Anemonefish",
+      "Taps",
+      "Octopus",
+      "Night form",
+      "Fingers wiggle",
+    ]
+    expect pair_card(tab, "Crocodilefish", "Giant moray") == [
+      "Only the place differs",
+      "Crocodilefish",
+      "Night form",
+      "On the chest",
+      "Giant moray",
+      "In front",
+    ]
+    expect tab.count(css("[aria-label='Beak, opens and closes, on the chest.']")) == 1
+
+    tab.click("By day")
+    expect pair_card(tab, "Stop", "Reef shark")
+      == ["Only the place differs", "Safety", "Stop", "In front", "Reef shark", "At the forehead"]
+    expect pair_card(tab, "Anemonefish", "Octopus") == []
+    expect pair_card(tab, "Crocodilefish", "Giant moray") == [
+      "Only the second hand differs",
+      "Crocodilefish",
+      "Flat beneath",
+      "Giant moray",
+      "Not used",
+    ]
+  })
+}
+
+test "a signal's page names the look-alikes of both lights, and says which light" {
+  play(() => {
+    head = head_of_book_with_three_night_forms()
+    expected: List<(Text, List<Text>)> = [
+      ("Reef shark", ["Only the place differs by day", "Easy to tell apart at night"]),
+      ("Anemonefish", ["Only the movement differs at night", "Easy to tell apart by day"]),
+      ("Giant moray", ["Only the place differs at night", "Only the second hand differs by day"]),
+      ("Low on air", ["Only the place differs, by day and at night"]),
+    ]
+
+    tab = head.open_tab("/")
+    for (name, lines) in expected {
+      tab.visit("/signals/{id_in_use(head, name)}")
+      expect tab.texts(css(".pair:first-child > :is(h3, small)")) == lines
+      expect tab.is_visible("Worse at night") == (name == "Anemonefish" or name == "Low on air")
+    }
+  })
+}
+
+test "the review names a night form's look-alikes, even if it's another's that's only proposed" {
+  play(() => {
+    (head, gus) = (head_of_full_book(), new_guide("gus"))
+    for name in ["Crocodilefish", "Octopus"] { _ = propose_night_form(gus, name, one_jaw) }
+    tab = head.open_tab("/review")
+    expect tab.texts(css(".proposal:first-of-type .night-check :is(p, b, small, span)")) == [
+      "It could be taken for 2 other signals.",
+      "Octopus", "(proposed)", "Identical at night", "Easy to tell apart by day", "Night form",
+      "Giant moray", "Only the second hand differs by day", "Easy to tell apart at night",
+    ]
+    expect tab.texts(css(".proposal:last-of-type .clear")) == ["Nothing looks like it by day."]
+  })
+}
