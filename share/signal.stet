@@ -39,6 +39,13 @@ pub fn Version.gesture_in(self, light: Light) -> Gesture {
   @night_form_in(light)?.gesture() else @gesture
 }
 
+// The day's tip describes the day's gesture, so it never stands in for a night form's.
+pub fn Version.tip_in(self, light: Light) -> Str {
+  claim if light == :night and @night is some(form) { result == form.tip } else { result == @tip }
+
+  if @night_form_in(light) is some(form) { form.tip } else { @tip }
+}
+
 // A version as it's shown, with the id and the kind of its signal.
 pub data Card { key id: Text, kind: Kind, version: Version }
 

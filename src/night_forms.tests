@@ -1,8 +1,9 @@
 // Writing a night form, and how the screens show and compare one.
 import test_tabs { BrowserTab, css }
-import server/scenarios { TestClient }
+import server/scenarios { TestClient, wait }
+import ../share/signal { NightForm }
 import ./boat {
-  head_of_full_book, id_in_use, new_diver, new_guide, night_form, propose_night_form,
+  approve_as, head_of_full_book, id_in_use, new_diver, new_guide, night_form, propose_night_form,
   put_night_form_in_use, one_jaw,
 }
 import ./main { play }
@@ -105,5 +106,70 @@ test "the review names a night form's look-alikes, even if it's another's that's
       "Giant moray", "Only the second hand differs by day", "Easy to tell apart at night",
     ]
     expect tab.texts(css(".proposal:last-of-type .clear")) == ["Nothing looks like it by day."]
+  })
+}
+
+// ## Showing
+
+test "the book shows a signal, and looks it up, by its form for the chosen light" {
+  play(() => {
+    _ = head_of_book_with_three_night_forms()
+    tab = new_diver("dina").open_tab("/")
+    tab.type("Hand shape", "Claw")
+    expect tab.texts(css(".signal-card > :not(svg)"))
+      == ["Octopus", "Claw, fingers wiggle, at the mouth.", "A beard of arms."]
+    tab.click("At night")
+    expect tab.is_visible("No signal in use is like that.")
+    tab.type("Hand shape", "Finger ring")
+    tab.type("Movement", "Fingers wiggle")
+    expect tab.texts(css(".signal-card > :not(svg)"))
+      == ["Octopus", "Night form", "Finger ring, fingers wiggle, at the mouth."]
+    expect tab.name_of(css(".diver")) == "Finger ring, fingers wiggle, at the mouth."
+  })
+}
+
+test "a signal's page gives both forms" {
+  play(() => {
+    put_night_form_in_use(head_of_full_book(), "Crocodilefish", one_jaw)
+    tab = new_diver("dina").open_tab("/")
+    tab.click("Crocodilefish")
+    expect tab.texts(css(".portrait :is(h2, dd, blockquote)")) == [
+      "By day", "Beak", "Opens and closes", "In front", "Flat beneath",
+      "Long jaws, lying on the sand.",
+      "Night form", "Beak", "Side to side", "On the chest", "One jaw, sweeping the sand.",
+    ]
+    expect tab.name_of(css(".portrait .by-night")) == "Beak, side to side, on the chest."
+    expect tab.texts(css("figcaption")) == ["By day", "At night Night form"]
+  })
+}
+
+test "the review and the history show a night form being added, changed and removed" {
+  play(() => {
+    (head, gus) = (head_of_full_book(), new_guide("gus"))
+    (features, tip) = ("Beak, side to side, on the chest.", one_jaw.tip)
+    edits: List<(NightForm?, List<Text>, Text)> = [
+      (
+        one_jaw,
+        ["Night form: (none) → {features}", "Night tip: (none) → {tip}"],
+        "Night form: {features} {tip}",
+      ),
+      (
+        NightForm { ..one_jaw, tip: "Sweep." },
+        ["Night tip: {tip} → Sweep."],
+        "Night form: {features} Sweep.",
+      ),
+      (none, ["Night form: {features} → (none)", "Night tip: Sweep. → (none)"], "No night form"),
+    ]
+
+    tab = head.open_tab("/")
+    for (night, changes, in_words) in edits {
+      id = propose_night_form(gus, "Crocodilefish", night)
+      tab.visit("/review")
+      expect tab.texts(css(".changes li")) == changes
+      expect tab.is_visible(in_words) == (night is not none)
+      tab.click("Approve Crocodilefish")
+      tab.visit("/signals/{id}")
+      expect tab.texts(css(".history small + small"))[..2] == [in_words, in_words]
+    }
   })
 }

@@ -21,7 +21,7 @@ view BookScreen(
   live cards = await Server.book.in_use()
   live me = await Server.account.me()
   live found = @cards.filter(card => {
-    gesture = card.version.gesture
+    gesture = card.version.gesture_in(@light)
     text_search.contains(card.version.name, @search.trim())
       and (@shape is none or @shape == gesture.shape)
       and (@movement is none or @movement == gesture.movement)

@@ -5,6 +5,7 @@ import widgets/combobox { MultiSelect, Option }
 import /share/likeness { Light }
 import /share/signal { Card }
 import ./drawing/diver { Diver }
+import ./parts { NightFormBadge }
 
 pub view CreaturePicker(ids: List<Text>, in_use: [Card], light: Light, on.change: List<Text>) {
   var search = ""
@@ -42,7 +43,8 @@ pub view CreaturePicker(ids: List<Text>, in_use: [Card], light: Light, on.change
   >
     view row(option) {
       if in_use.first_where(card => card.id == option.value) is some(card) {
-        <Diver gesture={card.version.gesture} light={light}/>
+        <Diver gesture={card.version.gesture_in(light)} light={light}/>
+        <NightFormBadge version={card.version} light={light}/>
       }
       <small>{option.label}</small>
     }

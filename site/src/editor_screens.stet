@@ -124,8 +124,8 @@ view EditorFields(
   <div class="stack choosing"><GesturePicker chosen={edit @draft.gesture}/></div>
   <aside class="preview">
     if @draft.gesture.value() is some(chosen) {
-      <DayAndNight gesture={chosen}/>
       card = Card { id, kind, version: Version { name: "This signal", gesture: chosen, tip: "" } }
+      <DayAndNight version={card.version}/>
       <NightCheck card={card} rivals={rivals}/>
       <Suggestions card={card} rivals={rivals} on.pick={@draft.gesture.set(value)}/>
     }

@@ -15,12 +15,17 @@ table in_words(deed: Deed) -> Text {
 }
 
 pub view History(events: [ShownEvent]) {
+  live has_had_night_form = events.any(happened => happened.version.night is not none)
+
   <section>
     <h2>"History"</h2>
     <ol class="history">
       for i, happened in events key i {
         <li>
           <Diver gesture={happened.version.gesture} light={:day}/>
+          if happened.version.night is some(form) {
+            <Diver gesture={form.gesture()} light={:night}/>
+          }
           <div>
             <p><b>{happened.actor}</b> " {in_words(happened.deed)}"</p>
             <small class="muted">
@@ -28,6 +33,13 @@ pub view History(events: [ShownEvent]) {
               <bdi>{happened.version.name}</bdi>
               " · {describe(happened.version.gesture, :day)}"
             </small>
+            if happened.version.night is some(form) {
+              <small class="muted">
+                "Night form: {describe(form.gesture(), :night)} " <bdi>{form.tip}</bdi>
+              </small>
+            } else if @has_had_night_form {
+              <small class="muted">"No night form"</small>
+            }
           </div>
         </li>
       }

@@ -1,6 +1,5 @@
 // Small views that several screens use.
 import icons { Icon }
-import /share/gesture { Gesture }
 import /share/likeness { Light }
 import /share/signal { Card, Kind, Standing, Version }
 import ./drawing/diver { describe, Diver }
@@ -41,21 +40,28 @@ pub view StandingBadge(standing: Standing) {
   }
 }
 
-pub view DayAndNight(gesture: Gesture) {
+pub view DayAndNight(version: Version) {
   <div class="day-and-night">
-    <figure><Diver gesture={gesture} light={:day}/><figcaption>"By day"</figcaption></figure>
-    <figure><Diver gesture={gesture} light={:night}/><figcaption>"At night"</figcaption></figure>
+    <figure>
+      <Diver gesture={version.gesture} light={:day}/><figcaption>"By day"</figcaption>
+    </figure>
+    <figure>
+      <Diver gesture={version.gesture_in(:night)} light={:night}/>
+      <figcaption>"At night " <NightFormBadge version={version} light={:night}/></figcaption>
+    </figure>
   </div>
 }
 
 pub view SignalGrid(cards: [Card], light: Light, ...ul) {
   <ul class="signal-grid" ...>
     for card in cards {
+      (gesture, tip) = (card.version.gesture_in(light), card.version.tip_in(light))
       <li class="signal-card">
-        <Diver gesture={card.version.gesture} light={light}/>
+        <Diver gesture={gesture} light={light}/>
         <h3><a href="/signals/{card.id}">{card.version.name}</a></h3>
-        <p>{describe(card.version.gesture, light)}</p>
-        if not card.version.tip.is_blank() { <p class="muted">{card.version.tip}</p> }
+        <NightFormBadge version={card.version} light={light}/>
+        <p>{describe(gesture, light)}</p>
+        if not tip.is_blank() { <p class="muted">{tip}</p> }
       </li>
     }
   </ul>

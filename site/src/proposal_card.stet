@@ -20,7 +20,7 @@ pub view ProposalCard(entry: Entry, rivals: Rivals, on.withdrawn) {
   proposal = entry.proposal else return
 
   <article class="card proposal" aria-label="Proposal for {@version.name}">
-    <DayAndNight gesture={@version.gesture}/>
+    <DayAndNight version={@version}/>
     <div class="stack">
       <div>
         <h3><a href="/signals/{entry.stamp.id}">{@version.name}</a></h3>
@@ -30,6 +30,9 @@ pub view ProposalCard(entry: Entry, rivals: Rivals, on.withdrawn) {
         </small>
       </div>
       <p>{describe(@version.gesture, :day)} <span class="muted">" {@version.tip}"</span></p>
+      if @version.night is some(form) {
+        <p>"Night form: {night_features(@version)}" <span class="muted">" {form.tip}"</span></p>
+      }
       if entry.standing is :in_use(in_use) { <Changes from={in_use} to={@version}/> }
       if entry.standing is :retired(_) { <p>"This would bring a retired signal back."</p> }
       if proposal.sent_back is some(reason) { <p class="alert">"Sent back: {reason}"</p> }
@@ -55,7 +58,13 @@ view Changes(from: Version, to: Version) {
       />
     }
     <Change label="Tip" was={from.tip} now={to.tip}/>
+    <Change label="Night form" was={night_features(from)} now={night_features(to)}/>
+    <Change label="Night tip" was={from.night?.tip else ""} now={to.night?.tip else ""}/>
   </ul>
+}
+
+fn night_features(version: Version) -> Text {
+  if version.night is some(form) { describe(form.gesture(), :night) } else { "" }
 }
 
 view Change(label: Str, was: Str, now: Str) {

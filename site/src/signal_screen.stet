@@ -1,8 +1,7 @@
 // One signal, by day and at night, with those that it could be taken for.
 import router
-import /share/gesture { Gesture }
-import /share/likeness { Feature }
-import /share/signal { Card }
+import /share/likeness { Feature, Light }
+import /share/signal { Card, Version }
 import /src/book
 import /src/entries { Entry }
 import /src/proposals
@@ -33,10 +32,14 @@ view SignalScreen(id: Text) at "/signals/{id}" in Shell {
     if @page.entry is some(entry) and entry.may_decide { <HeadGuideMenu entry={entry}/> }
   </header>
   <div class="portrait">
-    <DayAndNight gesture={@version.gesture}/>
+    <DayAndNight version={@version}/>
     <div class="stack">
-      <Features gesture={@version.gesture}/>
-      if not @version.tip.is_blank() { <blockquote>{@version.tip}</blockquote> }
+      if @version.night is not none { <h2>"By day"</h2> }
+      <Form version={@version} light={:day}/>
+      if @version.night is not none {
+        <h2>"Night form"</h2>
+        <Form version={@version} light={:night}/>
+      }
     </div>
   </div>
   if @page.entry is some(entry) and entry.proposal is not none { <OpenProposal entry={entry}/> }
@@ -57,12 +60,15 @@ view OpenProposal(entry: Entry) {
   </section>
 }
 
-view Features(gesture: Gesture) {
+view Form(version: Version, light: Light) {
+  live tip = version.tip_in(light)
+
   <dl class="features">
-    for feature in Feature.all {
-      <div><dt>{feature.label}</dt><dd>{label_of(feature, gesture)}</dd></div>
+    for feature in Feature.all if light == :day or feature != :second_hand {
+      <div><dt>{feature.label}</dt><dd>{label_of(feature, version.gesture_in(light))}</dd></div>
     }
   </dl>
+  if not @tip.is_blank() { <blockquote>{@tip}</blockquote> }
 }
 
 view LookAlikes(card: Card, in_use: [Card]) {

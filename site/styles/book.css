@@ -32,6 +32,7 @@
 .day-and-night figure { margin: 0 }
 .day-and-night figcaption { margin-top: .35rem; font-size: .85rem; color: var(--muted-foreground) }
 .portrait blockquote { margin: 0; padding: 0; font: italic 1.2rem/1.4 var(--font-heading) }
+.portrait h2 { margin: 0; font-size: 1.1rem }
 .features { display: block; margin: 0 }
 .features > div {
   display: flex;

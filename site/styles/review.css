@@ -20,10 +20,11 @@
 
 .history { padding: 0; list-style: none; overflow-wrap: anywhere }
 .history li {
-  display: grid;
-  grid-template-columns: 3.5rem 1fr;
+  display: flex;
   gap: .9rem;
   align-items: center;
   margin-block: .6rem;
 }
+.history .diver { flex: none; width: 3.5rem }
 .history p { margin: 0 }
+.history small { display: block }

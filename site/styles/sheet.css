@@ -28,6 +28,7 @@ form.briefing-editor {
 .briefing-editor h2 { margin-top: 1rem }
 .lineup { display: grid; grid-template-columns: repeat(auto-fill, minmax(6.5rem, 1fr)); gap: .6rem }
 .lineup > li { position: relative; display: block; padding: .3rem }
+.lineup .night-form { display: flex; width: fit-content; margin-top: .25rem }
 .lineup > li > button { position: absolute; top: .2rem; left: .2rem; color: #7fa6bd }
 @media (max-width: 48rem) {
   form.briefing-editor { grid-template-columns: minmax(0, 1fr) }
