@@ -1,5 +1,6 @@
 // The people and the signals that the scenes share.
 import calls { Edit, ExportCall, Seen }
+import test_tabs { BrowserTab, css }
 import server/scenarios { TestClient }
 import ../share/gesture { Gesture, Movement, Place, Shape }
 import ../share/signal { Kind, NightForm, Stamp, Version }
@@ -102,4 +103,15 @@ pub fn propose_night_form(guide: TestClient, name: Str, night: NightForm?) -> Te
 
 pub fn put_night_form_in_use(head: TestClient, name: Str, night: NightForm?) {
   approve_as(head, propose_night_form(head, name, night))
+}
+
+pub const night_box = "Give it a one-handed night form"
+
+// Adds a night form in a signal's editor.
+pub fn enter_night_form(tab: BrowserTab, form: NightForm) {
+  tab.click(night_box)
+  tab.click(css("[name=shape-night][value={form.shape.name}]"))
+  tab.click(css("[name=movement-night][value={form.movement.name}]"))
+  tab.click(css("[name=place-night][value={form.place.name}]"))
+  tab.type("Night tip (optional)", form.tip)
 }

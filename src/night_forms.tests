@@ -1,11 +1,13 @@
 // Writing a night form, and how the screens show and compare one.
 import test_tabs { BrowserTab, css }
-import server/scenarios { TestClient, wait }
-import ../share/signal { NightForm }
+import server/scenarios { kill, start, TestClient, wait }
+import ../share/signal { NightForm, Version }
 import ./boat {
-  approve_as, head_of_full_book, id_in_use, new_diver, new_guide, night_form, propose_night_form,
-  put_night_form_in_use, one_jaw,
+  enter_night_form, entry_for, head_guide, jaws, named, night_box, put_in_use, seen_by,
+  versions_in_use, approve_as, head_of_full_book, id_in_use, new_diver, new_guide, night_form,
+  propose_night_form, put_night_form_in_use, one_jaw,
 }
+import ./decisions
 import ./main { play }
 
 with scenarios, test_tabs
@@ -171,5 +173,125 @@ test "the review and the history show a night form being added, changed and remo
       tab.visit("/signals/{id}")
       expect tab.texts(css(".history small + small"))[..2] == [in_words, in_words]
     }
+  })
+}
+
+// ## Writing
+
+fn editor_of(guide: TestClient, name: Str) -> BrowserTab {
+  guide.open_tab("/signals/{id_in_use(guide, name)}/edit")
+}
+
+test "a night form waits for approval, and then sets its signal apart at night" {
+  play(() => {
+    (head, gus, dina) = (head_of_full_book(), new_guide("gus"), new_diver("dina"))
+    (id, before) = (id_in_use(gus, "Crocodilefish"), versions_in_use(dina))
+    tab = editor_of(gus, "Crocodilefish")
+    enter_night_form(tab, one_jaw)
+    expect tab.texts(css(".night-check :is(.clear, b, small)")) == [
+      "Nothing looks like it at night.",
+      "Giant moray",
+      "Only the second hand differs by day",
+      "Easy to tell apart at night",
+    ]
+    expect tab.name_of(css(".day-and-night .by-night")) == "Beak, side to side, on the chest."
+    tab.click("Send for approval")
+    expect versions_in_use(dina) == before and pair_counts(dina) == ["4", "11", "1"]
+    expect not dina.open_tab("/signals/{id}").screen().contains("Night form")
+
+    approve_as(head, id)
+    expect pair_counts(dina) == ["4", "10", "0"]
+    kill()
+    start([])
+    expect pair_counts(dina) == ["4", "10", "0"]
+    tab.reload()
+    added = "Night form: Beak, side to side, on the chest. One jaw, sweeping the sand."
+    expect tab.texts(css(".history small + small"))
+      == [added, added, "No night form", "No night form"]
+  })
+}
+
+test "a night form starts from the day's gesture, and can be removed" {
+  play(() => {
+    head = head_of_full_book()
+    id = id_in_use(head, "Hammerhead")
+    for night in [some(night_form(:fist, :still, :ear)), none] {
+      tab = editor_of(head, "Hammerhead")
+      for label in [night_box, "Send for approval", "Approve Hammerhead"] { tab.click(label) }
+      expect entry_for(head, id).standing is :in_use(version) and version.night == night
+      expect pair_counts(head) == ["4", "11", "1"]
+    }
+  })
+}
+
+test "a night tip may have 200 characters, and no more" {
+  play(() => {
+    head = head_of_full_book()
+    tab = editor_of(head, "Crocodilefish")
+    enter_night_form(tab, one_jaw)
+    tab.type("Night tip (optional)", "é".repeat(201))
+    tab.click("Send for approval")
+    expect tab.texts(css(".field-error")) == ["Keep the tip to 200 characters."]
+    expect tab.is_visible("Nothing looks like it at night.")
+    tab.type("Night tip (optional)", "é".repeat(200))
+    tab.click("Send for approval")
+    expect entry_for(head, id_in_use(head, "Crocodilefish")).latest.version.night?.tip
+      == "é".repeat(200)
+
+    size = each(200, 201)
+    day = `"gesture":{"shape":"claw","movement":"up","place":"ear","second_hand":"unused"}`
+    night = `"shape":"claw","movement":"up","place":"ear"`
+    version =
+      "\{\"name\":\"Crab\",\"tip\":\"\",{day},\"night\":\{{night},\"tip\":\"{"a".repeat(size)}\"}}"
+    reply = head.post("/_calls/proposals/add", "\{\"kind\":\"creature\",\"version\":{version}}")
+    expect reply.status() == if size == 200 { 200 } else { 400 }
+  })
+}
+
+test "a new signal can come with a night form, unless it's for safety" {
+  play(() => {
+    (head, is_for_safety) = (head_guide(), each(false, true))
+    tab = head.open_tab("/propose")
+    tab.type("Name", "Cold")
+    enter_night_form(tab, one_jaw)
+    if is_for_safety { tab.click("Reserve it for safety") }
+    expect tab.is_visible(night_box) != is_for_safety
+    for label in ["Send for approval", "Approve Cold"] { tab.click(label) }
+    expect versions_in_use(head).map(it => it.night)
+      == [if is_for_safety { none } else { some(one_jaw) }]
+  })
+}
+
+test "when the head guide reworks an edit that marking sent back, no night form is offered or kept" {
+  play(() => {
+    head = head_of_full_book()
+    octopus = propose_night_form(new_guide("gus"), "Octopus", one_jaw)
+    head.send(Server.decisions.set_kind(seen_by(head, octopus), :safety))
+    tab = head.open_tab("/review")
+    tab.click("Rework Octopus")
+    expect not tab.is_visible(night_box) and not tab.is_visible("Night form")
+    tab.type("Name", "Tangled")
+    for label in ["Send for approval", "Approve Tangled"] { tab.click(label) }
+    expect entry_for(head, octopus).standing is :in_use(version)
+      and version.name == "Tangled"
+      and version.night is none
+  })
+}
+
+test "an unsent night form is dropped if its signal is marked meanwhile, and the rest is kept" {
+  play(() => {
+    head = head_guide()
+    moray = put_in_use(head, "Moray", jaws)
+    tab = editor_of(head, "Moray")
+    tab.type("Name", "Cramp")
+    enter_night_form(tab, one_jaw)
+    is_away = each(false, true)
+    if is_away { tab.click("Look-alikes") }
+    head.send(Server.decisions.set_kind(seen_by(head, moray), :safety))
+    wait(15s)
+    if is_away { tab.back() }
+    expect not tab.is_visible(night_box) and not tab.is_visible("Night form")
+    tab.click("Send for approval")
+    expect entry_for(head, moray).latest.version == named("Cramp", jaws)
   })
 }

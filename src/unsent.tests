@@ -1,7 +1,10 @@
 // What becomes of work that hasn't been sent yet, in each of the editors.
 import test_tabs { BrowserTab, css }
 import server/scenarios { TestClient }
-import ./boat { fin, fist_on_chest, head_guide, jaws, propose, put_in_use, seen_by }
+import ./boat {
+  enter_night_form, night_box, one_jaw, entry_for, named, fin, fist_on_chest, head_guide, jaws,
+  propose, put_in_use, seen_by,
+}
 import ./briefings { brief, dive_at, pick }
 import ./main { play }
 import ./proposals
@@ -101,5 +104,31 @@ test "what was typed can still be read if its signal is withdrawn meanwhile" {
     scenarios.wait(15s)
     expect tab.is_visible("That signal isn't in the book.")
     expect tab.screen().contains("Look into the blue.")
+  })
+}
+
+test "a night form is still there after a reload" {
+  play(() => {
+    tab = each(Editor.new_signal, Editor.old_signal).open(head_guide())
+    enter_night_form(tab, one_jaw)
+    tab.reload()
+    expect tab.is_checked(night_box) and tab.value("Night tip (optional)") == one_jaw.tip
+    expect tab.name_of(css(".day-and-night .by-night")) == "Beak, side to side, on the chest."
+  })
+}
+
+// What the release before night forms stored when "Moray" was renamed "Cramp" in its editor.
+const old_draft = `{"id":"71548801-eb57-4957-bb74-01bb9f18a6f2","place":"/signals/ID/edit#signal","path":"/signals/ID/edit","key":"ID[]","presets":[],"changes":[[["name"],"{\"kind\":\"text\",\"isOptional\":false,\"names\":[],\"parts\":[],\"rowKey\":null,\"hasPassword\":false}",[0,"Moray","Moray",null,false,[]],[0,"Cramp","Cramp",null,false,[]]]],"fields":{"name":[{"label":"Name","text":"Cramp"}]},"changedAt":1803891600191}`
+
+test "work that was left unsent before night forms opens with none" {
+  play(() => {
+    head = head_guide()
+    moray = put_in_use(head, "Moray", jaws, each(:creature, :safety))
+    tab = head.open_tab("/")
+    key = "stet-draft/71548801-eb57-4957-bb74-01bb9f18a6f2"
+    tab.store(:unsent, key, old_draft.replace("ID", moray))
+    tab.visit("/signals/{moray}/edit")
+    tab.click("Send for approval")
+    expect entry_for(head, moray).latest.version == named("Cramp", jaws)
   })
 }

@@ -5,10 +5,10 @@ import router
 import widgets/toasts
 import /share/gesture { Gesture }
 import /share/safety { Rivals }
-import /share/signal { Card, Kind, Version }
+import /share/signal { Card, Kind, NightForm, Version }
 import /src/book
 import /src/proposals
-import ./gesture_picker { GesturePicker }
+import ./gesture_picker { GesturePicker, OneHandPicker }
 import ./layout { Field, Shell }
 import ./night_check { NightCheck, Suggestions }
 import ./parts { DayAndNight }
@@ -71,6 +71,7 @@ view EditSignalScreen(id: Text) at "/signals/{id}/edit" in Shell {
   live entry = await Server.proposals.entry(id)
   live rivals = await Server.proposals.rivals()
   var draft = Draft.of(@entry.latest.version)
+    .preset((edit new) => if @entry.latest.kind == :safety { new.night.switch(false) })
 
   <title>"Edit {@entry.latest.version.name}"</title>
   <header>
@@ -116,16 +117,26 @@ view EditorFields(
   children: view(),
   on.cancel,
 ) {
+  // A signal can become a safety signal while its editor is open, or while its draft is kept.
+  task drop_night_form {
+    run while kind == :safety and @draft.night.is_on()
+
+    @draft.night.switch(false)
+  }
+
   <div class="stack naming">
     <Field label="Name" value={edit @draft.name} required autocomplete="off"/>
     <Field label="Tip for divers (optional)" value={edit @draft.tip} autocomplete="off"/>
     children()
   </div>
-  <div class="stack choosing"><GesturePicker chosen={edit @draft.gesture}/></div>
+  <div class="stack choosing">
+    <GesturePicker chosen={edit @draft.gesture}/>
+    if kind == :creature { <NightFormFields draft={edit @draft}/> }
+  </div>
   <aside class="preview">
-    if @draft.gesture.value() is some(chosen) {
-      card = Card { id, kind, version: Version { name: "This signal", gesture: chosen, tip: "" } }
-      <DayAndNight version={card.version}/>
+    if chosen_forms(@draft) is some(version) {
+      card = Card { id, kind, version }
+      <DayAndNight version={version}/>
       <NightCheck card={card} rivals={rivals}/>
       <Suggestions card={card} rivals={rivals} on.pick={@draft.gesture.set(value)}/>
     }
@@ -143,4 +154,46 @@ view EditorFields(
       </button>
     </div>
   </aside>
+}
+
+view NightFormFields(edit draft: Draft<Version>) {
+  fn start_from_the_day() {
+    Gesture { shape, movement, place, .. } = @draft.gesture.value() else return
+    if @draft.night.shape.text().is_empty() {
+      @draft.night.set(NightForm { shape, movement, place, tip: "" })
+    }
+  }
+
+  <label>
+    <input
+      type="checkbox"
+      checked={edit @draft.night}
+      on.change={if checked { start_from_the_day() }}
+    />
+    "Give it a one-handed night form"
+  </label>
+  if @draft.night.is_on() {
+    <Field label="Night tip (optional)" value={edit @draft.night.tip} autocomplete="off"/>
+    <OneHandPicker
+      light={:night}
+      shape={edit @draft.night.shape}
+      movement={edit @draft.night.movement}
+      place={edit @draft.night.place}
+    />
+  }
+}
+
+// The gestures that have been chosen, even if the name or a tip doesn't fit yet.
+fn chosen_forms(draft: Draft<Version>) -> Version? {
+  var version = Version { name: "This signal", gesture: try draft.gesture.value(), tip: "" }
+  if draft.night.is_on() {
+    version.night = NightForm {
+      shape: try draft.night.shape.value(),
+      movement: try draft.night.movement.value(),
+      place: try draft.night.place.value(),
+      tip: "",
+    }
+  }
+
+  version
 }
