@@ -1,23 +1,32 @@
 // Helps a guide whose signal looks like another, by finding small changes that set it apart.
-import ./gesture { Gesture, Movement, Place, Shape }
-import ./likeness { compare }
+import ./gesture { Gesture, Movement, Place, SecondHand, Shape }
+import ./likeness { compare, Light }
 import ./safety { OldGesture }
 import ./signal { Card }
 
 // `label` is the new value of the one feature that has changed.
 pub data Alternative { label: Text, gesture: Gesture }
 
-// Each way to change one feature of `card` so that it looks like none of the others, even at night,
-// and isn't an old gesture that's reserved.
-pub fn clear_of(card: Card, others: [Card], reserved: [OldGesture]) -> List<Alternative> {
+// Each way to change one feature of a form of `card`, so that it looks like none of the others in
+// any light that it's used in, and isn't an old gesture that's reserved.
+pub fn clear_of(
+  card: Card,
+  others: [Card],
+  reserved: [OldGesture],
+  form: Light = :day,
+) -> List<Alternative> {
   claim every found in result {
     every other in others {
-      other.id == card.id or compare(found.gesture, other.version.gesture, :night) == :distinct
+      every light: Light {
+        if other.id != card.id and (light == form or card.version.night is none) {
+          compare(found.gesture, other.version.gesture_in(light), light) == :distinct
+        }
+      }
     }
   }
 
   claim every found in result {
-    compare(found.gesture, card.version.gesture, :day) is :one_apart(_)
+    compare(found.gesture, card.version.gesture_in(form), form) is :one_apart(_)
   }
 
   claim every found in result {
@@ -26,16 +35,46 @@ pub fn clear_of(card: Card, others: [Card], reserved: [OldGesture]) -> List<Alte
     }
   }
 
-  free = one_change_from(card.version.gesture).filter(candidate => reserved.all(left => {
-    compare(candidate.gesture, left.version.gesture, :night) != :same
-  }))
+  // Even a gesture that's only used by day can't be approved if it's a safety signal's at night.
+  claim every found in result {
+    every other in others {
+      if other.id != card.id and other.kind == :safety and other.version.night is none {
+        compare(found.gesture, other.version.gesture, :night) != :same
+      }
+    }
+  }
 
-  free.filter(candidate => others.all(other => {
-    other.id == card.id or compare(candidate.gesture, other.version.gesture, :night) == :distinct
-  }))
+  one_change_from(card.version.gesture_in(form), form).filter(candidate => {
+    not is_reserved(candidate.gesture, reserved)
+      and stands_apart(candidate.gesture, card, others, form)
+  })
 }
 
-fn one_change_from(start: Gesture) -> List<Alternative> {
+// Whether this form of `card` has a look-alike, or is an old gesture that would hold it up.
+pub fn needs_change(card: Card, others: [Card], reserved: [OldGesture], form: Light) -> Bool {
+  gesture = card.version.gesture_in(form)
+  not stands_apart(gesture, card, others, form)
+    or (card.kind == :creature and is_reserved(gesture, reserved))
+}
+
+fn is_reserved(gesture: Gesture, reserved: [OldGesture]) -> Bool {
+  reserved.any(left => compare(gesture, left.version.gesture, :night) == :same)
+}
+
+// Whether `gesture`, as this form of `card`, would look like none of the others.
+fn stands_apart(gesture: Gesture, card: Card, others: [Card], form: Light) -> Bool {
+  if card.version.night is not none { return stands_apart_in(form, gesture, card.id, others) }
+  stands_apart_in(:night, gesture, card.id, others)
+    and stands_apart_in(:day, gesture, card.id, others)
+}
+
+fn stands_apart_in(light: Light, gesture: Gesture, id: Str, others: [Card]) -> Bool {
+  others.all(other => {
+    other.id == id or compare(gesture, other.version.gesture_in(light), light) == :distinct
+  })
+}
+
+fn one_change_from(start: Gesture, form: Light) -> List<Alternative> {
   movements = Movement.all.map(movement => Alternative {
     label: movement.label,
     gesture: Gesture { ..start, movement },
@@ -45,5 +84,13 @@ fn one_change_from(start: Gesture) -> List<Alternative> {
     Place.all.map(place => Alternative { label: place.label, gesture: Gesture { ..start, place } })
   shapes =
     Shape.all.map(shape => Alternative { label: shape.label, gesture: Gesture { ..start, shape } })
-  (movements + places + shapes).filter(candidate => candidate.gesture != start)
+  second_hands = SecondHand.all.map(second_hand => Alternative {
+    label: "Second hand: {second_hand.label.lower_ascii()}",
+    gesture: Gesture { ..start, second_hand },
+  })
+
+  // At night a change to the second hand is no change.
+  (movements + places + shapes + second_hands).filter(
+    candidate => compare(candidate.gesture, start, form) != :same
+  )
 }

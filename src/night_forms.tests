@@ -295,3 +295,24 @@ test "an unsent night form is dropped if its signal is marked meanwhile, and the
     expect entry_for(head, moray).latest.version == named("Cramp", jaws)
   })
 }
+
+test "the editor suggests changes for each form, and a press changes only that one" {
+  play(() => {
+    head = head_of_full_book()
+    tab = editor_of(head, "Reef shark")
+    enter_night_form(tab, NightForm { ..night_form(:flat, :still, :forehead), tip: "A fin." })
+    expect tab.texts(css(".suggestions p")) == [
+      "Any one of these changes would set its day gesture apart:",
+      "Any one of these changes would set its night form apart:",
+    ]
+
+    tab.click("Try Rocks at night")
+    expect tab.is_visible("Nothing looks like it at night.") and tab.count(css(".suggestions")) == 1
+    tab.click("Try Circles")
+    expect tab.is_visible("Nothing else looks like it, by day or at night.")
+    tab.click("Send for approval")
+    sent = entry_for(head, id_in_use(head, "Reef shark")).latest.version
+    expect sent.gesture.movement == :circle
+    expect sent.night == NightForm { ..night_form(:flat, :rock, :forehead), tip: "A fin." }
+  })
+}

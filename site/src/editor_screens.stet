@@ -138,7 +138,15 @@ view EditorFields(
       card = Card { id, kind, version }
       <DayAndNight version={version}/>
       <NightCheck card={card} rivals={rivals}/>
-      <Suggestions card={card} rivals={rivals} on.pick={@draft.gesture.set(value)}/>
+      <Suggestions card={card} form={:day} rivals={rivals} on.pick={@draft.gesture.set(value)}/>
+      if version.night is not none {
+        <Suggestions
+          card={card}
+          form={:night}
+          rivals={rivals}
+          on.pick={choose_night_form(edit @draft, value)}
+        />
+      }
     }
     <div class="row">
       <button class="primary">"Send for approval"</button>
@@ -158,9 +166,8 @@ view EditorFields(
 
 view NightFormFields(edit draft: Draft<Version>) {
   fn start_from_the_day() {
-    Gesture { shape, movement, place, .. } = @draft.gesture.value() else return
-    if @draft.night.shape.text().is_empty() {
-      @draft.night.set(NightForm { shape, movement, place, tip: "" })
+    if @draft.night.shape.text().is_empty() and @draft.gesture.value() is some(gesture) {
+      choose_night_form(edit @draft, gesture)
     }
   }
 
@@ -181,6 +188,13 @@ view NightFormFields(edit draft: Draft<Version>) {
       place={edit @draft.night.place}
     />
   }
+}
+
+// Leaves the night tip as it was typed.
+fn choose_night_form(edit draft: Draft<Version>, gesture: Gesture) {
+  draft.night.shape.set(gesture.shape)
+  draft.night.movement.set(gesture.movement)
+  draft.night.place.set(gesture.place)
 }
 
 // The gestures that have been chosen, even if the name or a tip doesn't fit yet.

@@ -55,19 +55,25 @@ view Rival(pair: Pair, is_waiting: Bool) {
 
 const most_suggestions = 6
 
-pub view Suggestions(card: Card, rivals: Rivals, on.pick: Gesture) {
-  live is_clear =
-    likeness.pairs_with(card, rivals.all()).is_empty() and rivals.obstacle(card) is none
-  live found = alternatives.clear_of(card, rivals.all(), rivals.old_gestures)
+pub view Suggestions(card: Card, form: Light, rivals: Rivals, on.pick: Gesture) {
+  live needs_change = alternatives.needs_change(card, rivals.all(), rivals.old_gestures, form)
+  live found = alternatives.clear_of(card, rivals.all(), rivals.old_gestures, form)
+  live subject = if card.version.night is none {
+    "it"
+  } else if form == :day {
+    "its day gesture"
+  } else {
+    "its night form"
+  }
 
-  if @is_clear or @found.is_empty() { return }
+  if not @needs_change or @found.is_empty() { return }
   <div class="suggestions">
-    <p class="muted">"Any one of these changes would set it apart:"</p>
+    <p class="muted">"Any one of these changes would set {@subject} apart:"</p>
     for option in @found[..min(most_suggestions, @found.size)] key option.label {
       <button
         type="button"
         class="small"
-        aria-label="Try {option.label}"
+        aria-label={if form == :day { "Try {option.label}" } else { "Try {option.label} at night" }}
         on.click={on.pick(option.gesture)}
       >
         {option.label}
