@@ -1,8 +1,10 @@
 // Builds a briefing's sheet from the signals that are in use.
+import ./gesture { Gesture }
 import ./likeness { Light, Pair }
 import ./signal { Card }
 
 pub data Sheet {
+  light: Light,
   safety: List<Card>,
   creatures: List<Card>,
   look_alikes: List<Pair>,
@@ -10,6 +12,7 @@ pub data Sheet {
 }
 
 pub fn Sheet.new(chosen_ids: [Text], light: Light, in_use: [Card]) -> Sheet {
+  claim result.light == light
   claim every card in in_use {
     if card.kind == :safety { result.safety.has(card) }
   }
@@ -48,7 +51,40 @@ pub fn Sheet.new(chosen_ids: [Text], light: Light, in_use: [Card]) -> Sheet {
   safety = in_use.filter(card => card.kind == :safety)
   look_alikes = likeness.pairs_among(safety + creatures, light)
   proof covers_both_sections(look_alikes, safety, creatures, light)
-  Sheet { safety, creatures, look_alikes, retired_count }
+  Sheet { light, safety, creatures, look_alikes, retired_count }
+}
+
+// The other signals on the sheet that are drawn just as `card` is.
+pub fn Sheet.same_as(self, card: Card) -> List<Card> {
+  claim every other: Card {
+    result.has(other)
+      == ((@safety.has(other) or @creatures.has(other))
+        and other.id != card.id
+        and drawn(other, @light) == drawn(card, @light))
+  }
+
+  (@safety + @creatures).filter(other => {
+    other.id != card.id and likeness.likeness_of(card, other, @light) == :same
+  })
+}
+
+spec fn drawn(card: Card, light: Light) -> Gesture {
+  gesture = card.version.gesture_in(light)
+  if light == :night { Gesture { ..gesture, second_hand: :unused } } else { gesture }
+}
+
+// Whether this is a creature that loses a hand to the torch, and has no night form to make up for
+// it.
+pub fn Sheet.lacks_night_form(self, card: Card) -> Bool {
+  claim result
+    == (card.kind == :creature
+      and drawn(card, @light) != card.version.gesture
+      and card.version.night is none)
+
+  @light == :night
+    and card.kind == :creature
+    and card.version.gesture.second_hand != :unused
+    and card.version.night is none
 }
 
 spec fn creature_ids(ids: [Text], in_use: [Card]) -> [Text] {

@@ -1,4 +1,3 @@
-import ./gesture { Gesture }
 import ./signal { Kind, Version }
 
 test "each chosen signal is on the sheet once, or is counted as retired" (

@@ -4,7 +4,7 @@ import test_tabs { BrowserTab, css }
 import server/scenarios
 import ../share/dive { Dive }
 import ../share/gesture { Gesture }
-import ../share/signal { Version }
+import ../share/signal { NightForm, Version }
 import ./account
 import ./boat {
   approve_as, editing, fin, head_guide, jaws, propose, propose_edit, put_in_use, seen_by,
@@ -55,6 +55,7 @@ test "every screen fits a phone, with the longest word that each field takes" {
       name: "W".repeat(40),
       gesture: fin,
       tip: "W".repeat(200),
+      night: NightForm { shape: :claw, movement: :up, place: :ear, tip: "W".repeat(200) },
     }))
 
     approve_as(head, ids[0])
@@ -65,7 +66,9 @@ test "every screen fits a phone, with the longest word that each field takes" {
     head.send(Server.decisions.retire(seen_by(head, retired)))
     _ = propose(head, "D".repeat(40), jaws)
     sheet = brief(head, Dive { ..dive_at("W".repeat(60), copy ids), notes: "W".repeat(600) })
+    at_night = brief(head, dive_at("Reef", copy ids, :night))
     addresses: List<Text> = [
+      "/?light=night", "/briefings/{at_night}", "/briefings/{at_night}/edit",
       "/", "/look-alikes", "/signals/{ids[0]}", "/signals/{ids[0]}/edit", "/review", "/briefings",
       "/briefings/{sheet}", "/briefings/{sheet}/edit", "/people", "/account",
     ]

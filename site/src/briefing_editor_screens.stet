@@ -11,7 +11,7 @@ import /src/briefings
 import ./creature_picker { CreaturePicker }
 import ./layout { Field, Shell }
 import ./pairs { PairNotes }
-import ./parts { dive_label }
+import ./parts { dive_label, Names }
 
 view NewBriefingScreen() at "/briefings/new" in Shell {
   live in_use = await Server.briefings.signals_to_choose_from()
@@ -64,7 +64,8 @@ view EditBriefingScreen(id: Text) at "/briefings/{id}/edit" in Shell {
 view BriefingFields(edit draft: Draft<Dive>, in_use: [Card], on.cancel) {
   live ids = @draft.creatures.map(id => Text(id.text()))
   live light = @draft.light.value() else Light.day
-  live look_alikes = Sheet(@ids, @light, in_use).look_alikes
+  live built = Sheet(@ids, @light, in_use)
+  live two_handed = @built.creatures.filter(card => @built.lacks_night_form(card))
 
   // These go in one at a time, so that a list that's too long gets the form's own message.
   fn choose(chosen: [Text]) {
@@ -91,9 +92,14 @@ view BriefingFields(edit draft: Draft<Dive>, in_use: [Card], on.cancel) {
   </div>
   <div class="stack creatures">
     <CreaturePicker ids={@ids} in_use={in_use} light={@light} on.change={choose(value)}/>
-    if not @look_alikes.is_empty() {
+    if not @two_handed.is_empty() {
+      <p class="alert warning">
+        <span>"Two-handed by day, with no night form: " <Names cards={@two_handed}/></span>
+      </p>
+    }
+    if not @built.look_alikes.is_empty() {
       <h2>"The sheet will warn of these"</h2>
-      <PairNotes pairs={@look_alikes}/>
+      <PairNotes pairs={@built.look_alikes}/>
     }
   </div>
   <footer>

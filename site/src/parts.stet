@@ -54,15 +54,29 @@ pub view DayAndNight(version: Version) {
 
 pub view SignalGrid(cards: [Card], light: Light, ...ul) {
   <ul class="signal-grid" ...>
-    for card in cards {
-      (gesture, tip) = (card.version.gesture_in(light), card.version.tip_in(light))
-      <li class="signal-card">
-        <Diver gesture={gesture} light={light}/>
-        <h3><a href="/signals/{card.id}">{card.version.name}</a></h3>
-        <NightFormBadge version={card.version} light={light}/>
-        <p>{describe(gesture, light)}</p>
-        if not tip.is_blank() { <p class="muted">{tip}</p> }
-      </li>
-    }
+    for card in cards { <SignalCard card={card} light={light}/> }
   </ul>
+}
+
+// `children` go under the name.
+pub view SignalCard(card: Card, light: Light, children: view()) {
+  live gesture = card.version.gesture_in(light)
+  live tip = card.version.tip_in(light)
+
+  <li class="signal-card">
+    <Diver gesture={@gesture} light={light}/>
+    <h3><a href="/signals/{card.id}">{card.version.name}</a></h3>
+    <NightFormBadge version={card.version} light={light}/>
+    children()
+    <p>{describe(@gesture, light)}</p>
+    if not @tip.is_blank() { <p class="muted">{@tip}</p> }
+  </li>
+}
+
+// Without <bdi>, names that are read from the right would swap places.
+pub view Names(cards: [Card]) {
+  for at, card in cards {
+    if at > 0 { ", " }
+    <bdi>{card.version.name}</bdi>
+  }
 }

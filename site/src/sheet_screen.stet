@@ -4,13 +4,13 @@ import icons { Icon }
 import locale
 import router
 import widgets/dialog
-import /share/likeness { Light, Pair }
 import /share/sheet { Sheet }
+import /share/signal { Card }
 import /src/book
 import /src/briefings { ShownBriefing }
 import ./layout { Shell }
 import ./pairs { PairNotes }
-import ./parts { dive_label, SignalGrid }
+import ./parts { dive_label, Names, SignalCard }
 
 view SheetScreen(id: Text) at "/briefings/{id}" in Shell {
   live briefing = await Server.briefings.one(id)
@@ -48,13 +48,13 @@ view SheetScreen(id: Text) at "/briefings/{id}" in Shell {
       "One hand holds your torch. Signal with the other, and shine the light on it."
     </p>
   }
-  <Signals built={@built} light={@planned.light}/>
+  <Signals built={@built}/>
 }
 
-view Signals(built: Sheet, light: Light) {
+view Signals(built: Sheet) {
   if not built.creatures.is_empty() {
     <section class="sheet-creatures">
-      <h2>"Look out for"</h2><SignalGrid cards={built.creatures} light={light}/>
+      <h2>"Look out for"</h2><Cards built={built} cards={built.creatures}/>
     </section>
   }
   if not built.look_alikes.is_empty() {
@@ -62,9 +62,21 @@ view Signals(built: Sheet, light: Light) {
   }
   if not built.safety.is_empty() {
     <section class="sheet-safety">
-      <h2>"Safety signals"</h2><SignalGrid cards={built.safety} light={light}/>
+      <h2>"Safety signals"</h2><Cards built={built} cards={built.safety}/>
     </section>
   }
+}
+
+view Cards(built: Sheet, cards: [Card]) {
+  <ul class="signal-grid">
+    for card in cards {
+      twins = built.same_as(card)
+      <SignalCard card={card} light={built.light}>
+        if not twins.is_empty() { <p class="same-as">"Same as " <Names cards={twins}/></p> }
+        if built.lacks_night_form(card) { <p class="two-handed">"Two-handed by day"</p> }
+      </SignalCard>
+    }
+  </ul>
 }
 
 view Buttons(briefing: ShownBriefing) {

@@ -14,6 +14,8 @@
 }
 .pair-notes li.identical { border-color: var(--destructive); color: var(--destructive) }
 .pair-notes small { display: block }
+.signal-card :is(.same-as, .two-handed) { font-weight: 600 }
+.signal-card .same-as { color: var(--destructive) }
 
 form.briefing-editor {
   display: grid;
@@ -42,6 +44,7 @@ form.briefing-editor {
   .signal-grid { grid-template-columns: repeat(6, 1fr); gap: .5rem }
   .signal-card h3 { margin-top: .25rem; font-size: .8rem }
   .signal-card p, .pair-notes { font-size: .68rem }
+  .badge.night-form { padding: 0; color: inherit; background: none; font-size: .68rem; font-weight: 600 }
   .pair-notes { grid-template-columns: repeat(3, 1fr); gap: .4rem }
   .pair-notes small { font-size: inherit }
   .sheet-safety { break-inside: avoid }
@@ -51,5 +54,6 @@ form.briefing-editor {
     grid-template: auto auto 1fr / 4.5rem 1fr;
     column-gap: .5rem;
   }
-  .sheet-safety .diver { grid-row: span 3 }
+  .sheet-safety .signal-card:has(.same-as) { grid-template-rows: auto auto auto 1fr }
+  .sheet-safety .diver { grid-row: 1 / -1 }
 }
