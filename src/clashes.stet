@@ -131,6 +131,16 @@ fn State.has_no_clashes(self) -> Bool {
     if row.value().old_gestures.any(left => cards.any(card => left.holds_up(card))) { return false }
   }
 
+  prove every id: Text {
+    if @signals.row(id) is some(owner) {
+      every left in owner.old_gestures {
+        every card in cards {
+          card.kind != :creature or not safety.takes(card.version, left.version.gesture)
+        }
+      }
+    }
+  }
+
   cards.all(a => cards.all(b => not safety.clash(a, b)))
 }
 
