@@ -2,7 +2,7 @@
 
 A dive boat's dictionary of hand signals. It finds the ones that divers could confuse, especially at night, when one hand holds a torch.
 
-- **Guides** build a signal from four lists. The app draws it by day and at night, names its look-alikes as they choose, and suggests a change that would set it apart. They also write briefings, each with a sheet to print.
+- **Guides** build a signal from four lists, and may give a creature a one-handed night form. The app draws it by day and at night, names its look-alikes as they choose, and suggests a change that would set it apart. They also write briefings, each with a sheet to print.
 - **The head guide** approves proposals or sends them back, reserves signals for safety, and retires old ones. A safety signal's old gesture stays reserved until they free it.
 - **Divers** read the book and the briefings, and can look a signal up by what they saw.
 
@@ -21,8 +21,9 @@ Open http://127.0.0.1:8081 and sign in with those details, as the head guide. Th
 
 ## What's proved
 For every change that the server can make (src/rules.stet):
-- No creature signal in use has the same hand shape, movement and place as a safety signal in use. Nor does one go into use while it matches a safety signal that's waiting.
-- When a safety signal in use is retired, or its hand shape, movement or place changes, the old version is reserved, with the time. Nothing else is. It stays so until a head guide frees it, which they do one at a time, and meanwhile no creature signal in use has its shape, movement and place.
+- Neither form of a creature signal in use has the same hand shape, movement and place as a safety signal in use. Nor does one go into use while either form matches a safety signal that's waiting.
+- No safety signal has a night form, in use or waiting.
+- When a safety signal in use is retired, or its hand shape, movement or place changes, the old version is reserved, with the time. Nothing else is. It stays so until a head guide frees it, which they do one at a time, and meanwhile neither form of a creature signal in use has its shape, movement and place.
 - Marking or retiring a signal in use sends back its waiting edit, with the right reason and an entry of its own in the history. An edit that was already sent back keeps its reason, and only waits again by being proposed again.
 - Only a head guide changes what's in use, or adds, changes, marks or unmarks a safety signal. A diver changes no signal.
 - What goes into use is exactly what was waiting. A signal only leaves use by being retired, and one that has been approved is never deleted.
@@ -33,40 +34,43 @@ For every change that the server can make (src/rules.stet):
 - Only guides write briefings, and only its author or a head guide changes one.
 
 For today's mutations and queries, so a new one needs its own claims:
-- Approving, sending back, withdrawing, marking and retiring each succeed just when the person may do it, they name the signal's current revision, there's something to act on, and no other signal or old gesture is in the way. Each then does what was asked. Freeing succeeds just when a head guide names an old gesture that's still reserved, and frees that one. If "Approve all" succeeds, each version that it named was current, and is now in use. None of these touches a signal that it didn't name.
+- Approving, sending back, withdrawing, marking and retiring each succeed just when the person may do it, they name the signal's current revision, there's something to act on, and no other signal or old gesture is in the way. Marking also needs the version in use, or if there's none the waiting one, to have no night form. Each then does what was asked. Freeing succeeds just when a head guide names an old gesture that's still reserved, and frees that one. If "Approve all" succeeds, each version that it named was current, and is now in use. None of these touches a signal that it didn't name.
 - An edit, even the head guide's, changes neither what's in use nor what's for safety. If it's accepted, the version that it returns is waiting.
 - What's built to show a guide has the revision and the proposal of one and the same row. That the queries pass it on is only tested.
 - The book has each version in use once, and nothing else.
 - What a diver is sent for a signal's page, even a refusal, depends only on what's in use for that signal (src/privacy.stet). A diver never passes the test that the guides' queries make.
-- The list that a proposal is compared with has every signal in use, every gesture that's waiting and every old gesture that's reserved, and nothing else. That its query passes it on to the editor is only tested.
+- The list that a proposal is compared with has every signal in use, every day gesture and night form that's waiting, and every old gesture that's reserved, and nothing else. That its query passes it on to the editor is only tested.
 - The mutation that disables people only enables someone for a head guide. That there's no other way back in is only tested.
 
 For the functions that the screens call (share/ and site/src/drawing/):
-- The look-alikes of a book, a sheet or one signal are all the pairs that differ in one feature or none, and no others. Each pair has the right verdict, and at night the second hand is ignored. A book's and a signal's are listed once each, with the worst first.
+- A signal's gesture and tip at night are its night form's, if it has one, and otherwise they're the day's.
+- The look-alikes of a book or a sheet are all the pairs whose forms for that light differ in one feature or none, and no others. One signal's are those of either light. Each pair has the right verdict, and at night the second hand is ignored. A book's and a signal's are listed once each, with the worst first.
+- A pair counts as worse at night just when it's given for the night, and differs in fewer features then than by day.
 - A sheet's safety section has just the safety signals that it's given. Its creatures are just the chosen ones that have a creature signal in use, in the guide's order, and those that have no signal are counted as retired.
-- A suggestion changes one feature, and leaves a signal at least two features from each one that it was compared with. It never lands on an old gesture that it was given.
+- A card on a sheet is the same as just those others on it that have its gesture in that light. It's two-handed by day just when it's a creature on a night sheet that uses a second hand and has no night form.
+- A suggestion changes one feature of one form, and leaves that form at least two features from each signal that it was compared with, in every light that it's used in. It never lands on a safety signal or an old gesture that it was given.
 - No pose in a drawing turns a thumb up or a thumb down on its side.
 
-The proofs take the word of Stet's store and its sign-in for what those do, and say nothing of a call that panics. They stop at the screens: which lists a screen passes to these functions, what it draws, and which revision it sends back are only tested. Rows that an earlier release saved are taken as they are, apart from the checks below.
+The proofs take the word of Stet's store and its sign-in for what those do, and say nothing of a call that panics. They stop at the screens: which lists and which light a screen passes to these functions, what it draws, and which revision it sends back are only tested. Rows that an earlier release saved are taken as they are, apart from the checks below.
 
 ## What's checked as it runs
 - On every change, that only a guide sets someone else's name.
 - On every change and at a start, that no two signals have the same name, apart from capitals and plain spaces.
-- When a new release starts, that no saved creature signal in use matches a safety signal in use, or an old gesture that's reserved.
+- When a new release starts, that neither form of a saved creature signal in use matches a safety signal in use or an old gesture that's reserved, and that no safety signal has a night form in use or waiting.
 
 ## What's only tested
 - That a fair proposal, edit, batch or briefing is accepted and saved as it was sent. src/model.tests compares proposals, decisions, the review queue, the old gestures and the order of a history with a plain model.
 - That a change is saved once through lost replies, races and crashes, and that an edit from an outdated form is refused.
 - That no other route tells a diver of a proposal, a reason for sending one back, a reserved gesture, or a change to a retired signal. That leaves out how long a reply takes.
 - That no other kind of space, no punctuation and no invisible character sets two names apart, and that a deleted signal's history goes with it.
-- That no helpful suggestion is missed, the order of the book, and which pairs are marked as worse at night.
-- That an editor keeps unsent work through a reload, another screen or a closed tab.
+- That no helpful suggestion is missed, which forms get suggestions, the order of the book, and what a refusal says.
+- That an editor keeps unsent work through a reload, another screen or a closed tab, and opens work that was left before night forms.
 - Accounts, and everything on the screens. Whether a drawing looks like its gesture was judged by eye.
 
 ## What it doesn't stop
 - Letters of different alphabets stay different, even where they look the same. So "Stop" with a Cyrillic o can be proposed beside "Stop".
 - Nothing limits an account: neither how fast it saves, nor how many signals and briefings a guide adds. The list of briefings is sent whole, which is 9 MB for 5,000 full ones. Anyone who can reach the app may join as a diver, unless you change share/joining.stet.
-- "Approve all" can take about 3,000 proposals, in a book with little else. We measured 0.4 s for 1,000, 2 s for 2,000 and 5 s for 3,000. From about 3,700, or fewer in a larger book or on a slower machine, it can reach a request's limit of 10 s of CPU time. It then approves nothing, and they can still be approved one by one.
+- "Approve all" can take about 3,000 proposals, in a book with little else. We measured 0.4 s for 1,000, 2 s for 2,000 and 5 s for 3,000. It takes about twice as long if each has a night form and two full tips. From about 3,700, or fewer with long tips, in a larger book or on a slower machine, it can reach a request's limit of 10 s of CPU time. It then approves nothing, and they can still be approved one by one.
 
 ## Where things are
 - share/ has the four lists, and the comparisons that both sides use. Start at gesture.stet and likeness.stet.
