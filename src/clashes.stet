@@ -185,7 +185,8 @@ pub fn State.rivals(self, _guide: Guide) -> safety.Rivals {
       and saved.proposal is some(proposal)
       and proposal.sent_back is none
       and proposal.version == card.version
-      and not saved.has_gestures_in_use(card.version)
+      and (card.version.gesture != saved.in_use()?.gesture
+        or card.version.night?.gesture() != saved.in_use()?.night?.gesture())
   }
 
   var waiting = List<Card>(), old_gestures = List<OldGesture>()
