@@ -3,9 +3,9 @@ import test_tabs { BrowserTab, css }
 import server/scenarios { kill, start, TestClient, wait }
 import ../share/signal { NightForm, Version }
 import ./boat {
-  enter_night_form, entry_for, head_guide, jaws, named, night_box, put_in_use, seen_by,
-  versions_in_use, approve_as, head_of_full_book, id_in_use, new_diver, new_guide, night_form,
-  propose_night_form, put_night_form_in_use, one_jaw,
+  approve_as, enter_night_form, entry_for, head_guide, head_of_full_book, id_in_use, jaws, named,
+  new_diver, new_guide, night_box, night_form, one_jaw, propose_night_form, put_in_use,
+  put_night_form_in_use, seen_by, versions_in_use,
 }
 import ./decisions
 import ./main { play }

@@ -2,8 +2,8 @@
 import test_tabs { BrowserTab, css }
 import server/scenarios { TestClient }
 import ./boat {
-  enter_night_form, night_box, one_jaw, entry_for, named, fin, fist_on_chest, head_guide, jaws,
-  propose, put_in_use, seen_by,
+  enter_night_form, entry_for, fin, fist_on_chest, head_guide, jaws, named, night_box, one_jaw,
+  propose, put_in_use, put_night_form_in_use, seen_by,
 }
 import ./briefings { brief, dive_at, pick }
 import ./main { play }
@@ -114,6 +114,19 @@ test "a night form is still there after a reload" {
     tab.reload()
     expect tab.is_checked(night_box) and tab.value("Night tip (optional)") == one_jaw.tip
     expect tab.name_of(css(".day-and-night .by-night")) == "Beak, side to side, on the chest."
+  })
+}
+
+test "the removal of a night form is still there after a reload" {
+  play(() => {
+    head = head_guide()
+    moray = put_in_use(head, "Moray", jaws)
+    put_night_form_in_use(head, "Moray", one_jaw)
+    tab = head.open_tab("/signals/{moray}/edit")
+    tab.click(night_box)
+    tab.reload()
+    tab.click("Send for approval")
+    expect entry_for(head, moray).latest.version == named("Moray", jaws)
   })
 }
 
