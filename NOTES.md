@@ -3,8 +3,8 @@
 ## Open questions
 Neither holds up a release. Each says what the app does until the owner decides otherwise.
 
-- **Should a safety signal that uses a second hand say "Two-handed by day" on a night sheet?** It doesn't. Only creatures do, since only they can be given a night form.
-- **May a signal be marked for safety if only its retired or sent-back version has a night form?** Yes. Guides still see that version as it was, but the editor drops its night form, so that can't come into use.
+- **Should divers see which of a sheet's creatures have been retired?** They don't, since rule 8 forbids it. A diver's sheet only says how many. A guide's has the list, on paper too, so a printout that's handed to divers does name them.
+- **Should a retired signal's page lead with the version that was last in use?** It leads with the proposal, if there is one. So "Octopus" in a sheet's list can open a page that's headed "Reef octopus".
 
 ## Rules that always hold
 | | Diver | Guide | Head guide |
@@ -37,7 +37,9 @@ Someone who isn't signed in sees nothing.
 11. An edit that was waiting when its signal in use was marked for safety or retired never goes into use, unless it's proposed again.
 12. Neither form of a creature signal in use matches a safety signal's old gesture, with the second hand ignored, until the head guide has freed it.
 13. No safety signal has a night form, in use or waiting.
-14. A sheet shows each signal's approved form for that dive's light, and its warnings are about exactly the forms that it shows.
+14. A sheet draws each signal's approved form for that dive's light, and its warnings are about exactly the forms that it draws.
+15. Each creature chosen for a briefing is either drawn on its sheet or counted as left out, and never both.
+16. A sheet's list and a briefing's editor give a retired creature as it was last in use, and never as it was only proposed.
 
 ## Other rules that you'd notice
 - Two signals are look-alikes if they differ in one feature or in none. By day the day gestures are compared, in four features. At night a signal counts by its night form if it has one, and three features count, since the second hand holds the torch.
@@ -60,6 +62,9 @@ Someone who isn't signed in sees nothing.
 - Marking a signal that's in use sends back its waiting edit, whoever wrote it, with the reason "Marked for safety." Retiring does so with "Retired." An edit that was already sent back keeps its reason. A proposal for a signal that isn't in use stays waiting, and unmarking sends nothing back.
 - A briefing has up to 30 creatures, and may have a date in the past.
 - A briefing sheet has every safety signal, and its creatures in the order that the guide chose. It always shows the signals in use now, even for a dive that has passed, and says how many of its creatures' signals have been retired.
+- Under that sentence, a guide's sheet lists those creatures in the briefing's order, and follows the book without a reload. Each has its name, as a link to its page, and its gesture in the words of a card in that dive's light, marked "Night form" if it's one. They have no drawing or tip, and take no part in the warnings or in "Same as".
+- A chosen creature that has been marked for safety is drawn among the safety signals, and is only listed if it's then retired. One that's approved again leaves the list, and gets its card back.
+- A briefing's editor calls a retired creature by its name and "(retired)". It may stay on a briefing that was saved with it, or be taken off, and isn't offered as a choice.
 - On a sheet, each card that's identical to others in that dive's light says "Same as" and names them, on screen and in print. That goes for safety signals too.
 - A signal or a briefing that hasn't been sent is kept on that device, for that account, until it's sent, canceled or discarded. Signing out doesn't erase it.
 - Anyone who can reach the app may join as a diver, and so can read the briefings, with their sites and dates.
@@ -72,7 +77,8 @@ Someone who isn't signed in sees nothing.
 - The review and the history show a night form with its tip. Once a signal's history has one, its other entries say "No night form".
 - Whatever keeps a day gesture out of use keeps a night form out too, and both must be clear. A refusal names the other signal, and says so if a night form is the cause.
 - No night form is offered or accepted for a safety signal. Marking a signal is refused while its version in use has one, or, if none is in use, while its waiting version has.
-- The editor of a night briefing names the chosen creatures that use a second hand and have no night form. It can still be saved, and their cards on the sheet say "Two-handed by day".
+- A signal may be marked for safety if only its retired or sent-back version has a night form. Guides still see that version as it was, but the editor drops its night form, so that can't come into use.
+- The editor of a night briefing names the chosen creatures that use a second hand and have no night form. It can still be saved, and their cards on the sheet say "Two-handed by day". A safety signal's card never does, since it can't be given a night form.
 - Books and unsent work from before night forms open with none, and the starter set has none.
 
 ### Old gestures
@@ -80,6 +86,6 @@ Someone who isn't signed in sees nothing.
 - No creature signal goes into use with one as either of its forms, by approval or by unmarking, even the signal that left it. It can still be proposed. The editor and the review say why it can't be approved, and name the safety signal as it was then called.
 - No suggestion lands on one, and a gesture that's reserved gets suggestions even if it has no look-alike.
 - A safety signal may take one, which doesn't free it.
-- The review screen lists them, each with its drawing, its old name and since when. They're on no sheet and among no look-alikes.
+- The review screen lists them, each with its drawing, its old name and since when. They're drawn on no sheet, and are among no look-alikes.
 - The head guide frees one at a time, after confirming, and the signal's history records it. Nothing else frees one. If two signals left the same gesture behind, or one left it twice, it's listed twice, each with its own name and date, and both must be freed.
 - A book that was saved before these rules opens with no old gesture reserved, and its waiting edits as they were.
