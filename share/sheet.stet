@@ -8,7 +8,7 @@ pub data Sheet {
   safety: List<Card>,
   creatures: List<Card>,
   look_alikes: List<Pair>,
-  retired_count: Int,  // How many of the chosen creatures no longer have a signal.
+  left_out: List<Text>,  // The ids of the chosen creatures that no longer have a signal.
 }
 
 pub fn Sheet.new(chosen_ids: [Text], light: Light, in_use: [Card]) -> Sheet {
@@ -25,7 +25,13 @@ pub fn Sheet.new(chosen_ids: [Text], light: Light, in_use: [Card]) -> Sheet {
 
   // Every chosen creature that has a signal is there, in the order that the guide chose.
   claim result.creatures.map(card => card.id) == creature_ids(chosen_ids, in_use)
-  claim result.retired_count == chosen_ids.count(id => in_use.all(card => card.id != id))
+  claim result.left_out == chosen_ids.filter(id => in_use.all(card => card.id != id))
+
+  // No chosen creature goes missing without a word, and none is both taught and called retired.
+  claim every id in chosen_ids {
+    (result.safety.any(card => card.id == id) or result.creatures.any(card => card.id == id))
+      != result.left_out.has(id)
+  }
 
   claim likeness.has_every_look_alike(result.look_alikes, result.safety + result.creatures, light)
   claim likeness.has_only_look_alikes(result.look_alikes, result.safety + result.creatures, light)
@@ -39,19 +45,27 @@ pub fn Sheet.new(chosen_ids: [Text], light: Light, in_use: [Card]) -> Sheet {
     }
   }
 
-  var creatures = List<Card>(), retired_count = 0
+  var creatures = List<Card>(), left_out = List<Text>()
   for id in chosen_ids {
     match in_use.first_where(card => card.id == id) {
       // One that has since been reserved for safety is shown with the safety signals.
       some(card) => if card.kind == :creature { creatures.push(card) }
-      none => retired_count += 1
+      none => left_out.push(id)
     }
   }
 
   safety = in_use.filter(card => card.kind == :safety)
   look_alikes = likeness.pairs_among(safety + creatures, light)
   proof covers_both_sections(look_alikes, safety, creatures, light)
-  Sheet { light, safety, creatures, look_alikes, retired_count }
+  Sheet { light, safety, creatures, look_alikes, left_out }
+}
+
+// The creatures that are left out, in the guide's order, as `retired` gives them.
+pub fn Sheet.left_out_among(self, retired: [Card]) -> List<Card> {
+  claim every card in result { retired.has(card) }
+  claim result.map(card => card.id) == @left_out.filter(id => retired.any(card => card.id == id))
+
+  @left_out.filter_map(id => retired.first_where(card => card.id == id).map(card => copy card))
 }
 
 // The other signals on the sheet that are drawn just as `card` is.

@@ -15,5 +15,5 @@ test "each chosen signal is on the sheet once, or is counted as retired" (
   for id in Set.of(picks.map(pick => "{pick % 12}")) { chosen.push(id) }
   built = Sheet(chosen, light, in_use)
   shown = (built.safety + built.creatures).count(card => chosen.has(card.id))
-  expect shown + built.retired_count == chosen.size
+  expect shown + built.left_out.size == chosen.size
 }

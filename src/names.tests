@@ -67,10 +67,14 @@ test "every screen fits a phone, with the longest word that each field takes" {
     _ = propose(head, "D".repeat(40), jaws)
     sheet = brief(head, Dive { ..dive_at("W".repeat(60), copy ids), notes: "W".repeat(600) })
     at_night = brief(head, dive_at("Reef", copy ids, :night))
+    gone = put_in_use(head, "H".repeat(40), Gesture { ..fin, place: :ear })
+    with_retired = brief(head, dive_at("Reef", [copy gone]))
+    head.send(Server.decisions.retire(seen_by(head, gone)))
     addresses: List<Text> = [
       "/?light=night", "/briefings/{at_night}", "/briefings/{at_night}/edit",
       "/", "/look-alikes", "/signals/{ids[0]}", "/signals/{ids[0]}/edit", "/review", "/briefings",
       "/briefings/{sheet}", "/briefings/{sheet}/edit", "/people", "/account",
+      "/briefings/{with_retired}", "/briefings/{with_retired}/edit",
     ]
 
     tab = head.open_tab("/")

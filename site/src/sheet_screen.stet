@@ -6,13 +6,17 @@ import router
 import widgets/dialog
 import /share/sheet { Sheet }
 import /share/signal { Card }
+import /src/account
 import /src/book
 import /src/briefings { ShownBriefing }
+import /src/proposals
+import ./drawing/diver { describe }
 import ./layout { Shell }
 import ./pairs { PairNotes }
-import ./parts { dive_label, Names, SignalCard }
+import ./parts { dive_label, Names, NightFormBadge, SignalCard }
 
 view SheetScreen(id: Text) at "/briefings/{id}" in Shell {
+  live me = await Server.account.me()
   live briefing = await Server.briefings.one(id)
   live in_use = await Server.book.in_use()
   live planned = @briefing.dive
@@ -37,10 +41,12 @@ view SheetScreen(id: Text) at "/briefings/{id}" in Shell {
   if @today is some(today) and @planned.date < today {
     <p class="alert">"This dive has passed. The sheet shows the signals that are in use today."</p>
   }
-  if @built.retired_count > 0 {
+  if not @built.left_out.is_empty() {
     <p class="alert warning">
-      "This sheet leaves out {@built.retired_count.with_noun("creature whose signal has", "creatures whose signals have")} been retired."
+      "This sheet leaves out {@built.left_out.size.with_noun("creature whose signal has", "creatures whose signals have")} been retired."
     </p>
+    // A diver never sees a signal that isn't in use.
+    if @me.is_guide { <RetiredCreatures built={@built}/> }
   }
   if not @planned.notes.is_blank() { <p class="dive-notes">{@planned.notes}</p> }
   if @planned.light == :night {
@@ -49,6 +55,22 @@ view SheetScreen(id: Text) at "/briefings/{id}" in Shell {
     </p>
   }
   <Signals built={@built}/>
+}
+
+view RetiredCreatures(built: Sheet) {
+  live retired = Server.proposals.retired()
+
+  if @retired is some(retired) {
+    <ul class="retired-creatures" aria-label="Retired creatures">
+      for card in built.left_out_among(retired) {
+        <li>
+          <a href="/signals/{card.id}"><bdi>{card.version.name}</bdi></a>
+          <NightFormBadge version={card.version} light={built.light}/>
+          <span>{describe(card.version.gesture_in(built.light), built.light)}</span>
+        </li>
+      }
+    </ul>
+  }
 }
 
 view Signals(built: Sheet) {

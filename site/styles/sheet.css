@@ -1,4 +1,15 @@
 .dive-notes { font-size: 1.1rem; white-space: pre-line; overflow-wrap: anywhere }
+.retired-creatures { display: grid; gap: .35rem; padding: 0 .875rem; list-style: none }
+.retired-creatures li {
+  display: flex;
+  flex-wrap: wrap;
+  gap: 0 .6rem;
+  align-items: center;
+  margin: 0;
+  overflow-wrap: anywhere;
+  break-inside: avoid;
+}
+.retired-creatures a { font-weight: 600 }
 .pair-notes {
   display: grid;
   grid-template-columns: repeat(auto-fill, minmax(min(20rem, 100%), 1fr));
@@ -43,7 +54,8 @@ form.briefing-editor {
   main.flow > section { margin-top: .3rem; padding-top: .4rem }
   .signal-grid { grid-template-columns: repeat(6, 1fr); gap: .5rem }
   .signal-card h3 { margin-top: .25rem; font-size: .8rem }
-  .signal-card p, .pair-notes { font-size: .68rem }
+  .signal-card p, .pair-notes, .retired-creatures { font-size: .68rem }
+  .retired-creatures { gap: 0 }
   .badge.night-form { padding: 0; color: inherit; background: none; font-size: .68rem; font-weight: 600 }
   .pair-notes { grid-template-columns: repeat(3, 1fr); gap: .4rem }
   .pair-notes small { font-size: inherit }
