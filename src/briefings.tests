@@ -193,7 +193,7 @@ test "a guide is told if a creature is retired while they write, or if they choo
     wait(15s)
     tab.click("Save the sheet")
     expect tab.has_text(css("form"), "no longer a creature signal in use")
-    tab.click("Remove: Retired signal")
+    tab.click("Remove: Fish 10 (retired)")
     tab.click("Save the sheet")
     expect tab.count(css(".sheet-creatures h3")) == 29
   })

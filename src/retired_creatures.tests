@@ -51,6 +51,8 @@ fn listed(tab: BrowserTab) -> List<Text> { tab.texts(css(".retired-creatures li 
 
 fn drawn(tab: BrowserTab) -> List<Text> { tab.texts(css(".sheet-creatures h3")) }
 
+fn lineup(editor: BrowserTab) -> List<Text> { editor.texts(css(".lineup small")) }
+
 fn says_nothing_of_retired(tab: BrowserTab) -> Bool {
   alerts(tab).is_empty() and tab.count(css(".retired-creatures")) == 0
 }
@@ -116,21 +118,49 @@ test "a retired creature is given as it was last in use, until it's approved aga
     (head, gus) = (head_of_full_book(), new_guide("gus"))
     (id, octopus) = (brief_four(gus), id_in_use(gus, "Octopus"))
     tab = gus.open_tab("/briefings/{id}")
+    editor = gus.open_tab("/briefings/{id}/edit")
     propose_edit(gus, octopus, "Reef octopus", reef_octopus)
     retire(head, ["Octopus"])
     expect alerts(tab) == [leaves_out_one] and listed(tab) == ["Octopus", octopus_in_words]
+    expect lineup(editor) == ["Turtle", "Octopus (retired)", "Crocodilefish", "Giant moray"]
 
     propose_edit(gus, octopus, "Reef octopus", reef_octopus)
     wait(15s)
     expect listed(tab) == ["Octopus", octopus_in_words]
+    expect lineup(editor) == ["Turtle", "Octopus (retired)", "Crocodilefish", "Giant moray"]
 
     approve_as(head, octopus)
     wait(15s)
     expect says_nothing_of_retired(tab)
     expect drawn(tab) == ["Turtle", "Reef octopus", "Crocodilefish", "Giant moray"]
+    expect lineup(editor) == drawn(tab)
 
     retire(head, ["Reef octopus"])
     expect listed(tab) == ["Reef octopus", "Claw, taps, out to the side."]
+  })
+}
+
+test "the editor names each retired creature, which may stay or be taken off, but isn't offered" {
+  set_time_limit(120s)
+  play(() => {
+    (head, gus) = (head_of_full_book(), new_guide("gus"))
+    tab = gus.open_tab("/briefings/{brief_four(gus)}")
+    retire(head, ["Crocodilefish", "Turtle"])
+    tab.click("Edit")
+    expect lineup(tab) == ["Turtle (retired)", "Octopus", "Crocodilefish (retired)", "Giant moray"]
+    expect tab.count(css(".lineup .diver")) == 2
+    tab.click("Remove: Turtle (retired)")
+    tab.click("Save the sheet")
+    expect alerts(tab) == [leaves_out_one]
+    expect listed(tab) == ["Crocodilefish", crocodilefish_by_day]
+
+    tab.click("Edit")
+    tab.type("Creatures to look for", "Lionfish")
+    expect tab.texts(css("[role=option]")) == ["Lionfish"]
+    for name in ["Turtle", "Crocodilefish"] {
+      tab.type("Creatures to look for", name)
+      expect tab.count(css("[role=option]")) == 0
+    }
   })
 }
 

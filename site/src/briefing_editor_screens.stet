@@ -8,6 +8,7 @@ import /share/likeness { Light }
 import /share/sheet { Sheet }
 import /share/signal { Card }
 import /src/briefings
+import /src/proposals
 import ./creature_picker { CreaturePicker }
 import ./layout { Field, Shell }
 import ./pairs { PairNotes }
@@ -15,6 +16,7 @@ import ./parts { dive_label, Names }
 
 view NewBriefingScreen() at "/briefings/new" in Shell {
   live in_use = await Server.briefings.signals_to_choose_from()
+  live retired = await Server.proposals.retired()
   var today = locale.local_date(Clock.now())
   var draft =
     Draft<Dive>.blank().preset((edit new) => if @today is some(today) { new.date.set(today) })
@@ -32,13 +34,19 @@ view NewBriefingScreen() at "/briefings/new" in Shell {
     }
   >
     <drafts.Autosave name="briefing"/>
-    <BriefingFields draft={edit @draft} in_use={@in_use} on.cancel={router.push("/briefings")}/>
+    <BriefingFields
+      draft={edit @draft}
+      in_use={@in_use}
+      retired={@retired}
+      on.cancel={router.push("/briefings")}
+    />
   </form>
 }
 
 view EditBriefingScreen(id: Text) at "/briefings/{id}/edit" in Shell {
   live briefing = await Server.briefings.one(id)
   live in_use = await Server.briefings.signals_to_choose_from()
+  live retired = await Server.proposals.retired()
   var draft = Draft.of(@briefing.dive)
 
   <title>"Edit the briefing"</title>
@@ -56,12 +64,13 @@ view EditBriefingScreen(id: Text) at "/briefings/{id}/edit" in Shell {
     <BriefingFields
       draft={edit @draft}
       in_use={@in_use}
+      retired={@retired}
       on.cancel={router.push("/briefings/{id}")}
     />
   </form>
 }
 
-view BriefingFields(edit draft: Draft<Dive>, in_use: [Card], on.cancel) {
+view BriefingFields(edit draft: Draft<Dive>, in_use: [Card], retired: [Card], on.cancel) {
   live ids = @draft.creatures.map(id => Text(id.text()))
   live light = @draft.light.value() else Light.day
   live built = Sheet(@ids, @light, in_use)
@@ -91,7 +100,13 @@ view BriefingFields(edit draft: Draft<Dive>, in_use: [Card], on.cancel) {
     </div>
   </div>
   <div class="stack creatures">
-    <CreaturePicker ids={@ids} in_use={in_use} light={@light} on.change={choose(value)}/>
+    <CreaturePicker
+      ids={@ids}
+      in_use={in_use}
+      retired={retired}
+      light={@light}
+      on.change={choose(value)}
+    />
     if not @two_handed.is_empty() {
       <p class="alert warning">
         <span>"Two-handed by day, with no night form: " <Names cards={@two_handed}/></span>

@@ -7,12 +7,18 @@ import /share/signal { Card }
 import ./drawing/diver { Diver }
 import ./parts { NightFormBadge }
 
-pub view CreaturePicker(ids: List<Text>, in_use: [Card], light: Light, on.change: List<Text>) {
+pub view CreaturePicker(
+  ids: List<Text>,
+  in_use: [Card],
+  retired: [Card],
+  light: Light,
+  on.change: List<Text>,
+) {
   var search = ""
   live offered = in_use.filter(
     card => card.kind == :creature and text_search.contains(card.version.name, @search.trim())
   )
-  live chosen = ids.map(id => option_for(id, in_use))
+  live chosen = ids.map(id => Option { value: id, label: label_for(id, in_use, retired) })
 
   fn move(moved: sortable.Move<Text>) {
     var reordered = copy ids
@@ -24,7 +30,7 @@ pub view CreaturePicker(ids: List<Text>, in_use: [Card], light: Light, on.change
   <MultiSelect
     id="creatures"
     chosen={@chosen}
-    options={@offered.map(card => option_for(card.id, in_use))}
+    options={@offered.map(card => Option { value: card.id, label: card.version.name })}
     no_options="No other creature in the book has that name."
     on.search={@search = value}
     on.change={on.change(value.map(option => option.value))}
@@ -51,9 +57,10 @@ pub view CreaturePicker(ids: List<Text>, in_use: [Card], light: Light, on.change
   </Sortable>
 }
 
-fn option_for(id: Str, in_use: [Card]) -> Option {
-  Option {
-    value: id,
-    label: in_use.first_where(card => card.id == id)?.version.name else "Retired signal",
-  }
+fn label_for(id: Str, in_use: [Card], retired: [Card]) -> Text {
+  if in_use.first_where(card => card.id == id) is some(card) { return card.version.name }
+
+  // Unsent work can name a signal that the book doesn't have, as after a backup is restored.
+  card = retired.first_where(it => it.id == id) else return "Retired signal"
+  "{card.version.name} (retired)"
 }

@@ -43,6 +43,8 @@ form.briefing-editor {
 .lineup > li { position: relative; display: block; padding: .3rem }
 .lineup .night-form { display: flex; width: fit-content; margin-top: .25rem }
 .lineup > li > button { position: absolute; top: .2rem; left: .2rem; color: #7fa6bd }
+/* With no drawing above it, a retired creature's name would be under the handle. */
+.lineup > li:not(:has(.diver)) { padding-top: 2rem }
 @media (max-width: 48rem) {
   form.briefing-editor { grid-template-columns: minmax(0, 1fr) }
 }
