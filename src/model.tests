@@ -182,7 +182,8 @@ fn expect_same(head: TestClient, rows: [Row]) {
   expect head.send(Server.proposals.waiting_count()) == rows.count(row => row.waiting() is not none)
   for row in rows {
     expect in_use.first_where(card => card.id == row.id)?.version == row.in_use()
-    expect retired.any(card => card.id == row.id) == (row.standing is :retired(_))
+    expect retired.filter(card => card.id == row.id).map(card => Standing.retired(card.version))
+      == [copy row.standing].filter(standing => standing is :retired(_))
     expect reserved.filter(it => it.stamp.id == row.id).map(it => it.version) == row.old_gestures
     page = head.send(Server.book.page(row.id))
     entry = page.entry else panic("a guide is sent the entry")

@@ -5,6 +5,7 @@ import server/backend { Tx, User }
 import ../share/safety { Rivals }
 import ../share/signal { Card, Kind, SignalName, Stamp, Version }
 import ./entries { Entry }
+import ./roles { Role }
 import ./starter_set
 import ./state { as_guide, as_head_guide, Guide, Proposal, Signal, State }
 
@@ -23,6 +24,17 @@ export query waiting_count(user: User, db: State) -> Int {
 
 // A retired signal comes back by being proposed again.
 export query retired(user: User, db: State) -> List<Card> {
+  claim succeeds == (user.role > Role.diver.rank())
+  claim if succeeds {
+    every card in result { db.saved_signal(card.id)?.standing == :retired(card.version) }
+  }
+
+  claim if succeeds {
+    every id: Text {
+      if db.saved_signal(id)?.standing is some(:retired(_)) { result.any(card => card.id == id) }
+    }
+  }
+
   db.all_signals(as_guide(user)).filter_map(((id, saved)) => {
     if saved.standing is :retired(version) {
       some(Card { id, kind: saved.kind, version })

@@ -78,6 +78,14 @@ pub State is saved_state.Stored {
     kept_in_use = tx.keeps_rule("no edit takes a signal out of use", only_retired)
     proved require kept_in_use
 
+    as_last_in_use = signals.all_changes(before.signals, (_, was, now) => {
+      some(:retired(version)) = now?.standing else return true
+      was?.in_use() == version or was?.standing == now?.standing
+    })
+
+    kept_retired = tx.keeps_rule("a retired signal stays as it was last in use", as_last_in_use)
+    proved require kept_retired
+
     no_safety_changed = signals.all_changes(
       before.signals,
       (_, was, now) => was?.kind != :safety and now?.kind != :safety,

@@ -430,6 +430,21 @@ test "an edit that's sent back by marking or retiring has the right reason, and 
     }
 }
 
+test "a retired signal stays as it was last in use" {
+  eel = proposed("head", :creature, "Eel", :beak)
+  never_in_use = Signal { ..eel, standing: :retired(eel.latest()) }
+  expect made_by("head").saving("eel", never_in_use).broken_rule()
+    == "a retired signal stays as it was last in use"
+
+  // An edit to a retired signal may wait beside it, but can't take its place.
+  retired = made_by("head").editing(db => db.signals.put("turtle", retired_turtle())).after
+  edited = Signal { ..retired_turtle(), proposal: turtle_edit }
+  expect made_by("head", retired).saving("turtle", edited).broken_rule() is none
+  replaced = Signal { ..edited, standing: :retired(turtle_edit.version) }
+  expect made_by("head", retired).saving("turtle", replaced).broken_rule()
+    == "a retired signal stays as it was last in use"
+}
+
 test "only its author or the head guide changes a briefing" {
   rule = "only its author or the head guide changes a briefing"
   expect made_by(each("gus", "head")).editing(db => db.briefings.remove("reef")).broken_rule()
