@@ -2,7 +2,7 @@
 
 A dive boat's dictionary of hand signals. It finds the ones that divers could confuse, especially at night, when one hand holds a torch.
 
-- **Guides** build a signal from four lists, and may give a creature a one-handed night form. The app draws it by day and at night, names its look-alikes as they choose, and suggests a change that would set it apart. They also write briefings, each with a sheet to print.
+- **Guides** build a signal from four lists, and may give a creature a one-handed night form. The app draws it by day and at night, names its look-alikes as they choose, and suggests a change that would set it apart. They also write briefings, each with a sheet to print, and are told which of its creatures have been retired.
 - **The head guide** approves proposals or sends them back, reserves signals for safety, and retires old ones. A safety signal's old gesture stays reserved until they free it.
 - **Divers** read the book and the briefings, and can look a signal up by what they saw.
 
@@ -27,6 +27,7 @@ For every change that the server can make (src/rules.stet):
 - Marking or retiring a signal in use sends back its waiting edit, with the right reason and an entry of its own in the history. An edit that was already sent back keeps its reason, and only waits again by being proposed again.
 - Only a head guide changes what's in use, or adds, changes, marks or unmarks a safety signal. A diver changes no signal.
 - What goes into use is exactly what was waiting. A signal only leaves use by being retired, and one that has been approved is never deleted.
+- A retired signal keeps the version that it last had in use, whatever is proposed for it.
 - A proposal is saved under the account that made it, and only a head guide touches someone else's waiting proposal. The screens show an account's current name, which needn't be unique.
 - A signal's revision rises whenever it changes.
 - Adding or changing a signal adds an entry to its history. Every new entry has the account that made the change, its time, what was really done, and to which version.
@@ -38,6 +39,7 @@ For today's mutations and queries, so a new one needs its own claims:
 - An edit, even the head guide's, changes neither what's in use nor what's for safety. If it's accepted, the version that it returns is waiting.
 - What's built to show a guide has the revision and the proposal of one and the same row. That the queries pass it on is only tested.
 - The book has each version in use once, and nothing else.
+- The query that a sheet's list and a briefing's editor name retired creatures from has every retired signal, as it was last in use, and nothing else. It answers every guide, and no diver.
 - What a diver is sent for a signal's page, even a refusal, depends only on what's in use for that signal (src/privacy.stet). A diver never passes the test that the guides' queries make.
 - The list that a proposal is compared with has every signal in use, every day gesture and night form that's waiting, and every old gesture that's reserved, and nothing else. That its query passes it on to the editor is only tested.
 - The mutation that disables people only enables someone for a head guide. That there's no other way back in is only tested.
@@ -46,7 +48,8 @@ For the functions that the screens call (share/ and site/src/drawing/):
 - A signal's gesture and tip at night are its night form's, if it has one, and otherwise they're the day's.
 - The look-alikes of a book or a sheet are all the pairs whose forms for that light differ in one feature or none, and no others. One signal's are those of either light. Each pair has the right verdict, and at night the second hand is ignored. A book's and a signal's are listed once each, with the worst first.
 - A pair counts as worse at night just when it's given for the night, and differs in fewer features then than by day.
-- A sheet's safety section has just the safety signals that it's given. Its creatures are just the chosen ones that have a creature signal in use, in the guide's order, and those that have no signal are counted as retired.
+- A sheet's safety section has just the safety signals that it's given. Its creatures are just the chosen ones that have a creature signal in use, in the guide's order, and those that have no signal are left out. Each chosen creature either has a card, in one section or the other, or is left out, and never both.
+- A sheet's list has just the creatures that it leaves out, in the guide's order, if they're among the retired signals that it's given, and as it's given them. Their words, the sentence that counts them and the editor's "(retired)" are only tested.
 - A card on a sheet is the same as just those others on it that have its gesture in that light. It's two-handed by day just when it's a creature on a night sheet that uses a second hand and has no night form.
 - A suggestion changes one feature of one form, and leaves that form at least two features from each signal that it was compared with, in every light that it's used in. It never lands on a safety signal or an old gesture that it was given.
 - No pose in a drawing turns a thumb up or a thumb down on its side.
