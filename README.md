@@ -20,41 +20,47 @@ Open http://127.0.0.1:8081 and sign in with those details, as the head guide. Th
     stet accept                       # after changing a saved type
 
 ## What's proved
+A signal's *forms* are its day gesture and, if it has one, its night form. Two gestures *match* if they have the same hand shape, movement and place.
+
 For every change that the server can make (src/rules.stet):
-- Neither form of a creature signal in use has the same hand shape, movement and place as a safety signal in use. Nor does one go into use while either form matches a safety signal that's waiting.
+- No form of a creature signal in use matches a safety signal in use. Nor does a creature signal go into use while it matches a safety signal that's waiting for approval.
 - No safety signal has a night form, in use or waiting.
-- When a safety signal in use is retired, or its hand shape, movement or place changes, the old version is reserved, with the time. Nothing else is. It stays so until a head guide frees it, which they do one at a time, and meanwhile neither form of a creature signal in use has its shape, movement and place.
-- Marking or retiring a signal in use sends back its waiting edit, with the right reason and an entry of its own in the history. An edit that was already sent back keeps its reason, and only waits again by being proposed again.
+- When a safety signal in use is retired, or its hand shape, movement or place changes, its old gesture is reserved, with the time. No form of a creature signal in use matches that until a head guide frees it, which they do one gesture at a time. Nothing else reserves an old gesture, so unmarking a safety signal doesn't.
+- Marking a signal in use for safety, or retiring it, sends back its waiting edit, with the right reason and an entry of its own in the history. An edit that was already sent back keeps its reason, and only waits again if it's proposed again.
 - Only a head guide changes what's in use, or adds, changes, marks or unmarks a safety signal. A diver changes no signal.
 - What goes into use is exactly what was waiting. A signal only leaves use by being retired, and one that has been approved is never deleted.
 - A retired signal keeps the version that it last had in use, whatever is proposed for it.
-- A proposal is saved under the account that made it, and only a head guide touches someone else's waiting proposal. The screens show an account's current name, which needn't be unique.
-- A signal's revision rises whenever it changes.
-- Adding or changing a signal adds an entry to its history. Every new entry has the account that made the change, its time, what was really done, and to which version.
-- An entry is never changed, nor removed while its signal exists. Deleting a signal that was never approved leaves no record.
-- Only guides write briefings, and only its author or a head guide changes one.
+- A proposal is saved under the account that made it. While it's waiting, only its author or a head guide can touch it. That stops once it's sent back.
+- Adding or changing a signal adds an entry to its history, with the account that did it, the time, what was really done, and to which version.
+- An entry is never changed, nor removed while its signal exists. This doesn't keep the history of a signal that's withdrawn without ever being approved, since that deletes the signal.
+- Only guides write briefings, and only its author or a head guide changes or deletes one.
 
-For today's mutations and queries, so a new one needs its own claims:
-- Approving, sending back, withdrawing, marking and retiring each succeed just when the person may do it, they name the signal's current revision, there's something to act on, and no other signal or old gesture is in the way. Marking also needs the version in use, or if there's none the waiting one, to have no night form. Each then does what was asked. Freeing succeeds just when a head guide names an old gesture that's still reserved, and frees that one. If "Approve all" succeeds, each version that it named was current, and is now in use. None of these touches a signal that it didn't name.
-- An edit, even the head guide's, changes neither what's in use nor what's for safety. If it's accepted, the version that it returns is waiting.
-- What's built to show a guide has the revision and the proposal of one and the same row. That the queries pass it on is only tested.
+For the requests that the server takes today, so a new one needs its own claims:
+- Approving, sending back, withdrawing, marking, unmarking and retiring succeed just when the person may do it, the signal hasn't changed since they saw it, there's something to act on, and no other signal or old gesture is in the way. Marking also needs the version in use, or if there's none the waiting one, to have no night form. Each then does what was asked, and touches no other signal.
+- Freeing succeeds just when a head guide names an old gesture that's still reserved, and it frees only that one.
+- If "Approve all" succeeds, each proposal that it named was unchanged, and is now in use. It touches no other signal.
+- An edit, even the head guide's, changes neither what's in use nor what's for safety. If it's accepted, it's waiting for approval.
 - The book has each version in use once, and nothing else.
-- The query that a sheet's list and a briefing's editor name retired creatures from has every retired signal, as it was last in use, and nothing else. It answers every guide, and no diver.
-- What a diver is sent for a signal's page, even a refusal, depends only on what's in use for that signal (src/privacy.stet). A diver never passes the test that the guides' queries make.
-- The list that a proposal is compared with has every signal in use, every day gesture and night form that's waiting, and every old gesture that's reserved, and nothing else. That its query passes it on to the editor is only tested.
-- The mutation that disables people only enables someone for a head guide. That there's no other way back in is only tested.
+- The list of retired signals has them all, each as it was last in use, and nothing else. Every guide can get it, and no diver can. Sheets and briefing editors take their retired creatures from it.
+- What a diver is sent for a signal's page, even a refusal, depends only on what's in use for that signal (src/privacy.stet).
+- A proposal is compared with every signal in use, every form that's waiting and every old gesture that's reserved, and with nothing else.
+- Only a head guide can use "Enable" on someone who is disabled. That there's no other way back into that account is only tested.
 
 For the functions that the screens call (share/ and site/src/drawing/):
 - A signal's gesture and tip at night are its night form's, if it has one, and otherwise they're the day's.
-- The look-alikes of a book or a sheet are all the pairs whose forms for that light differ in one feature or none, and no others. One signal's are those of either light. Each pair has the right verdict, and at night the second hand is ignored. A book's and a signal's are listed once each, with the worst first.
-- A pair counts as worse at night just when it's given for the night, and differs in fewer features then than by day.
-- A sheet's safety section has just the safety signals that it's given. Its creatures are just the chosen ones that have a creature signal in use, in the guide's order, and those that have no signal are left out. Each chosen creature either has a card, in one section or the other, or is left out, and never both.
-- A sheet's list has just the creatures that it leaves out, in the guide's order, if they're among the retired signals that it's given, and as it's given them. Their words, the sentence that counts them and the editor's "(retired)" are only tested.
-- A card on a sheet is the same as just those others on it that have its gesture in that light. It's two-handed by day just when it's a creature on a night sheet that uses a second hand and has no night form.
-- A suggestion changes one feature of one form, and leaves that form at least two features from each signal that it was compared with, in every light that it's used in. It never lands on a safety signal or an old gesture that it was given.
-- No pose in a drawing turns a thumb up or a thumb down on its side.
+- The look-alikes of a book or a sheet are all the pairs whose forms for that light differ in one feature or none, and no others. At night the second hand is ignored. One signal's look-alikes are those of either light. Each pair says rightly which feature differs, if any does. A book's and a signal's are listed once each, with the worst first.
+- A pair counts as worse at night just when it's shown at night, and differs in fewer features then than by day.
+- A sheet has every safety signal in use. Its creatures are just the chosen ones that have a creature signal in use, in the guide's order. Each chosen creature either has a card, as a creature or as a safety signal, or is left out, and never both.
+- A sheet's list of retired creatures has just the retired signals that it leaves out, in the guide's order.
+- A card on a sheet is "Same as" just those other cards that have its gesture in that light. It's "Two-handed by day" just when it's a creature on a night sheet that uses a second hand and has no night form.
+- A suggestion changes one feature of one form. In every light that the form is used in, it's then at least two features from each signal that it was compared with. It never matches a safety signal or an old gesture among those.
+- No hand is posed with a thumb up or a thumb down turned on its side.
 
-The proofs take the word of Stet's store and its sign-in for what those do, and say nothing of a call that panics. They stop at the screens: which lists and which light a screen passes to these functions, what it draws, and which revision it sends back are only tested. Rows that an earlier release saved are taken as they are, apart from the checks below.
+Where the proofs stop:
+- **At the screens.** It's only tested that each screen gets the right signals and the right light, that it shows the right words and drawings, and that a decision is sent for the version that was on the screen.
+- **At accounts.** The proofs go by a person's account and its role. That only a head guide gives roles is only tested. The screens show an account's current name, which its owner can change to anyone else's.
+- **At Stet's own parts.** They trust its store and its sign-in, and say nothing of a call that panics.
+- **At older data.** What an earlier release saved is taken as it is, apart from the checks below.
 
 ## What's checked as it runs
 - On every change, that only a guide sets someone else's name.
@@ -73,7 +79,7 @@ The proofs take the word of Stet's store and its sign-in for what those do, and 
 ## What it doesn't stop
 - Letters of different alphabets stay different, even where they look the same. So "Stop" with a Cyrillic o can be proposed beside "Stop".
 - Nothing limits an account: neither how fast it saves, nor how many signals and briefings a guide adds. The list of briefings is sent whole, which is 9 MB for 5,000 full ones. Anyone who can reach the app may join as a diver, unless you change share/joining.stet.
-- "Approve all" can take about 3,000 proposals, in a book with little else. We measured 0.4 s for 1,000, 2 s for 2,000 and 5 s for 3,000. It takes about twice as long if each has a night form and two full tips. From about 3,700, or fewer with long tips, in a larger book or on a slower machine, it can reach a request's limit of 10 s of CPU time. It then approves nothing, and they can still be approved one by one.
+- "Approve all" can take about 3,000 proposals, in a book with little else. We measured 0.4 s for 1,000, 2 s for 2,000 and 5 s for 3,000. It takes about twice as long if each has a night form and two full tips. From about 3,700, or fewer with long tips, in a larger book or on a slower machine, it can reach a request's limit of 10 s of CPU time. It then approves nothing, and they can still be approved one by one. Those times are the server's alone. The review screen, which has the button, is much slower: it took 3 s to open with 200 waiting and 52 s with 1,000, and with 3,000 it hadn't opened after five minutes.
 
 ## Where things are
 - share/ has the four lists, and the comparisons that both sides use. Start at gesture.stet and likeness.stet.
