@@ -38,3 +38,45 @@ I tried each of these. README.md or NOTES.md allows or names most of them, but t
 - An open sheet through ten minutes offline and through a server outage. Open screens whose guide is demoted or disabled. A guide who invites or withdraws someone above them.
 - Two people editing one signal or one briefing, a proposal that changes under "Approve all" or "Send back", lost replies in both editors, and unsent work after a reload or on the next day.
 - Dates from the year 0 to 9999, an overlong night tip that's then switched off, and a curly apostrophe in a search.
+
+## 2027-01-08, a second review, of d86db74
+Four more bugs. None loses data, or lets a creature take a safety signal's gesture. The code hasn't changed since the review above, so its three still stand.
+
+### Bugs, worst first
+Each begins with the starter set approved.
+
+1. **A tab that's left open through the upgrade to night forms approves one unseen, and teaches the wrong gesture.**
+   - Input: run the release before night forms (cc931a8). The head guide has Review open, and a diver has a night sheet with "Turtle". Start today's release on the same data. Gus loads the page afresh, and proposes a night form for "Turtle": flat hand, side to side, at the mouth. The head guide presses Approve in the tab that was open.
+   - Right answer: both tabs show the night form, or say that they're out of date, as an old editor does when it's sent. By NOTES.md nobody approves a version that they haven't been shown (rule 7), and a sheet draws each signal's approved form for its light (rule 14).
+   - What it did: the proposal arrived on the review screen with no night form and no change listed. Its only look-alike was "Turn around", whereas Gus's screen said that at night only the place sets it apart from "Out of air". Approve answered "Approved, and now in use". Over a minute later the diver's sheet still gave "Thumb and pinkie, circles, in front.", with no notice, and following the link to the book didn't bring the night form either. A sheet that was loaded afresh was right.
+2. **On a small phone held sideways, the signal editor's drawings cover its four lists.**
+   - Input: open "Propose a signal" in a window of 740 by 280, which is about what a 360 by 740 phone has under its browser's bar. Scroll down to choose a hand shape.
+   - Right answer: the choices can be seen and pressed, since there's no other way to describe a signal.
+   - What it did: the drawings stayed pinned under the header, and reached almost to the bottom bar. At any scroll position, at most 2 pixels of each of the 37 choices could be pressed. At 667 by 320 less than half a row showed. Upright, at 390 by 664, it works by touch, but Shift+Tab put the focus on choices that were wholly behind the drawings.
+3. **A direction mark gets a second "Out of air" into the book.**
+   - Input: propose a creature called U+202E followed by "ria fo tuO", and approve it. It takes a guide who means to.
+   - Right answer: it's refused, or shown as its letters are ordered. NOTES.md says that no two signals share a name whatever its invisible characters.
+   - What it did: the book showed a creature called "Out of air", with "Claw, taps, out to the side.", as well as the safety signal. Unlike in bug 1 above, the name differs even once the invisible character is left out. Full-width "Ｓｔｏｐ" was accepted as a proposal too.
+4. **In high-contrast mode, the editor's lists don't show what's chosen.**
+   - Input: edit "Turtle" with forced colors on, as Windows' contrast themes have them.
+   - Right answer: "Thumb and pinkie" and "Circles" stand out from the other choices, as they do otherwise.
+   - What it did: every choice had the same border and background, and no radio button showed. Only the drawing tells what's chosen.
+
+### For the owner to decide
+I tried each of these.
+- **Disabling a head guide leaves their invitations working.** Kim invited a second address as a head guide, and was then disabled. That link still worked, and the new account disabled the first head guide. People does list the invitation, but not who sent it.
+- **A retired signal can come back changed, with no change listed.** Gus proposed the retired "Turtle" with a hooked finger. The card drew that, but said only "This would bring a retired signal back.", whereas an edit to a signal in use lists what differs.
+- **An edit from before rule 11 can still change a safety signal.** In release 2527588, Gus's edit of "Octopus" was waiting when it was marked for safety. After the upgrade it was still waiting, and one press approved it. NOTES.md allows this.
+- **A briefing doesn't say that someone else changed it.** A head guide added "Max depth 40 m" to Gus's notes, and the sheet still said only "with gus".
+
+### What I tried that held
+All of it was on the built server, in Chromium. Phones, touch and forced colors were emulated.
+- Upgrades from three earlier releases. An old editor that would have dropped a night form was refused.
+- A data file that's cut short or emptied, a second server on the same folder, and DATA_THERE with no data, which each stop it with a clear message. A data folder behind a link works.
+- An invitation made while the mail relay was down, which arrived after a restart. Joining with an address that's invited, disabled or taken, and inviting a member in other capitals. Two head guides who demote each other at once, of whom one was left.
+- A password changed on another device, a diver signing in over a guide's ended session, Back after signing out, and signing out offline.
+- Reordering creatures by mouse and by touch, picking one by keyboard, "Keep mine" and "Use theirs", a night form removed while its tip is being edited, and Discard in both editors.
+- Time zones from UTC−11 to UTC+14, a five-digit year, odd addresses and filters, and names with markup, NUL or 40 wide letters.
+- By eye, the drawings of every place with every second hand, and of every hand shape at four places at night.
+
+I couldn't try the Dockerfile or out/backup, since `stet deploy` needs a tool that this toolchain lacks. `stet release` passed, but couldn't verify for the same reason.
