@@ -40,7 +40,10 @@ pub fn propose(guide: TestClient, name: Str, gesture: Gesture, kind: Kind = :cre
 
 pub fn entry_for(guide: TestClient, id: Str) -> Entry { guide.send(Server.proposals.entry(id)) }
 
-pub fn seen_by(guide: TestClient, id: Str) -> Seen<Stamp> { Seen.of(entry_for(guide, id).stamp) }
+// What a page that shows `entry` sends with a decision.
+pub fn seen_in(entry: Entry) -> Seen<Stamp> { Seen.of(entry.stamp) }
+
+pub fn seen_by(guide: TestClient, id: Str) -> Seen<Stamp> { seen_in(entry_for(guide, id)) }
 
 // The call that would be sent from an editor that `guide` has just opened.
 pub fn editing(guide: TestClient, id: Str, version: Version) -> ExportCall<Version> {

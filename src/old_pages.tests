@@ -1,8 +1,10 @@
 // A page that's left open through an upgrade, and so may not show all of a signal.
-import server/scenarios { Reply, TestClient }
+import calls { Seen }
+import server/scenarios { TestClient }
+import ../share/signal { Version }
 import ./boat {
   entry_for, head_of_full_book, id_in_use, new_diver, new_guide, night_form, propose_night_form,
-  seen_by,
+  seen_by, seen_in, head_guide, put_in_use, fin,
 }
 import ./decisions
 import ./main { play }
@@ -54,5 +56,41 @@ test "a page from before night forms frees no old gesture" {
     body = `{"stamp":{"id":"ID","revision":1}}`.replace("ID", stop)
     expect is_told_to_reload(head, "decisions/free?stet-names=329a14.bce7e6.f325dc", body)
     expect head.send(Server.proposals.rivals()).old_gestures.size == 1
+  })
+}
+
+type Decision = approve | approve_all | send_back | withdraw | mark | retire
+
+// Which parts of a version a page has wrong, or doesn't have.
+data Mistakes { name: Bool, gesture: Bool, tip: Bool, night: Bool }
+
+test "a decision is taken just when the page had all of the version, whatever it got wrong" (
+  decision: Decision,
+  wrong: Mistakes,
+  other: Version,
+) {
+  set_time_limit(120s)
+  play(() => {
+    head = head_guide()
+    _ = put_in_use(head, "Shark", fin)
+    id = propose_night_form(head, "Shark", at_the_mouth)
+    saved = entry_for(head, id)
+    var shown = copy saved
+    if wrong.name { shown.latest.version.name = other.name }
+    if wrong.gesture { shown.latest.version.gesture = other.gesture }
+    if wrong.tip { shown.latest.version.tip = other.tip }
+    if wrong.night { shown.latest.version.night = other.night }
+    seen = seen_in(shown)
+    reply = head.post_call(match decision {
+      :approve => Server.decisions.approve(seen)
+      :approve_all => Server.decisions.approve_all(Seen.of([seen.value]))
+      :send_back => Server.decisions.send_back(seen, "No.")
+      :withdraw => Server.proposals.withdraw(seen)
+      :mark => Server.decisions.set_kind(seen, :safety)
+      :retire => Server.decisions.retire(seen)
+    })
+
+    expect (reply.status() == 200) == (shown == saved)
+    expect (entry_for(head, id) != saved) == (shown == saved)
   })
 }
