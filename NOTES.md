@@ -30,7 +30,7 @@ Someone who isn't signed in sees nothing.
 4. An edit, even of a name, a tip or a night form, waits for approval while the old version stays in use. What goes into use is exactly what was waiting.
 5. A signal that has ever been approved is never deleted.
 6. Nobody proposes from someone else's account, and no guide overwrites another's waiting proposal.
-7. Nobody approves, sends back, withdraws, marks or retires a version that they haven't been shown.
+7. Nobody approves, sends back, withdraws, marks or retires a version that their screen hasn't shown them, with all of its parts.
 8. A diver never sees a signal that isn't in use.
 9. Only its author or the head guide changes a briefing.
 10. A signal's history has every change to it, with the account that made it and when, and is never rewritten.
@@ -67,6 +67,7 @@ Someone who isn't signed in sees nothing.
 - A briefing's editor calls a retired creature by its name and "(retired)". It may stay on a briefing that was saved with it, or be taken off, and isn't offered as a choice.
 - On a sheet, each card that's identical to others in that dive's light says "Same as" and names them, on screen and in print. That goes for safety signals too.
 - A signal or a briefing that hasn't been sent is kept on that device, for that account, until it's sent, canceled or discarded. Signing out doesn't erase it.
+- A page that's left open through an upgrade that changes what a signal can have says "This page is out of date. Please reload it." in place of its screen, and takes no decision on a signal or an old gesture. Unsent work is back after the reload.
 - Anyone who can reach the app may join as a diver, and so can read the briefings, with their sites and dates.
 - A guide can't withdraw the invitation of someone who is disabled. That would free the address, so the person could be let in again without the head guide.
 - Two people may go by the same name. A guide can rename themselves as a colleague, and their proposals, briefings and past history then show that name.

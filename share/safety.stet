@@ -1,7 +1,7 @@
 // What keeps a signal from going into use.
 import ./gesture { Gesture }
 import ./likeness { compare }
-import ./signal { Card, Stamp, Version }
+import ./signal { Card, ShownSignal, Stamp, Version }
 
 // Whether one is a creature signal, and the other a safety signal that either of its forms matches.
 pub fn clash(a: Card, b: Card) -> Bool {
@@ -48,6 +48,8 @@ pub spec fn takes(creature: Version, reserved: Gesture) -> Bool {
 // What a safety signal was until it was changed or retired. Divers and printed sheets may still use
 // it. `stamp` names the signal at the last revision that had this version in use.
 pub data OldGesture { stamp: Stamp, version: Version, since: Moment }
+
+pub fn OldGesture.as_shown(self) -> ShownSignal { ShownSignal(@stamp, @version) }
 
 // This holds up even the signal that left it, if that has become a creature.
 pub fn OldGesture.holds_up(self, card: Card) -> Bool {

@@ -1,4 +1,5 @@
 // What both the server and the page know of a signal.
+import fields
 import ./gesture { Gesture, Movement, Place, Shape }
 import ./likeness { Light }
 
@@ -49,10 +50,21 @@ pub fn Version.tip_in(self, light: Light) -> Str {
 // A version as it's shown, with the id and the kind of its signal.
 pub data Card { key id: Text, kind: Kind, version: Version }
 
+pub Card is fields.Fields
+
 pub type Standing = never_approved | in_use(Version) | retired(Version)
 
 pub type Reason = Text
   where not it.is_blank() and it.char_count() <= 300, "Give a reason, in up to 300 characters."
 
-// Names a signal as someone saw it. A decision carries one, and is refused if it's out of date.
+// Names a signal as it was at one time.
 pub data Stamp { id: Text, revision: Int }
+
+// A signal as a page showed it. A decision carries one, and is refused unless it's what's saved.
+// The revision alone wouldn't do, since a page from an earlier release may have only some of a
+// version.
+pub data ShownSignal { id: Text, revision: Int, version: Version }
+
+pub fn ShownSignal.new(stamp: Stamp, version: Version) -> ShownSignal {
+  ShownSignal { id: stamp.id, revision: stamp.revision, version }
+}

@@ -106,26 +106,26 @@ pub fn State.signal_to_change(self, guide: Guide, id: Str, action: SignalAction)
   saved
 }
 
-// The signal that a stamp names, if it's still at that revision.
-pub spec fn State.stamped(self, stamp: Stamp) -> Signal? {
-  saved = try @signals.row(stamp.id)
-  if saved.revision == stamp.revision { saved } else { none }
+// The signal that a page showed, if it's still at that revision and the page had all of it.
+pub spec fn State.still_as(self, shown: ShownSignal) -> Signal? {
+  saved = try @signals.row(shown.id)
+  if saved.revision == shown.revision and saved.latest() == shown.version { saved } else { none }
 }
 
 pub spec fn State.saved_signal(self, id: Text) -> Signal? { @signals.row(id) }
 
-// Apart from the signals that the stamps name, each is just as it was `before`.
-pub spec fn State.changes_only(self, before: State, stamps: [Stamp]) -> Bool {
+// Apart from the signals that were shown, each is just as it was `before`.
+pub spec fn State.changes_only(self, before: State, shown: [ShownSignal]) -> Bool {
   every id: Text {
-    stamps.any(stamp => stamp.id == id) or identical(@signals.row(id), before.signals.row(id))
+    shown.any(it => it.id == id) or identical(@signals.row(id), before.signals.row(id))
   }
 }
 
-pub fn Signal.check_seen(self, seen: Seen<Stamp>) {
-  seen.check_unchanged(Stamp { id: seen.value.id, revision: @revision })
+pub fn Signal.check_seen(self, seen: Seen<ShownSignal>) {
+  seen.check_unchanged(ShownSignal { id: seen.value.id, revision: @revision, version: @latest() })
 }
 
-pub fn State.signal_as_seen(self, guide: Guide, seen: Seen<Stamp>) -> Signal {
+pub fn State.signal_as_seen(self, guide: Guide, seen: Seen<ShownSignal>) -> Signal {
   saved = @signal(guide, seen.value.id)
   saved.check_seen(seen)
   saved

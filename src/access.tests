@@ -1,7 +1,8 @@
 import server/access_test { Customer }
 import server/scenarios { TestClient, anonymous, checkpoint }
 import server/two_worlds
-import ../share/signal { Version }
+import ../share/edition
+import ../share/signal { ShownSignal, Version }
 import ./account { joined, mailed_code, signed_in }
 import ./boat {
   approve_as, editing, fin, head_guide, jaws, named, new_diver, one_jaw, propose, propose_edit,
@@ -39,6 +40,8 @@ test "only guides can tell what a diver's email address is" with scenarios {
       () => admin.post_call(Server.people.invite("Ann", "ann@example.com", :diver)),
       () => admin.post_call(Server.people.invite("Ann", "amy@example.com", :diver)),
     )
+
+    try_deciding(bo, ShownSignal { id: "shark", revision: 0, version: named("Shark", fin) })
   })
 }
 
@@ -108,19 +111,25 @@ test "a diver can't tell whether an old gesture is still reserved" with scenario
     stop = put_in_use(head, "Stop", fin, :safety)
     propose_edit(head, stop, "Stop", jaws)
     approve_as(head, stop)
-    stamp = head.send(Server.proposals.rivals()).old_gestures[0].stamp
-    freeing = Server.decisions.free(stamp)
+    shown = head.send(Server.proposals.rivals()).old_gestures[0].as_shown()
+    freeing = Server.decisions.free(shown)
     _ = worlds.secretly(owner: head, outsiders: [dina, anonymous()], () => head.post_call(freeing))
-    try_deciding(dina, stamp)
+    try_deciding(dina, shown)
     accept_invitations(head, [dina, anonymous()])
   })
 }
 
-// The stamp is out of date in one world only, which a refusal mustn't give away.
-fn try_deciding(diver: TestClient, stamp: Stamp) {
-  expect diver.post_call(Server.decisions.retire(Seen.of(stamp))).status() == 403
-  expect diver.post_call(Server.decisions.approve_all(Seen.of([stamp]))).status() == 403
-  expect diver.post_call(Server.decisions.free(stamp)).status() == 403
+// What was shown is out of date in one world only, which a refusal mustn't give away. Nor could
+// two_worlds make up these calls' arguments.
+fn try_deciding(diver: TestClient, shown: ShownSignal) {
+  expect diver.post_call(Server.account.me(edition.current)).status() == 200
+  expect diver.post_call(Server.decisions.approve(Seen.of(shown))).status() == 403
+  expect diver.post_call(Server.decisions.send_back(Seen.of(shown), "No.")).status() == 403
+  expect diver.post_call(Server.decisions.set_kind(Seen.of(shown), :safety)).status() == 403
+  expect diver.post_call(Server.proposals.withdraw(Seen.of(shown))).status() == 403
+  expect diver.post_call(Server.decisions.retire(Seen.of(shown))).status() == 403
+  expect diver.post_call(Server.decisions.approve_all(Seen.of([shown]))).status() == 403
+  expect diver.post_call(Server.decisions.free(shown)).status() == 403
 }
 
 // two_worlds can't make up a mailed code, so each outsider sets a password with a real one.
@@ -141,6 +150,7 @@ const only_for_head_guides = """
 // This is called for each of two divers, on one server.
 fn set_up_users(name: Str) -> Customer {
   (user, signed_out, admin) = (joined(name), joined("old-{name}"), signed_in("admin"))
+  _ = user.send(Server.account.me(edition.current))
   expect signed_out.post("/_calls/sign_out", "").status() == 204
   ((guide, _), (leaver, leaver_id)) =
     (invited("guide-{name}", :guide), invited("left-{name}", :guide))

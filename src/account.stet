@@ -1,6 +1,7 @@
 // Joining, signing in, and a user's own account.
 import calls { Edit }
 import server/backend { Password, Session, User }
+import ../share/edition
 import ../share/joining { anyone_may_join }
 import ./account_mail
 import ./roles { Role }
@@ -12,7 +13,16 @@ pub fn name_of(db: State, user_id: Str) -> Text { db.names.get(user_id) else "" 
 
 pub data Profile { name: UserName, role: Role, is_guide: Bool, is_head_guide: Bool }
 
-export query me(user: User, db: State) -> Profile {
+// The frame around every screen awaits this, so a page that's too old to show all of a signal shows
+// the refusal instead. It's `forbidden` since a page keeps its screen after an `invalid`. The oldest
+// pages send no edition.
+export query me(user: User, db: State, page_edition: Text = "") -> Profile {
+  claim succeeds == (page_edition == edition.current)
+
+  if page_edition != edition.current {
+    fail calls.forbidden("This page is out of date. Please reload it.")
+  }
+
   Profile {
     name: name_of(db, user.id),
     role: roles.with_rank(user.role),

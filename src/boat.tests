@@ -3,7 +3,7 @@ import calls { Edit, ExportCall, Seen }
 import test_tabs { BrowserTab, css }
 import server/scenarios { TestClient }
 import ../share/gesture { Gesture, Movement, Place, Shape }
-import ../share/signal { Kind, NightForm, Stamp, Version }
+import ../share/signal { Kind, NightForm, ShownSignal, Version }
 import ./account { joined, signed_in }
 import ./book
 import ./decisions
@@ -41,9 +41,11 @@ pub fn propose(guide: TestClient, name: Str, gesture: Gesture, kind: Kind = :cre
 pub fn entry_for(guide: TestClient, id: Str) -> Entry { guide.send(Server.proposals.entry(id)) }
 
 // What a page that shows `entry` sends with a decision.
-pub fn seen_in(entry: Entry) -> Seen<Stamp> { Seen.of(entry.stamp) }
+pub fn seen_in(entry: Entry) -> Seen<ShownSignal> {
+  Seen.of(ShownSignal(entry.stamp, entry.latest.version))
+}
 
-pub fn seen_by(guide: TestClient, id: Str) -> Seen<Stamp> { seen_in(entry_for(guide, id)) }
+pub fn seen_by(guide: TestClient, id: Str) -> Seen<ShownSignal> { seen_in(entry_for(guide, id)) }
 
 // The call that would be sent from an editor that `guide` has just opened.
 pub fn editing(guide: TestClient, id: Str, version: Version) -> ExportCall<Version> {
@@ -69,7 +71,9 @@ pub fn versions_in_use(reader: TestClient) -> List<Version> {
 }
 
 pub fn approving_everything(head: TestClient) -> ExportCall<()> {
-  Server.decisions.approve_all(Seen.of(head.send(Server.proposals.open()).map(it => it.stamp)))
+  Server.decisions.approve_all(
+    Seen.of(head.send(Server.proposals.open()).map(it => seen_in(it).value))
+  )
 }
 
 // Puts the starter set into use, and returns the head guide.

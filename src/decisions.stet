@@ -3,13 +3,14 @@ import calls { Seen }
 import server/backend { Tx, User }
 import ../share/likeness { compare }
 import ../share/safety { OldGesture }
-import ../share/signal { Card, Kind, Reason, Stamp, Standing }
+import ../share/signal { Card, Kind, Reason, ShownSignal, Stamp, Standing }
 import ./state { as_head_guide, Guide, is_head_guide, Proposal, Signal, State }
 
-export mutation approve(user: User, edit db: State, edit tx: Tx, seen: Seen<Stamp>) {
+export mutation approve(user: User, edit db: State, edit tx: Tx, seen: Seen<ShownSignal>) {
   spec shown = waiting_card(old db, seen.value)
   claim succeeds == (is_head_guide(user) and shown is some(card) and (old db).has_room_for(card))
   claim if succeeds { shown is some(card) and db.has_in_use(card) }
+  claim if succeeds { has_in_use_as_shown(db, seen.value) }
   claim db.changes_only(old db, [seen.value])
 
   (head, id) = (as_head_guide(user), seen.value.id)
@@ -17,18 +18,27 @@ export mutation approve(user: User, edit db: State, edit tx: Tx, seen: Seen<Stam
 }
 
 // Approves all of them, or none.
-export mutation approve_all(user: User, edit db: State, edit tx: Tx, seen: Seen<List<Stamp>>) {
+export mutation approve_all(
+  user: User,
+  edit db: State,
+  edit tx: Tx,
+  seen: Seen<List<ShownSignal>>,
+) {
   claim if succeeds {
-    every stamp in seen.value {
-      waiting_card(old db, stamp) is some(card) and db.has_in_use(card)
+    every shown in seen.value {
+      waiting_card(old db, shown) is some(card) and db.has_in_use(card)
     }
+  }
+
+  claim if succeeds {
+    every shown in seen.value { has_in_use_as_shown(db, shown) }
   }
 
   claim db.changes_only(old db, seen.value)
 
   head = as_head_guide(user)
   spec start = db
-  for at, stamp in seen.value {
+  for at, shown in seen.value {
     // These four carry rules.stet through the batch.
     invariant db.changes_are_clear(start)
     invariant db.changes_take_nothing_reserved(start)
@@ -47,13 +57,18 @@ export mutation approve_all(user: User, edit db: State, edit tx: Tx, seen: Seen<
         and db.saved_signal(done.id)?.proposal is none
     }
 
-    approve_waiting(edit db, edit tx, head, stamp.id, db.signal_as_seen(head, Seen.of(stamp)))
+    approve_waiting(edit db, edit tx, head, shown.id, db.signal_as_seen(head, Seen.of(shown)))
   }
 }
 
-spec fn waiting_card(db: State, stamp: Stamp) -> Card? {
-  saved = try db.stamped(stamp)
-  Card { id: stamp.id, kind: saved.kind, version: try saved.waiting() }
+// Divers get exactly the version that the head guide's page had.
+spec fn has_in_use_as_shown(db: State, shown: ShownSignal) -> Bool {
+  db.saved_signal(shown.id)?.standing == :in_use(shown.version)
+}
+
+spec fn waiting_card(db: State, shown: ShownSignal) -> Card? {
+  saved = try db.still_as(shown)
+  Card { id: shown.id, kind: saved.kind, version: try saved.waiting() }
 }
 
 fn approve_waiting(edit db: State, edit tx: Tx, head: Guide, id: Str, saved: Signal) {
@@ -81,7 +96,7 @@ export mutation send_back(
   user: User,
   edit db: State,
   edit tx: Tx,
-  seen: Seen<Stamp>,
+  seen: Seen<ShownSignal>,
   reason: Reason,
 ) {
   claim succeeds == (is_head_guide(user) and waiting_card(old db, seen.value) is not none)
@@ -107,8 +122,14 @@ fn send_back_any_waiting(edit db: State, edit tx: Tx, head: Guide, id: Str, reas
 }
 
 // Marks a signal as reserved for safety, or unmarks it.
-export mutation set_kind(user: User, edit db: State, edit tx: Tx, seen: Seen<Stamp>, kind: Kind) {
-  spec was = (old db).stamped(seen.value)
+export mutation set_kind(
+  user: User,
+  edit db: State,
+  edit tx: Tx,
+  seen: Seen<ShownSignal>,
+  kind: Kind,
+) {
+  spec was = (old db).still_as(seen.value)
   spec would_clash = was?.kind != kind
     and was?.in_use() is some(version)
     and not (old db).has_room_for(Card { id: seen.value.id, kind, version })
@@ -146,8 +167,8 @@ fn check_has_no_night_form(saved: Signal) {
   }
 }
 
-export mutation retire(user: User, edit db: State, edit tx: Tx, seen: Seen<Stamp>) {
-  claim succeeds == (is_head_guide(user) and (old db).stamped(seen.value)?.in_use() is not none)
+export mutation retire(user: User, edit db: State, edit tx: Tx, seen: Seen<ShownSignal>) {
+  claim succeeds == (is_head_guide(user) and (old db).still_as(seen.value)?.in_use() is not none)
   claim if succeeds {
     db.saved_signal(seen.value.id)?.standing is some(:retired(_))
   }
@@ -162,26 +183,26 @@ export mutation retire(user: User, edit db: State, edit tx: Tx, seen: Seen<Stamp
   send_back_any_waiting(edit db, edit tx, head, id, "Retired.")
 }
 
-// Lets creatures have the one old gesture that `stamp` names. An old gesture never changes, so
+// Lets creatures have the one old gesture that was shown. An old gesture never changes, so
 // nothing else about its signal has to be as it was seen.
-export mutation free(user: User, edit db: State, edit tx: Tx, stamp: Stamp) {
-  claim succeeds == (is_head_guide(user) and times_reserved(old db, stamp) > 0)
+export mutation free(user: User, edit db: State, edit tx: Tx, shown: ShownSignal) {
+  claim succeeds == (is_head_guide(user) and times_reserved(old db, shown) > 0)
   claim if succeeds {
-    times_reserved(db, stamp) == times_reserved(old db, stamp) - 1
+    times_reserved(db, shown) == times_reserved(old db, shown) - 1
   }
 
-  claim db.changes_only(old db, [stamp])
+  claim db.changes_only(old db, [shown])
 
-  var saved = db.signal(as_head_guide(user), stamp.id)
-  at = saved.old_gestures.find_where(left => left.stamp == stamp)
+  var saved = db.signal(as_head_guide(user), shown.id)
+  at = saved.old_gestures.find_where(left => left.as_shown() == shown)
     else fail calls.invalid("That gesture has already been freed.")
   freed = saved.old_gestures.remove(at)
-  db.save_signal(edit tx, stamp.id, saved, :freed, freed.version)
+  db.save_signal(edit tx, shown.id, saved, :freed, freed.version)
 }
 
-spec fn times_reserved(db: State, stamp: Stamp) -> Int {
-  saved = db.saved_signal(stamp.id) else return 0
-  saved.old_gestures.count(left => left.stamp == stamp)
+spec fn times_reserved(db: State, shown: ShownSignal) -> Int {
+  saved = db.saved_signal(shown.id) else return 0
+  saved.old_gestures.count(left => left.as_shown() == shown)
 }
 
 fn check_may_be_used(db: State, head: Guide, card: Card) {

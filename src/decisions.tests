@@ -69,7 +69,7 @@ test "only the head guide decides" {
   })
 }
 
-fn every_decision(seen: Seen<Stamp>) -> List<calls.ExportCall<()>> {
+fn every_decision(seen: Seen<ShownSignal>) -> List<calls.ExportCall<()>> {
   [
     Server.decisions.approve(seen),
     Server.decisions.approve_all(Seen.of([seen.value])),
@@ -141,7 +141,9 @@ test "a signal can't be marked or unmarked while it has a twin of its own kind" 
     head.send(Server.decisions.retire(seen_by(head, twin)))
     if kind == :safety {
       expect head.send(marking) fails e and e.message.contains("old gesture")
-      head.send(Server.decisions.free(head.send(Server.proposals.rivals()).old_gestures[0].stamp))
+      head.send(
+        Server.decisions.free(head.send(Server.proposals.rivals()).old_gestures[0].as_shown())
+      )
     }
 
     head.send(marking)

@@ -156,7 +156,7 @@ fn is_accepted(crew: [TestClient], id: Str, slot: Slot, action: Action) -> Bool 
     :retire => head.post_call(Server.decisions.retire(seen))
     :free(person) => {
       reserved = head.send(Server.proposals.rivals()).old_gestures
-      newest = reserved.last_where(it => it.stamp.id == id)?.stamp else seen.value
+      newest = reserved.last_where(it => it.stamp.id == id)?.as_shown() else seen.value
       crew[Int(person)].post_call(Server.decisions.free(newest))
     }
   }

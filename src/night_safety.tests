@@ -59,7 +59,9 @@ test "a night form can't take an old gesture until it's freed" {
     expect approve_as(head, moray) fails e
       and e.message
         == "Its night form is the same as an old gesture of the safety signal “Out of air”. It stays reserved until the head guide frees it."
-    head.send(Server.decisions.free(head.send(Server.proposals.rivals()).old_gestures[0].stamp))
+    head.send(
+      Server.decisions.free(head.send(Server.proposals.rivals()).old_gestures[0].as_shown())
+    )
     expect approve_as(head, moray) succeeds
   })
 }

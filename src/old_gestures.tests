@@ -39,7 +39,9 @@ fn unmark_as(head: TestClient, id: Str) {
   head.send(Server.decisions.set_kind(seen_by(head, id), :creature))
 }
 
-fn free_as(guide: TestClient, left: OldGesture) { guide.send(Server.decisions.free(left.stamp)) }
+fn free_as(guide: TestClient, left: OldGesture) {
+  guide.send(Server.decisions.free(left.as_shown()))
+}
 
 // Gives "Out of air" a new gesture, and returns its id.
 fn change_out_of_air(head: TestClient) -> Text {
@@ -140,8 +142,8 @@ test "a batch can't hand a creature the gesture that a safety signal gives up in
     head = head_guide()
     stop = put_in_use(head, "Stop", fin, :safety)
     propose_edit(head, stop, "Stop", jaws)
-    stamps = [stop, propose(head, "Shark", fin)].map(id => entry_for(head, id).stamp)
-    expect head.send(Server.decisions.approve_all(Seen.of(stamps))) fails e
+    shown = [stop, propose(head, "Shark", fin)].map(id => seen_by(head, id).value)
+    expect head.send(Server.decisions.approve_all(Seen.of(shown))) fails e
       and e.message.contains("an old gesture")
     expect old_gestures(head).is_empty()
   })
@@ -168,7 +170,7 @@ test "freeing a gesture twice doesn't free it for a later time that it was left 
     head = head_guide()
     stop = put_in_use(head, "Stop", fin, :safety)
     for gesture in [jaws, fin, jaws] { put_edit_in_use(head, stop, "Stop", gesture) }
-    freeing = Server.decisions.free(old_gestures(head)[0].stamp)
+    freeing = Server.decisions.free(old_gestures(head)[0].as_shown())
     simulate(only: [], () => {
       replies = tasks.map_index(2, _ => head.post_call(freeing))
       expect replies.count(reply => reply.status() == 200) == 1

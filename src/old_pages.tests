@@ -2,6 +2,8 @@
 import calls { Seen }
 import server/scenarios { TestClient }
 import ../share/signal { Version }
+import ../share/edition
+import ./account
 import ./boat {
   entry_for, head_of_full_book, id_in_use, new_diver, new_guide, night_form, propose_night_form,
   seen_by, seen_in, head_guide, put_in_use, fin,
@@ -16,15 +18,23 @@ const needs_reloading = "This page is out of date. Please reload it."
 const at_the_mouth = night_form(:flat, :sideways, :mouth)
 
 // The calls that are sent with this were recorded from the page of the release before night forms.
-fn is_told_to_reload(client: TestClient, address: Str, body: Str) -> Bool {
+fn is_told_to_reload(client: TestClient, address: Str, body: Str, status: Int = 400) -> Bool {
   reply = client.with_header("idempotency-key", "k1").post("/_calls/{address}", body)
-  reply.status() == 400 and reply.text_at("message") == needs_reloading
+  reply.status() == status and reply.text_at("message") == needs_reloading
 }
 
 test "a page from before night forms is told to reload, whichever screen it's on" {
   play(() => {
     reader = each(head_of_full_book(), new_diver("dina"))
-    expect is_told_to_reload(reader, "account/me?stet-names=7b3c11", `{}`)
+    expect is_told_to_reload(reader, "account/me?stet-names=7b3c11", `{}`, status: 403)
+  })
+}
+
+test "a page is served just if it was built for signals as they are now" {
+  play(() => {
+    dina = new_diver("dina")
+    expect dina.send(Server.account.me(edition.current)).name == "dina"
+    expect dina.send(Server.account.me("0123456789abcdef")) fails e and e.message == needs_reloading
   })
 }
 

@@ -3,7 +3,7 @@ import calls { Edit, Seen }
 import unicode
 import server/backend { Tx, User }
 import ../share/safety { Rivals }
-import ../share/signal { Card, Kind, SignalName, Stamp, Version }
+import ../share/signal { Card, Kind, ShownSignal, SignalName, Version }
 import ./entries { Entry }
 import ./roles { Role }
 import ./starter_set
@@ -119,9 +119,9 @@ export mutation change(
   version
 }
 
-export mutation withdraw(user: User, edit db: State, edit tx: Tx, seen: Seen<Stamp>) {
+export mutation withdraw(user: User, edit db: State, edit tx: Tx, seen: Seen<ShownSignal>) {
   claim succeeds
-    == ((old db).stamped(seen.value) is some(was)
+    == ((old db).still_as(seen.value) is some(was)
       and was.proposal is some(proposal)
       and (state.is_head_guide(user)
         or (state.is_guide(user) and was.kind == :creature and proposal.author_id == user.id)))

@@ -1,5 +1,6 @@
 import test_tabs { open_tab }
 import server/scenarios { anonymous, checkpoint }
+import ../share/edition
 import ./account { joined, mailed_code, sign_in_by_form }
 import ./main { play }
 
@@ -17,7 +18,7 @@ test "a mailed link replaces a forgotten password, and works once" with scenario
     tab.click("Sign in with it")
     sign_in_by_form(tab, "ann", "another-password")
     expect tab.is_visible("Sign out")
-    expect old_session.send(Server.account.me()) fails e and e.kind is :signed_out
+    expect old_session.send(Server.account.me(edition.current)) fails e and e.kind is :signed_out
     expect anonymous().send(Server.reset.set_password(code, "a-third-password")) fails _
   })
 }

@@ -23,7 +23,9 @@ pub fn add(edit router: backend.Router) {
   account.add_routes(edit router)
   book.add_routes(edit router)
   briefings.add_routes(edit router)
-  decisions.add_routes(edit router)
+
+  // "Approve all" sends back each version that it showed, which can be 3 KB.
+  router.with(http.Options { max_body: 12_000_000 }, group => decisions.add_routes(edit group))
   people.add_routes(edit router)
   proposals.add_routes(edit router)
   reset.add_routes(edit router)

@@ -13,7 +13,7 @@ import server/saved_state
 import server/store
 import ../share/dive { Dive }
 import ../share/safety { OldGesture }
-import ../share/signal { Card, Kind, Reason, Stamp, Standing, Version }
+import ../share/signal { Card, Kind, Reason, ShownSignal, Stamp, Standing, Version }
 import ./roles { Role }
 
 // A form shows the message that follows each `where`.

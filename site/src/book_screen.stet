@@ -2,6 +2,7 @@
 // features.
 import router
 import text_search
+import /share/edition
 import /share/gesture { Movement, Place, Shape }
 import /share/likeness { Light }
 import /share/signal { Card }
@@ -19,7 +20,7 @@ view BookScreen(
   edit place: Place? = none,
 ) at "/" in Shell {
   live cards = await Server.book.in_use()
-  live me = await Server.account.me()
+  live me = await Server.account.me(edition.current)
   live found = @cards.filter(card => {
     gesture = card.version.gesture_in(@light)
     text_search.contains(card.version.name, @search.trim())

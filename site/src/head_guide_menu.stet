@@ -3,11 +3,12 @@ import calls
 import icons { Icon }
 import widgets/dialog
 import widgets/menus
+import /share/signal { ShownSignal }
 import /src/decisions
 import /src/entries { Entry }
 
 pub view HeadGuideMenu(entry: Entry) {
-  live decision = calls.deciding_on(entry.stamp)
+  live decision = calls.deciding_on(ShownSignal(entry.stamp, entry.latest.version))
   live has_waiting_edit =
     entry.standing is :in_use(_) and entry.proposal is some(it) and it.sent_back is none
   live edit_warning = if @has_waiting_edit { " Its waiting edit will be sent back." } else { "" }

@@ -5,6 +5,7 @@ import icons { Icon }
 import router
 import widgets/dialog
 import widgets/toasts
+import /share/edition
 import /src/account
 import /src/proposals
 import ./sign_in { SignInAgain }
@@ -28,7 +29,7 @@ pub view Doorway(children: view()) in Layout {
 
 // Goes around the screens that need an account.
 pub view Shell(children: view()) in Layout {
-  live me = await Server.account.me()
+  live me = await Server.account.me(edition.current)
 
   task live { await Server.follow_changes() }
 

@@ -33,7 +33,7 @@ view OldGestureCard(left: OldGesture, may_free: Bool) {
       accept: "Free it",
       is_destructive: true,
     ) {
-      await Server.decisions.free(left.stamp)
+      await Server.decisions.free(left.as_shown())
       toasts.show("Freed", kind: :success)
     }
   }

@@ -5,7 +5,7 @@ import widgets/dialog
 import widgets/toasts
 import /share/likeness { Feature }
 import /share/safety { Rivals }
-import /share/signal { Card, Version }
+import /share/signal { Card, ShownSignal, Version }
 import /src/decisions
 import /src/entries { Entry }
 import /src/proposals
@@ -83,7 +83,7 @@ fn or_nothing(text: Str) -> Text {
 }
 
 view Buttons(entry: Entry, is_waiting: Bool, is_blocked: Bool, on.withdrawn) {
-  live decision = calls.deciding_on(entry.stamp)
+  live decision = calls.deciding_on(ShownSignal(entry.stamp, entry.latest.version))
   live name = entry.latest.version.name
   var is_sending_back = false
 

@@ -2,7 +2,8 @@
 // reserved or retired.
 import calls
 import widgets/dialog
-import /share/signal { Stamp }
+import /share/edition
+import /share/signal { ShownSignal }
 import /src/account
 import /src/decisions
 import /src/proposals
@@ -12,7 +13,7 @@ import ./parts { SignalGrid }
 import ./proposal_card { ProposalCard }
 
 view ReviewScreen() at "/review" in Shell {
-  live me = await Server.account.me()
+  live me = await Server.account.me(edition.current)
   live entries = await Server.proposals.open()
   live rivals = await Server.proposals.rivals()
   live retired = await Server.proposals.retired()
@@ -27,7 +28,7 @@ view ReviewScreen() at "/review" in Shell {
       <h1>"Review"</h1><p>"Divers see none of this until the head guide approves it."</p>
     </hgroup>
     if @approvable.size > 1 {
-      <ApproveAll stamps={@approvable.map(entry => entry.stamp)}/>
+      <ApproveAll shown={@approvable.map(entry => ShownSignal(entry.stamp, entry.latest.version))}/>
     }
     <a class="button" href="/propose">"Propose a signal"</a>
   </header>
@@ -52,14 +53,14 @@ view ReviewScreen() at "/review" in Shell {
   }
 }
 
-view ApproveAll(stamps: List<Stamp>) {
-  live decision = calls.deciding_on(stamps)
+view ApproveAll(shown: List<ShownSignal>) {
+  live decision = calls.deciding_on(shown)
 
   <button
     on.click={
       detail = "They go into use at once, including any that look like another signal."
       if await dialog.confirm(
-        "Approve {stamps.size} signals?",
+        "Approve {shown.size} signals?",
         detail: detail,
         accept: "Approve them",
       ) {
@@ -67,6 +68,6 @@ view ApproveAll(stamps: List<Stamp>) {
       }
     }
   >
-    "Approve all {stamps.size} that can be"
+    "Approve all {shown.size} that can be"
   </button>
 }
