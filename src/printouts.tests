@@ -1,0 +1,51 @@
+// Divers are handed whatever a guide prints, so paper may only have what a diver could see anyway.
+import test_tabs
+import server/scenarios { TestClient }
+import ../share/likeness { Light }
+import ./boat {
+  fin, fist_on_chest, head_guide, jaws, new_diver, new_guide, one_jaw, propose, propose_edit,
+  put_in_use, put_night_form_in_use, seen_by,
+}
+import ./briefings { brief, dive_at }
+import ./decisions
+import ./main { play }
+
+with scenarios, test_tabs
+
+fn printout(reader: TestClient, briefing: Str) -> Text {
+  tab = reader.open_tab("/briefings/{briefing}")
+  tab.set_printing(true)
+  tab.screen()
+}
+
+test "a guide's printout is a diver's, whatever has become of its creatures" {
+  set_time_limit(5m)
+  play(() => {
+    (head, gus, dina) = (head_guide(), new_guide("gus"), new_diver("dina"))
+    _ = (propose(gus, "Never approved", jaws), propose(head, "Cramp", fist_on_chest, :safety))
+
+    chosen = List.filled_by(12, at => put_in_use(head, "Shark {at}", fin))
+    briefing = brief(gus, dive_at("Reef", copy chosen, each(Light.all)))
+
+    // There's one creature for each mix of these.
+    var number = 0
+    for is_retired in [false, true] {
+      for has_night_form in [false, true] {
+        for edit_is in ["absent", "waiting", "sent back"] {
+          (id, name) = (chosen[number], "Shark {number}")
+          number += 1
+          if has_night_form { put_night_form_in_use(head, name, one_jaw) }
+          if is_retired { head.send(Server.decisions.retire(seen_by(head, id))) }
+          if edit_is != "absent" { propose_edit(gus, id, "Edited {name}", jaws) }
+          if edit_is == "sent back" {
+            head.send(Server.decisions.send_back(seen_by(head, id), "No."))
+          }
+        }
+      }
+    }
+
+    for_divers = printout(dina, briefing)
+    expect for_divers.contains("leaves out 6 creatures") and for_divers.contains("Shark 5")
+    for guide in [gus, head] { expect printout(guide, briefing) == for_divers }
+  })
+}
