@@ -1,9 +1,8 @@
 # Notes
 
 ## Open questions
-Neither holds up a release. Each says what the app does until the owner decides otherwise.
+It doesn't hold up a release, and says what the app does until the owner decides otherwise.
 
-- **Should divers see which of a sheet's creatures have been retired?** They don't, since rule 8 forbids it. A diver's sheet only says how many. A guide's has the list, on paper too, so a printout that's handed to divers does name them.
 - **Should a retired signal's page lead with the version that was last in use?** It leads with the proposal, if there is one. So "Octopus" in a sheet's list can open a page that's headed "Reef octopus".
 
 ## Rules that always hold
@@ -40,6 +39,7 @@ Someone who isn't signed in sees nothing.
 14. A sheet draws each signal's approved form for that dive's light, and its warnings are about exactly the forms that it draws.
 15. Each creature chosen for a briefing is either drawn on its sheet or counted as left out, and never both.
 16. A sheet's list and a briefing's editor give a retired creature as it was last in use, and never as it was only proposed.
+17. A printed sheet gives no signal that isn't in use, whoever prints it.
 
 ## Other rules that you'd notice
 - Two signals are look-alikes if they differ in one feature or in none. By day the day gestures are compared, in four features. At night a signal counts by its night form if it has one, and three features count, since the second hand holds the torch.
@@ -62,7 +62,7 @@ Someone who isn't signed in sees nothing.
 - Marking a signal that's in use sends back its waiting edit, whoever wrote it, with the reason "Marked for safety." Retiring does so with "Retired." An edit that was already sent back keeps its reason. A proposal for a signal that isn't in use stays waiting, and unmarking sends nothing back.
 - A briefing has up to 30 creatures, and may have a date in the past.
 - A briefing sheet has every safety signal, and its creatures in the order that the guide chose. It always shows the signals in use now, even for a dive that has passed, and says how many of its creatures' signals have been retired.
-- Under that sentence, a guide's sheet lists those creatures in the briefing's order, and follows the book without a reload. Each has its name, as a link to its page, and its gesture in the words of a card in that dive's light, marked "Night form" if it's one. They have no drawing or tip, and take no part in the warnings or in "Same as".
+- Under that sentence, a guide's screen lists those creatures in the briefing's order, and follows the book without a reload. Each has its name, as a link to its page, and its gesture in the words of a card in that dive's light, marked "Night form" if it's one. They have no drawing or tip, and take no part in the warnings or in "Same as". Divers and printouts get only the sentence.
 - A chosen creature that has been marked for safety is drawn among the safety signals, and is only listed if it's then retired. One that's approved again leaves the list, and gets its card back.
 - A briefing's editor calls a retired creature by its name and "(retired)". It may stay on a briefing that was saved with it, or be taken off, and isn't offered as a choice.
 - On a sheet, each card that's identical to others in that dive's light says "Same as" and names them, on screen and in print. That goes for safety signals too.

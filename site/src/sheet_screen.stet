@@ -46,7 +46,7 @@ view SheetScreen(id: Text) at "/briefings/{id}" in Shell {
     <p class="alert warning">
       "This sheet leaves out {@built.left_out.size.with_noun("creature whose signal has", "creatures whose signals have")} been retired."
     </p>
-    // A diver never sees a signal that isn't in use.
+    // A diver never sees a signal that isn't in use, even on the paper that a guide hands them.
     if @me.is_guide { <RetiredCreatures built={@built}/> }
   }
   if not @planned.notes.is_blank() { <p class="dive-notes">{@planned.notes}</p> }
@@ -62,7 +62,7 @@ view RetiredCreatures(built: Sheet) {
   live retired = Server.proposals.retired()
 
   if @retired is some(retired) {
-    <ul class="retired-creatures" aria-label="Retired creatures">
+    <ul class="retired-creatures screen-only" aria-label="Retired creatures">
       for card in built.left_out_among(retired) {
         <li>
           <a href="/signals/{card.id}"><bdi>{card.version.name}</bdi></a>

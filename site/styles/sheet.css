@@ -7,7 +7,6 @@
   align-items: center;
   margin: 0;
   overflow-wrap: anywhere;
-  break-inside: avoid;
 }
 .retired-creatures a { font-weight: 600 }
 .pair-notes {
@@ -56,8 +55,7 @@ form.briefing-editor {
   main.flow > section { margin-top: .3rem; padding-top: .4rem }
   .signal-grid { grid-template-columns: repeat(6, 1fr); gap: .5rem }
   .signal-card h3 { margin-top: .25rem; font-size: .8rem }
-  .signal-card p, .pair-notes, .retired-creatures { font-size: .68rem }
-  .retired-creatures { gap: 0 }
+  .signal-card p, .pair-notes { font-size: .68rem }
   .badge.night-form { padding: 0; color: inherit; background: none; font-size: .68rem; font-weight: 600 }
   .pair-notes { grid-template-columns: repeat(3, 1fr); gap: .4rem }
   .pair-notes small { font-size: inherit }
