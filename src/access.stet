@@ -61,7 +61,7 @@ pub fn State.is_saved_as(self, _guide: Guide, id: Str, name: Str) -> Bool {
 // The signal that has this name, leaving out the one whose id is `besides`. The index is asked
 // first, so that if two saved names read alike, each signal can keep its own.
 pub fn State.id_named(self, _guide: Guide, name: Str, besides: Str = "") -> Text? {
-  if @signals.find(it => it.name, name_key(name)) is some((id, _)) {
+  if @signals.find(it => it.name, index_key(name)) is some((id, _)) {
     return if id == besides { none } else { id }
   }
 

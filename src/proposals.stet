@@ -2,6 +2,7 @@
 import calls { Edit, Seen }
 import unicode
 import server/backend { Tx, User }
+import ../share/names
 import ../share/safety { Rivals }
 import ../share/signal { Card, Kind, ShownSignal, SignalName, Version }
 import ./entries { Entry }
@@ -146,7 +147,7 @@ fn check_night_form(kind: Kind, version: Version) {
 fn with_checked_name(db: State, guide: Guide, id: Str, version: Version) -> Version {
   // A saved name stays usable, even if it would be refused today.
   if db.is_saved_as(guide, id, version.name) { return version }
-  if state.as_read(version.name).is_empty() { fail calls.invalid("Enter a name.", field: "name") }
+  if names.as_read(version.name).is_empty() { fail calls.invalid("Enter a name.", field: "name") }
   name = SignalName.of(unicode.words(version.name).join(" "))
     else panic("tidying a name's spaces leaves what can be seen, and adds nothing")
   if db.id_named(guide, name, besides: id) is not none {

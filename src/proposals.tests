@@ -143,6 +143,38 @@ test "a saved name that would be refused today can be kept, but not brought clos
   expect renaming("???", "?") fails e and e.message == "Enter a name."
 }
 
+// Two ways to type the same part of a name.
+table Spelling | one: Str   | other: Str {
+  capital      | "r"        | "R"
+  space        | " "        | ""
+  wide_space   | "\u{3000}" | " "
+  hyphen       | "-"        | " "
+  apostrophe   | "'"        | "’"
+  greek_varia  | "`"        | "\u{1fef}"
+  invisible    | "\u{200b}" | ""
+  accent       | "é"        | "E\u{301}"
+  sharp_s      | "ß"        | "ẞ"
+  sigma        | "ς"        | "Σ"
+  hangul       | "한"       | "\u{1112}\u{1161}\u{11ab}"
+}
+
+type Spellings = List<(Spelling, Bool)> where it.size <= 8
+
+test "a name that's taken by a signal in use is refused under its name, and finds it" (
+  parts: Spellings,
+) {
+  var saved = "Ray", typed = "Ray"
+  for (part, is_swapped) in parts {
+    saved.add(if is_swapped { part.other } else { part.one })
+    typed.add(if is_swapped { part.one } else { part.other })
+  }
+
+  (db, guide) = book_with(["Shark", saved])
+  expect names.is_found_by(saved, typed)
+  expect with_checked_name(db, guide, "new", named(typed, jaws)) fails e
+    and e.message.contains("“{saved}”")
+}
+
 test "of three guides who propose the same creature at once, one succeeds" {
   play(() => {
     guides = ["gus", "mona", "omar"].map(name => new_guide(name))

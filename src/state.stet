@@ -6,12 +6,12 @@ part history
 part rules
 
 import calls { Seen }
-import unicode
 import server/backend { User }
 import server/members
 import server/saved_state
 import server/store
 import ../share/dive { Dive }
+import ../share/names { as_read, index_key }
 import ../share/safety { OldGesture }
 import ../share/signal { Card, Kind, Reason, ShownSignal, Stamp, Standing, Version }
 import ./roles { Role }
@@ -56,33 +56,13 @@ pub data SignalIndexes { name: store.Index<Text> }
 // While a new name is proposed, a signal holds both that and its old one.
 pub SignalIndexes is store.Indexes<Text, Signal> {
   fn add_keys(edit self, _id: Text, saved: Signal) {
-    latest = name_key(saved.latest().name)
+    latest = index_key(saved.latest().name)
     @name.add_unique(latest)
-    if saved.standing is :in_use(version) | :retired(version) and name_key(version.name) != latest {
-      @name.add_unique(name_key(version.name))
+    if saved.standing is :in_use(version) | :retired(version) and index_key(version.name) != latest {
+      @name.add_unique(index_key(version.name))
     }
   }
 }
-
-// "Lion fish" and "lionfish" are the same name. The index can't go by `as_read`, since saved names
-// may read alike, and a server won't start if two of them share a key.
-fn name_key(name: Str) -> Text { unicode.name_key(name).replace(" ", "") }
-
-// A name without its capitals, its spaces, its punctuation, or anything that leaves no mark.
-pub fn as_read(name: Str) -> Text {
-  unicode.name_key(unicode.split_where(name, is_unread).join(""))
-}
-
-fn is_unread(c: Char) -> Bool {
-  match unicode.category(c) {
-    :connector_punctuation | :dash_punctuation | :open_punctuation | :close_punctuation
-      | :initial_punctuation | :final_punctuation | :other_punctuation | :control => true
-    else => c.is_space() or unicode.is_default_ignorable(c) or passes_for_punctuation(c)
-  }
-}
-
-// Unicode doesn't count these as punctuation, but they look like an apostrophe or a hyphen.
-fn passes_for_punctuation(c: Char) -> Bool { c is '`' | '´' | 'ʼ' | '−' | '⁻' | '₋' }
 
 // Whether `fits` is true of its proposed name, or of the one that it has in use or was retired
 // with.

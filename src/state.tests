@@ -2,6 +2,7 @@
 // would notice if a rule were weakened or removed. Each names the rule that has to refuse a change,
 // so that no other rule can cover for it.
 import time
+import unicode
 import ../share/gesture { Gesture, Shape }
 import ../share/signal { NightForm }
 

@@ -1,10 +1,10 @@
 // The signals that are in use. A diver who saw one and didn't know it can look it up by its
 // features.
 import router
-import text_search
 import /share/edition
 import /share/gesture { Movement, Place, Shape }
 import /share/likeness { Light }
+import /share/names
 import /share/signal { Card }
 import /src/book
 import /src/proposals
@@ -23,7 +23,7 @@ view BookScreen(
   live me = await Server.account.me(edition.current)
   live found = @cards.filter(card => {
     gesture = card.version.gesture_in(@light)
-    text_search.contains(card.version.name, @search.trim())
+    names.is_found_by(card.version.name, @search)
       and (@shape is none or @shape == gesture.shape)
       and (@movement is none or @movement == gesture.movement)
       and (@place is none or @place == gesture.place)

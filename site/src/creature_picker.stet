@@ -1,8 +1,8 @@
 // Choosing a briefing's creatures, and putting them in order.
-import text_search
 import extra/sortable { Sortable }
 import widgets/combobox { MultiSelect, Option }
 import /share/likeness { Light }
+import /share/names
 import /share/signal { Card }
 import ./drawing/diver { Diver }
 import ./parts { NightFormBadge }
@@ -16,7 +16,7 @@ pub view CreaturePicker(
 ) {
   var search = ""
   live offered = in_use.filter(
-    card => card.kind == :creature and text_search.contains(card.version.name, @search.trim())
+    card => card.kind == :creature and names.is_found_by(card.version.name, @search)
   )
   live chosen = ids.map(id => Option { value: id, label: label_for(id, in_use, retired) })
 
