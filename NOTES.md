@@ -40,6 +40,7 @@ Someone who isn't signed in sees nothing.
 15. Each creature chosen for a briefing is either drawn on its sheet or counted as left out, and never both.
 16. A sheet's list and a briefing's editor give a retired creature as it was last in use, and never as it was only proposed.
 17. A printed sheet gives no signal that isn't in use, whoever prints it.
+18. If a name is refused because a signal in use has it, searching the book for that name finds that signal.
 
 ## Other rules that you'd notice
 - Two signals are look-alikes if they differ in one feature or in none. By day the day gestures are compared, in four features. At night a signal counts by its night form if it has one, and three features count, since the second hand holds the torch.
@@ -48,6 +49,8 @@ Someone who isn't signed in sees nothing.
 - The editor suggests changes for each form that has a look-alike. A suggestion changes one feature, which may be the second hand, and leaves that form with no look-alike in any light that it's used in.
 - No two signals share a name, whatever its capitals, spacing, punctuation or invisible characters, and those alone are no name. That includes proposed names and retired signals. A name is saved with its punctuation, and with one plain space between its words.
 - Accents, digits, emoji and symbols such as + set names apart, except for the few that pass for an apostrophe or a hyphen, such as ` and ´.
+- The refusal of a taken name gives the other signal's name as it's saved. If both its name in use and its proposed one match, that's the one in use.
+- The searches in the book and in a briefing's editor find any part of a name in use. They ignore whatever doesn't set names apart, and accents too. A search with nothing else in it counts as empty.
 - An edit may keep a name that its signal was saved with, even if that now reads like another's or is only punctuation.
 - A proposal is compared with the signals in use and with the other proposals that are waiting. One that matches a safety signal can be sent, but not approved.
 - A safety signal is reserved before it's approved. A creature signal can't be approved if either of its forms matches the version in use or the one that's waiting.

@@ -8,7 +8,8 @@ pub fn index_key(name: Str) -> Text { unicode.name_key(name).replace(" ", "") }
 
 // A name without its capitals, its spaces, its punctuation, or anything that leaves no mark.
 pub fn as_read(name: Str) -> Text {
-  unicode.name_key(unicode.split_where(name, is_unread).join(""))
+  // This starts from the key, so that two names with one key always read alike.
+  unicode.name_key(unicode.split_where(index_key(name), is_unread).join(""))
 }
 
 fn is_unread(c: Char) -> Bool {
@@ -22,10 +23,15 @@ fn is_unread(c: Char) -> Bool {
 // Unicode doesn't count these as punctuation, but they look like an apostrophe or a hyphen.
 fn passes_for_punctuation(c: Char) -> Bool { c is '`' | '´' | 'ʼ' | '−' | '⁻' | '₋' }
 
+// A search ignores accents too. It's also tried as it was typed, since a part of a name may not
+// read as it does in the whole, as when the name spells one syllable in separate letters.
 pub fn is_found_by(name: Str, search: Str) -> Bool {
   // These are the two ways in which a name can be taken.
   claim if index_key(search) == index_key(name) or as_read(search) == as_read(name) { result }
   claim if text_search.contains(name, search.trim()) or as_read(search).is_empty() { result }
 
-  text_search.contains(name, search.trim())
+  wanted = as_read(search)
+  wanted.is_empty()
+    or text_search.fold(as_read(name)).contains(text_search.fold(wanted))
+    or text_search.contains(name, search.trim())
 }

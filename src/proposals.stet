@@ -150,9 +150,10 @@ fn with_checked_name(db: State, guide: Guide, id: Str, version: Version) -> Vers
   if names.as_read(version.name).is_empty() { fail calls.invalid("Enter a name.", field: "name") }
   name = SignalName.of(unicode.words(version.name).join(" "))
     else panic("tidying a name's spaces leaves what can be seen, and adds nothing")
-  if db.id_named(guide, name, besides: id) is not none {
+  if db.id_named(guide, name, besides: id) is some(other) {
+    taken = db.signal(guide, other).name_read_as(name) else panic("it was found by that name")
     fail calls.invalid(
-      "A signal called “{name}” is already in use, proposed or retired. Edit that one instead.",
+      "A signal called “{taken}” is already in use, proposed or retired. Edit that one instead.",
       field: "name",
     )
   }

@@ -1,7 +1,10 @@
 // Finding a signal by its name, in the book and in a briefing's editor.
 import test_tabs { BrowserTab, css }
 import server/scenarios
-import ./boat { head_of_full_book, jaws, new_diver, new_guide, propose }
+import ./boat {
+  head_of_full_book, jaws, new_diver, id_in_use, new_guide, propose, propose_edit, seen_by,
+}
+import ./decisions
 import ./main { play }
 
 with scenarios, test_tabs
@@ -52,5 +55,19 @@ test "a refusal gives the other signal's name as it's saved" {
   play(() => {
     (_, gus) = (head_of_full_book(), new_guide("gus"))
     expect propose(gus, "Blue spotted ray", jaws) fails e and e.message == taken("Blue-spotted ray")
+  })
+}
+
+test "a refusal gives the name that was matched, and the one in use if both were" {
+  play(() => {
+    (head, gus) = (head_of_full_book(), new_guide("gus"))
+    propose_edit(gus, id_in_use(gus, "Lionfish"), "Lion-fish", jaws)
+    expect propose(gus, "Lion-fish", jaws) fails e and e.message == taken("Lionfish")
+
+    octopus = id_in_use(gus, "Octopus")
+    propose_edit(gus, octopus, "Reef octopus", jaws)
+    if each(false, true) { head.send(Server.decisions.retire(seen_by(head, octopus))) }
+    expect propose(gus, "reef-octopus", jaws) fails e and e.message == taken("Reef octopus")
+    expect propose(gus, "OCTOPUS!", jaws) fails e and e.message == taken("Octopus")
   })
 }

@@ -58,7 +58,8 @@ pub SignalIndexes is store.Indexes<Text, Signal> {
   fn add_keys(edit self, _id: Text, saved: Signal) {
     latest = index_key(saved.latest().name)
     @name.add_unique(latest)
-    if saved.standing is :in_use(version) | :retired(version) and index_key(version.name) != latest {
+    if saved.standing is :in_use(version) | :retired(version)
+        and index_key(version.name) != latest {
       @name.add_unique(index_key(version.name))
     }
   }
@@ -68,6 +69,22 @@ pub SignalIndexes is store.Indexes<Text, Signal> {
 // with.
 fn Signal.has_name(self, fits: fn(Str) -> Bool) -> Bool {
   fits(@latest().name) or (@standing is :in_use(version) | :retired(version) and fits(version.name))
+}
+
+// Its name that reads as `typed` does. The one in use comes first, since the book shows that.
+pub fn Signal.name_read_as(self, typed: Str) -> Text? {
+  claim if result is some(name) { names.is_found_by(name, typed) }
+  claim if @in_use() is some(version) and as_read(version.name) == as_read(typed) {
+    result == version.name
+  }
+
+  reading = as_read(typed)
+  if @standing is :in_use(version) | :retired(version) and as_read(version.name) == reading {
+    return version.name
+  }
+
+  proposed = try @proposal?.version.name
+  if as_read(proposed) == reading { proposed } else { none }
 }
 
 pub data Briefing { dive: Dive, author_id: Text }
