@@ -29,6 +29,14 @@ export query page(user: User, db: State, id: Text) -> SignalPage {
       and result.history.is_empty()
   }
 
+  // Whatever is proposed, a page leads with what divers were taught, if they were taught anything.
+  claim if succeeds and db.saved_signal(id) is some(saved) {
+    result.card.id == id and result.card.kind == saved.kind and match saved.standing {
+      :in_use(version) | :retired(version) => result.card.version == version
+      :never_approved => saved.proposal?.version == result.card.version
+    }
+  }
+
   approved = db.cards_in_use().first_where(card => card.id == id)
   if not is_guide(user) {
     return SignalPage { card: approved else fail calls.not_found("That signal isn't in the book.") }

@@ -3,7 +3,10 @@ import test_tabs { BrowserTab, css }
 import server/scenarios { TestClient }
 import ../share/gesture { Gesture }
 import ../share/signal { Version }
-import ./boat { editing, entry_for, head_of_full_book, id_in_use, new_diver, new_guide, seen_by }
+import ./boat {
+  editing, fin, head_guide, put_in_use, entry_for, head_of_full_book, id_in_use, new_diver,
+  new_guide, seen_by,
+}
 import ./decisions
 import ./main { play }
 
@@ -61,5 +64,22 @@ test "a proposal to bring a signal back lists what it changes, and has its own l
 
     expect tab.texts(css(".features dd"))[0] == "Thumb and pinkie"
     expect tab.texts(css(".pair h4")) == ["Turtle", "Turn around"]
+  })
+}
+
+test "any proposal lists the same changes once its signal is retired" (drawn: Version) {
+  set_time_limit(120s)
+  play(() => {
+    head = head_guide()
+    id = put_in_use(head, "Shark", fin)
+    _ = head.send(editing(head, id, Version { ..drawn, name: "Reef shark" }))
+    tab = head.open_tab("/signals/{id}")
+    while_in_use = changes(tab)
+    expect while_in_use.first() == "Name: Shark → Reef shark"
+    retire(head, id)
+    for address in ["/signals/{id}", "/review"] {
+      tab.visit(address)
+      expect changes(tab) == while_in_use
+    }
   })
 }
