@@ -1,9 +1,7 @@
 # Notes
 
 ## Open questions
-It doesn't hold up a release, and says what the app does until the owner decides otherwise.
-
-- **Should a retired signal's page lead with the version that was last in use?** It leads with the proposal, if there is one. So "Octopus" in a sheet's list can open a page that's headed "Reef octopus".
+There are none.
 
 ## Rules that always hold
 | | Diver | Guide | Head guide |
@@ -38,7 +36,7 @@ Someone who isn't signed in sees nothing.
 13. No safety signal has a night form, in use or waiting.
 14. A sheet draws each signal's approved form for that dive's light, and its warnings are about exactly the forms that it draws.
 15. Each creature chosen for a briefing is either drawn on its sheet or counted as left out, and never both.
-16. A sheet's list and a briefing's editor give a retired creature as it was last in use, and never as it was only proposed.
+16. A sheet's list, a briefing's editor and the top of its own page give a retired signal as it was last in use, and never as it was only proposed.
 17. A printed sheet gives no signal that isn't in use, whoever prints it.
 18. If a name is refused because a signal in use has it, searching the book for that name finds that signal.
 
@@ -60,7 +58,7 @@ Someone who isn't signed in sees nothing.
 - "Approve all" leaves out what can't be approved. It approves every proposal that it counted, or none if one has changed.
 - A signal has one proposal at a time. Once it has been sent back, which takes a reason, any guide may rework it, unless it's for a safety signal. That makes it theirs, so they may then withdraw it.
 - Withdrawing a signal that was never approved deletes it, with its history.
-- A retired signal comes back by being proposed and approved again.
+- A retired signal comes back by being proposed and approved again. Its page has the heading, drawings, features, tips and look-alikes of the version last in use, with any proposal beneath. There and on Review, the proposal lists what differs from that version. Editing starts from the proposal.
 - Marking or unmarking a safety signal takes effect at once. Once a signal is marked, its proposal is the head guide's to deal with.
 - Marking a signal that's in use sends back its waiting edit, whoever wrote it, with the reason "Marked for safety." Retiring does so with "Retired." An edit that was already sent back keeps its reason. A proposal for a signal that isn't in use stays waiting, and unmarking sends nothing back.
 - A briefing has up to 30 creatures, and may have a date in the past.

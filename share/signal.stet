@@ -54,6 +54,10 @@ pub Card is fields.Fields
 
 pub type Standing = never_approved | in_use(Version) | retired(Version)
 
+pub fn Standing.last_in_use(self) -> Version? {
+  if self is :in_use(version) | :retired(version) { version } else { none }
+}
+
 pub type Reason = Text
   where not it.is_blank() and it.char_count() <= 300, "Give a reason, in up to 300 characters."
 

@@ -14,8 +14,8 @@ pub fn name_of(db: State, user_id: Str) -> Text { db.names.get(user_id) else "" 
 pub data Profile { name: UserName, role: Role, is_guide: Bool, is_head_guide: Bool }
 
 // The frame around every screen awaits this, so a page that's too old to show all of a signal shows
-// the refusal instead. It's `forbidden` since a page keeps its screen after an `invalid`. The oldest
-// pages send no edition.
+// the refusal instead. It's `forbidden` since a page keeps its screen after an `invalid`. The
+// oldest pages send no edition.
 export query me(user: User, db: State, page_edition: Text = "") -> Profile {
   claim succeeds == (page_edition == edition.current)
 

@@ -17,7 +17,7 @@ export query in_use(_: User, db: State) -> List<Card> {
   in_order(db)
 }
 
-// `card` is the version in use, if there is one. A diver gets nothing else.
+// `card` is the version that is or was last in use, if there is one. A diver gets nothing else.
 pub data SignalPage { card: Card, entry: Entry? = none, history: List<ShownEvent> = [] }
 
 export query page(user: User, db: State, id: Text) -> SignalPage {
@@ -37,12 +37,13 @@ export query page(user: User, db: State, id: Text) -> SignalPage {
     }
   }
 
-  approved = db.cards_in_use().first_where(card => card.id == id)
   if not is_guide(user) {
+    approved = db.cards_in_use().first_where(card => card.id == id)
     return SignalPage { card: approved else fail calls.not_found("That signal isn't in the book.") }
   }
 
   guide = as_guide(user)
   entry = Entry(db, guide, id, db.signal(guide, id))
-  SignalPage { card: approved else entry.latest, entry, history: entries.history(db, guide, id) }
+  card = Card { ..entry.latest, version: entry.standing.last_in_use() else entry.latest.version }
+  SignalPage { card, entry, history: entries.history(db, guide, id) }
 }

@@ -71,15 +71,16 @@ fn Signal.has_name(self, fits: fn(Str) -> Bool) -> Bool {
   fits(@latest().name) or (@standing is :in_use(version) | :retired(version) and fits(version.name))
 }
 
-// Its name that reads as `typed` does. The one in use comes first, since the book shows that.
+// Its name that reads as `typed` does. The one in use comes first, since the book shows that. A
+// search for `typed` finds any name that reads alike.
 pub fn Signal.name_read_as(self, typed: Str) -> Text? {
-  claim if result is some(name) { names.is_found_by(name, typed) }
+  claim if result is some(name) { as_read(name) == as_read(typed) }
   claim if @in_use() is some(version) and as_read(version.name) == as_read(typed) {
     result == version.name
   }
 
   reading = as_read(typed)
-  if @standing is :in_use(version) | :retired(version) and as_read(version.name) == reading {
+  if @standing.last_in_use() is some(version) and as_read(version.name) == reading {
     return version.name
   }
 

@@ -15,9 +15,8 @@ pub view CreaturePicker(
   on.change: List<Text>,
 ) {
   var search = ""
-  live offered = in_use.filter(
-    card => card.kind == :creature and names.is_found_by(card.version.name, @search)
-  )
+  live offered =
+    in_use.filter(card => card.kind == :creature and names.is_found_by(card.version.name, @search))
   live chosen = ids.map(id => Option { value: id, label: label_for(id, in_use, retired) })
 
   fn move(moved: sortable.Move<Text>) {

@@ -33,8 +33,8 @@ pub view ProposalCard(entry: Entry, rivals: Rivals, on.withdrawn) {
       if @version.night is some(form) {
         <p>"Night form: {night_features(@version)}" <span class="muted">" {form.tip}"</span></p>
       }
-      if entry.standing is :in_use(in_use) { <Changes from={in_use} to={@version}/> }
       if entry.standing is :retired(_) { <p>"This would bring a retired signal back."</p> }
+      if entry.standing.last_in_use() is some(used) { <Changes from={used} to={@version}/> }
       if proposal.sent_back is some(reason) { <p class="alert">"Sent back: {reason}"</p> }
       <Buttons
         entry={entry}
