@@ -128,6 +128,33 @@ test "punctuation doesn't get a name through, and is no name by itself" {
   })
 }
 
+test "a creature can't pass for a safety signal by a blank, a wide letter or another apostrophe" {
+  play(() => {
+    (_, gus) = (head_of_full_book(), new_guide("gus"))
+    for name in ["Stop\u{2800}", "Stop\u{fffc}", "Stop\u{fff9}", "Stop\u{1d159}", "Ｓｔｏｐ"] {
+      expect propose(gus, name, jaws) fails e and e.message.contains("“Stop” is already")
+    }
+
+    expect propose(gus, "Something\u{2bb}s wrong", jaws) fails e
+      and e.message.contains("“Something's wrong” is already")
+    for name in ["\u{2800}", "\u{fffc}"] {
+      expect propose(gus, name, jaws) fails e and e.message == "Enter a name."
+    }
+
+    expect entry_for(gus, propose(gus, "Stop+", jaws)).latest.version.name == "Stop+"
+  })
+}
+
+test "a name is saved and shown without the marks that set its direction" with test_tabs {
+  play(() => {
+    (_, gus) = (head_of_full_book(), new_guide("gus"))
+    (mark, name) = each(("\u{202e}", "ria fo tuO"), ("\u{200f}", "سمكة القرش"))
+    id = propose(gus, "{mark}{name}", jaws)
+    expect entry_for(gus, id).latest.version.name == name
+    expect gus.open_tab("/signals/{id}").texts(css("h1")) == [name]
+  })
+}
+
 // The name that's saved when the signal called `was` is edited, in a book that has twins.
 fn renaming(was: Str, typed: Str) -> Text {
   (db, guide) = book_with(["Stop!", "Stop?", "???", "!!!", "Manta ray"])
