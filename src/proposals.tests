@@ -1,5 +1,6 @@
 import tasks
 import test_tabs { css }
+import unicode
 import server/scenarios { kill, start, wait }
 import ../share/gesture { Gesture }
 import ./boat {
@@ -9,7 +10,7 @@ import ./boat {
 import ./main { play }
 import ./book
 import ./decisions
-import ./state { book_with }
+import ./state { book_with, chars_in }
 
 with scenarios
 
@@ -168,6 +169,19 @@ test "a saved name that would be refused today can be kept, but not brought clos
   expect renaming("Stop!", "Stop?\u{200f}") fails e and e.message.contains("already")
   expect renaming("Stop?", "Stop!\u{200f}") fails e and e.message.contains("already")
   expect renaming("???", "?") fails e and e.message == "Enter a name."
+}
+
+test "no direction mark is saved in a new name, wherever it is, and nothing else is lost" {
+  for mark in chars_in(unicode.property_ranges("Bidi_Control")) {
+    for typed in ["_Devil ray", "De_vil ray", "Devil _ ray", "Devil ray _", "_Devil_ _ray_"] {
+      expect renaming("Manta ray", typed.replace("_", "{mark}")) == "Devil ray"
+    }
+  }
+
+  // Persian spelling and some emoji need these joiners.
+  for name in ["سگ\u{200c}ماهی", "🧜\u{200d}♀\u{fe0f}"] {
+    expect renaming("Manta ray", name) == name
+  }
 }
 
 // Two ways to type the same part of a name.

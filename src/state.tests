@@ -460,7 +460,7 @@ test "only its author or the head guide changes a briefing" {
 
 // ## Names
 
-fn chars_in(ranges: List<Int>?) -> List<Char> {
+pub fn chars_in(ranges: List<Int>?) -> List<Char> {
   var found = List<Char>()
   for range in (ranges else panic("no such set of characters")).chunks(2) {
     for code in range[0]..=range[1] { found.push(Char.of(u32(code)) else panic("a surrogate")) }
@@ -469,13 +469,20 @@ fn chars_in(ranges: List<Int>?) -> List<Char> {
   found
 }
 
-// Every character that Unicode lists as leaving no mark or as punctuation, and the symbols that get
-// typed for an apostrophe or a hyphen.
+// These leave no mark, though Unicode doesn't list them so. All but the last, which takes a font
+// for music, were found by having Chromium draw each symbol, mark and format character.
+const unlisted_blanks: List<Char> = [
+  '\u{2800}', '\u{fff9}', '\u{fffa}', '\u{fffb}', '\u{fffc}', '\u{1d159}',
+]
+
+// Every character that leaves no mark or is punctuation, and the symbols that get typed for an
+// apostrophe or a hyphen.
 fn unread_chars() -> List<Char> {
   properties = ["White_Space", "Default_Ignorable_Code_Point", "Cc", "Dash"]
   properties.flat_map(property => chars_in(unicode.property_ranges(property)))
     + chars_in(unicode.category_ranges("P"))
-    + ['`', '´', 'ʼ']
+    + unlisted_blanks
+    + ['`', '´', 'ʼ', 'ʻ']
 }
 
 // The odd name may be the saved one, since earlier releases kept any kind of space.
@@ -495,6 +502,19 @@ test "two names that read alike are one name, whichever of them is saved" {
 
 test "what isn't read is no name by itself" {
   expect unread_chars().filter(unread => not as_read("{unread}").is_empty()) == []
+}
+
+test "of the full-width and half-width characters, just the letters and digits read as plain ones" {
+  forms = chars_in([0xff01, 0xffee]).filter(c => not as_read("{c}").is_empty())
+  wide =
+    forms.filter(c => unicode.nfkc("{c}").bytes.all(b => b is 'a'..='z' | 'A'..='Z' | '0'..='9'))
+  expect wide.size == 62
+  expect forms.filter(c => as_read("{c}") != unicode.name_key("{c}")) == wide
+  for c in wide {
+    for accent in ["", "\u{308}"] {
+      expect as_read("St{c}{accent}p") == as_read(unicode.nfkc("St{c}{accent}p"))
+    }
+  }
 }
 
 test "a digit, an accent, a picture or a letter of another alphabet sets a name apart" {
