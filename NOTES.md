@@ -45,11 +45,11 @@ Someone who isn't signed in sees nothing.
 - The editor, the review and a signal's page name the look-alikes of both lights, and say which light. Each is listed once, and drawn in the light where it's harder to tell apart, or at night if that's a tie.
 - "Worse at night" marks a pair that's drawn at night, if it differs in fewer features then than by day.
 - The editor suggests changes for each form that has a look-alike. A suggestion changes one feature, which may be the second hand, and leaves that form with no look-alike in any light that it's used in.
-- No two signals share a name, whatever its capitals, spacing, punctuation or invisible characters, and those alone are no name. That includes proposed names and retired signals. A name is saved with its punctuation, and with one plain space between its words.
-- Accents, digits, emoji and symbols such as + set names apart, except for the few that pass for an apostrophe or a hyphen, such as ` and ´.
+- No two signals share a name, whatever its capitals, spacing, punctuation or invisible characters, and those alone are no name. That includes proposed names and retired signals. A name is saved with its punctuation, with one plain space between its words, and without the marks that set the direction of text.
+- Accents, digits, emoji and symbols such as + set names apart, except for the few that pass for an apostrophe or a hyphen, such as `, ´ and U+02BB. The blanks U+2800, U+FFF9 to U+FFFC and U+1D159 count as invisible, and a full-width letter or digit counts as its plain one. Other alphabets stay different.
 - The refusal of a taken name gives the other signal's name as it's saved. If both its name in use and its proposed one match, that's the one in use.
 - The searches in the book and in a briefing's editor find any part of a name in use. They ignore whatever doesn't set names apart, and accents too. A search with nothing else in it counts as empty.
-- An edit may keep a name that its signal was saved with, even if that now reads like another's or is only punctuation.
+- An edit may keep a name that its signal was saved with, even if that now reads like another's, has a direction mark, or is no name.
 - A proposal is compared with the signals in use and with the other proposals that are waiting. One that matches a safety signal can be sent, but not approved.
 - A safety signal is reserved before it's approved. A creature signal can't be approved if either of its forms matches the version in use or the one that's waiting.
 - A safety signal can't go into use while it matches either form of a creature signal in use. The head guide is told which creature signal to change or retire first. Nothing leaves the book by itself.

@@ -1,6 +1,5 @@
 // What guides do to the book. Nothing here touches a version that's in use.
 import calls { Edit, Seen }
-import unicode
 import server/backend { Tx, User }
 import ../share/names
 import ../share/safety { Rivals }
@@ -143,13 +142,13 @@ fn check_night_form(kind: Kind, version: Version) {
   }
 }
 
-// Puts one plain space between the name's words, and refuses a name that another signal has.
+// Tidies the name, and refuses one that another signal has.
 fn with_checked_name(db: State, guide: Guide, id: Str, version: Version) -> Version {
   // A saved name stays usable, even if it would be refused today.
   if db.is_saved_as(guide, id, version.name) { return version }
   if names.as_read(version.name).is_empty() { fail calls.invalid("Enter a name.", field: "name") }
-  name = SignalName.of(unicode.words(version.name).join(" "))
-    else panic("tidying a name's spaces leaves what can be seen, and adds nothing")
+  name = SignalName.of(names.tidied(version.name))
+    else panic("tidying a name leaves what can be seen, and adds nothing")
   if db.id_named(guide, name, besides: id) is some(other) {
     taken = db.signal(guide, other).name_read_as(name) else panic("it was found by that name")
     fail calls.invalid(

@@ -171,6 +171,15 @@ test "a saved name that would be refused today can be kept, but not brought clos
   expect renaming("???", "?") fails e and e.message == "Enter a name."
 }
 
+test "a book that has a name that passes for another's still opens, and an edit may keep it" {
+  for name in ["Stop\u{2800}", "Ｓｔｏｐ", "\u{202e}potS", "\u{fffc}"] {
+    (db, guide) = book_with(["Stop", name])
+    edited = Version { name, gesture: jaws, tip: "A new tip." }
+    expect with_checked_name(db, guide, name, edited) == edited
+    expect with_checked_name(db, guide, "Stop", named("Stop", jaws)).name == "Stop"
+  }
+}
+
 test "no direction mark is saved in a new name, wherever it is, and nothing else is lost" {
   for mark in chars_in(unicode.property_ranges("Bidi_Control")) {
     for typed in ["_Devil ray", "De_vil ray", "Devil _ ray", "Devil ray _", "_Devil_ _ray_"] {
@@ -193,6 +202,10 @@ table Spelling | one: Str   | other: Str {
   apostrophe   | "'"        | "’"
   greek_varia  | "`"        | "\u{1fef}"
   invisible    | "\u{200b}" | ""
+  blank        | "\u{2800}" | ""
+  okina        | "ʻ"        | "'"
+  full_width   | "Ｓ"       | "s"
+  direction    | "\u{202e}" | ""
   accent       | "é"        | "E\u{301}"
   sharp_s      | "ß"        | "ẞ"
   sigma        | "ς"        | "Σ"
