@@ -1,7 +1,7 @@
 // Describing a signal in a window that has little room.
 import test_tabs { BoundingBox, BrowserTab, css }
 import server/scenarios
-import ./boat { new_guide, night_box }
+import ./boat { fin, new_guide, night_box, propose }
 import ./main { play }
 
 with scenarios, test_tabs
@@ -43,20 +43,22 @@ fn choices_seen(tab: BrowserTab, screen: Screen) -> Int {
   seen.size
 }
 
-// Goes through the seven lists by Tab and back by Shift+Tab. Returns what had the focus without
-// being wholly in sight.
+// Goes through the seven lists by Tab, and back by Shift+Tab, visiting each choice with the arrows.
+// Returns what had the focus without being wholly in sight.
 fn hidden_with_focus(tab: BrowserTab, screen: Screen) -> List<Text> {
+  var keys = List<Text>()
+  for size in [12, 10, 8, 7, 0, 0, 12, 10, 8] {
+    keys.push("tab")  // The two stops with no choices are the night form's tick and its tip.
+    keys.grow_by(size, "arrowdown")
+  }
+
+  keys.grow_by(8, "shift+tab")
   var hidden = List<Text>()
   tab.focus("Tip for divers (optional)")
-  for (key, stops) in [("tab", 9), ("shift+tab", 8)] {
-    for _ in 0..stops {
-      tab.press(key)
-      is_list = tab.count(css(".tile :focus")) == 1
-      focused = css(if is_list { ".tile:has(:focus)" } else { ":focus" })
-      if not screen.shows(tab.bounding_box(focused), covers(tab)) {
-        hidden.push(tab.name_of(css(":focus")))
-      }
-    }
+  for key in keys {
+    tab.press(key)
+    box = tab.bounding_box(css(".tile:has(:focus), :focus:not(.tile *)"))
+    if not screen.shows(box, covers(tab)) { hidden.push(tab.name_of(css(":focus"))) }
   }
 
   hidden
@@ -89,5 +91,26 @@ test "on a phone held upright the drawings stay pinned, and the focus is never b
       tab.bounding_box(css(".day-and-night")),
       tab.bounding_boxes(css(".shell > header")),
     )
+  })
+}
+
+// Phones both ways up, and the least room that each of the editor's layouts gets.
+const screens = [(740, 280), (320, 480), (320, 640), (932, 280), (932, 400), (1280, 800)]
+
+test "in a window of any shape each choice is in sight with the focus, even under a refusal" {
+  set_time_limit(10m)
+  play(() => {
+    shark = propose(new_guide("mona"), "Shark", fin)
+    tab = new_guide("gus").open_tab("/signals/{shark}/edit")
+    tab.click(night_box)
+    (width, height) = each(screens)
+    tab.resize(width, height)
+    if each(false, true) {
+      tab.click("Send for approval")
+      expect tab.has_text(css(".form-error"), "Another guide's proposal")
+      expect Screen { width, height }.shows(tab.bounding_box(css(".form-error")), [])
+    }
+
+    expect hidden_with_focus(tab, Screen { width, height }) == []
   })
 }
