@@ -67,6 +67,7 @@ Someone who isn't signed in sees nothing.
 - A chosen creature that has been marked for safety is drawn among the safety signals, and is only listed if it's then retired. One that's approved again leaves the list, and gets its card back.
 - A briefing's editor calls a retired creature by its name and "(retired)". It may stay on a briefing that was saved with it, or be taken off, and isn't offered as a choice.
 - On a sheet, each card that's identical to others in that dive's light says "Same as" and names them, on screen and in print. That goes for safety signals too.
+- In a narrow window the editor's drawings stay pinned above its lists if it's at least 448 pixels high, or 560 while a refusal is showing. Otherwise they scroll with the page. Every choice can be scrolled wholly into sight, and is in sight when it has the focus.
 - A signal or a briefing that hasn't been sent is kept on that device, for that account, until it's sent, canceled or discarded. Signing out doesn't erase it.
 - A page that's left open through an upgrade that changes what a signal can have says "This page is out of date. Please reload it." in place of its screen, and takes no decision on a signal or an old gesture. Unsent work is back after the reload.
 - Anyone who can reach the app may join as a diver, and so can read the briefings, with their sites and dates.

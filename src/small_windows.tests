@@ -95,7 +95,7 @@ test "on a phone held upright the drawings stay pinned, and the focus is never b
 }
 
 // Phones both ways up, and the least room that each of the editor's layouts gets.
-const screens = [(740, 280), (320, 480), (320, 640), (932, 280), (932, 400), (1280, 800)]
+const screens = [(740, 280), (320, 448), (320, 560), (932, 280), (1280, 800)]
 
 test "in a window of any shape each choice is in sight with the focus, even under a refusal" {
   set_time_limit(10m)
@@ -106,7 +106,7 @@ test "in a window of any shape each choice is in sight with the focus, even unde
     (width, height) = each(screens)
     tab.resize(width, height)
     if each(false, true) {
-      tab.click("Send for approval")
+      tab.press_in("Name", "enter")
       expect tab.has_text(css(".form-error"), "Another guide's proposal")
       expect Screen { width, height }.shows(tab.bounding_box(css(".form-error")), [])
     }

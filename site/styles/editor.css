@@ -18,12 +18,16 @@ form.editor {
 /* The form's end may be far below its button, so a refusal stays in sight. */
 .editor > .form-error {
   position: sticky;
-  bottom: 4.5rem;
+  bottom: calc(var(--look-bars) - 2.25rem); /* 1rem above the bottom bar, if there is one */
   padding: .75rem;
   border: 1px solid;
   border-radius: var(--radius);
   background: var(--background);
 }
+
+/* Whatever takes the focus is scrolled clear of the bars, the refusal and any pinned drawings. */
+html:has(.editor) { scroll-padding-block: 3.5rem 4rem }
+html:has(.editor > .form-error) { scroll-padding-bottom: min(11rem, 100dvh - 10rem) }
 
 .tiles { min-width: 0; margin: 0; padding: 0; border: 0 }
 .tiles > div {
@@ -85,14 +89,13 @@ label.tile:has(:focus-visible) { outline: 2px solid var(--ring); outline-offset:
 .suggestions { display: flex; flex-wrap: wrap; gap: .35rem }
 .suggestions p { width: 100%; margin: 0; font-size: .85rem }
 
-/* On a phone the drawings stay in sight above the lists, and the rest of the preview follows them. */
+/* On a phone the drawings come above the lists, and the rest of the preview follows them. */
 @media (max-width: 56rem) {
   form.editor { display: flex; flex-direction: column; align-items: stretch }
   .editor > .preview { display: contents }
   .editor > :is(:first-child, .naming) { order: -2 }
   .preview > .day-and-night {
     order: -1;
-    position: sticky;
     top: 3.25rem;
     z-index: 1;
     grid-template-columns: 8rem 8rem;
@@ -100,4 +103,14 @@ label.tile:has(:focus-visible) { outline: 2px solid var(--ring); outline-offset:
     padding-block: .5rem;
     background: var(--background);
   }
+}
+
+/* They're only pinned if that leaves room for a row of choices, which a refusal takes some of. */
+@media (max-width: 56rem) and (min-height: 28rem) {
+  .editor:not(:has(> .form-error)) .day-and-night { position: sticky }
+  html:has(.editor):not(:has(.editor > .form-error)) { scroll-padding-top: 15.75rem }
+}
+@media (max-width: 56rem) and (min-height: 35rem) {
+  .editor .day-and-night { position: sticky }
+  html:has(.editor) { scroll-padding-top: 15.75rem }
 }
