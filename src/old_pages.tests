@@ -1,7 +1,7 @@
 // A page that's left open through an upgrade, and so may not show all of a signal.
 import calls { Seen }
 import server/scenarios { TestClient }
-import ../share/signal { Version }
+import ../share/signal { ShownSignal, Version }
 import ../share/edition
 import ./account
 import ./boat {
@@ -102,5 +102,15 @@ test "a decision is taken just when the page had all of the version, whatever it
 
     expect (reply.status() == 200) == (shown == saved)
     expect (entry_for(head, id) != saved) == (shown == saved)
+  })
+}
+
+test "a batch isn't refused for its size, though it carries each version" {
+  set_time_limit(120s)
+  play(() => {
+    version = Version { name: "Shark", gesture: fin, tip: "🦈".repeat(200) }
+    batch = List.filled(3000, ShownSignal { id: "gone", revision: 0, version })
+    expect head_guide().send(Server.decisions.approve_all(Seen.of(batch))) fails e
+      and e.message == "That signal isn't in the book."
   })
 }
