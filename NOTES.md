@@ -38,7 +38,7 @@ Someone who isn't signed in sees nothing.
 15. Each creature chosen for a briefing is either drawn on its sheet or counted as left out, and never both.
 16. A sheet's list, a briefing's editor and the top of its own page give a retired signal as it was last in use, and never as it was only proposed.
 17. A printed sheet gives no signal that isn't in use, whoever prints it.
-18. If a name is refused because a signal in use has it, searching the book for that name finds that signal.
+18. If a name is refused because a signal in use has it, searching the book for that name finds that signal. A name that's only proposed or retired is on Review instead.
 
 ## Other rules that you'd notice
 - Two signals are look-alikes if they differ in one feature or in none. By day the day gestures are compared, in four features. At night a signal counts by its night form if it has one, and three features count, since the second hand holds the torch.

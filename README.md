@@ -6,7 +6,7 @@ A dive boat's dictionary of hand signals. It finds the ones that divers could co
 - **The head guide** approves proposals or sends them back, reserves signals for safety, and retires old ones. A safety signal's old gesture stays reserved until they free it.
 - **Divers** read the book and the briefings, and can look a signal up by what they saw.
 
-[NOTES.md](NOTES.md) has the rules, and the questions that are still open.
+[NOTES.md](NOTES.md) has the rules.
 
 ## Starting it
 It's written in Stet, and needs Node 22.15 or later.
@@ -36,12 +36,15 @@ For every change that the server can make (src/rules.stet):
 - Only guides write briefings, and only its author or a head guide changes or deletes one.
 
 For the requests that the server takes today, so a new one needs its own claims:
-- Approving, sending back, withdrawing, marking, unmarking and retiring succeed just when the person may do it, the signal hasn't changed since they saw it, there's something to act on, and no other signal or old gesture is in the way. Marking also needs the version in use, or if there's none the waiting one, to have no night form. Each then does what was asked, and touches no other signal.
-- Freeing succeeds just when a head guide names an old gesture that's still reserved, and it frees only that one.
+- Approving, sending back, withdrawing, marking, unmarking and retiring succeed just when the person may do it, the signal hasn't changed since they saw it, their page had all of its latest version, there's something to act on, and no other signal or old gesture is in the way. Marking also needs the version in use, or if there's none the waiting one, to have no night form. Each then does what was asked, and touches no other signal.
+- What an approval puts into use, alone or in a batch, is exactly the version that the head guide's page sent with it.
+- A page can only learn who is signed in if it was built for signals as they are now (share/edition.stet). That each screen asks, and that a new part of a signal makes a new edition, is only tested.
+- Freeing succeeds just when a head guide names an old gesture that's still reserved, with all of its version, and it frees only that one.
 - If "Approve all" succeeds, each proposal that it named was unchanged, and is now in use. It touches no other signal.
 - An edit, even the head guide's, changes neither what's in use nor what's for safety. If it's accepted, it's waiting for approval.
 - The book has each version in use once, and nothing else.
 - The list of retired signals has them all, each as it was last in use, and nothing else. Every guide can get it, and no diver can. Sheets and briefing editors take their retired creatures from it.
+- A signal's page leads with the version that is or was last in use, and only with a proposal if there has been none.
 - What a diver is sent for a signal's page, even a refusal, depends only on what's in use for that signal (src/privacy.stet).
 - A proposal is compared with every signal in use, every form that's waiting and every old gesture that's reserved, and with nothing else.
 - Only a head guide can use "Enable" on someone who is disabled. That there's no other way back into that account is only tested.
@@ -54,10 +57,11 @@ For the functions that the screens call (share/ and site/src/drawing/):
 - A sheet's list of retired creatures has just the retired signals that it leaves out, in the guide's order.
 - A card on a sheet is "Same as" just those other cards that have its gesture in that light. It's "Two-handed by day" just when it's a creature on a night sheet that uses a second hand and has no night form.
 - A suggestion changes one feature of one form. In every light that the form is used in, it's then at least two features from each signal that it was compared with. It never matches a safety signal or an old gesture among those.
+- A search finds a name if it reads like that name, or is a part of it apart from capitals and accents. One with nothing to read finds every name. What it leaves out, and how a name is read, are only tested.
 - No hand is posed with a thumb up or a thumb down turned on its side.
 
 Where the proofs stop:
-- **At the screens.** It's only tested that each screen gets the right signals and the right light, that it shows the right words and drawings, and that a decision is sent for the version that was on the screen.
+- **At the screens.** It's only tested that each screen gets the right signals and the right light, that it shows the right words and drawings, and that a decision is sent with the version that was on the screen.
 - **At accounts.** The proofs go by a person's account and its role. That only a head guide gives roles is only tested. The screens show an account's current name, which its owner can change to anyone else's.
 - **At Stet's own parts.** They trust its store and its sign-in, and say nothing of a call that panics.
 - **At older data.** What an earlier release saved is taken as it is, apart from the checks below.
@@ -71,13 +75,17 @@ Where the proofs stop:
 - That a fair proposal, edit, batch or briefing is accepted and saved as it was sent. src/model.tests compares proposals, decisions, the review queue, the old gestures and the order of a history with a plain model.
 - That a change is saved once through lost replies, races and crashes, and that an edit from an outdated form is refused.
 - That no other route tells a diver of a proposal, a reason for sending one back, a reserved gesture, or a change to a retired signal. That leaves out how long a reply takes.
-- That no other kind of space, no punctuation and no invisible character sets two names apart, and that a deleted signal's history goes with it.
+- That no other kind of space, no punctuation, no invisible character and no full-width letter or digit sets two names apart, and that no new name is saved with a direction mark.
+- That a name is only refused as taken if it reads like the other, so that a search finds it, and that a deleted signal's history goes with it.
+- That the calls of a page from before night forms are told to reload. Real tabs that were left open through an upgrade were tried by hand, in Chromium.
+- That a guide's printout of a sheet is the same as a diver's, and that each of the editor's choices is in sight in a small window.
 - That no helpful suggestion is missed, which forms get suggestions, the order of the book, and what a refusal says.
 - That an editor keeps unsent work through a reload, another screen or a closed tab, and opens work that was left before night forms.
 - Accounts, and everything on the screens. Whether a drawing looks like its gesture was judged by eye.
 
 ## What it doesn't stop
-- Letters of different alphabets stay different, even where they look the same. So "Stop" with a Cyrillic o can be proposed beside "Stop".
+- Letters of different alphabets stay different, even where they look the same. So "Stop" with a Cyrillic o can be proposed beside "Stop". So can a look-alike that NOTES.md doesn't list, such as a mathematical bold letter, a capital I for an l, or U+02B9 for an apostrophe. The head guide has to notice those.
+- A name that an earlier release saved stays as it is, even if it passes for another or has a direction mark, until someone renames the signal.
 - Nothing limits an account: neither how fast it saves, nor how many signals and briefings a guide adds. The list of briefings is sent whole, which is 9 MB for 5,000 full ones. Anyone who can reach the app may join as a diver, unless you change share/joining.stet.
 - "Approve all" can take about 3,000 proposals, in a book with little else. We measured 0.4 s for 1,000, 2 s for 2,000 and 5 s for 3,000. It takes about twice as long if each has a night form and two full tips. From about 3,700, or fewer with long tips, in a larger book or on a slower machine, it can reach a request's limit of 10 s of CPU time. It then approves nothing, and they can still be approved one by one. Those times are the server's alone. The review screen, which has the button, is much slower: it took 3 s to open with 200 waiting and 52 s with 1,000, and with 3,000 it hadn't opened after five minutes.
 
