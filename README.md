@@ -6,7 +6,12 @@ A dive boat's dictionary of hand signals. It finds the ones that divers could co
 - **The head guide** approves proposals or sends them back, reserves signals for safety, and retires old ones. A safety signal's old gesture stays reserved until they free it.
 - **Divers** read the book and the briefings, and can look a signal up by what they saw.
 
-[NOTES.md](NOTES.md) has the rules.
+A few words have a fixed meaning, here and in [NOTES.md](NOTES.md), which has the rules.
+- A *gesture* has four features: a hand shape, a movement, a place on the body, and what the second hand does.
+- A signal's *forms* are its day gesture and, if it's a creature that has one, its one-handed *night form*. At night a signal goes by its night form if it has one, and the second hand doesn't count.
+- Two signals are *look-alikes* in a light if they then differ in one feature or in none.
+- Two gestures *match* if they have the same hand shape, movement and place, whatever the second hand does.
+- An *old gesture* is one that a safety signal had until it was changed or retired. Divers may still use it, so it stays reserved until the head guide frees it.
 
 ## Starting it
 It's written in Stet, and needs Node 22.15 or later.
@@ -20,8 +25,6 @@ Open http://127.0.0.1:8081 and sign in with those details, as the head guide. Th
     stet accept                       # after changing a saved type
 
 ## What's proved
-A signal's *forms* are its day gesture and, if it has one, its night form. Two gestures *match* if they have the same hand shape, movement and place.
-
 For every change that the server can make (src/rules.stet):
 - No form of a creature signal in use matches a safety signal in use. Nor does a creature signal go into use while it matches a safety signal that's waiting for approval.
 - No safety signal has a night form, in use or waiting.
@@ -86,7 +89,9 @@ Where the proofs stop:
 ## What it doesn't stop
 - Letters of different alphabets stay different, even where they look the same. So "Stop" with a Cyrillic o can be proposed beside "Stop". So can a look-alike that NOTES.md doesn't list, such as a mathematical bold letter, a capital I for an l, or U+02B9 for an apostrophe. The head guide has to notice those.
 - A name that an earlier release saved stays as it is, even if it passes for another or has a direction mark, until someone renames the signal.
-- Nothing limits an account: neither how fast it saves, nor how many signals and briefings a guide adds. The list of briefings is sent whole, which is 9 MB for 5,000 full ones. Anyone who can reach the app may join as a diver, unless you change share/joining.stet.
+- Nothing limits an account: neither how fast it saves, nor how many signals and briefings a guide adds. The list of briefings is sent whole, which is 9 MB for 5,000 full ones.
+- Anyone who can reach the app may join as a diver, unless you change share/joining.stet. They can then read the briefings, with their sites and dates.
+- Two people may go by the same name. A guide can rename themselves as a colleague, and their proposals, briefings and past history then show that name.
 - "Approve all" can take about 3,000 proposals, in a book with little else. We measured 0.4 s for 1,000, 2 s for 2,000 and 5 s for 3,000. It takes about twice as long if each has a night form and two full tips. From about 3,700, or fewer with long tips, in a larger book or on a slower machine, it can reach a request's limit of 10 s of CPU time. It then approves nothing, and they can still be approved one by one. Those times are the server's alone. The review screen, which has the button, is much slower: it took 3 s to open with 200 waiting and 52 s with 1,000, and with 3,000 it hadn't opened after five minutes.
 
 ## Where things are
@@ -103,5 +108,5 @@ For a hosting service, run `stet release --verify --target x86_64-linux-gnu` and
 - HOST=0.0.0.0 serves other machines, and PORT is 8080 by default. HOSTS lists the names that people call it by, separated by commas, such as notes.example.com or a router's nas.lan or nas.fritz.box. The server refuses any other, apart from an address or a local name such as localhost.
 - STET_BEHIND_PROXY=https says that a proxy in front of it handles TLS. With no proxy, as on a local network, set it to `none`. Passwords and cookies then travel unencrypted.
 - DATA is the folder that it saves in, which has to be on a disk that lasts. After the first start, set DATA_THERE=1, so that it won't start empty if that disk is missing. Back it up with `out/backup --from FOLDER --to NEW_FOLDER`, and never with cp.
-- ADMIN_EMAIL and ADMIN_PASSWORD add the head guide. Use an address that's yours, since its mail can reset the password. If no head guide can sign in, a new address adds another. Any head guide can demote or disable the others.
+- ADMIN_EMAIL and ADMIN_PASSWORD add the head guide. Use an address that's yours, since its mail can reset the password. If no head guide can sign in, a new address adds another. A boat may have several, so that the job can be handed over, and any of them can demote or disable the others.
 - SMTP is the mail relay's HOST:PORT, and SMTP_LOGIN is user:password@HOST if it needs a login. MAIL_FROM is the sender's address, and SITE_URL is where a mail's links lead.
