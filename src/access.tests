@@ -5,8 +5,8 @@ import ../share/edition
 import ../share/signal { ShownSignal, Version }
 import ./account { joined, mailed_code, signed_in }
 import ./boat {
-  approve_as, editing, fin, head_guide, jaws, named, new_diver, one_jaw, propose, propose_edit,
-  put_in_use, seen_by,
+  editing, fin, head_guide, jaws, marking, named, new_diver, old_gestures, one_jaw, propose,
+  propose_edit, put_edit_in_use, put_in_use, retire_as, seen_by, sending_back,
 }
 import ./briefings { brief, dive_at }
 import ./main { play }
@@ -85,17 +85,15 @@ test "a diver can't tell what becomes of a retired signal" with scenarios {
     (head, dina) = (head_guide(), new_diver("dina"))
     ids = ["Shark", "Ray", "Eel", "Crab"].map(name => put_in_use(head, name, fin))
     _ = brief(head, dive_at("Reef", copy ids))  // This still gives divers their ids.
-    for id in ids { head.send(Server.decisions.retire(seen_by(head, id))) }
+    for id in ids { retire_as(head, id) }
     propose_edit(head, ids[2], "Moray", jaws)
     propose_edit(head, ids[3], "Lobster", jaws)
     revival = editing(head, ids[0], named("Reef shark", jaws))
-    marking = Server.decisions.set_kind(seen_by(head, ids[1]), :safety)
-    sending_back = Server.decisions.send_back(seen_by(head, ids[2]), "It looks rude.")
+    decisions = [marking(head, ids[1]), sending_back(head, ids[2], "It looks rude.")]
     withdrawn = seen_by(head, ids[3])
     _ = worlds.secretly(owner: head, outsiders: [dina, anonymous()], () => {
       _ = head.send(revival)
-      head.send(marking)
-      head.send(sending_back)
+      for decision in decisions { head.send(decision) }
       head.post_call(Server.proposals.withdraw(withdrawn))
     })
 
@@ -109,9 +107,8 @@ test "a diver can't tell whether an old gesture is still reserved" with scenario
   two_worlds.run(play, worlds => {
     (head, dina) = (head_guide(), new_diver("dina"))
     stop = put_in_use(head, "Stop", fin, :safety)
-    propose_edit(head, stop, "Stop", jaws)
-    approve_as(head, stop)
-    shown = head.send(Server.proposals.rivals()).old_gestures[0].as_shown()
+    put_edit_in_use(head, stop, "Stop", jaws)
+    shown = old_gestures(head)[0].as_shown()
     freeing = Server.decisions.free(shown)
     _ = worlds.secretly(owner: head, outsiders: [dina, anonymous()], () => head.post_call(freeing))
     try_deciding(dina, shown)
@@ -161,7 +158,7 @@ fn set_up_users(name: Str) -> Customer {
   _ = brief(guide, dive_at("Reef", creatures))
   eel = Version { ..named("Eel {name}", gesture), night: one_jaw }
   _ = guide.send(Server.proposals.add(:creature, eel))
-  admin.send(Server.decisions.retire(seen_by(admin, creatures[0])))
+  retire_as(admin, creatures[0])
   Customer {
     people: [user],
     staff: [copy admin, copy guide],  // They may see every user's data.

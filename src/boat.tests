@@ -3,7 +3,8 @@ import calls { Edit, ExportCall, Seen }
 import test_tabs { BrowserTab, css }
 import server/scenarios { TestClient }
 import ../share/gesture { Gesture, Movement, Place, Shape }
-import ../share/signal { Kind, NightForm, ShownSignal, Version }
+import ../share/safety { OldGesture }
+import ../share/signal { Kind, NightForm, Reason, ShownSignal, Version }
 import ./account { joined, signed_in }
 import ./book
 import ./decisions
@@ -11,9 +12,13 @@ import ./entries { Entry }
 import ./people { invited }
 import ./proposals
 
+// ## People
+
 pub fn head_guide() -> TestClient { signed_in("admin") }
 pub fn new_guide(name: Str) -> TestClient { invited(name, :guide).0 }
 pub fn new_diver(name: Str) -> TestClient { joined(name) }
+
+// ## Proposing
 
 // No two of these look alike.
 pub const fist_on_chest = Gesture {
@@ -56,9 +61,50 @@ pub fn propose_edit(guide: TestClient, id: Str, name: Str, gesture: Gesture) {
   _ = guide.send(editing(guide, id, named(name, gesture)))
 }
 
-pub fn approve_as(head: TestClient, id: Str) {
-  head.send(Server.decisions.approve(seen_by(head, id)))
+// ## Deciding
+// Each of these takes the signal as it stands. Those that end in "ing" only make the call, for a
+// scene that sends it later or races it with another.
+
+pub fn approving(head: TestClient, id: Str) -> ExportCall<()> {
+  Server.decisions.approve(seen_by(head, id))
 }
+
+pub fn approving_everything(head: TestClient) -> ExportCall<()> {
+  Server.decisions.approve_all(
+    Seen.of(head.send(Server.proposals.open()).map(it => seen_in(it).value))
+  )
+}
+
+pub fn sending_back(head: TestClient, id: Str, reason: Reason) -> ExportCall<()> {
+  Server.decisions.send_back(seen_by(head, id), reason)
+}
+
+pub fn marking(head: TestClient, id: Str, kind: Kind = :safety) -> ExportCall<()> {
+  Server.decisions.set_kind(seen_by(head, id), kind)
+}
+
+pub fn retiring(head: TestClient, id: Str) -> ExportCall<()> {
+  Server.decisions.retire(seen_by(head, id))
+}
+
+pub fn approve_as(head: TestClient, id: Str) { head.send(approving(head, id)) }
+pub fn mark_as(head: TestClient, id: Str) { head.send(marking(head, id)) }
+pub fn unmark_as(head: TestClient, id: Str) { head.send(marking(head, id, :creature)) }
+pub fn retire_as(head: TestClient, id: Str) { head.send(retiring(head, id)) }
+
+pub fn send_back_as(head: TestClient, id: Str, reason: Reason) {
+  head.send(sending_back(head, id, reason))
+}
+
+pub fn withdraw_as(guide: TestClient, id: Str) {
+  guide.send(Server.proposals.withdraw(seen_by(guide, id)))
+}
+
+pub fn free_as(head: TestClient, left: OldGesture) {
+  head.send(Server.decisions.free(left.as_shown()))
+}
+
+// ## Filling and reading the book
 
 pub fn put_in_use(head: TestClient, name: Str, gesture: Gesture, kind: Kind = :creature) -> Text {
   id = propose(head, name, gesture, kind)
@@ -66,14 +112,9 @@ pub fn put_in_use(head: TestClient, name: Str, gesture: Gesture, kind: Kind = :c
   id
 }
 
-pub fn versions_in_use(reader: TestClient) -> List<Version> {
-  reader.send(Server.book.in_use()).map(card => card.version)
-}
-
-pub fn approving_everything(head: TestClient) -> ExportCall<()> {
-  Server.decisions.approve_all(
-    Seen.of(head.send(Server.proposals.open()).map(it => seen_in(it).value))
-  )
+pub fn put_edit_in_use(head: TestClient, id: Str, name: Str, gesture: Gesture) {
+  propose_edit(head, id, name, gesture)
+  approve_as(head, id)
 }
 
 // Puts the starter set into use, and returns the head guide.
@@ -84,10 +125,20 @@ pub fn head_of_full_book() -> TestClient {
   head
 }
 
+pub fn versions_in_use(reader: TestClient) -> List<Version> {
+  reader.send(Server.book.in_use()).map(card => card.version)
+}
+
+pub fn old_gestures(guide: TestClient) -> List<OldGesture> {
+  guide.send(Server.proposals.rivals()).old_gestures
+}
+
 pub fn id_in_use(reader: TestClient, name: Str) -> Text {
   reader.send(Server.book.in_use()).first_where(card => card.version.name == name)?.id
     else panic("not in use")
 }
+
+// ## Night forms
 
 pub fn night_form(shape: Shape, movement: Movement, place: Place) -> NightForm {
   NightForm { shape, movement, place, tip: "" }

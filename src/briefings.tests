@@ -4,10 +4,9 @@ import server/scenarios { TestClient, wait }
 import ../share/gesture { Gesture }
 import ../share/likeness { Light }
 import ./boat {
-  approve_as, fin, fist_on_chest, head_guide, head_of_full_book, jaws, new_diver, new_guide,
-  propose, propose_edit, put_in_use, seen_by,
+  approve_as, fin, fist_on_chest, head_guide, head_of_full_book, jaws, mark_as, new_diver,
+  new_guide, propose, propose_edit, put_in_use, retire_as,
 }
-import ./decisions
 import ./main { play }
 
 with scenarios
@@ -67,7 +66,7 @@ test "a briefing can still be edited after one of its creatures is retired" {
     shark = put_in_use(head, "Shark", fin)
     planned = dive_at("Elphinstone", [copy shark])
     id = brief(head, planned)
-    head.send(Server.decisions.retire(seen_by(head, shark)))
+    retire_as(head, shark)
     after_dark = Dive { ..planned, light: :night }
     expect head.send(Server.briefings.change(id, Edit.of(planned, after_dark))) == after_dark
   })
@@ -116,8 +115,8 @@ test "an open sheet follows the head guide's decisions, and ignores what's only 
     wait(15s)
     expect tab.texts(css("h3")) == ["Shark", "Moray"]
     approve_as(head, shark)
-    head.send(Server.decisions.set_kind(seen_by(head, shark), :safety))
-    head.send(Server.decisions.retire(seen_by(head, moray)))
+    mark_as(head, shark)
+    retire_as(head, moray)
     wait(15s)
     expect tab.texts(css("h2, h3")) == ["Safety signals", "Reef shark"]
     expect tab.is_visible("This sheet leaves out 1 creature whose signal has been retired.")
@@ -189,7 +188,7 @@ test "a guide is told if a creature is retired while they write, or if they choo
     expect tab.has_text(css("form"), "Choose no more than 30 creatures.")
 
     tab.click("Remove: Fish 40")
-    head.send(Server.decisions.retire(seen_by(head, ids[0])))
+    retire_as(head, ids[0])
     wait(15s)
     tab.click("Save the sheet")
     expect tab.has_text(css("form"), "no longer a creature signal in use")

@@ -4,8 +4,9 @@ import server/scenarios { becomes_true, wait }
 import ../share/gesture { Gesture, SecondHand }
 import ./book
 import ./boat {
-  approve_as, approving_everything, editing, entry_for, fin, fist_on_chest, head_guide, jaws, named,
-  new_diver, new_guide, propose, propose_edit, put_in_use, seen_by, versions_in_use,
+  approve_as, approving, approving_everything, editing, entry_for, fin, fist_on_chest, free_as,
+  head_guide, jaws, mark_as, marking, named, new_diver, new_guide, old_gestures, propose,
+  propose_edit, put_in_use, retire_as, seen_by, send_back_as, versions_in_use, withdraw_as,
 }
 import ./main { play }
 import ./proposals
@@ -33,13 +34,13 @@ test "an edit that's sent back can't be approved, and any guide may rework it" {
     (head, gus, mona) = (head_guide(), new_guide("gus"), new_guide("mona"))
     shark = put_in_use(head, "Shark", fin)
     propose_edit(gus, shark, "Shark", jaws)
-    head.send(Server.decisions.send_back(seen_by(head, shark), "That's a moray."))
+    send_back_as(head, shark, "That's a moray.")
     expect approve_as(head, shark) fails e and e.message == "Nothing is waiting for approval."
     propose_edit(mona, shark, "Shark", fist_on_chest)
     expect entry_for(head, shark).proposal is some(it)
       and it.author == "mona"
       and it.sent_back is none
-    mona.send(Server.proposals.withdraw(seen_by(mona, shark)))
+    withdraw_as(mona, shark)
     expect versions_in_use(gus) == [named("Shark", fin)]
   })
 }
@@ -124,7 +125,7 @@ test "a safety signal waits until the creature that it matches is retired, which
     (shark, stop) = (put_in_use(head, "Shark", fin), put_in_use(head, "Stop", jaws, :safety))
     propose_edit(head, stop, "Stop", Gesture { ..fin, second_hand: :mirrors })
     expect approve_as(head, stop) fails e and e.message.contains("creature signal “Shark”")
-    head.send(Server.decisions.retire(seen_by(head, shark)))
+    retire_as(head, shark)
     approve_as(head, stop)
     propose_edit(head, shark, "Shark", fin)
     expect approve_as(head, shark) fails e and e.message.contains("safety signal “Stop”")
@@ -136,17 +137,15 @@ test "a signal can't be marked or unmarked while it has a twin of its own kind" 
     head = head_guide()
     (kind, other_kind) = each((Kind.creature, Kind.safety), (Kind.safety, Kind.creature))
     (one, twin) = (put_in_use(head, "One", fin, kind), put_in_use(head, "Twin", fin, kind))
-    marking = Server.decisions.set_kind(seen_by(head, one), other_kind)
-    expect head.send(marking) fails e and e.message.contains("“Twin”")
-    head.send(Server.decisions.retire(seen_by(head, twin)))
+    switching = marking(head, one, other_kind)
+    expect head.send(switching) fails e and e.message.contains("“Twin”")
+    retire_as(head, twin)
     if kind == :safety {
-      expect head.send(marking) fails e and e.message.contains("old gesture")
-      head.send(
-        Server.decisions.free(head.send(Server.proposals.rivals()).old_gestures[0].as_shown())
-      )
+      expect head.send(switching) fails e and e.message.contains("old gesture")
+      free_as(head, old_gestures(head)[0])
     }
 
-    head.send(marking)
+    head.send(switching)
     expect head.send(Server.book.in_use()).map(card => card.kind) == [other_kind]
   })
 }
@@ -156,10 +155,9 @@ test "a guide loses their hold on a proposal once its signal is marked for safet
     (head, gus) = (head_guide(), new_guide("gus"))
     boat_above = propose(gus, "Boat above", fin)
     open_editor = editing(gus, boat_above, named("Boat above", jaws))
-    head.send(Server.decisions.set_kind(seen_by(head, boat_above), :safety))
+    mark_as(head, boat_above)
     expect gus.send(open_editor) fails e and e.kind is :forbidden
-    expect gus.send(Server.proposals.withdraw(seen_by(gus, boat_above))) fails e
-      and e.kind is :forbidden
+    expect withdraw_as(gus, boat_above) fails e and e.kind is :forbidden
   })
 }
 
@@ -167,10 +165,7 @@ test "if a signal is marked for safety while its twin is being approved, only on
   play(() => {
     head = head_guide()
     (stop, shark) = (put_in_use(head, "Stop", fin), propose(head, "Shark", fin))
-    racing = [
-      Server.decisions.set_kind(seen_by(head, stop), :safety),
-      Server.decisions.approve(seen_by(head, shark)),
-    ]
+    racing = [marking(head, stop), approving(head, shark)]
     simulate(only: [], () => {
       replies = tasks.map_index(2, i => head.post_call(racing[i]))
       expect replies.count(reply => reply.status() == 200) == 1
@@ -182,10 +177,10 @@ test "if a signal is marked for safety while its twin is being approved, only on
 test "an approval survives a crash or a failing disk, once it's sent again" {
   play(() => {
     head = head_guide()
-    approving = Server.decisions.approve(seen_by(head, propose(head, "Shark", fin)))
+    approval = approving(head, propose(head, "Shark", fin))
     same_call = head.with_header("idempotency-key", "approval")
-    _ = simulate(() => same_call.post_call(approving))
-    same_call.send(approving)
+    _ = simulate(() => same_call.post_call(approval))
+    same_call.send(approval)
     expect versions_in_use(head) == [named("Shark", fin)]
   })
 }

@@ -7,10 +7,10 @@ import ../share/gesture { Gesture }
 import ../share/signal { NightForm, Version }
 import ./account
 import ./boat {
-  approve_as, editing, fin, head_guide, jaws, propose, propose_edit, put_in_use, seen_by,
+  approve_as, editing, fin, head_guide, jaws, propose, propose_edit, put_in_use, retire_as,
+  send_back_as,
 }
 import ./briefings { brief, dive_at }
-import ./decisions
 import ./main { play }
 
 with scenarios, test_tabs
@@ -60,16 +60,16 @@ test "every screen fits a phone, with the longest word that each field takes" {
 
     approve_as(head, ids[0])
     propose_edit(head, ids[0], "O".repeat(40), fin)
-    head.send(Server.decisions.send_back(seen_by(head, ids[0]), "W".repeat(300)))
+    send_back_as(head, ids[0], "W".repeat(300))
     _ = propose(head, "Q".repeat(40), fin, :safety)
     retired = put_in_use(head, "G".repeat(40), jaws, :safety)
-    head.send(Server.decisions.retire(seen_by(head, retired)))
+    retire_as(head, retired)
     _ = propose(head, "D".repeat(40), jaws)
     sheet = brief(head, Dive { ..dive_at("W".repeat(60), copy ids), notes: "W".repeat(600) })
     at_night = brief(head, dive_at("Reef", copy ids, :night))
     gone = put_in_use(head, "H".repeat(40), Gesture { ..fin, place: :ear })
     with_retired = brief(head, dive_at("Reef", [copy gone]))
-    head.send(Server.decisions.retire(seen_by(head, gone)))
+    retire_as(head, gone)
     addresses: List<Text> = [
       "/?light=night", "/briefings/{at_night}", "/briefings/{at_night}/edit",
       "/", "/look-alikes", "/signals/{ids[0]}", "/signals/{ids[0]}/edit", "/review", "/briefings",

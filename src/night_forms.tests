@@ -3,11 +3,10 @@ import test_tabs { BrowserTab, css }
 import server/scenarios { kill, start, TestClient, wait }
 import ../share/signal { NightForm, Version }
 import ./boat {
-  approve_as, enter_night_form, entry_for, head_guide, head_of_full_book, id_in_use, jaws, named,
-  new_diver, new_guide, night_box, night_form, one_jaw, propose_night_form, put_in_use,
-  put_night_form_in_use, seen_by, versions_in_use,
+  approve_as, enter_night_form, entry_for, fin, head_guide, head_of_full_book, id_in_use, jaws,
+  mark_as, named, new_diver, new_guide, night_box, night_form, one_jaw, propose_night_form,
+  put_in_use, put_night_form_in_use, versions_in_use,
 }
-import ./decisions
 import ./main { play }
 
 with scenarios, test_tabs
@@ -266,7 +265,7 @@ test "when the head guide reworks an edit that marking sent back, no night form 
   play(() => {
     head = head_of_full_book()
     octopus = propose_night_form(new_guide("gus"), "Octopus", one_jaw)
-    head.send(Server.decisions.set_kind(seen_by(head, octopus), :safety))
+    mark_as(head, octopus)
     tab = head.open_tab("/review")
     tab.click("Rework Octopus")
     expect not tab.is_visible(night_box) and not tab.is_visible("Night form")
@@ -287,7 +286,7 @@ test "an unsent night form is dropped if its signal is marked meanwhile, and the
     enter_night_form(tab, one_jaw)
     is_away = each(false, true)
     if is_away { tab.click("Look-alikes") }
-    head.send(Server.decisions.set_kind(seen_by(head, moray), :safety))
+    mark_as(head, moray)
     wait(15s)
     if is_away { tab.back() }
     expect not tab.is_visible(night_box) and not tab.is_visible("Night form")

@@ -5,11 +5,11 @@ import server/scenarios { TestClient }
 import ../share/gesture { Gesture }
 import ../share/signal { Version }
 import ./boat {
-  approve_as, editing, entry_for, fin, fist_on_chest, head_guide, head_of_full_book, id_in_use,
-  jaws, named, new_guide, night_form, one_jaw, propose, propose_edit, propose_night_form,
-  put_in_use, put_night_form_in_use, seen_by,
+  approve_as, approving, editing, entry_for, fin, fist_on_chest, free_as, head_guide,
+  head_of_full_book, id_in_use, jaws, mark_as, marking, named, new_guide, night_form, old_gestures,
+  one_jaw, propose, propose_night_form, put_edit_in_use, put_in_use, put_night_form_in_use,
+  retire_as, send_back_as,
 }
-import ./decisions
 import ./main { play }
 import ./proposals
 
@@ -53,15 +53,12 @@ test "a night form can't take an old gesture until it's freed" {
   play(() => {
     (head, gus) = (head_of_full_book(), new_guide("gus"))
     air = id_in_use(head, "Out of air")
-    propose_edit(head, air, "Out of air", fist_on_chest)
-    approve_as(head, air)
+    put_edit_in_use(head, air, "Out of air", fist_on_chest)
     moray = propose_night_form(gus, "Giant moray", night_form(:flat, :sideways, :throat))
     expect approve_as(head, moray) fails e
       and e.message
         == "Its night form is the same as an old gesture of the safety signal “Out of air”. It stays reserved until the head guide frees it."
-    head.send(
-      Server.decisions.free(head.send(Server.proposals.rivals()).old_gestures[0].as_shown())
-    )
+    free_as(head, old_gestures(head)[0])
     expect approve_as(head, moray) succeeds
   })
 }
@@ -91,8 +88,7 @@ test "a signal can't be marked while it matches either form of another creature"
       (jaws, "this is the creature signal “Crocodilefish”"),
     )
     twin = put_in_use(head, "Cold", gesture)
-    expect head.send(Server.decisions.set_kind(seen_by(head, twin), :safety)) fails e
-      and e.message.contains(why)
+    expect mark_as(head, twin) fails e and e.message.contains(why)
   })
 }
 
@@ -116,10 +112,7 @@ test "if a signal is marked as a night form like it is being approved, only one 
   play(() => {
     head = head_guide()
     (cold, _) = (put_in_use(head, "Cold", one_jaw.gesture()), put_in_use(head, "Moray", jaws))
-    racing = [
-      Server.decisions.set_kind(seen_by(head, cold), :safety),
-      Server.decisions.approve(seen_by(head, propose_night_form(head, "Moray", one_jaw))),
-    ]
+    racing = [marking(head, cold), approving(head, propose_night_form(head, "Moray", one_jaw))]
 
     simulate(only: [], () => {
       replies = tasks.map_index(2, i => head.post_call(racing[i]))
@@ -130,10 +123,6 @@ test "if a signal is marked as a night form like it is being approved, only one 
 }
 
 // ## A safety signal is the same in any light
-
-fn mark_as(head: TestClient, id: Str) {
-  head.send(Server.decisions.set_kind(seen_by(head, id), :safety))
-}
 
 const remove_it_first = "A safety signal is the same in any light. Remove its night form first."
 
@@ -156,12 +145,12 @@ test "a signal that isn't in use can't be marked while a night form is waiting" 
     if each(true, false) {
       approve_as(head, moray)
       put_night_form_in_use(head, "Moray", one_jaw)
-      head.send(Server.decisions.retire(seen_by(head, moray)))
+      retire_as(head, moray)
     }
 
     _ = head.send(editing(head, moray, Version { ..named("Moray", jaws), night: one_jaw }))
     expect mark_as(head, moray) fails e and e.message == remove_it_first
-    head.send(Server.decisions.send_back(seen_by(head, moray), "No."))
+    send_back_as(head, moray, "No.")
     mark_as(head, moray)
     expect approve_as(head, moray) fails e and e.message == "Nothing is waiting for approval."
   })

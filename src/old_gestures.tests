@@ -4,44 +4,23 @@ import tasks
 import test_tabs { css }
 import server/scenarios { kill, start, TestClient, wait }
 import ../share/gesture { Gesture, SecondHand }
-import ../share/safety { OldGesture }
 import ../share/signal { Version }
 import ./boat {
-  approve_as, approving_everything, editing, entry_for, fin, fist_on_chest, head_guide,
-  head_of_full_book, id_in_use, jaws, new_diver, new_guide, propose, propose_edit, put_in_use,
-  seen_by, versions_in_use,
+  approve_as, approving, approving_everything, editing, fin, fist_on_chest, free_as, head_guide,
+  head_of_full_book, id_in_use, jaws, new_diver, new_guide, old_gestures, propose, propose_edit,
+  put_edit_in_use, put_in_use, retire_as, retiring, seen_by, unmark_as, versions_in_use,
 }
 import ./book
 import ./briefings { brief, dive_at }
 import ./decisions
 import ./main { play }
-import ./proposals
 
 with scenarios
 
 // At night this is the starter set's "Out of air".
 const cutthroat = Gesture(:flat, :sideways, :throat, :mirrors)
 
-fn old_gestures(guide: TestClient) -> List<OldGesture> {
-  guide.send(Server.proposals.rivals()).old_gestures
-}
-
 fn old_names(guide: TestClient) -> List<Text> { old_gestures(guide).map(it => it.version.name) }
-
-fn put_edit_in_use(head: TestClient, id: Str, name: Str, gesture: Gesture) {
-  propose_edit(head, id, name, gesture)
-  approve_as(head, id)
-}
-
-fn retire_as(head: TestClient, id: Str) { head.send(Server.decisions.retire(seen_by(head, id))) }
-
-fn unmark_as(head: TestClient, id: Str) {
-  head.send(Server.decisions.set_kind(seen_by(head, id), :creature))
-}
-
-fn free_as(guide: TestClient, left: OldGesture) {
-  guide.send(Server.decisions.free(left.as_shown()))
-}
 
 // Gives "Out of air" a new gesture, and returns its id.
 fn change_out_of_air(head: TestClient) -> Text {
@@ -185,10 +164,7 @@ test "if a safety signal is retired as its twin is being approved, the creature 
   play(() => {
     head = head_guide()
     (stop, shark) = (put_in_use(head, "Stop", fin, :safety), propose(head, "Shark", fin))
-    racing = [
-      Server.decisions.retire(seen_by(head, stop)),
-      Server.decisions.approve(seen_by(head, shark)),
-    ]
+    racing = [retiring(head, stop), approving(head, shark)]
 
     simulate(only: [], () => {
       expect tasks.map_index(2, i => head.post_call(racing[i]).status()) == [200, 400]

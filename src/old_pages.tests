@@ -5,8 +5,8 @@ import ../share/signal { ShownSignal, Version }
 import ../share/edition
 import ./account
 import ./boat {
-  entry_for, head_of_full_book, id_in_use, new_diver, new_guide, night_form, propose_night_form,
-  seen_by, seen_in, head_guide, put_in_use, fin,
+  entry_for, fin, head_guide, head_of_full_book, id_in_use, new_diver, new_guide, night_form,
+  old_gestures, propose_night_form, put_in_use, retire_as, seen_in,
 }
 import ./decisions
 import ./main { play }
@@ -62,10 +62,10 @@ test "a page from before night forms frees no old gesture" {
   play(() => {
     head = head_of_full_book()
     stop = id_in_use(head, "Stop")
-    head.send(Server.decisions.retire(seen_by(head, stop)))
+    retire_as(head, stop)
     body = `{"stamp":{"id":"ID","revision":1}}`.replace("ID", stop)
     expect is_told_to_reload(head, "decisions/free?stet-names=329a14.bce7e6.f325dc", body)
-    expect head.send(Server.proposals.rivals()).old_gestures.size == 1
+    expect old_gestures(head).size == 1
   })
 }
 

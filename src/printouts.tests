@@ -4,10 +4,9 @@ import server/scenarios { TestClient }
 import ../share/likeness { Light }
 import ./boat {
   fin, fist_on_chest, head_guide, jaws, new_diver, new_guide, one_jaw, propose, propose_edit,
-  put_in_use, put_night_form_in_use, seen_by,
+  put_in_use, put_night_form_in_use, retire_as, send_back_as,
 }
 import ./briefings { brief, dive_at }
-import ./decisions
 import ./main { play }
 
 with scenarios, test_tabs
@@ -35,11 +34,9 @@ test "a guide's printout is a diver's, whatever has become of its creatures" {
           (id, name) = (chosen[number], "Shark {number}")
           number += 1
           if has_night_form { put_night_form_in_use(head, name, one_jaw) }
-          if is_retired { head.send(Server.decisions.retire(seen_by(head, id))) }
+          if is_retired { retire_as(head, id) }
           if edit_is != "absent" { propose_edit(gus, id, "Edited {name}", jaws) }
-          if edit_is == "sent back" {
-            head.send(Server.decisions.send_back(seen_by(head, id), "No."))
-          }
+          if edit_is == "sent back" { send_back_as(head, id, "No.") }
         }
       }
     }

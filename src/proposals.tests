@@ -5,11 +5,10 @@ import server/scenarios { kill, start, wait }
 import ../share/gesture { Gesture }
 import ./boat {
   editing, entry_for, fin, head_guide, head_of_full_book, id_in_use, jaws, named, new_diver,
-  new_guide, propose, propose_edit, put_in_use, seen_by,
+  new_guide, propose, propose_edit, put_in_use, retire_as, seen_by, send_back_as, withdraw_as,
 }
 import ./main { play }
 import ./book
-import ./decisions
 import ./state { book_with, chars_in }
 
 with scenarios
@@ -20,7 +19,7 @@ test "a proposal waits outside the book until its author withdraws it" {
     shark = propose(gus, " Shark ", fin)
     expect gus.send(Server.book.in_use()).is_empty()
     expect gus.send(Server.proposals.open()).map(it => it.latest.version) == [named("Shark", fin)]
-    gus.send(Server.proposals.withdraw(seen_by(gus, shark)))
+    withdraw_as(gus, shark)
     expect gus.send(Server.proposals.open()).is_empty()
     _ = propose(gus, "Shark", fin)
   })
@@ -46,8 +45,7 @@ test "a guide can't touch another's waiting proposal, but the head guide can" {
     shark = propose(gus, "Shark", fin)
     expect propose_edit(mona, shark, "Shark", jaws) fails e
       and e.message.contains("Another guide's")
-    expect mona.send(Server.proposals.withdraw(seen_by(mona, shark))) fails e
-      and e.kind is :forbidden
+    expect withdraw_as(mona, shark) fails e and e.kind is :forbidden
 
     as_gus_left_it = seen_by(gus, shark)
     propose_edit(head_guide(), shark, "Shark", jaws)
@@ -75,7 +73,7 @@ test "only the head guide adds or changes a safety signal" {
     stop = propose(head_guide(), "Stop", fin, :safety)
     expect propose_edit(gus, stop, "Stop", jaws) fails e
       and e.message == "Only the head guide can change a safety signal."
-    expect gus.send(Server.proposals.withdraw(seen_by(gus, stop))) fails e and e.kind is :forbidden
+    expect withdraw_as(gus, stop) fails e and e.kind is :forbidden
   })
 }
 
@@ -92,7 +90,7 @@ test "a name can't be used twice, however it's typed" {
 test "no kind of space sets a name apart, even from a retired signal's" {
   play(() => {
     head = head_guide()
-    head.send(Server.decisions.retire(seen_by(head, put_in_use(head, "Reef shark", fin))))
+    retire_as(head, put_in_use(head, "Reef shark", fin))
     for space in ["", " ", "  ", "\t", "\u{a0}", "\u{2009}", "\u{3000}"] {
       expect propose(head, "Reef{space}shark", jaws) fails e and e.message.contains("already")
     }
@@ -336,7 +334,7 @@ test "the editor warns of both versions of a signal that's being edited, and cou
     expect tab.texts(css(".night-check b")) == ["Shark", "Reef shark"]
     expect tab.texts(css(".night-check .alert")) == ["It could be taken for 1 other signal."]
 
-    head.send(Server.decisions.send_back(seen_by(head, shark), "Fins don't tap."))
+    send_back_as(head, shark, "Fins don't tap.")
     wait(15s)
     expect tab.texts(css(".night-check b")) == ["Shark"]
   })

@@ -6,11 +6,10 @@ import ../share/dive { Dive }
 import ../share/gesture { Gesture }
 import ../share/likeness { Light }
 import ./boat {
-  approve_as, head_of_full_book, id_in_use, new_diver, new_guide, night_form, one_jaw, propose_edit,
-  propose_night_form, put_night_form_in_use, seen_by,
+  approve_as, head_of_full_book, id_in_use, mark_as, new_diver, new_guide, night_form, one_jaw,
+  propose_edit, propose_night_form, put_night_form_in_use, retire_as,
 }
 import ./briefings { brief, dive_at }
-import ./decisions
 import ./main { play }
 import ./people { invited }
 
@@ -30,11 +29,9 @@ fn brief_four(gus: TestClient) -> Text {
   brief(gus, dive_at("Elphinstone", ids))
 }
 
-fn retire(head: TestClient, names: [Str]) {
-  for name in names {
-    head.send(Server.decisions.retire(seen_by(head, id_in_use(head, name))))
-  }
-
+// The wait lets each open screen catch up.
+fn retire_and_wait(head: TestClient, names: [Str]) {
+  for name in names { retire_as(head, id_in_use(head, name)) }
   wait(15s)
 }
 
@@ -65,7 +62,7 @@ test "an open sheet lists its retired creatures in the briefing's order, and doe
     (head, gus) = (head_of_full_book(), new_guide("gus"))
     tab = gus.open_tab("/briefings/{brief_four(gus)}")
     expect says_nothing_of_retired(tab) and warns_of(tab, "Crocodilefish")
-    retire(head, ["Crocodilefish", "Turtle"])
+    retire_and_wait(head, ["Crocodilefish", "Turtle"])
     for is_restarted in [false, true] {
       if is_restarted {
         kill()
@@ -85,7 +82,7 @@ test "at night a retired creature is listed without its second hand, and is the 
     (head, gus) = (head_of_full_book(), new_guide("gus"))
     id = brief_four(gus)
     tab = gus.open_tab("/briefings/{id}")
-    retire(head, ["Crocodilefish", "Turtle"])
+    retire_and_wait(head, ["Crocodilefish", "Turtle"])
     set_light(gus, id, :night)
     expect listed(tab) == [
       "Turtle",
@@ -104,7 +101,7 @@ test "at night a retired creature is listed by the night form that it had in use
     id = brief_four(gus)
     put_night_form_in_use(head, "Crocodilefish", one_jaw)
     _ = propose_night_form(gus, "Crocodilefish", each(none, some(night_form(:claw, :up, :ear))))
-    retire(head, ["Crocodilefish"])
+    retire_and_wait(head, ["Crocodilefish"])
     tab = gus.open_tab("/briefings/{id}")
     expect listed(tab) == ["Crocodilefish", crocodilefish_by_day]
     set_light(gus, id, :night)
@@ -120,7 +117,7 @@ test "a retired creature is given as it was last in use, until it's approved aga
     tab = gus.open_tab("/briefings/{id}")
     editor = gus.open_tab("/briefings/{id}/edit")
     propose_edit(gus, octopus, "Reef octopus", reef_octopus)
-    retire(head, ["Octopus"])
+    retire_and_wait(head, ["Octopus"])
     expect alerts(tab) == [leaves_out_one] and listed(tab) == ["Octopus", octopus_in_words]
     expect lineup(editor) == ["Turtle", "Octopus (retired)", "Crocodilefish", "Giant moray"]
 
@@ -135,7 +132,7 @@ test "a retired creature is given as it was last in use, until it's approved aga
     expect drawn(tab) == ["Turtle", "Reef octopus", "Crocodilefish", "Giant moray"]
     expect lineup(editor) == drawn(tab)
 
-    retire(head, ["Reef octopus"])
+    retire_and_wait(head, ["Reef octopus"])
     expect listed(tab) == ["Reef octopus", "Claw, taps, out to the side."]
   })
 }
@@ -145,7 +142,7 @@ test "the editor names each retired creature, which may stay or be taken off, bu
   play(() => {
     (head, gus) = (head_of_full_book(), new_guide("gus"))
     tab = gus.open_tab("/briefings/{brief_four(gus)}")
-    retire(head, ["Crocodilefish", "Turtle"])
+    retire_and_wait(head, ["Crocodilefish", "Turtle"])
     tab.click("Edit")
     expect lineup(tab) == ["Turtle (retired)", "Octopus", "Crocodilefish (retired)", "Giant moray"]
     expect tab.count(css(".lineup .diver")) == 2
@@ -169,13 +166,13 @@ test "another guide finds the same list, which links to each page and has only w
   play(() => {
     head = head_of_full_book()
     id = brief_four(new_guide("gus"))
-    retire(head, ["Crocodilefish", "Turtle"])
+    retire_and_wait(head, ["Crocodilefish", "Turtle"])
     tab = new_guide("mona").open_tab("/briefings/{id}")
     expect listed(tab) == both_by_day
     tab.click("Turtle")
     expect tab.texts(css("h1")) == ["Turtle"] and tab.is_visible("Retired")
     tab.back()
-    retire(head, ["Lionfish", "Stop"])
+    retire_and_wait(head, ["Lionfish", "Stop"])
     expect alerts(tab) == [leaves_out_two] and listed(tab) == both_by_day
   })
 }
@@ -185,10 +182,10 @@ test "a creature that's marked for safety is only listed once it's retired" {
   play(() => {
     (head, gus) = (head_of_full_book(), new_guide("gus"))
     tab = gus.open_tab("/briefings/{brief_four(gus)}")
-    head.send(Server.decisions.set_kind(seen_by(head, id_in_use(head, "Octopus")), :safety))
+    mark_as(head, id_in_use(head, "Octopus"))
     wait(15s)
     expect tab.texts(css(".sheet-safety h3")).has("Octopus") and says_nothing_of_retired(tab)
-    retire(head, ["Octopus"])
+    retire_and_wait(head, ["Octopus"])
     expect alerts(tab) == [leaves_out_one] and listed(tab) == ["Octopus", octopus_in_words]
     expect not tab.texts(css("h3")).has("Octopus")
   })
@@ -200,7 +197,7 @@ test "a diver is told how many creatures are left out but not which, even one wh
     (head, (mona, mona_id)) = (head_of_full_book(), invited("mona", :guide))
     address = "/briefings/{brief_four(head)}"
     tabs = [new_diver("dina").open_tab(address), mona.open_tab(address)]
-    retire(head, ["Crocodilefish", "Turtle"])
+    retire_and_wait(head, ["Crocodilefish", "Turtle"])
     expect listed(tabs[1]) == both_by_day
     head.send(Server.people.set_role(mona_id, :diver))
     wait(15s)
@@ -217,7 +214,7 @@ test "a guide's printout counts the retired creatures, and doesn't name or descr
     (head, gus, light) = (head_of_full_book(), new_guide("gus"), each(Light.all))
     ids = ["Turtle", "Octopus", "Lionfish"].map(name => id_in_use(gus, name))
     address = "/briefings/{brief(gus, dive_at("Elphinstone", ids, light))}"
-    retire(head, ["Turtle", "Octopus"])
+    retire_and_wait(head, ["Turtle", "Octopus"])
     turtle = if light == :day { turtle_by_day } else { "Thumb and pinkie, circles, in front." }
     retired: List<Text> = ["Turtle", turtle, "Octopus", octopus_in_words]
     for tab in [gus.open_tab(address), head.open_tab(address)] {

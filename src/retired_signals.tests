@@ -4,15 +4,12 @@ import server/scenarios { TestClient }
 import ../share/gesture { Gesture }
 import ../share/signal { Version }
 import ./boat {
-  editing, fin, head_guide, put_in_use, entry_for, head_of_full_book, id_in_use, new_diver,
-  new_guide, seen_by,
+  editing, entry_for, fin, head_guide, head_of_full_book, id_in_use, new_diver, new_guide,
+  put_in_use, retire_as,
 }
-import ./decisions
 import ./main { play }
 
 with scenarios, test_tabs
-
-fn retire(head: TestClient, id: Str) { head.send(Server.decisions.retire(seen_by(head, id))) }
 
 fn changes(tab: BrowserTab) -> List<Text> { tab.texts(css(".changes li")) }
 
@@ -27,7 +24,7 @@ test "a signal that was retired while an edit waited leads with the version last
       tip: "A beard of arms.",
     }))
 
-    retire(head, id)
+    retire_as(head, id)
     tab = gus.open_tab("/signals/{id}")
     expect tab.texts(css("h1, hgroup .badge")) == ["Octopus", "Retired"]
       and tab.title() == "Octopus"
@@ -50,7 +47,7 @@ test "a proposal to bring a signal back lists what it changes, and has its own l
   play(() => {
     (head, gus) = (head_of_full_book(), new_guide("gus"))
     id = id_in_use(gus, "Turtle")
-    retire(head, id)
+    retire_as(head, id)
     var hooked = entry_for(gus, id).latest.version
     hooked.gesture.shape = :hook
     _ = gus.send(editing(gus, id, hooked))
@@ -76,7 +73,7 @@ test "any proposal lists the same changes once its signal is retired" (drawn: Ve
     tab = head.open_tab("/signals/{id}")
     while_in_use = changes(tab)
     expect while_in_use.first() == "Name: Shark → Reef shark"
-    retire(head, id)
+    retire_as(head, id)
     for address in ["/signals/{id}", "/review"] {
       tab.visit(address)
       expect changes(tab) == while_in_use

@@ -2,9 +2,8 @@
 import test_tabs { BrowserTab, css }
 import server/scenarios
 import ./boat {
-  head_of_full_book, jaws, new_diver, id_in_use, new_guide, propose, propose_edit, seen_by,
+  head_of_full_book, id_in_use, jaws, new_diver, new_guide, propose, propose_edit, retire_as,
 }
-import ./decisions
 import ./main { play }
 
 with scenarios, test_tabs
@@ -66,7 +65,7 @@ test "a refusal gives the name that was matched, and the one in use if both were
 
     octopus = id_in_use(gus, "Octopus")
     propose_edit(gus, octopus, "Reef octopus", jaws)
-    if each(false, true) { head.send(Server.decisions.retire(seen_by(head, octopus))) }
+    if each(false, true) { retire_as(head, octopus) }
     expect propose(gus, "reef-octopus", jaws) fails e and e.message == taken("Reef octopus")
     expect propose(gus, "OCTOPUS!", jaws) fails e and e.message == taken("Octopus")
   })

@@ -3,11 +3,10 @@ import test_tabs { BrowserTab, css }
 import server/scenarios { TestClient }
 import ./boat {
   enter_night_form, entry_for, fin, fist_on_chest, head_guide, jaws, named, night_box, one_jaw,
-  propose, put_in_use, put_night_form_in_use, seen_by,
+  propose, put_in_use, put_night_form_in_use, withdraw_as,
 }
 import ./briefings { brief, dive_at, pick }
 import ./main { play }
-import ./proposals
 
 with scenarios, test_tabs
 
@@ -100,7 +99,7 @@ test "what was typed can still be read if its signal is withdrawn meanwhile" {
     shark = propose(head, "Shark", fin)
     tab = head.open_tab("/signals/{shark}/edit")
     tab.type("Tip for divers (optional)", "Look into the blue.")
-    head.send(Server.proposals.withdraw(seen_by(head, shark)))
+    withdraw_as(head, shark)
     scenarios.wait(15s)
     expect tab.is_visible("That signal isn't in the book.")
     expect tab.screen().contains("Look into the blue.")

@@ -6,10 +6,10 @@ import ../share/gesture { Gesture }
 import ../share/signal { Card, Kind, Version }
 import ./boat {
   approve_as, approving_everything, editing, entry_for, fin, head_guide, head_of_full_book,
-  id_in_use, jaws, named, new_guide, propose, put_in_use, propose_edit, seen_by, versions_in_use,
+  id_in_use, jaws, mark_as, marking, named, new_guide, propose, propose_edit, put_in_use, retire_as,
+  retiring, send_back_as, versions_in_use,
 }
 import ./book
-import ./decisions
 import ./main { play }
 import ./proposals
 
@@ -24,7 +24,7 @@ test "a guide's edit doesn't become a safety signal when its signal is marked" {
     (head, gus) = (head_of_full_book(), new_guide("gus"))
     shark = id_in_use(head, "Reef shark")
     propose_edit(gus, shark, "Reef shark", rocking_claw)
-    head.send(Server.decisions.set_kind(seen_by(head, shark), :safety))
+    mark_as(head, shark)
     expect approve_as(head, shark) fails e and e.message == "Nothing is waiting for approval."
     expect card_of(gus, shark).kind == :safety and card_of(gus, shark).version.gesture == fin
     expect head.send(Server.proposals.waiting_count()) == 0
@@ -43,7 +43,7 @@ test "a retired signal doesn't come back by an edit that was waiting" {
     turtle = id_in_use(head, "Turtle")
     edited = Version { ..card_of(gus, turtle).version, tip: "Paddle slowly." }
     _ = gus.send(editing(gus, turtle, edited))
-    head.send(Server.decisions.retire(seen_by(head, turtle)))
+    retire_as(head, turtle)
     expect approve_as(head, turtle) fails e and e.message == "Nothing is waiting for approval."
     expect entry_for(gus, turtle).proposal?.sent_back == "Retired."
 
@@ -57,7 +57,7 @@ test "a new signal that's marked for safety stays waiting, and is approved as on
   play(() => {
     (head, gus) = (head_of_full_book(), new_guide("gus"))
     cold = propose(gus, "Cold", Gesture(:fist, :rock, :chest, :unused))
-    head.send(Server.decisions.set_kind(seen_by(head, cold), :safety))
+    mark_as(head, cold)
     approve_as(head, cold)
     expect gus.send(Server.book.in_use()).first_where(card => card.id == cold)?.kind == :safety
   })
@@ -67,10 +67,10 @@ test "unmarking sends nothing back, and nor does marking a retired signal" {
   play(() => {
     head = head_guide()
     (stop, shark) = (put_in_use(head, "Stop", jaws, :safety), put_in_use(head, "Shark", fin))
-    head.send(Server.decisions.retire(seen_by(head, shark)))
+    retire_as(head, shark)
     (id, kind) = each((stop, Kind.creature), (shark, Kind.safety))
     propose_edit(head, id, "Crab", rocking_claw)
-    head.send(Server.decisions.set_kind(seen_by(head, id), kind))
+    head.send(marking(head, id, kind))
     expect approve_as(head, id) succeeds
   })
 }
@@ -80,9 +80,8 @@ test "an edit that was already sent back keeps its reason" {
     head = head_guide()
     shark = put_in_use(head, "Shark", fin)
     propose_edit(head, shark, "Shark", jaws)
-    head.send(Server.decisions.send_back(seen_by(head, shark), "That's a moray."))
-    seen = seen_by(head, shark)
-    head.send(each(Server.decisions.set_kind(seen, :safety), Server.decisions.retire(seen)))
+    send_back_as(head, shark, "That's a moray.")
+    head.send(each(marking(head, shark), retiring(head, shark)))
     expect entry_for(head, shark).proposal?.sent_back == "That's a moray."
     expect head.send(Server.book.page(shark)).history.count(it => it.deed is :sent_back(_)) == 1
   })
@@ -93,12 +92,7 @@ test "if an edit is approved as its signal is marked or retired, only one of the
     head = head_guide()
     shark = put_in_use(head, "Shark", fin)
     propose_edit(new_guide("gus"), shark, "Shark", jaws)
-    seen = seen_by(head, shark)
-    racing = [
-      each(Server.decisions.set_kind(seen, :safety), Server.decisions.retire(seen)),
-      approving_everything(head),
-    ]
-
+    racing = [each(marking(head, shark), retiring(head, shark)), approving_everything(head)]
     simulate(only: [], () => {
       replies = tasks.map_index(2, i => head.post_call(racing[i]))
       expect replies.count(reply => reply.status() == 200) == 1
@@ -144,7 +138,7 @@ test "the head guide isn't warned when nothing will be sent back" with test_tabs
     (plain, returned) = (put_in_use(head, "Shark", fin), put_in_use(head, "Ray", fin))
     (new, stop) = (propose(head, "Crab", rocking_claw), put_in_use(head, "Stop", jaws, :safety))
     propose_edit(head, returned, "Manta", fin)
-    head.send(Server.decisions.send_back(seen_by(head, returned), "No."))
+    send_back_as(head, returned, "No.")
     propose_edit(head, stop, "Halt", jaws)
     (id, choice) = each(
       (plain, "Retire"),
