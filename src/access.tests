@@ -3,17 +3,17 @@ import server/scenarios { TestClient, anonymous, checkpoint }
 import server/two_worlds
 import ../share/edition
 import ../share/signal { ShownSignal, Version }
-import ./account { joined, mailed_code, signed_in }
+import ./account
 import ./boat {
-  editing, fin, head_guide, jaws, marking, named, new_diver, old_gestures, one_jaw, propose,
-  propose_edit, put_edit_in_use, put_in_use, retire_as, seen_by, sending_back,
+  brief, dive_at, editing, fin, head_guide, jaws, marking, named, new_diver, old_gestures, one_jaw,
+  propose, propose_edit, put_edit_in_use, put_in_use, retire_as, seen_by, sending_back,
 }
-import ./briefings { brief, dive_at }
 import ./main { play }
-import ./people { invited }
+import ./people
 import ./proposals
 import ./decisions
 import ./reset
+import ./sign_ins { invited, joined, mailed_code, signed_in }
 
 // This fails if a user can see or change what's another's, or use what's only for staff. It finds
 // each export by itself, and the list has those that are meant to be shared.

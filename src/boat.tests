@@ -1,16 +1,19 @@
-// The people and the signals that the scenes share.
+// The people, signals, decisions and briefings that the scenes share. This file has no tests.
 import calls { Edit, ExportCall, Seen }
 import test_tabs { BrowserTab, css }
+import time
 import server/scenarios { TestClient }
+import ../share/dive { Dive }
 import ../share/gesture { Gesture, Movement, Place, Shape }
+import ../share/likeness { Light }
 import ../share/safety { OldGesture }
 import ../share/signal { Kind, NightForm, Reason, ShownSignal, Version }
-import ./account { joined, signed_in }
 import ./book
+import ./briefings
 import ./decisions
 import ./entries { Entry }
-import ./people { invited }
 import ./proposals
+import ./sign_ins { invited, joined, signed_in }
 
 // ## People
 
@@ -172,4 +175,24 @@ pub fn enter_night_form(tab: BrowserTab, form: NightForm) {
   tab.click(css("[name=movement-night][value={form.movement.name}]"))
   tab.click(css("[name=place-night][value={form.place.name}]"))
   tab.type("Night tip (optional)", form.tip)
+}
+
+// ## Briefings
+
+pub fn dive_at(
+  site: Str,
+  creatures: List<Text> = [],
+  light: Light = :day,
+  date: Str = "2027-03-02",
+) -> Dive {
+  Dive { site, date: time.Date.parse(date) else panic("not a date"), light, creatures }
+}
+
+// Returns the briefing's id.
+pub fn brief(guide: TestClient, dive: Dive) -> Text { guide.send(Server.briefings.add(dive)) }
+
+// Adds a creature in a briefing's editor.
+pub fn pick(tab: BrowserTab, creature: Str) {
+  tab.type("Creatures to look for", creature)
+  tab.click(css("[role=option]", text: creature))
 }

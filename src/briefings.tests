@@ -1,26 +1,14 @@
 import test_tabs { BrowserTab, css }
-import time
 import server/scenarios { TestClient, wait }
 import ../share/gesture { Gesture }
 import ../share/likeness { Light }
 import ./boat {
-  approve_as, fin, fist_on_chest, head_guide, head_of_full_book, jaws, mark_as, new_diver,
-  new_guide, propose, propose_edit, put_in_use, retire_as,
+  approve_as, brief, dive_at, fin, fist_on_chest, head_guide, head_of_full_book, jaws, mark_as,
+  new_diver, new_guide, pick, propose, propose_edit, put_in_use, retire_as,
 }
 import ./main { play }
 
 with scenarios
-
-pub fn dive_at(
-  site: Str,
-  creatures: List<Text> = [],
-  light: Light = :day,
-  date: Str = "2027-03-02",
-) -> Dive {
-  Dive { site, date: time.Date.parse(date) else panic("not a date"), light, creatures }
-}
-
-pub fn brief(guide: TestClient, dive: Dive) -> Text { guide.send(Server.briefings.add(dive)) }
 
 fn deleting(reader: TestClient, id: Str) -> calls.ExportCall<()> {
   Server.briefings.delete(Seen.of(reader.send(Server.briefings.one(id))))
@@ -142,11 +130,6 @@ test "briefings are listed latest first, and one that has passed says so" with t
     tab.click("Delete it")
     expect tab.texts(css(".row-link")) == ["Tonight", "Today"]
   })
-}
-
-pub fn pick(tab: BrowserTab, creature: Str) {
-  tab.type("Creatures to look for", creature)
-  tab.click(css("[role=option]", text: creature))
 }
 
 test "a guide writes a night briefing, and then reorders it" with test_tabs {

@@ -7,10 +7,9 @@ import ../share/gesture { Gesture }
 import ../share/signal { NightForm, Version }
 import ./account
 import ./boat {
-  approve_as, editing, fin, head_guide, jaws, propose, propose_edit, put_in_use, retire_as,
-  send_back_as,
+  approve_as, brief, dive_at, editing, fin, head_guide, jaws, propose, propose_edit, put_in_use,
+  retire_as, send_back_as,
 }
-import ./briefings { brief, dive_at }
 import ./main { play }
 
 with scenarios, test_tabs

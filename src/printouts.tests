@@ -3,10 +3,9 @@ import test_tabs
 import server/scenarios { TestClient }
 import ../share/likeness { Light }
 import ./boat {
-  fin, fist_on_chest, head_guide, jaws, new_diver, new_guide, one_jaw, propose, propose_edit,
-  put_in_use, put_night_form_in_use, retire_as, send_back_as,
+  brief, dive_at, fin, fist_on_chest, head_guide, jaws, new_diver, new_guide, one_jaw, propose,
+  propose_edit, put_in_use, put_night_form_in_use, retire_as, send_back_as,
 }
-import ./briefings { brief, dive_at }
 import ./main { play }
 
 with scenarios, test_tabs

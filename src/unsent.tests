@@ -2,10 +2,9 @@
 import test_tabs { BrowserTab, css }
 import server/scenarios { TestClient }
 import ./boat {
-  enter_night_form, entry_for, fin, fist_on_chest, head_guide, jaws, named, night_box, one_jaw,
-  propose, put_in_use, put_night_form_in_use, withdraw_as,
+  brief, dive_at, enter_night_form, entry_for, fin, fist_on_chest, head_guide, jaws, named,
+  night_box, one_jaw, pick, propose, put_in_use, put_night_form_in_use, withdraw_as,
 }
-import ./briefings { brief, dive_at, pick }
 import ./main { play }
 
 with scenarios, test_tabs
