@@ -2,10 +2,7 @@ import test_tabs { BrowserTab, css }
 import server/scenarios { TestClient, wait }
 import ../share/gesture { Gesture }
 import ../share/likeness { Light }
-import ./boat {
-  approve_as, brief, dive_at, fin, fist_on_chest, head_guide, head_of_full_book, jaws, mark_as,
-  new_diver, new_guide, pick, propose, propose_edit, put_in_use, retire_as,
-}
+import ./boat { approve_as, brief, dive_at, fin, fist_on_chest, head_guide, head_of_full_book, jaws, mark_as, new_diver, new_guide, pick, propose, propose_edit, put_in_use, retire_as }
 import ./main { play }
 
 with scenarios

@@ -2,6 +2,7 @@ import tasks
 import test_tabs { css }
 import server/scenarios { becomes_true, wait }
 import ../share/gesture { Gesture, SecondHand }
+import ../share/signal { Version }
 import ./book
 import ./boat {
   approve_as, approving, approving_everything, editing, entry_for, fin, fist_on_chest, free_as,
@@ -209,6 +210,16 @@ test "nothing in a batch is approved if two of its signals clash" {
     )
     expect head.send(approving_everything(head)) fails e and e.message.contains("“Stop”")
     expect versions_in_use(head).is_empty()
+  })
+}
+
+test "a batch isn't refused for its size, though it carries each version" {
+  set_time_limit(120s)
+  play(() => {
+    version = Version { name: "Shark", gesture: fin, tip: "🦈".repeat(200) }
+    batch = List.filled(3000, ShownSignal { id: "gone", revision: 0, version })
+    expect head_guide().send(Server.decisions.approve_all(Seen.of(batch))) fails e
+      and e.message == "That signal isn't in the book."
   })
 }
 

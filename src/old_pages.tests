@@ -104,13 +104,3 @@ test "a decision is taken just when the page had all of the version, whatever it
     expect (entry_for(head, id) != saved) == (shown == saved)
   })
 }
-
-test "a batch isn't refused for its size, though it carries each version" {
-  set_time_limit(120s)
-  play(() => {
-    version = Version { name: "Shark", gesture: fin, tip: "🦈".repeat(200) }
-    batch = List.filled(3000, ShownSignal { id: "gone", revision: 0, version })
-    expect head_guide().send(Server.decisions.approve_all(Seen.of(batch))) fails e
-      and e.message == "That signal isn't in the book."
-  })
-}

@@ -3,10 +3,7 @@ import test_tabs { css }
 import unicode
 import server/scenarios { kill, start, wait }
 import ../share/gesture { Gesture }
-import ./boat {
-  editing, entry_for, fin, head_guide, head_of_full_book, id_in_use, jaws, named, new_diver,
-  new_guide, propose, propose_edit, put_in_use, retire_as, seen_by, send_back_as, withdraw_as,
-}
+import ./boat { editing, entry_for, fin, head_guide, head_of_full_book, id_in_use, jaws, named, new_diver, new_guide, propose, propose_edit, put_in_use, retire_as, seen_by, send_back_as, withdraw_as }
 import ./main { play }
 import ./book
 import ./state { book_with, chars_in }

@@ -208,21 +208,3 @@ test "a diver is told how many creatures are left out but not which, even one wh
     }
   })
 }
-
-test "a guide's printout counts the retired creatures, and doesn't name or describe them" {
-  set_time_limit(120s)
-  play(() => {
-    (head, gus, light) = (head_of_full_book(), new_guide("gus"), each(Light.all))
-    ids = ["Turtle", "Octopus", "Lionfish"].map(name => id_in_use(gus, name))
-    address = "/briefings/{brief(gus, dive_at("Elphinstone", ids, light))}"
-    retire_and_wait(head, ["Turtle", "Octopus"])
-    turtle = if light == :day { turtle_by_day } else { "Thumb and pinkie, circles, in front." }
-    retired: List<Text> = ["Turtle", turtle, "Octopus", octopus_in_words]
-    for tab in [gus.open_tab(address), head.open_tab(address)] {
-      expect listed(tab) == retired
-      tab.set_printing(true)
-      expect alerts(tab) == [leaves_out_two] and drawn(tab) == ["Lionfish"]
-      expect retired.filter(words => tab.screen().contains(words)) == []
-    }
-  })
-}

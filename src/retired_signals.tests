@@ -3,10 +3,7 @@ import test_tabs { BrowserTab, css }
 import server/scenarios { TestClient }
 import ../share/gesture { Gesture }
 import ../share/signal { Version }
-import ./boat {
-  editing, entry_for, fin, head_guide, head_of_full_book, id_in_use, new_diver, new_guide,
-  put_in_use, retire_as,
-}
+import ./boat { editing, entry_for, fin, head_guide, head_of_full_book, id_in_use, new_diver, new_guide, put_in_use, retire_as }
 import ./main { play }
 
 with scenarios, test_tabs

@@ -1,9 +1,7 @@
 // Finding a signal by its name, in the book and in a briefing's editor.
 import test_tabs { BrowserTab, css }
 import server/scenarios
-import ./boat {
-  head_of_full_book, id_in_use, jaws, new_diver, new_guide, propose, propose_edit, retire_as,
-}
+import ./boat { head_of_full_book, id_in_use, jaws, new_diver, new_guide, propose, propose_edit, retire_as }
 import ./main { play }
 
 with scenarios, test_tabs

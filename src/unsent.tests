@@ -1,10 +1,7 @@
 // What becomes of work that hasn't been sent yet, in each of the editors.
 import test_tabs { BrowserTab, css }
 import server/scenarios { TestClient }
-import ./boat {
-  brief, dive_at, enter_night_form, entry_for, fin, fist_on_chest, head_guide, jaws, named,
-  night_box, one_jaw, pick, propose, put_in_use, put_night_form_in_use, withdraw_as,
-}
+import ./boat { brief, dive_at, enter_night_form, entry_for, fin, fist_on_chest, head_guide, jaws, named, night_box, one_jaw, pick, propose, put_in_use, put_night_form_in_use, withdraw_as }
 import ./main { play }
 
 with scenarios, test_tabs
