@@ -2,7 +2,10 @@ import test_tabs { BrowserTab, css }
 import server/scenarios { TestClient, wait }
 import ../share/gesture { Gesture }
 import ../share/likeness { Light }
-import ./boat { approve_as, brief, dive_at, fin, fist_on_chest, head_guide, head_of_full_book, jaws, mark_as, new_diver, new_guide, pick, propose, propose_edit, put_in_use, retire_as }
+import ./boat {
+  approve_as, brief, dive_at, fin, fist_on_chest, head_guide, head_of_full_book, id_in_use, jaws,
+  mark_as, new_diver, new_guide, pick, propose, propose_edit, put_in_use, retire_as,
+}
 import ./main { play }
 
 with scenarios
@@ -105,6 +108,66 @@ test "an open sheet follows the head guide's decisions, and ignores what's only 
     wait(15s)
     expect tab.texts(css("h2, h3")) == ["Safety signals", "Reef shark"]
     expect tab.is_visible("This sheet leaves out 1 creature whose signal has been retired.")
+  })
+}
+
+test "an open sheet follows its briefing into the night, and says when it's deleted"
+    with test_tabs {
+  play(() => {
+    (_, gus) = (head_of_full_book(), new_guide("gus"))
+    planned = dive_at("Reef", [id_in_use(gus, "Turtle")])
+    id = brief(gus, planned)
+    tab = new_diver("dina").open_tab("/briefings/{id}")
+    torch = "One hand holds your torch. Signal with the other, and shine the light on it."
+    expect not tab.is_visible(torch)
+    _ = gus.send(Server.briefings.change(id, Edit.of(planned, Dive { ..planned, light: :night })))
+    wait(15s)
+    expect tab.is_visible(torch)
+    gus.send(deleting(gus, id))
+    wait(15s)
+    expect tab.is_visible("That briefing has been deleted.")
+  })
+}
+
+test "a briefing can still be edited after one of its creatures is marked for safety"
+    with test_tabs {
+  set_time_limit(120s)
+  play(() => {
+    (head, gus) = (head_of_full_book(), new_guide("gus"))
+    (turtle, manta) = (id_in_use(gus, "Turtle"), id_in_use(gus, "Manta ray"))
+    id = brief(gus, dive_at("Reef", [copy turtle, copy manta]))
+    mark_as(head, manta)
+    tab = gus.open_tab("/briefings/{id}/edit")
+    tab.type("Notes for the divers (optional)", "Mild current.")
+    tab.click("Save the sheet")
+    expect tab.texts(css(".dive-notes, .sheet-creatures h3")) == ["Mild current.", "Turtle"]
+    safety = tab.texts(css(".sheet-safety h3"))
+    expect safety.size == 11 and safety.has("Manta ray")
+    expect not tab.screen().contains("retired")
+    expect brief(gus, dive_at("Reef", [copy turtle, copy turtle])) fails e
+      and e.message == "A creature is listed twice."
+  })
+}
+
+test "a briefing's site may have 60 characters and its notes 600, and no more" with test_tabs {
+  set_time_limit(120s)
+  play(() => {
+    _ = head_of_full_book()
+    tab = new_guide("gus").open_tab("/briefings/new")
+    tries: List<(Int, Int, List<Text>)> = [
+      (61, 600, ["Name the site, in up to 60 characters."]),
+      (60, 601, ["Keep the notes to 600 characters."]),
+      (60, 600, []),
+    ]
+
+    for (site_size, notes_size, refusals) in tries {
+      tab.type("Dive site", "é".repeat(site_size))
+      tab.type("Notes for the divers (optional)", "é".repeat(notes_size))
+      tab.click("Save the sheet")
+      expect tab.texts(css(".field-error")) == refusals
+    }
+
+    expect tab.texts(css("h1, .dive-notes")) == ["é".repeat(60), "é".repeat(600)]
   })
 }
 

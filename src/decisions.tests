@@ -6,8 +6,9 @@ import ../share/signal { Version }
 import ./book
 import ./boat {
   approve_as, approving, approving_everything, editing, entry_for, fin, fist_on_chest, free_as,
-  head_guide, jaws, mark_as, marking, named, new_diver, new_guide, old_gestures, propose,
-  propose_edit, put_in_use, retire_as, seen_by, send_back_as, versions_in_use, withdraw_as,
+  head_guide, head_of_full_book, id_in_use, jaws, mark_as, marking, named, new_diver, new_guide,
+  old_gestures, propose, propose_edit, put_in_use, retire_as, seen_by, send_back_as, unmark_as,
+  versions_in_use, withdraw_as,
 }
 import ./main { play }
 import ./proposals
@@ -68,6 +69,23 @@ test "only the head guide decides" {
       expect gus.send(call) fails e and e.message == "Only the head guide can do that."
       expect dina.send(call) fails e and e.kind is :forbidden
     }
+  })
+}
+
+test "a decision with nothing to act on changes neither the signal nor its history" {
+  play(() => {
+    (head, gus) = (head_of_full_book(), new_guide("gus"))
+    (dugong, turtle) = (propose(gus, "Dugong", jaws), id_in_use(gus, "Turtle"))
+    send_back_as(head, dugong, "No.")
+    pages = [dugong, turtle].map(id => head.send(Server.book.page(id)))
+    expect send_back_as(head, dugong, "Still no.") fails e
+      and e.message == "That has already been sent back."
+    expect retire_as(head, dugong) fails e and e.message == "That signal isn't in use."
+    expect withdraw_as(head, turtle) fails e and e.message == "There's no proposal to withdraw."
+    expect send_back_as(head, turtle, "No.") fails e
+      and e.message == "Nothing is waiting for approval."
+    expect unmark_as(head, turtle) succeeds
+    expect [dugong, turtle].map(id => head.send(Server.book.page(id))) == pages
   })
 }
 
@@ -274,6 +292,21 @@ test "an edit is shown with its changes, sent back, reworked and approved" with 
       "Head guide approved it",
       "Head guide proposed this",
     ]
+  })
+}
+
+test "a reason for sending back may have 300 characters, and can't be blank" with test_tabs {
+  play(() => {
+    head = head_of_full_book()
+    dugong = propose(new_guide("gus"), "Dugong", jaws)
+    tab = head.open_tab("/review")
+    tab.click("Send back Dugong")
+    tab.type("What should change?", each("é".repeat(301), " "))
+    tab.click("Send it back")
+    expect tab.texts(css(".field-error")) == ["Give a reason, in up to 300 characters."]
+    tab.type("What should change?", "é".repeat(300))
+    tab.click("Send it back")
+    expect entry_for(head, dugong).proposal?.sent_back == "é".repeat(300)
   })
 }
 

@@ -3,7 +3,10 @@ import test_tabs { css }
 import unicode
 import server/scenarios { kill, start, wait }
 import ../share/gesture { Gesture }
-import ./boat { editing, entry_for, fin, head_guide, head_of_full_book, id_in_use, jaws, named, new_diver, new_guide, propose, propose_edit, put_in_use, retire_as, seen_by, send_back_as, withdraw_as }
+import ./boat {
+  editing, entry_for, fin, head_guide, head_of_full_book, id_in_use, jaws, named, new_diver,
+  new_guide, propose, propose_edit, put_in_use, retire_as, seen_by, send_back_as, withdraw_as,
+}
 import ./main { play }
 import ./book
 import ./state { book_with, chars_in }
@@ -277,6 +280,19 @@ test "a guide is warned of look-alikes while choosing, and then proposes a signa
   })
 }
 
+test "a signal's name may have 40 characters, and no more" with test_tabs {
+  play(() => {
+    _ = head_of_full_book()
+    tab = new_guide("gus").open_tab("/propose")
+    tab.type("Name", "é".repeat(41))
+    tab.click("Send for approval")
+    expect tab.texts(css(".field-error")) == ["Enter a name of up to 40 characters."]
+    tab.type("Name", "é".repeat(40))
+    tab.click("Send for approval")
+    expect tab.texts(css("h1")) == ["é".repeat(40)]
+  })
+}
+
 test "the head guide proposes a safety signal, which others have no way to edit" with test_tabs {
   play(() => {
     tab = head_guide().open_tab("/propose")
@@ -314,6 +330,21 @@ test "a suggestion sets a signal apart with one press" with test_tabs {
     tab.click("Try Rocks")
     expect tab.is_checked("Rocks") and tab.count(css(".suggestions")) == 0
     expect tab.is_visible("Nothing else looks like it, by day or at night.")
+  })
+}
+
+test "the editor offers just the first six suggestions" with test_tabs {
+  play(() => {
+    shark = id_in_use(head_of_full_book(), "Reef shark")
+    expect new_guide("gus").open_tab("/signals/{shark}/edit").texts(css(".suggestions > *")) == [
+      "Any one of these changes would set it apart:",
+      "Moves up",
+      "Moves down",
+      "Circles",
+      "Rocks",
+      "Fingers wiggle",
+      "Opens and closes",
+    ]
   })
 }
 

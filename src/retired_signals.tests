@@ -3,7 +3,10 @@ import test_tabs { BrowserTab, css }
 import server/scenarios { TestClient }
 import ../share/gesture { Gesture }
 import ../share/signal { Version }
-import ./boat { editing, entry_for, fin, head_guide, head_of_full_book, id_in_use, new_diver, new_guide, put_in_use, retire_as }
+import ./boat {
+  editing, entry_for, fin, head_guide, head_of_full_book, id_in_use, jaws, new_diver, new_guide,
+  propose, propose_edit, put_in_use, retire_as, withdraw_as,
+}
 import ./main { play }
 
 with scenarios, test_tabs
@@ -37,6 +40,22 @@ test "a signal that was retired while an edit waited leads with the version last
     tab.click("Edit")
     expect tab.value("Name") == "Reef octopus" and tab.is_checked("Taps")
     expect new_diver("dina").open_tab("/signals/{id}").is_visible("That signal isn't in the book.")
+  })
+}
+
+test "once its proposal is withdrawn, a retired signal holds only the name that it had in use" {
+  play(() => {
+    (head, gus) = (head_of_full_book(), new_guide("gus"))
+    id = id_in_use(gus, "Octopus")
+    propose_edit(gus, id, "Reef octopus", jaws)
+    retire_as(head, id)
+    withdraw_as(gus, id)
+    tab = gus.open_tab("/signals/{id}")
+    expect tab.texts(css("h1, hgroup .badge")) == ["Octopus", "Retired"]
+    expect tab.count(css(".proposal")) == 0
+    expect tab.texts(css(".history p"))[0] == "gus withdrew the proposal"
+    expect propose(gus, "Octo-pus", jaws) fails e and e.message.contains("“Octopus” is already")
+    expect propose(gus, "Reef octopus", jaws) succeeds
   })
 }
 

@@ -1,7 +1,12 @@
 // What becomes of work that hasn't been sent yet, in each of the editors.
 import test_tabs { BrowserTab, css }
-import server/scenarios { TestClient }
-import ./boat { brief, dive_at, enter_night_form, entry_for, fin, fist_on_chest, head_guide, jaws, named, night_box, one_jaw, pick, propose, put_in_use, put_night_form_in_use, withdraw_as }
+import server/scenarios { kill, start, TestClient }
+import ./boat {
+  brief, dive_at, enter_night_form, entry_for, fin, fist_on_chest, head_guide, head_of_full_book,
+  id_in_use, jaws, named, new_guide, night_box, night_form, one_jaw, pick, propose,
+  propose_night_form, put_in_use, put_night_form_in_use, retire_as, withdraw_as,
+}
+import ./book
 import ./main { play }
 
 with scenarios, test_tabs
@@ -122,6 +127,32 @@ test "the removal of a night form is still there after a reload" {
     tab.reload()
     tab.click("Send for approval")
     expect entry_for(head, moray).latest.version == named("Moray", jaws)
+  })
+}
+
+test "unsent work and all that's on Review are still there after a restart and a reload" {
+  set_time_limit(120s)
+  play(() => {
+    head = head_of_full_book()
+    stop = id_in_use(head, "Stop")
+    retire_as(head, stop)
+    _ = propose_night_form(new_guide("gus"), "Turtle", night_form(:horns, :rock, :chest))
+    tab = head.open_tab("/propose")
+    tab.type("Name", "Dugong")
+    kill()
+    start([])
+    tab.reload()
+    expect tab.value("Name") == "Dugong"
+
+    tab.click("Review 1")
+    expect tab.texts(css("section > h2")) == ["Waiting (1)", "Reserved gestures (1)", "Retired (1)"]
+    for label in ["Approve Turtle", "Free Stop: Flat hand, held still, in front.", "Free it"] {
+      tab.click(label)
+    }
+
+    expect tab.texts(css("section > h2")) == ["Waiting (0)", "Retired (1)"]
+    expect head.send(Server.book.page(stop)).history.map(event => event.deed)
+      == [:freed, :retired, :approved, :proposed]
   })
 }
 
