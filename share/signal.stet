@@ -54,7 +54,7 @@ pub Card is fields.Fields
 
 pub type Standing = never_approved | in_use(Version) | retired(Version)
 
-pub fn Standing.last_in_use(self) -> Version? {
+pub fn Standing.last_in_use(self) -> read Version? {
   if self is :in_use(version) | :retired(version) { version } else { none }
 }
 

@@ -54,27 +54,6 @@ pub fn State.signal(self, _guide: Guide, id: Str) -> Signal {
   @signals.get(id) else fail calls.not_found("That signal isn't in the book.")
 }
 
-pub fn State.is_saved_as(self, _guide: Guide, id: Str, name: Str) -> Bool {
-  @signals.get(id) is some(saved) and saved.has_name(held => held == name)
-}
-
-// The signal that has this name, leaving out the one whose id is `besides`. The index is asked
-// first, so that if two saved names read alike, each signal can keep its own.
-pub fn State.id_named(self, _guide: Guide, name: Str, besides: Str = "") -> Text? {
-  if @signals.find(it => it.name, index_key(name)) is some((id, _)) {
-    return if id == besides { none } else { id }
-  }
-
-  reading = as_read(name)
-  for row in @signals.all() {
-    if row.value().has_name(held => as_read(held) == reading) and row.key() != besides {
-      return row.key()
-    }
-  }
-
-  none
-}
-
 // ## Changing signals
 
 pub fn Guide.check_may_add(self, kind: Kind) {

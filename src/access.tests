@@ -4,7 +4,10 @@ import server/two_worlds
 import ../share/edition
 import ../share/signal { ShownSignal, Version }
 import ./account
-import ./boat { brief, dive_at, editing, fin, head_guide, jaws, marking, named, new_diver, old_gestures, one_jaw, propose, propose_edit, put_edit_in_use, put_in_use, retire_as, seen_by, sending_back }
+import ./boat {
+  brief, dive_at, editing, fin, head_guide, jaws, marking, named, new_diver, old_gestures, one_jaw,
+  propose, propose_edit, put_edit_in_use, put_in_use, retire_as, seen_by, sending_back,
+}
 import ./main { play }
 import ./people
 import ./proposals

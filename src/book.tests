@@ -1,7 +1,10 @@
 import test_tabs { BrowserTab, css, open_tab }
 import server/scenarios { anonymous, wait }
 import ../share/gesture { Gesture }
-import ./boat { fin, fist_on_chest, head_guide, head_of_full_book, jaws, new_diver, propose, propose_edit, put_in_use }
+import ./boat {
+  fin, fist_on_chest, head_guide, head_of_full_book, jaws, new_diver, propose, propose_edit,
+  put_in_use,
+}
 import ./main { play }
 import ./sign_ins { join_by_form }
 

@@ -2,7 +2,11 @@
 import test_tabs { BrowserTab, css }
 import server/scenarios { kill, start, TestClient, wait }
 import ../share/signal { NightForm, Version }
-import ./boat { approve_as, enter_night_form, entry_for, fin, head_guide, head_of_full_book, id_in_use, jaws, mark_as, named, new_diver, new_guide, night_box, night_form, one_jaw, propose_night_form, put_in_use, put_night_form_in_use, versions_in_use }
+import ./boat {
+  approve_as, enter_night_form, entry_for, fin, head_guide, head_of_full_book, id_in_use, jaws,
+  mark_as, named, new_diver, new_guide, night_box, night_form, one_jaw, propose_night_form,
+  put_in_use, put_night_form_in_use, versions_in_use,
+}
 import ./main { play }
 
 with scenarios, test_tabs

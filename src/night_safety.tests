@@ -4,7 +4,12 @@ import test_tabs { css }
 import server/scenarios { TestClient }
 import ../share/gesture { Gesture }
 import ../share/signal { Version }
-import ./boat { approve_as, approving, editing, entry_for, fin, fist_on_chest, free_as, head_guide, head_of_full_book, id_in_use, jaws, mark_as, marking, named, new_guide, night_form, old_gestures, one_jaw, propose, propose_night_form, put_edit_in_use, put_in_use, put_night_form_in_use, retire_as, send_back_as }
+import ./boat {
+  approve_as, approving, editing, entry_for, fin, fist_on_chest, free_as, head_guide,
+  head_of_full_book, id_in_use, jaws, mark_as, marking, named, new_guide, night_form, old_gestures,
+  one_jaw, propose, propose_night_form, put_edit_in_use, put_in_use, put_night_form_in_use,
+  retire_as, send_back_as,
+}
 import ./main { play }
 import ./proposals
 

@@ -3,7 +3,10 @@ import test_tabs { BrowserTab, css }
 import server/scenarios { wait }
 import ../share/gesture { Gesture }
 import ../share/likeness { Light }
-import ./boat { approve_as, brief, dive_at, fin, head_guide, head_of_full_book, id_in_use, jaws, new_diver, new_guide, night_form, one_jaw, pick, propose_night_form, put_in_use, put_night_form_in_use }
+import ./boat {
+  approve_as, brief, dive_at, fin, head_guide, head_of_full_book, id_in_use, jaws, new_diver,
+  new_guide, night_form, one_jaw, pick, propose_night_form, put_in_use, put_night_form_in_use,
+}
 import ./main { play }
 
 with scenarios, test_tabs

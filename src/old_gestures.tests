@@ -5,7 +5,12 @@ import test_tabs { css }
 import server/scenarios { kill, start, TestClient, wait }
 import ../share/gesture { Gesture, SecondHand }
 import ../share/signal { Version }
-import ./boat { approve_as, approving, approving_everything, brief, dive_at, editing, fin, fist_on_chest, free_as, head_guide, head_of_full_book, id_in_use, jaws, new_diver, new_guide, old_gestures, propose, propose_edit, put_edit_in_use, put_in_use, retire_as, retiring, seen_by, unmark_as, versions_in_use }
+import ./boat {
+  approve_as, approving, approving_everything, brief, dive_at, editing, fin, fist_on_chest, free_as,
+  head_guide, head_of_full_book, id_in_use, jaws, new_diver, new_guide, old_gestures, propose,
+  propose_edit, put_edit_in_use, put_in_use, retire_as, retiring, seen_by, unmark_as,
+  versions_in_use,
+}
 import ./book
 import ./decisions
 import ./main { play }

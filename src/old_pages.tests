@@ -4,7 +4,10 @@ import server/scenarios { TestClient }
 import ../share/signal { ShownSignal, Version }
 import ../share/edition
 import ./account
-import ./boat { entry_for, fin, head_guide, head_of_full_book, id_in_use, new_diver, new_guide, night_form, old_gestures, propose_night_form, put_in_use, retire_as, seen_in }
+import ./boat {
+  entry_for, fin, head_guide, head_of_full_book, id_in_use, new_diver, new_guide, night_form,
+  old_gestures, propose_night_form, put_in_use, retire_as, seen_in,
+}
 import ./decisions
 import ./main { play }
 import ./proposals

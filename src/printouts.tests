@@ -2,7 +2,11 @@
 import test_tabs { css }
 import server/scenarios { TestClient }
 import ../share/likeness { Light }
-import ./boat { brief, dive_at, fin, fist_on_chest, head_guide, head_of_full_book, id_in_use, jaws, new_diver, new_guide, one_jaw, propose, propose_edit, put_in_use, put_night_form_in_use, retire_as, send_back_as }
+import ./boat {
+  brief, dive_at, fin, fist_on_chest, head_guide, head_of_full_book, id_in_use, jaws, new_diver,
+  new_guide, one_jaw, propose, propose_edit, put_in_use, put_night_form_in_use, retire_as,
+  send_back_as,
+}
 import ./main { play }
 
 with scenarios, test_tabs

@@ -1,9 +1,8 @@
 // What guides do to the book. Nothing here touches a version that's in use.
 import calls { Edit, Seen }
 import server/backend { Tx, User }
-import ../share/names
 import ../share/safety { Rivals }
-import ../share/signal { Card, Kind, ShownSignal, SignalName, Version }
+import ../share/signal { Card, Kind, ShownSignal, Version }
 import ./entries { Entry }
 import ./roles { Role }
 import ./starter_set
@@ -70,7 +69,7 @@ export mutation add_starter_set(user: User, edit db: State, edit tx: Tx) {
       invariant db.only_records_additions(start)
       invariant if start.is_clear_of_old_gestures() { db.is_clear_of_old_gestures() }
 
-      if db.id_named(head, version.name) is none {
+      if db.taken_name(head, version.name) is none {
         _ = propose_new(edit db, edit tx, head, kind, version)
       }
     }
@@ -82,7 +81,7 @@ fn propose_new(edit db: State, edit tx: Tx, guide: Guide, kind: Kind, version: V
   check_night_form(kind, version)
   id = tx.new_id()
   proposal = Proposal {
-    version: with_checked_name(db, guide, id, version),
+    version: db.with_checked_name(guide, id, version),
     author_id: guide.id,
     made_at: tx.now,
   }
@@ -108,7 +107,7 @@ export mutation change(
 
   guide = as_guide(user)
   saved = db.signal_to_change(guide, id, :propose)
-  version = with_checked_name(db, guide, id, typed.over(saved.latest()))
+  version = db.with_checked_name(guide, id, typed.over(saved.latest()))
   check_night_form(saved.kind, version)
   if version == saved.in_use() { fail calls.invalid("That's the same as the version in use.") }
   if version != saved.waiting() {
@@ -140,22 +139,4 @@ fn check_night_form(kind: Kind, version: Version) {
   if kind == :safety and version.night is not none {
     fail calls.invalid("A safety signal is the same in any light, so it can't have a night form.")
   }
-}
-
-// Tidies the name, and refuses one that another signal has.
-fn with_checked_name(db: State, guide: Guide, id: Str, version: Version) -> Version {
-  // A saved name stays usable, even if it would be refused today.
-  if db.is_saved_as(guide, id, version.name) { return version }
-  if names.as_read(version.name).is_empty() { fail calls.invalid("Enter a name.", field: "name") }
-  name = SignalName.of(names.tidied(version.name))
-    else panic("tidying a name leaves what can be seen, and adds nothing")
-  if db.id_named(guide, name, besides: id) is some(other) {
-    taken = db.signal(guide, other).name_read_as(name) else panic("it was found by that name")
-    fail calls.invalid(
-      "A signal called “{taken}” is already in use, proposed or retired. Edit that one instead.",
-      field: "name",
-    )
-  }
-
-  Version { ..version, name }
 }

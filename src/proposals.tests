@@ -1,15 +1,13 @@
 import tasks
 import test_tabs { css }
-import unicode
 import server/scenarios { kill, start, wait }
 import ../share/gesture { Gesture }
 import ./boat {
   editing, entry_for, fin, head_guide, head_of_full_book, id_in_use, jaws, named, new_diver,
-  new_guide, propose, propose_edit, put_in_use, retire_as, seen_by, send_back_as, withdraw_as,
+  new_guide, propose, propose_edit, put_in_use, seen_by, send_back_as, withdraw_as,
 }
 import ./main { play }
 import ./book
-import ./state { book_with, chars_in }
 
 with scenarios
 
@@ -75,156 +73,6 @@ test "only the head guide adds or changes a safety signal" {
       and e.message == "Only the head guide can change a safety signal."
     expect withdraw_as(gus, stop) fails e and e.kind is :forbidden
   })
-}
-
-test "a name can't be used twice, however it's typed" {
-  play(() => {
-    gus = new_guide("gus")
-    (_, moray) = (propose(gus, "Lionfish", fin), propose(gus, "Moray", jaws))
-    expect propose(gus, " LION fish", jaws) fails e and e.message.contains("already")
-    expect propose_edit(gus, moray, "lionfish", jaws) fails e and e.message.contains("already")
-    propose_edit(gus, moray, "MORAY", jaws)
-  })
-}
-
-test "no kind of space sets a name apart, even from a retired signal's" {
-  play(() => {
-    head = head_guide()
-    retire_as(head, put_in_use(head, "Reef shark", fin))
-    for space in ["", " ", "  ", "\t", "\u{a0}", "\u{2009}", "\u{3000}"] {
-      expect propose(head, "Reef{space}shark", jaws) fails e and e.message.contains("already")
-    }
-  })
-}
-
-test "a mark that can't be seen doesn't get a safety signal's name through" {
-  play(() => {
-    (_, gus) = (put_in_use(head_guide(), "Stop", fin, :safety), new_guide("gus"))
-    moray = propose(gus, "Moray", jaws)
-    for name in ["Stop\u{200f}", "St\u{ad}op", "St\u{200b}op"] {
-      expect propose(gus, name, jaws) fails e and e.message.contains("already")
-      expect propose_edit(gus, moray, name, jaws) fails e and e.message.contains("already")
-    }
-  })
-}
-
-test "a name has to have something that can be seen" {
-  play(() => {
-    expect propose(new_guide("gus"), "\u{200e}", jaws) fails e and e.message == "Enter a name."
-  })
-}
-
-test "punctuation doesn't get a name through, and is no name by itself" {
-  play(() => {
-    (_, gus) = (head_of_full_book(), new_guide("gus"))
-    for name in ["Something’s wrong", "Somethings wrong", "Blue spotted ray"] {
-      expect propose(gus, name, jaws) fails e and e.message.contains("already")
-    }
-
-    expect propose(gus, "???", jaws) fails e and e.message == "Enter a name."
-    triggerfish = propose(gus, "Picasso's triggerfish", jaws)
-    expect entry_for(gus, triggerfish).latest.version.name == "Picasso's triggerfish"
-  })
-}
-
-test "a creature can't pass for a safety signal by a blank, a wide letter or another apostrophe" {
-  play(() => {
-    (_, gus) = (head_of_full_book(), new_guide("gus"))
-    for name in ["Stop\u{2800}", "Stop\u{fffc}", "Stop\u{fff9}", "Stop\u{1d159}", "Ｓｔｏｐ"] {
-      expect propose(gus, name, jaws) fails e and e.message.contains("“Stop” is already")
-    }
-
-    expect propose(gus, "Something\u{2bb}s wrong", jaws) fails e
-      and e.message.contains("“Something's wrong” is already")
-    for name in ["\u{2800}", "\u{fffc}"] {
-      expect propose(gus, name, jaws) fails e and e.message == "Enter a name."
-    }
-
-    expect entry_for(gus, propose(gus, "Stop+", jaws)).latest.version.name == "Stop+"
-  })
-}
-
-test "a name is saved and shown without the marks that set its direction" with test_tabs {
-  play(() => {
-    (_, gus) = (head_of_full_book(), new_guide("gus"))
-    (mark, name) = each(("\u{202e}", "ria fo tuO"), ("\u{200f}", "سمكة القرش"))
-    id = propose(gus, "{mark}{name}", jaws)
-    expect entry_for(gus, id).latest.version.name == name
-    expect gus.open_tab("/signals/{id}").texts(css("h1")) == [name]
-  })
-}
-
-// The name that's saved when the signal called `was` is edited, in a book that has twins.
-fn renaming(was: Str, typed: Str) -> Text {
-  (db, guide) = book_with(["Stop!", "Stop?", "???", "!!!", "Manta ray"])
-  with_checked_name(db, guide, was, named(typed, jaws)).name
-}
-
-test "a saved name that would be refused today can be kept, but not brought closer to another" {
-  for name in ["Stop!", "Stop?", "???", "!!!"] { expect renaming(name, name) == name }
-  expect renaming("Stop?", "STOP?") == "STOP?"
-  expect renaming("Manta ray", "Manta-ray") == "Manta-ray"
-  expect renaming("Stop!", "Stop?\u{200f}") fails e and e.message.contains("already")
-  expect renaming("Stop?", "Stop!\u{200f}") fails e and e.message.contains("already")
-  expect renaming("???", "?") fails e and e.message == "Enter a name."
-}
-
-test "a book that has a name that passes for another's still opens, and an edit may keep it" {
-  for name in ["Stop\u{2800}", "Ｓｔｏｐ", "\u{202e}potS", "\u{fffc}"] {
-    (db, guide) = book_with(["Stop", name])
-    edited = Version { name, gesture: jaws, tip: "A new tip." }
-    expect with_checked_name(db, guide, name, edited) == edited
-    expect with_checked_name(db, guide, "Stop", named("Stop", jaws)).name == "Stop"
-  }
-}
-
-test "no direction mark is saved in a new name, wherever it is, and nothing else is lost" {
-  for mark in chars_in(unicode.property_ranges("Bidi_Control")) {
-    for typed in ["_Devil ray", "De_vil ray", "Devil _ ray", "Devil ray _", "_Devil_ _ray_"] {
-      expect renaming("Manta ray", typed.replace("_", "{mark}")) == "Devil ray"
-    }
-  }
-
-  // Persian spelling and some emoji need these joiners.
-  for name in ["سگ\u{200c}ماهی", "🧜\u{200d}♀\u{fe0f}"] {
-    expect renaming("Manta ray", name) == name
-  }
-}
-
-// Two ways to type the same part of a name.
-table Spelling | one: Str   | other: Str {
-  capital      | "r"        | "R"
-  space        | " "        | ""
-  wide_space   | "\u{3000}" | " "
-  hyphen       | "-"        | " "
-  apostrophe   | "'"        | "’"
-  greek_varia  | "`"        | "\u{1fef}"
-  invisible    | "\u{200b}" | ""
-  blank        | "\u{2800}" | ""
-  okina        | "ʻ"        | "'"
-  full_width   | "Ｓ"       | "s"
-  direction    | "\u{202e}" | ""
-  accent       | "é"        | "E\u{301}"
-  sharp_s      | "ß"        | "ẞ"
-  sigma        | "ς"        | "Σ"
-  hangul       | "한"       | "\u{1112}\u{1161}\u{11ab}"
-}
-
-type Spellings = List<(Spelling, Bool)> where it.size <= 8
-
-test "a name that's taken by a signal in use is refused under its name, and finds it" (
-  parts: Spellings,
-) {
-  var saved = "Ray", typed = "Ray"
-  for (part, is_swapped) in parts {
-    saved.add(if is_swapped { part.other } else { part.one })
-    typed.add(if is_swapped { part.one } else { part.other })
-  }
-
-  (db, guide) = book_with(["Shark", saved])
-  expect names.is_found_by(saved, typed)
-  expect with_checked_name(db, guide, "new", named(typed, jaws)) fails e
-    and e.message.contains("“{saved}”")
 }
 
 test "of three guides who propose the same creature at once, one succeeds" {

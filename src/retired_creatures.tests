@@ -5,7 +5,10 @@ import server/scenarios { kill, start, TestClient, wait }
 import ../share/dive { Dive }
 import ../share/gesture { Gesture }
 import ../share/likeness { Light }
-import ./boat { approve_as, brief, dive_at, head_of_full_book, id_in_use, mark_as, new_diver, new_guide, night_form, one_jaw, propose_edit, propose_night_form, put_night_form_in_use, retire_as }
+import ./boat {
+  approve_as, brief, dive_at, head_of_full_book, id_in_use, mark_as, new_diver, new_guide,
+  night_form, one_jaw, propose_edit, propose_night_form, put_night_form_in_use, retire_as,
+}
 import ./briefings
 import ./main { play }
 import ./people

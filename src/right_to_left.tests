@@ -1,11 +1,7 @@
 // How the screens show names that are read from the right.
-import calls { Edit }
 import test_tabs { BrowserTab, css }
 import server/scenarios
-import ../share/dive { Dive }
 import ../share/gesture { Gesture }
-import ../share/signal { NightForm, Version }
-import ./account
 import ./boat { brief, dive_at, fin, head_guide, propose_edit, put_in_use }
 import ./main { play }
 

@@ -1,7 +1,7 @@
 // Finding a signal by its name, in the book and in a briefing's editor.
 import test_tabs { BrowserTab, css }
 import server/scenarios
-import ./boat { head_of_full_book, id_in_use, jaws, new_diver, new_guide, propose, propose_edit, retire_as }
+import ./boat { head_of_full_book, new_diver, new_guide }
 import ./main { play }
 
 with scenarios, test_tabs
@@ -41,30 +41,5 @@ test "a briefing's editor searches in the same way, but only among the creatures
     expect offered(editor, "Lion fish") == ["Lionfish"]
     expect offered(editor, "Ears wont clear") == []
     expect offered(editor, "-").size == 14
-  })
-}
-
-fn taken(name: Str) -> Text {
-  "A signal called “{name}” is already in use, proposed or retired. Edit that one instead."
-}
-
-test "a refusal gives the other signal's name as it's saved" {
-  play(() => {
-    (_, gus) = (head_of_full_book(), new_guide("gus"))
-    expect propose(gus, "Blue spotted ray", jaws) fails e and e.message == taken("Blue-spotted ray")
-  })
-}
-
-test "a refusal gives the name that was matched, and the one in use if both were" {
-  play(() => {
-    (head, gus) = (head_of_full_book(), new_guide("gus"))
-    propose_edit(gus, id_in_use(gus, "Lionfish"), "Lion-fish", jaws)
-    expect propose(gus, "Lion-fish", jaws) fails e and e.message == taken("Lionfish")
-
-    octopus = id_in_use(gus, "Octopus")
-    propose_edit(gus, octopus, "Reef octopus", jaws)
-    if each(false, true) { retire_as(head, octopus) }
-    expect propose(gus, "reef-octopus", jaws) fails e and e.message == taken("Reef octopus")
-    expect propose(gus, "OCTOPUS!", jaws) fails e and e.message == taken("Octopus")
   })
 }

@@ -6,7 +6,10 @@ import ../share/dive { Dive }
 import ../share/gesture { Gesture }
 import ../share/signal { NightForm, Version }
 import ./account
-import ./boat { approve_as, brief, dive_at, editing, fin, head_guide, jaws, new_guide, night_box, propose, propose_edit, put_in_use, retire_as, send_back_as }
+import ./boat {
+  approve_as, brief, dive_at, editing, fin, head_guide, jaws, new_guide, night_box, propose,
+  propose_edit, put_in_use, retire_as, send_back_as,
+}
 import ./main { play }
 
 with scenarios, test_tabs

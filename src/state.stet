@@ -4,6 +4,7 @@ part access
 part clashes
 part history
 part rules
+part signal_names
 
 import calls { Seen }
 import server/backend { User }
@@ -11,9 +12,9 @@ import server/members
 import server/saved_state
 import server/store
 import ../share/dive { Dive }
-import ../share/names { as_read, index_key }
+import ../share/names { as_read, index_key, tidied }
 import ../share/safety { OldGesture }
-import ../share/signal { Card, Kind, Reason, ShownSignal, Stamp, Standing, Version }
+import ../share/signal { Card, Kind, Reason, ShownSignal, SignalName, Stamp, Standing, Version }
 import ./roles { Role }
 
 // A form shows the message that follows each `where`.
@@ -49,43 +50,6 @@ pub fn Signal.latest(self) -> Version {
     :in_use(version) | :retired(version) => version
     :never_approved => never
   }
-}
-
-pub data SignalIndexes { name: store.Index<Text> }
-
-// While a new name is proposed, a signal holds both that and its old one.
-pub SignalIndexes is store.Indexes<Text, Signal> {
-  fn add_keys(edit self, _id: Text, saved: Signal) {
-    latest = index_key(saved.latest().name)
-    @name.add_unique(latest)
-    if saved.standing is :in_use(version) | :retired(version)
-        and index_key(version.name) != latest {
-      @name.add_unique(index_key(version.name))
-    }
-  }
-}
-
-// Whether `fits` is true of its proposed name, or of the one that it has in use or was retired
-// with.
-fn Signal.has_name(self, fits: fn(Str) -> Bool) -> Bool {
-  fits(@latest().name) or (@standing is :in_use(version) | :retired(version) and fits(version.name))
-}
-
-// Its name that reads as `typed` does. The one in use comes first, since the book shows that. A
-// search for `typed` finds any name that reads alike.
-pub fn Signal.name_read_as(self, typed: Str) -> Text? {
-  claim if result is some(name) { as_read(name) == as_read(typed) }
-  claim if @in_use() is some(version) and as_read(version.name) == as_read(typed) {
-    result == version.name
-  }
-
-  reading = as_read(typed)
-  if @standing.last_in_use() is some(version) and as_read(version.name) == reading {
-    return version.name
-  }
-
-  proposed = try @proposal?.version.name
-  if as_read(proposed) == reading { proposed } else { none }
 }
 
 pub data Briefing { dive: Dive, author_id: Text }

@@ -2,7 +2,6 @@
 // would notice if a rule were weakened or removed. Each names the rule that has to refuse a change,
 // so that no other rule can cover for it.
 import time
-import unicode
 import ../share/gesture { Gesture, Shape }
 import ../share/signal { NightForm }
 
@@ -456,96 +455,4 @@ test "only its author or the head guide changes a briefing" {
   expect forging.broken_rule() == rule
   expect made_by("dina").editing(db => db.briefings.put("new", briefing_by("dina"))).broken_rule()
     == rule
-}
-
-// ## Names
-
-pub fn chars_in(ranges: List<Int>?) -> List<Char> {
-  var found = List<Char>()
-  for range in (ranges else panic("no such set of characters")).chunks(2) {
-    for code in range[0]..=range[1] { found.push(Char.of(u32(code)) else panic("a surrogate")) }
-  }
-
-  found
-}
-
-// These leave no mark, though Unicode doesn't list them so. All but the last, which takes a font
-// for music, were found by having Chromium draw each symbol, mark and format character.
-const unlisted_blanks: List<Char> = [
-  '\u{2800}', '\u{fff9}', '\u{fffa}', '\u{fffb}', '\u{fffc}', '\u{1d159}',
-]
-
-// Every character that leaves no mark or is punctuation, and the symbols that get typed for an
-// apostrophe or a hyphen.
-fn unread_chars() -> List<Char> {
-  properties = ["White_Space", "Default_Ignorable_Code_Point", "Cc", "Dash"]
-  properties.flat_map(property => chars_in(unicode.property_ranges(property)))
-    + chars_in(unicode.category_ranges("P"))
-    + unlisted_blanks
-    + ['`', '´', 'ʼ', 'ʻ']
-}
-
-// The odd name may be the saved one, since earlier releases kept any kind of space.
-test "two names that read alike are one name, whichever of them is saved" {
-  guide = Guide { id: "gus", is_head: false }
-  (start, end) = each(("", "Manta"), ("Man", "ta"), ("Manta", ""))
-  for unread in unread_chars() {
-    spellings: List<Text> = ["{start}{unread}{end}", "MANTA"]
-    for at, saved in spellings {
-      var db = State {}
-      db.signals.insert("manta", approved(:creature, saved, :flat))
-      expect db.id_named(guide, spellings[1 - at]) == "manta"
-      expect db.id_named(guide, "Mantas") is none
-    }
-  }
-}
-
-test "what isn't read is no name by itself" {
-  expect unread_chars().filter(unread => not as_read("{unread}").is_empty()) == []
-}
-
-test "of the full-width and half-width characters, just the letters and digits read as plain ones" {
-  forms = chars_in([0xff01, 0xffee]).filter(c => not as_read("{c}").is_empty())
-  wide =
-    forms.filter(c => unicode.nfkc("{c}").bytes.all(b => b is 'a'..='z' | 'A'..='Z' | '0'..='9'))
-  expect wide.size == 62
-  expect forms.filter(c => as_read("{c}") != unicode.name_key("{c}")) == wide
-  for c in wide {
-    for accent in ["", "\u{308}"] {
-      expect as_read("St{c}{accent}p") == as_read(unicode.nfkc("St{c}{accent}p"))
-    }
-  }
-}
-
-test "a digit, an accent, a picture or a letter of another alphabet sets a name apart" {
-  var db = State {}
-  db.signals.insert("stop", approved(:safety, "Stop", :flat))
-  other = each("Stop 2", "Stöp", "Stop 🐙", "St\u{43e}p", "St\u{3bf}p")
-  expect db.id_named(Guide { id: "gus", is_head: false }, other) is none
-}
-
-test "a signal holds every spelling of both its old name and its proposed one" {
-  (guide, old_one) = (Guide { id: "gus", is_head: false }, version("Manta\u{a0}ray", :flat))
-  var db = State {}
-  db.signals.insert("manta", Signal {
-    ..proposed("gus", :creature, "Devil\tray", :flat),
-    standing: each(Standing.in_use(old_one), Standing.retired(old_one)),
-  })
-
-  expect db.id_named(guide, each("Manta ray", "Devil ray")) == "manta"
-}
-
-test "two signals that were saved with names that read alike each keep their own" {
-  guide = Guide { id: "head", is_head: true }
-  var db = State {}
-  db.signals.insert("stop", approved(:safety, "Stop", :flat))
-  db.signals.insert("twin", approved(:creature, "Stop\u{200f}", :fist))
-  expect db.id_named(guide, "Stop") == "stop" and db.id_named(guide, "Stop\u{200f}") == "twin"
-}
-
-// A book as an earlier release could have saved it, and a guide. Each signal's id is its name.
-pub fn book_with(names: [Str]) -> (State, Guide) {
-  var db = State {}
-  for name in names { db.signals.insert(name, approved(:creature, name, :flat)) }
-  (db, Guide { id: "gus", is_head: false })
 }

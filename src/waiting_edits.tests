@@ -4,7 +4,11 @@ import test_tabs { css }
 import server/scenarios { TestClient }
 import ../share/gesture { Gesture }
 import ../share/signal { Card, Kind, Version }
-import ./boat { approve_as, approving_everything, editing, entry_for, fin, head_guide, head_of_full_book, id_in_use, jaws, mark_as, marking, named, new_guide, propose, propose_edit, put_in_use, retire_as, retiring, send_back_as, versions_in_use }
+import ./boat {
+  approve_as, approving_everything, editing, entry_for, fin, head_guide, head_of_full_book,
+  id_in_use, jaws, mark_as, marking, named, new_guide, propose, propose_edit, put_in_use, retire_as,
+  retiring, send_back_as, versions_in_use,
+}
 import ./book
 import ./main { play }
 import ./proposals
