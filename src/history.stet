@@ -58,6 +58,17 @@ pub spec fn State.records_changes(self, before: State) -> Bool {
   }
 }
 
+// No signal in `before` has changed, and each one that's new is nothing but a proposal.
+pub spec fn State.only_adds_proposals(self, before: State) -> Bool {
+  every id: Text {
+    identical(@signals.row(id), before.signals.row(id))
+      or (before.signals.row(id) is none
+        and @signals.row(id) is some(added)
+        and added.standing == :never_approved
+        and added.old_gestures.is_empty())
+  }
+}
+
 // No signal in `before` has changed, and each entry that's new proposes a signal that's new too.
 pub spec fn State.only_records_additions(self, before: State) -> Bool {
   keeps_signals = every id: Text {

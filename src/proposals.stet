@@ -60,14 +60,12 @@ export mutation add_starter_set(user: User, edit db: State, edit tx: Tx) {
   head = as_head_guide(user)
   spec start = db
   for kind in Kind.all {
-    invariant db.changes_are_clear(start) and db.records_changes(start)
-    invariant db.only_records_additions(start)
-    invariant if start.is_clear_of_old_gestures() { db.is_clear_of_old_gestures() }
+    invariant db.only_adds_proposals(start)
+    invariant db.records_changes(start) and db.only_records_additions(start)
 
     for version in starter_set.versions(kind) {
-      invariant db.changes_are_clear(start) and db.records_changes(start)
-      invariant db.only_records_additions(start)
-      invariant if start.is_clear_of_old_gestures() { db.is_clear_of_old_gestures() }
+      invariant db.only_adds_proposals(start)
+      invariant db.records_changes(start) and db.only_records_additions(start)
 
       if db.taken_name(head, version.name) is none {
         _ = propose_new(edit db, edit tx, head, kind, version)
