@@ -49,7 +49,7 @@ pub spec fn takes(creature: Version, reserved: Gesture) -> Bool {
 // it. `stamp` names the signal at the last revision that had this version in use.
 pub data OldGesture { stamp: Stamp, version: Version, since: Moment }
 
-pub fn OldGesture.as_shown(self) -> ShownSignal { ShownSignal(@stamp, @version) }
+pub fn OldGesture.as_shown(self) -> ShownSignal { ShownSignal { stamp: @stamp, version: @version } }
 
 // This holds up even the signal that left it, if that has become a creature.
 pub fn OldGesture.holds_up(self, card: Card) -> Bool {

@@ -67,8 +67,4 @@ pub data Stamp { id: Text, revision: Int }
 // A signal as a page showed it. A decision carries one, and is refused unless it's what's saved.
 // The revision alone wouldn't do, since a page from an earlier release may have only some of a
 // version.
-pub data ShownSignal { id: Text, revision: Int, version: Version }
-
-pub fn ShownSignal.new(stamp: Stamp, version: Version) -> ShownSignal {
-  ShownSignal { id: stamp.id, revision: stamp.revision, version }
-}
+pub data ShownSignal { stamp: Stamp, version: Version }

@@ -87,8 +87,12 @@ pub fn State.signal_to_change(self, guide: Guide, id: Str, action: SignalAction)
 
 // The signal that a page showed, if it's still at that revision and the page had all of it.
 pub spec fn State.still_as(self, shown: ShownSignal) -> Signal? {
-  saved = try @signals.row(shown.id)
-  if saved.revision == shown.revision and saved.latest() == shown.version { saved } else { none }
+  saved = try @signals.row(shown.stamp.id)
+  if saved.revision == shown.stamp.revision and saved.latest() == shown.version {
+    saved
+  } else {
+    none
+  }
 }
 
 pub spec fn State.saved_signal(self, id: Text) -> Signal? { @signals.row(id) }
@@ -96,16 +100,16 @@ pub spec fn State.saved_signal(self, id: Text) -> Signal? { @signals.row(id) }
 // Apart from the signals that were shown, each is just as it was `before`.
 pub spec fn State.changes_only(self, before: State, shown: [ShownSignal]) -> Bool {
   every id: Text {
-    shown.any(it => it.id == id) or identical(@signals.row(id), before.signals.row(id))
+    shown.any(it => it.stamp.id == id) or identical(@signals.row(id), before.signals.row(id))
   }
 }
 
 pub fn Signal.check_seen(self, seen: Seen<ShownSignal>) {
-  seen.check_unchanged(ShownSignal { id: seen.value.id, revision: @revision, version: @latest() })
+  seen.check_unchanged(@as_shown(seen.value.stamp.id))
 }
 
 pub fn State.signal_as_seen(self, guide: Guide, seen: Seen<ShownSignal>) -> Signal {
-  saved = @signal(guide, seen.value.id)
+  saved = @signal(guide, seen.value.stamp.id)
   saved.check_seen(seen)
   saved
 }

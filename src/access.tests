@@ -2,7 +2,7 @@ import server/access_test { Customer }
 import server/scenarios { TestClient, anonymous, checkpoint }
 import server/two_worlds
 import ../share/edition
-import ../share/signal { ShownSignal, Version }
+import ../share/signal { ShownSignal, Stamp, Version }
 import ./account
 import ./boat {
   brief, dive_at, editing, fin, head_guide, jaws, marking, named, new_diver, old_gestures, one_jaw,
@@ -41,7 +41,10 @@ test "only guides can tell what a diver's email address is" with scenarios {
       () => admin.post_call(Server.people.invite("Ann", "amy@example.com", :diver)),
     )
 
-    try_deciding(bo, ShownSignal { id: "shark", revision: 0, version: named("Shark", fin) })
+    try_deciding(bo, ShownSignal {
+      stamp: Stamp { id: "shark", revision: 0 },
+      version: named("Shark", fin),
+    })
   })
 }
 

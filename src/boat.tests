@@ -4,6 +4,7 @@ import test_tabs { BrowserTab, css }
 import time
 import server/scenarios { TestClient }
 import ../share/dive { Dive }
+import ../share/entry { Entry }
 import ../share/gesture { Gesture, Movement, Place, Shape }
 import ../share/likeness { Light }
 import ../share/safety { OldGesture }
@@ -11,7 +12,6 @@ import ../share/signal { Kind, NightForm, Reason, ShownSignal, Version }
 import ./book
 import ./briefings
 import ./decisions
-import ./entries { Entry }
 import ./proposals
 import ./sign_ins { invited, joined, signed_in }
 
@@ -48,12 +48,10 @@ pub fn propose(guide: TestClient, name: Str, gesture: Gesture, kind: Kind = :cre
 
 pub fn entry_for(guide: TestClient, id: Str) -> Entry { guide.send(Server.proposals.entry(id)) }
 
-// What a page that shows `entry` sends with a decision.
-pub fn seen_in(entry: Entry) -> Seen<ShownSignal> {
-  Seen.of(ShownSignal(entry.stamp, entry.latest.version))
+// What this guide's page would send with a decision.
+pub fn seen_by(guide: TestClient, id: Str) -> Seen<ShownSignal> {
+  Seen.of(entry_for(guide, id).latest)
 }
-
-pub fn seen_by(guide: TestClient, id: Str) -> Seen<ShownSignal> { seen_in(entry_for(guide, id)) }
 
 // The call that would be sent from an editor that `guide` has just opened.
 pub fn editing(guide: TestClient, id: Str, version: Version) -> ExportCall<Version> {
@@ -73,9 +71,7 @@ pub fn approving(head: TestClient, id: Str) -> ExportCall<()> {
 }
 
 pub fn approving_everything(head: TestClient) -> ExportCall<()> {
-  Server.decisions.approve_all(
-    Seen.of(head.send(Server.proposals.open()).map(it => seen_in(it).value))
-  )
+  Server.decisions.approve_all(Seen.of(head.send(Server.proposals.open()).map(it => it.latest)))
 }
 
 pub fn sending_back(head: TestClient, id: Str, reason: Reason) -> ExportCall<()> {

@@ -2,8 +2,9 @@
 import calls
 import unicode
 import server/backend { User }
+import ../share/entry { Entry }
 import ../share/signal { Card }
-import ./entries { Entry, ShownEvent }
+import ./entries { entry_of, ShownEvent }
 import ./state { as_guide, is_guide, State }
 
 // The safety signals come first, and each kind is in the order of its names.
@@ -43,7 +44,12 @@ export query page(user: User, db: State, id: Text) -> SignalPage {
   }
 
   guide = as_guide(user)
-  entry = Entry(db, guide, id, db.signal(guide, id))
-  card = Card { ..entry.latest, version: entry.standing.last_in_use() else entry.latest.version }
+  entry = entry_of(db, guide, id, db.signal(guide, id))
+  card = Card {
+    id,
+    kind: entry.kind,
+    version: entry.standing.last_in_use() else entry.latest.version,
+  }
+
   SignalPage { card, entry, history: entries.history(db, guide, id) }
 }

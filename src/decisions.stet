@@ -13,7 +13,7 @@ export mutation approve(user: User, edit db: State, edit tx: Tx, seen: Seen<Show
   claim if succeeds { has_in_use_as_shown(db, seen.value) }
   claim db.changes_only(old db, [seen.value])
 
-  (head, id) = (as_head_guide(user), seen.value.id)
+  (head, id) = (as_head_guide(user), seen.value.stamp.id)
   approve_waiting(edit db, edit tx, head, id, db.signal_as_seen(head, seen))
 }
 
@@ -54,21 +54,21 @@ export mutation approve_all(
     invariant every done in seen.value[..at] {
       waiting_card(start, done) is some(card)
         and db.has_in_use(card)
-        and db.saved_signal(done.id)?.proposal is none
+        and db.saved_signal(done.stamp.id)?.proposal is none
     }
 
-    approve_waiting(edit db, edit tx, head, shown.id, db.signal_as_seen(head, Seen.of(shown)))
+    approve_waiting(edit db, edit tx, head, shown.stamp.id, db.signal_as_seen(head, Seen.of(shown)))
   }
 }
 
 // Divers get exactly the version that the head guide's page had.
 spec fn has_in_use_as_shown(db: State, shown: ShownSignal) -> Bool {
-  db.saved_signal(shown.id)?.standing == :in_use(shown.version)
+  db.saved_signal(shown.stamp.id)?.standing == :in_use(shown.version)
 }
 
 spec fn waiting_card(db: State, shown: ShownSignal) -> Card? {
   saved = try db.still_as(shown)
-  Card { id: shown.id, kind: saved.kind, version: try saved.waiting() }
+  Card { id: shown.stamp.id, kind: saved.kind, version: try saved.waiting() }
 }
 
 fn approve_waiting(edit db: State, edit tx: Tx, head: Guide, id: Str, saved: Signal) {
@@ -101,7 +101,7 @@ export mutation send_back(
 ) {
   claim succeeds == (is_head_guide(user) and waiting_card(old db, seen.value) is not none)
   claim if succeeds {
-    db.saved_signal(seen.value.id)?.proposal?.sent_back == reason
+    db.saved_signal(seen.value.stamp.id)?.proposal?.sent_back == reason
   }
 
   claim db.changes_only(old db, [seen.value])
@@ -110,7 +110,7 @@ export mutation send_back(
   saved = db.signal_as_seen(head, seen)
   proposal = saved.proposal else fail calls.invalid("Nothing is waiting for approval.")
   if proposal.sent_back is not none { fail calls.invalid("That has already been sent back.") }
-  send_back_any_waiting(edit db, edit tx, head, seen.value.id, reason)
+  send_back_any_waiting(edit db, edit tx, head, seen.value.stamp.id, reason)
 }
 
 fn send_back_any_waiting(edit db: State, edit tx: Tx, head: Guide, id: Str, reason: Reason) {
@@ -132,7 +132,7 @@ export mutation set_kind(
   spec was = (old db).still_as(seen.value)
   spec would_clash = was?.kind != kind
     and was?.in_use() is some(version)
-    and not (old db).has_room_for(Card { id: seen.value.id, kind, version })
+    and not (old db).has_room_for(Card { id: seen.value.stamp.id, kind, version })
   spec has_night_form = if was?.in_use() is some(version) {
     version.night is not none
   } else {
@@ -141,10 +141,10 @@ export mutation set_kind(
 
   spec is_held_up = would_clash or (was?.kind == :creature and kind == :safety and has_night_form)
   claim succeeds == (is_head_guide(user) and was is not none and not is_held_up)
-  claim if succeeds { db.saved_signal(seen.value.id)?.kind == kind }
+  claim if succeeds { db.saved_signal(seen.value.stamp.id)?.kind == kind }
   claim db.changes_only(old db, [seen.value])
 
-  (head, id) = (as_head_guide(user), seen.value.id)
+  (head, id) = (as_head_guide(user), seen.value.stamp.id)
   saved = db.signal_as_seen(head, seen)
   if saved.kind == kind { return }
   if kind == :safety { check_has_no_night_form(saved) }
@@ -170,12 +170,12 @@ fn check_has_no_night_form(saved: Signal) {
 export mutation retire(user: User, edit db: State, edit tx: Tx, seen: Seen<ShownSignal>) {
   claim succeeds == (is_head_guide(user) and (old db).still_as(seen.value)?.in_use() is not none)
   claim if succeeds {
-    db.saved_signal(seen.value.id)?.standing is some(:retired(_))
+    db.saved_signal(seen.value.stamp.id)?.standing is some(:retired(_))
   }
 
   claim db.changes_only(old db, [seen.value])
 
-  (head, id) = (as_head_guide(user), seen.value.id)
+  (head, id) = (as_head_guide(user), seen.value.stamp.id)
   saved = db.signal_as_seen(head, seen)
   version = saved.in_use() else fail calls.invalid("That signal isn't in use.")
   retired = with_standing(saved, id, :retired(version), tx.now)
@@ -193,15 +193,15 @@ export mutation free(user: User, edit db: State, edit tx: Tx, shown: ShownSignal
 
   claim db.changes_only(old db, [shown])
 
-  var saved = db.signal(as_head_guide(user), shown.id)
+  var saved = db.signal(as_head_guide(user), shown.stamp.id)
   at = saved.old_gestures.find_where(left => left.as_shown() == shown)
     else fail calls.invalid("That gesture has already been freed.")
   freed = saved.old_gestures.remove(at)
-  db.save_signal(edit tx, shown.id, saved, :freed, freed.version)
+  db.save_signal(edit tx, shown.stamp.id, saved, :freed, freed.version)
 }
 
 spec fn times_reserved(db: State, shown: ShownSignal) -> Int {
-  saved = db.saved_signal(shown.id) else return 0
+  saved = db.saved_signal(shown.stamp.id) else return 0
   saved.old_gestures.count(left => left.as_shown() == shown)
 }
 

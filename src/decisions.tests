@@ -110,7 +110,7 @@ test "a creature can't take a safety signal, whatever its second hand does" {
     for second_hand in SecondHand.all {
       propose_edit(head, stonefish, "Stonefish", Gesture { ..fist_on_chest, second_hand })
       rivals = head.send(Server.proposals.rivals())
-      expect rivals.obstacle(entry_for(head, stonefish).latest) is some(:signal(it))
+      expect rivals.obstacle(entry_for(head, stonefish).card()) is some(:signal(it))
         and it.id == air
       expect approve_as(head, stonefish) fails e
         and e.message.contains("safety signal “Low on air”")
@@ -235,7 +235,7 @@ test "a batch isn't refused for its size, though it carries each version" {
   set_time_limit(120s)
   play(() => {
     version = Version { name: "Shark", gesture: fin, tip: "🦈".repeat(200) }
-    batch = List.filled(3000, ShownSignal { id: "gone", revision: 0, version })
+    batch = List.filled(3000, ShownSignal { stamp: Stamp { id: "gone", revision: 0 }, version })
     expect head_guide().send(Server.decisions.approve_all(Seen.of(batch))) fails e
       and e.message == "That signal isn't in the book."
   })

@@ -1,31 +1,22 @@
-// A signal as the guides see it, with its proposal and what each of them may do to it.
-import ../share/signal { Card, Stamp, Standing, Version }
+// Turns a saved signal and its history into what a guide is sent.
+import ../share/entry { Entry, ShownProposal }
+import ../share/signal { Stamp, Version }
 import ./account
 import ./state { Guide, Signal, State }
 
-pub data ShownProposal { author: Text, made_at: Moment, sent_back: Text? }
-
-pub data Entry {
-  stamp: Stamp,
-  latest: Card,  // This is the proposed version, if there is one.
-  standing: Standing,
-  proposal: ShownProposal?,
-  edit_refusal: Text?,
-  may_withdraw: Bool,
-  may_decide: Bool,
-}
-
-pub fn Entry.new(db: State, guide: Guide, id: Str, saved: Signal) -> Entry {
-  // The stamp that a decision sends back is for the very signal that's shown beside it.
-  claim result.stamp == Stamp { id, revision: saved.revision }
-  claim result.latest.id == id
-    and result.latest.kind == saved.kind
+pub fn entry_of(db: State, guide: Guide, id: Str, saved: Signal) -> Entry {
+  // What a decision sends back is this very signal, at the revision and the version that are shown.
+  claim result.latest.stamp == Stamp { id, revision: saved.revision }
+  claim result.card().id == id
+    and result.card().kind == saved.kind
     and result.standing == saved.standing
-  claim if saved.proposal is some(proposal) { result.latest.version == proposal.version }
+  claim if saved.proposal is some(proposal) {
+    result.latest.version == proposal.version and result.card().version == proposal.version
+  }
 
   Entry {
-    stamp: Stamp { id, revision: saved.revision },
-    latest: Card { id, kind: saved.kind, version: saved.latest() },
+    latest: saved.as_shown(id),
+    kind: saved.kind,
     standing: saved.standing,
     proposal: saved.proposal.map(proposal => ShownProposal {
       author: account.name_of(db, proposal.author_id),

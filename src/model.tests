@@ -188,7 +188,7 @@ fn expect_same(head: TestClient, rows: [Row]) {
     page = head.send(Server.book.page(row.id))
     entry = page.entry else panic("a guide is sent the entry")
     expect open.has(entry) == (row.draft is not none)
-    expect entry.latest.kind == row.kind and entry.standing == row.standing
+    expect entry.kind == row.kind and entry.standing == row.standing
     expect entry.proposal.map(it => (entry.latest.version, it.author, it.sent_back))
       == row.draft.map(
         it => (it.version, Text(it.author.shown_as), it.sent_back.map(why => Text(why)))

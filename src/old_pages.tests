@@ -6,7 +6,7 @@ import ../share/edition
 import ./account
 import ./boat {
   entry_for, fin, head_guide, head_of_full_book, id_in_use, new_diver, new_guide, night_form,
-  old_gestures, propose_night_form, put_in_use, retire_as, seen_in,
+  old_gestures, propose_night_form, put_in_use, retire_as,
 }
 import ./decisions
 import ./main { play }
@@ -90,7 +90,7 @@ test "a decision is taken just when the page had all of the version, whatever it
     if wrong.gesture { shown.latest.version.gesture = other.gesture }
     if wrong.tip { shown.latest.version.tip = other.tip }
     if wrong.night { shown.latest.version.night = other.night }
-    seen = seen_in(shown)
+    seen = Seen.of(shown.latest)
     reply = head.post_call(match decision {
       :approve => Server.decisions.approve(seen)
       :approve_all => Server.decisions.approve_all(Seen.of([seen.value]))

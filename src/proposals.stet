@@ -1,9 +1,10 @@
 // What guides do to the book. Nothing here touches a version that's in use.
 import calls { Edit, Seen }
 import server/backend { Tx, User }
+import ../share/entry { Entry }
 import ../share/safety { Rivals }
 import ../share/signal { Card, Kind, ShownSignal, Version }
-import ./entries { Entry }
+import ./entries { entry_of }
 import ./roles { Role }
 import ./starter_set
 import ./state { as_guide, as_head_guide, Guide, Proposal, Signal, State }
@@ -13,7 +14,7 @@ export query open(user: User, db: State) -> List<Entry> {
   guide = as_guide(user)
   proposed = db.all_signals(guide).filter(((_, saved)) => saved.proposal is not none)
   proposed
-    .map(((id, saved)) => Entry(db, guide, id, saved))
+    .map(((id, saved)) => entry_of(db, guide, id, saved))
     .sorted_by(entry => entry.proposal?.made_at else never)
 }
 
@@ -45,7 +46,7 @@ export query retired(user: User, db: State) -> List<Card> {
 
 export query entry(user: User, db: State, id: Text) -> Entry {
   guide = as_guide(user)
-  Entry(db, guide, id, db.signal(guide, id))
+  entry_of(db, guide, id, db.signal(guide, id))
 }
 
 export query rivals(user: User, db: State) -> Rivals { db.rivals(as_guide(user)) }
@@ -122,10 +123,10 @@ export mutation withdraw(user: User, edit db: State, edit tx: Tx, seen: Seen<Sho
       and was.proposal is some(proposal)
       and (state.is_head_guide(user)
         or (state.is_guide(user) and was.kind == :creature and proposal.author_id == user.id)))
-  claim if succeeds { db.saved_signal(seen.value.id)?.proposal is none }
+  claim if succeeds { db.saved_signal(seen.value.stamp.id)?.proposal is none }
   claim db.changes_only(old db, [seen.value])
 
-  id = seen.value.id
+  id = seen.value.stamp.id
   saved = db.signal_to_change(as_guide(user), id, :withdraw)
   saved.check_seen(seen)
   if saved.proposal is none { fail calls.invalid("There's no proposal to withdraw.") }

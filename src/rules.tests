@@ -2,8 +2,8 @@
 // would notice if a rule were weakened or removed. Each names the rule that has to refuse a change,
 // so that no other rule can cover for it.
 import time
-import ../share/signal { NightForm }
 import ../share/gesture { Shape }
+import ../share/signal { NightForm }
 
 fn sample_state() -> State {
   var sample = State {}

@@ -52,6 +52,11 @@ pub fn Signal.latest(self) -> Version {
   }
 }
 
+// What a guide's page is given, and has to send back with a decision.
+pub fn Signal.as_shown(self, id: Str) -> ShownSignal {
+  ShownSignal { stamp: Stamp { id, revision: @revision }, version: @latest() }
+}
+
 pub data Briefing { dive: Dive, author_id: Text }
 
 pub type State {

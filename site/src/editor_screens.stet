@@ -72,7 +72,7 @@ view EditSignalScreen(id: Text) at "/signals/{id}/edit" in Shell {
   live entry = await Server.proposals.entry(id)
   live rivals = await Server.proposals.rivals()
   var draft = Draft.of(@entry.latest.version)
-    .preset((edit new) => if @entry.latest.kind == :safety { new.night.switch(false) })
+    .preset((edit new) => if @entry.kind == :safety { new.night.switch(false) })
 
   <title>"Edit {@entry.latest.version.name}"</title>
   <header>
@@ -98,7 +98,7 @@ view EditSignalScreen(id: Text) at "/signals/{id}/edit" in Shell {
     <EditorFields
       draft={edit @draft}
       id={id}
-      kind={@entry.latest.kind}
+      kind={@entry.kind}
       rivals={@rivals}
       on.cancel={router.push("/signals/{id}")}
     />

@@ -3,12 +3,12 @@ import calls
 import icons { Icon }
 import widgets/dialog
 import widgets/menus
+import /share/entry { Entry }
 import /share/signal { ShownSignal }
 import /src/decisions
-import /src/entries { Entry }
 
 pub view HeadGuideMenu(entry: Entry) {
-  live decision = calls.deciding_on(ShownSignal(entry.stamp, entry.latest.version))
+  live decision = calls.deciding_on(entry.latest)
   live has_waiting_edit =
     entry.standing is :in_use(_) and entry.proposal is some(it) and it.sent_back is none
   live edit_warning = if @has_waiting_edit { " Its waiting edit will be sent back." } else { "" }
@@ -38,11 +38,7 @@ pub view HeadGuideMenu(entry: Entry) {
   }
 
   fn retire() {
-    kept = if entry.latest.kind == :safety {
-      " Its gesture stays reserved until you free it."
-    } else {
-      ""
-    }
+    kept = if entry.kind == :safety { " Its gesture stays reserved until you free it." } else { "" }
 
     detail = "It leaves the book and every briefing sheet, until it's proposed and approved again.{kept}{@edit_warning}"
     if await dialog.confirm(
@@ -57,7 +53,7 @@ pub view HeadGuideMenu(entry: Entry) {
 
   <menus.Menu>
     view label() { "Manage" <Icon name={icons.chevron_down}/> }
-    if entry.latest.kind == :creature {
+    if entry.kind == :creature {
       <menus.MenuItem on.click={await reserve()}>"Reserve for safety"</menus.MenuItem>
     } else {
       <menus.MenuItem on.click={await release()}>"Make it a creature signal"</menus.MenuItem>

@@ -3,11 +3,11 @@ import calls
 import locale
 import widgets/dialog
 import widgets/toasts
+import /share/entry { Entry }
 import /share/likeness { Feature }
 import /share/safety { Rivals }
 import /share/signal { Card, ShownSignal, Version }
 import /src/decisions
-import /src/entries { Entry }
 import /src/proposals
 import ./drawing/diver { describe }
 import ./night_check { NightCheck }
@@ -23,8 +23,8 @@ pub view ProposalCard(entry: Entry, rivals: Rivals, on.withdrawn) {
     <DayAndNight version={@version}/>
     <div class="stack">
       <div>
-        <h3><a href="/signals/{entry.stamp.id}">{@version.name}</a></h3>
-        <SafetyBadge kind={entry.latest.kind}/>
+        <h3><a href="/signals/{entry.id()}">{@version.name}</a></h3>
+        <SafetyBadge kind={entry.kind}/>
         <small class="muted">
           "Proposed by " <bdi>{proposal.author}</bdi> ", {locale.date_time(proposal.made_at)}"
         </small>
@@ -39,11 +39,11 @@ pub view ProposalCard(entry: Entry, rivals: Rivals, on.withdrawn) {
       <Buttons
         entry={entry}
         is_waiting={proposal.sent_back is none}
-        is_blocked={rivals.obstacle(entry.latest) is not none}
+        is_blocked={rivals.obstacle(entry.card()) is not none}
         on.withdrawn={on.withdrawn()}
       />
     </div>
-    <NightCheck card={entry.latest} rivals={rivals}/>
+    <NightCheck card={entry.card()} rivals={rivals}/>
   </article>
 }
 
@@ -83,7 +83,7 @@ fn or_nothing(text: Str) -> Text {
 }
 
 view Buttons(entry: Entry, is_waiting: Bool, is_blocked: Bool, on.withdrawn) {
-  live decision = calls.deciding_on(ShownSignal(entry.stamp, entry.latest.version))
+  live decision = calls.deciding_on(entry.latest)
   live name = entry.latest.version.name
   var is_sending_back = false
 
@@ -103,7 +103,7 @@ view Buttons(entry: Entry, is_waiting: Bool, is_blocked: Bool, on.withdrawn) {
       <button aria-label="Send back {@name}" on.click={@is_sending_back = true}>"Send back"</button>
     }
     if entry.edit_refusal is none {
-      <a class="button ghost" aria-label="Rework {@name}" href="/signals/{entry.stamp.id}/edit">
+      <a class="button ghost" aria-label="Rework {@name}" href="/signals/{entry.id()}/edit">
         "Rework"
       </a>
     }

@@ -20,7 +20,7 @@ view ReviewScreen() at "/review" in Shell {
   live waiting = @entries.filter(entry => entry.proposal?.sent_back is none)
   live sent_back = @entries.filter(entry => entry.proposal?.sent_back is not none)
   live approvable =
-    @waiting.filter(entry => entry.may_decide and @rivals.obstacle(entry.latest) is none)
+    @waiting.filter(entry => entry.may_decide and @rivals.obstacle(entry.card()) is none)
 
   <title>"Review"</title>
   <header>
@@ -28,7 +28,7 @@ view ReviewScreen() at "/review" in Shell {
       <h1>"Review"</h1><p>"Divers see none of this until the head guide approves it."</p>
     </hgroup>
     if @approvable.size > 1 {
-      <ApproveAll shown={@approvable.map(entry => ShownSignal(entry.stamp, entry.latest.version))}/>
+      <ApproveAll shown={@approvable.map(entry => entry.latest)}/>
     }
     <a class="button" href="/propose">"Propose a signal"</a>
   </header>
@@ -37,12 +37,12 @@ view ReviewScreen() at "/review" in Shell {
     if @waiting.is_empty() {
       <p class="empty">"Nothing is waiting for approval."</p>
     }
-    for entry in @waiting key entry.stamp.id { <ProposalCard entry={entry} rivals={@rivals}/> }
+    for entry in @waiting key entry.id() { <ProposalCard entry={entry} rivals={@rivals}/> }
   </section>
   if not @sent_back.is_empty() {
     <section class="stack">
       <h2>"Sent back ({@sent_back.size})"</h2>
-      for entry in @sent_back key entry.stamp.id { <ProposalCard entry={entry} rivals={@rivals}/> }
+      for entry in @sent_back key entry.id() { <ProposalCard entry={entry} rivals={@rivals}/> }
     </section>
   }
   <OldGestures reserved={@rivals.old_gestures} may_free={@me.is_head_guide}/>

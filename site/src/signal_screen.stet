@@ -1,9 +1,9 @@
 // One signal, by day and at night, with those that it could be taken for.
 import router
+import /share/entry { Entry }
 import /share/likeness { Feature, Light }
 import /share/signal { Card, Version }
 import /src/book
-import /src/entries { Entry }
 import /src/proposals
 import ./head_guide_menu { HeadGuideMenu }
 import ./history { History }
