@@ -122,6 +122,7 @@ test "a diver can't tell whether an old gesture is still reserved" with scenario
 // What was shown is out of date in one world only, which a refusal mustn't give away. Nor could
 // two_worlds make up these calls' arguments.
 fn try_deciding(diver: TestClient, shown: ShownSignal) {
+  expect diver.post_call(Server.account.profile()).status() == 200
   expect diver.post_call(Server.account.me(edition.current)).status() == 200
   expect diver.post_call(Server.decisions.approve(Seen.of(shown))).status() == 403
   expect diver.post_call(Server.decisions.send_back(Seen.of(shown), "No.")).status() == 403
@@ -150,7 +151,7 @@ const only_for_head_guides = """
 // This is called for each of two divers, on one server.
 fn set_up_users(name: Str) -> Customer {
   (user, signed_out, admin) = (joined(name), joined("old-{name}"), signed_in("admin"))
-  _ = user.send(Server.account.me(edition.current))
+  _ = (user.send(Server.account.profile()), user.send(Server.account.me(edition.current)))
   expect signed_out.post("/_calls/sign_out", "").status() == 204
   ((guide, _), (leaver, leaver_id)) =
     (invited("guide-{name}", :guide), invited("left-{name}", :guide))
@@ -171,7 +172,8 @@ fn set_up_users(name: Str) -> Customer {
       "/_calls/briefings/signals_to_choose_from",
     ],
     refused: [
-      (signed_out, "/_calls/account/me"),
+      (copy signed_out, "/_calls/account/me"),
+      (signed_out, "/_calls/account/profile"),
       (copy guide, "/_calls/decisions/*"),
       (guide, only_for_head_guides),
     ],

@@ -13,22 +13,26 @@ pub fn name_of(db: State, user_id: Str) -> Text { db.names.get(user_id) else "" 
 
 pub data Profile { name: UserName, role: Role, is_guide: Bool, is_head_guide: Bool }
 
-// The frame around every screen awaits this, so a page that's too old to show all of a signal shows
-// the refusal instead. It's `forbidden` since a page keeps its screen after an `invalid`. The
-// oldest pages send no edition.
-export query me(user: User, db: State, page_edition: Text = "") -> Profile {
+// Who is signed in. No view passes an edition: a default is built into the page, so each page sends
+// the one that it was built with. The frame around every screen awaits this, so a page that's too
+// old shows the refusal instead.
+export query profile(user: User, db: State, page_edition: Text = edition.current) -> Profile {
   claim succeeds == (page_edition == edition.current)
 
-  if page_edition != edition.current {
-    fail calls.forbidden("This page is out of date. Please reload it.")
-  }
-
+  edition.check(page_edition)
   Profile {
     name: name_of(db, user.id),
     role: roles.with_rank(user.role),
     is_guide: state.is_guide(user),
     is_head_guide: state.is_head_guide(user),
   }
+}
+
+// Only the pages of earlier releases call this. The oldest send no edition, and have to be refused.
+export query me(user: User, db: State, page_edition: Text = "") -> Profile {
+  claim succeeds == (page_edition == edition.current)
+
+  profile(user, db, page_edition)
 }
 
 export mutation rename(user: User, edit db: State, typed: Edit<UserName>) -> UserName {

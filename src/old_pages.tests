@@ -1,12 +1,14 @@
 // A page that's left open through an upgrade, and so may not show all of a signal.
 import calls { Seen }
+import test_server
+import test_tabs { css }
 import server/scenarios { TestClient }
 import ../share/signal { ShownSignal, Version }
 import ../share/edition
 import ./account
 import ./boat {
-  entry_for, fin, head_guide, head_of_full_book, id_in_use, new_diver, new_guide, night_form,
-  old_gestures, propose_night_form, put_in_use, retire_as,
+  brief, dive_at, entry_for, fin, head_guide, head_of_full_book, id_in_use, new_diver, new_guide,
+  night_form, old_gestures, propose_night_form, put_in_use, retire_as,
 }
 import ./decisions
 import ./main { play }
@@ -33,8 +35,48 @@ test "a page from before night forms is told to reload, whichever screen it's on
 test "a page is served just if it was built for signals as they are now" {
   play(() => {
     dina = new_diver("dina")
-    expect dina.send(Server.account.me(edition.current)).name == "dina"
-    expect dina.send(Server.account.me("0123456789abcdef")) fails e and e.message == needs_reloading
+    for call in [Server.account.profile(), Server.account.me(edition.current)] {
+      expect dina.send(call).name == "dina"
+    }
+
+    other = "0123456789abcdef"
+    for call in [Server.account.profile(other), Server.account.me(other)] {
+      expect dina.send(call) fails e and e.kind is :forbidden and e.message == needs_reloading
+    }
+  })
+}
+
+// If it were left out, the server would take its own default for the page's.
+test "a call sends its page's edition, though no view passes one" {
+  expect Server.account.profile().body.contains(edition.current)
+}
+
+test "every screen is in the frame, which waits for its page's edition to be checked"
+    with test_tabs {
+  set_time_limit(120s)
+  play(() => {
+    head = head_guide()
+    shark = put_in_use(head, "Shark", fin)
+    sheet = brief(head, dive_at("Reef"))
+    tab = head.open_tab("/")
+    addresses: List<Text> = [
+      "/", "/look-alikes", "/signals/{shark}", "/signals/{shark}/edit", "/propose", "/review",
+      "/briefings", "/briefings/new", "/briefings/{sheet}", "/briefings/{sheet}/edit", "/people",
+      "/account",
+    ]
+
+    for address in addresses {
+      tab.visit(address)
+      expect tab.count(css(".shell h1")) == 1
+    }
+
+    is_checked = each(true, false)
+    if not is_checked {
+      tab.set_network(:lost_request(test_server.every_time), only: "/_calls/account/profile")
+    }
+
+    tab.click("Briefings")
+    expect tab.is_visible("The signals to learn before each dive.") == is_checked
   })
 }
 
@@ -66,6 +108,19 @@ test "a page from before night forms frees no old gesture" {
     body = `{"stamp":{"id":"ID","revision":1}}`.replace("ID", stop)
     expect is_told_to_reload(head, "decisions/free?stet-names=329a14.bce7e6.f325dc", body)
     expect old_gestures(head).size == 1
+  })
+}
+
+// This was recorded from the last release whose decisions didn't carry a `Stamp`.
+const old_shown = `{"id":"ID","revision":1,"version":{"name":"Stop","gesture":{"shape":"flat","movement":"still","place":"in_front","second_hand":"unused"},"tip":"Stay where you are, and hold your depth."}}`
+
+test "a page that sends a decision in its earlier shape is told to reload" {
+  play(() => {
+    head = head_of_full_book()
+    stop = id_in_use(head, "Stop")
+    address = "decisions/retire?stet-names=24a89d.329a14.6428c5.867b16.8bebcd.b0e3be.f325dc"
+    expect is_told_to_reload(head, address, "\{\"seen\":{old_shown.replace("ID", stop)}}")
+    expect entry_for(head, stop).standing is :in_use(_)
   })
 }
 

@@ -1,6 +1,5 @@
 import test_tabs { open_tab }
 import server/scenarios { anonymous, checkpoint }
-import ../share/edition
 import ./account
 import ./main { play }
 import ./sign_ins { joined, mailed_code, sign_in_by_form }
@@ -19,7 +18,7 @@ test "a mailed link replaces a forgotten password, and works once" with scenario
     tab.click("Sign in with it")
     sign_in_by_form(tab, "ann", "another-password")
     expect tab.is_visible("Sign out")
-    expect old_session.send(Server.account.me(edition.current)) fails e and e.kind is :signed_out
+    expect old_session.send(Server.account.profile()) fails e and e.kind is :signed_out
     expect anonymous().send(Server.reset.set_password(code, "a-third-password")) fails _
   })
 }

@@ -1,11 +1,10 @@
 // A user's own account.
 import editing { Draft }
-import /share/edition
 import /src/account
 import ./layout { Field, Shell }
 
 view AccountScreen() at "/account" in Shell {
-  live me = await Server.account.me(edition.current)
+  live me = await Server.account.profile()
   var draft = Draft.of(@me.name)
   var is_changed = false
 

@@ -1,7 +1,6 @@
 // The signals that are in use. A diver who saw one and didn't know it can look it up by its
 // features.
 import router
-import /share/edition
 import /share/gesture { Movement, Place, Shape }
 import /share/likeness { Light }
 import /share/names
@@ -20,7 +19,7 @@ view BookScreen(
   edit place: Place? = none,
 ) at "/" in Shell {
   live cards = await Server.book.in_use()
-  live me = await Server.account.me(edition.current)
+  live me = await Server.account.profile()
   live found = @cards.filter(card => {
     gesture = card.version.gesture_in(@light)
     names.is_found_by(card.version.name, @search)

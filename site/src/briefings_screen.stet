@@ -3,7 +3,6 @@ import fields
 import locale
 import time
 import extra/data_table
-import /share/edition
 import /src/account
 import /src/briefings
 import ./layout { Shell }
@@ -14,7 +13,7 @@ pub data Row { id: Text, site: Text, date: time.Date, light: Text, author: Text 
 pub Row is fields.Fields
 
 view BriefingsScreen() at "/briefings" in Shell {
-  live me = await Server.account.me(edition.current)
+  live me = await Server.account.profile()
   live saved = await Server.briefings.list()
   live rows = @saved.map(it => Row {
     id: it.id,

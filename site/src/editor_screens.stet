@@ -3,7 +3,6 @@ import drafts
 import editing { Draft }
 import router
 import widgets/toasts
-import /share/edition
 import /share/gesture { Gesture }
 import /share/safety { Rivals }
 import /share/signal { Card, Kind, NightForm, Version }
@@ -30,7 +29,7 @@ fn send(new: NewSignal) -> Text {
 }
 
 view NewSignalScreen() at "/propose" in Shell {
-  live me = await Server.account.me(edition.current)
+  live me = await Server.account.profile()
   live rivals = await Server.proposals.rivals()
   var draft = Draft<NewSignal>.blank().preset((edit new) => new.version.gesture.set(first_gesture))
   live kind = kind_of(@draft.is_for_safety.value() == true)

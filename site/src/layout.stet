@@ -5,7 +5,6 @@ import icons { Icon }
 import router
 import widgets/dialog
 import widgets/toasts
-import /share/edition
 import /src/account
 import /src/proposals
 import ./sign_in { SignInAgain }
@@ -27,9 +26,9 @@ pub view Doorway(children: view()) in Layout {
   <main class="flow narrow">children()</main>
 }
 
-// Goes around the screens that need an account.
+// Goes around the screens that need an account. Its query turns away a page that's out of date.
 pub view Shell(children: view()) in Layout {
-  live me = await Server.account.me(edition.current)
+  live me = await Server.account.profile()
 
   task live { await Server.follow_changes() }
 

@@ -2,7 +2,6 @@
 import icons { Icon }
 import extra/data_table
 import widgets/menus { Menu, MenuItem }
-import /share/edition
 import /src/account
 import /src/people { Person }
 import /src/roles { Role }
@@ -10,7 +9,7 @@ import ./layout { Field, Shell }
 
 view PeopleScreen() at "/people" in Shell {
   live everyone = await Server.people.list()
-  live me = await Server.account.me(edition.current)
+  live me = await Server.account.profile()
   live columns = [
     data_table.column("name", "Name"),
     data_table.column("email", "Email"),

@@ -2,7 +2,6 @@
 // reserved or retired.
 import calls
 import widgets/dialog
-import /share/edition
 import /share/signal { ShownSignal }
 import /src/account
 import /src/decisions
@@ -13,7 +12,7 @@ import ./parts { SignalGrid }
 import ./proposal_card { ProposalCard }
 
 view ReviewScreen() at "/review" in Shell {
-  live me = await Server.account.me(edition.current)
+  live me = await Server.account.profile()
   live entries = await Server.proposals.open()
   live rivals = await Server.proposals.rivals()
   live retired = await Server.proposals.retired()

@@ -4,7 +4,6 @@ import icons { Icon }
 import locale
 import router
 import widgets/dialog
-import /share/edition
 import /share/sheet { Sheet }
 import /share/signal { Card }
 import /src/account
@@ -17,7 +16,7 @@ import ./pairs { PairNotes }
 import ./parts { dive_label, Names, NightFormBadge, SignalCard }
 
 view SheetScreen(id: Text) at "/briefings/{id}" in Shell {
-  live me = await Server.account.me(edition.current)
+  live me = await Server.account.profile()
   live briefing = await Server.briefings.one(id)
   live in_use = await Server.book.in_use()
   live planned = @briefing.dive
