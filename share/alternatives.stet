@@ -8,11 +8,11 @@ import ./signal { Card }
 pub data Alternative { label: Text, gesture: Gesture }
 
 // Each way to change one feature of a form of `card`, so that it looks like none of the others in
-// any light that it's used in, and isn't an old gesture that's reserved.
+// any light that it's used in, and matches no old gesture.
 pub fn clear_of(
   card: Card,
   others: [Card],
-  reserved: [OldGesture],
+  old_gestures: [OldGesture],
   form: Light = :day,
 ) -> List<Alternative> {
   claim every found in result {
@@ -29,13 +29,14 @@ pub fn clear_of(
     compare(found.gesture, card.version.gesture_in(form), form) is :one_apart(_)
   }
 
+  // These two say "doesn't match" by `compare`, so that they don't rest on what the code calls.
   claim every found in result {
-    every left in reserved {
+    every left in old_gestures {
       compare(found.gesture, left.version.gesture, :night) != :same
     }
   }
 
-  // Even a gesture that's only used by day can't be approved if it's a safety signal's at night.
+  // Even a gesture that's only used by day can't be approved if it matches a safety signal.
   claim every found in result {
     every other in others {
       if other.id != card.id and other.kind == :safety and other.version.night is none {
@@ -45,20 +46,20 @@ pub fn clear_of(
   }
 
   one_change_from(card.version.gesture_in(form), form).filter(candidate => {
-    not is_reserved(candidate.gesture, reserved)
+    not matches_old_gesture(candidate.gesture, old_gestures)
       and stands_apart(candidate.gesture, card, others, form)
   })
 }
 
-// Whether this form of `card` has a look-alike, or is an old gesture that would hold it up.
-pub fn needs_change(card: Card, others: [Card], reserved: [OldGesture], form: Light) -> Bool {
+// Whether this form of `card` has a look-alike, or matches an old gesture that would hold it up.
+pub fn needs_change(card: Card, others: [Card], old_gestures: [OldGesture], form: Light) -> Bool {
   gesture = card.version.gesture_in(form)
   not stands_apart(gesture, card, others, form)
-    or (card.kind == :creature and is_reserved(gesture, reserved))
+    or (card.kind == :creature and matches_old_gesture(gesture, old_gestures))
 }
 
-fn is_reserved(gesture: Gesture, reserved: [OldGesture]) -> Bool {
-  reserved.any(left => compare(gesture, left.version.gesture, :night) == :same)
+fn matches_old_gesture(gesture: Gesture, old_gestures: [OldGesture]) -> Bool {
+  old_gestures.any(left => gesture.matches(left.version.gesture))
 }
 
 // Whether `gesture`, as this form of `card`, would look like none of the others.

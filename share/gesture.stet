@@ -59,3 +59,11 @@ pub fn Gesture.new(
 ) -> Gesture {
   Gesture { shape, movement, place, second_hand }
 }
+
+// Whether the two are the same once the second hand is ignored. That goes for day gestures too: no
+// form of a creature signal may match a safety signal.
+pub fn Gesture.matches(self, other: Gesture) -> Bool {
+  claim result == (Gesture { ..self, second_hand: other.second_hand } == other)
+
+  @shape == other.shape and @movement == other.movement and @place == other.place
+}

@@ -80,6 +80,10 @@ pub proof fn only_twins_are_called_identical(a: Gesture, b: Gesture) {
   claim (compare(a, b, :night) == :same) == (Gesture { ..a, second_hand: b.second_hand } == b)
 }
 
+pub proof fn matching_gestures_are_identical_at_night(a: Gesture, b: Gesture) {
+  claim a.matches(b) == (compare(a, b, :night) == :same)
+}
+
 // Returns the positions of each pair that a diver could confuse, with the earlier one first.
 fn pair_positions(cards: [Card], light: Light) -> List<(Size, Size)> {
   claim every pair in result {

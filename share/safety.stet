@@ -1,6 +1,5 @@
 // What keeps a signal from going into use.
 import ./gesture { Gesture }
-import ./likeness { compare }
 import ./signal { Card, ShownSignal, Stamp, Version }
 
 // Whether one is a creature signal, and the other a safety signal that either of its forms matches.
@@ -20,10 +19,10 @@ pub fn clash(a: Card, b: Card) -> Bool {
 
 type Forms = day | night | both
 
-// Which of a creature's forms would be read as `reserved`, with the second hand ignored.
-fn matching_forms(creature: Version, reserved: Gesture) -> Forms? {
-  by_day = compare(creature.gesture, reserved, :night) == :same
-  at_night = creature.night is some(form) and compare(form.gesture(), reserved, :night) == :same
+// Which of a creature's forms match a gesture that a safety signal has or had.
+fn matching_forms(creature: Version, safety_gesture: Gesture) -> Forms? {
+  by_day = creature.gesture.matches(safety_gesture)
+  at_night = creature.night is some(form) and form.gesture().matches(safety_gesture)
   match (by_day, at_night) {
     (true, true) => :both
     (true, false) => :day
@@ -32,17 +31,17 @@ fn matching_forms(creature: Version, reserved: Gesture) -> Forms? {
   }
 }
 
-// Whether either form has the shape, movement and place of `reserved`. It's spelled out feature by
-// feature, so that a slip in the code that compares signals can't change it too.
-pub spec fn takes(creature: Version, reserved: Gesture) -> Bool {
+// Whether either form has the shape, movement and place of `safety_gesture`. It's spelled out
+// feature by feature, so that a slip in `Gesture.matches` can't change it too.
+pub spec fn takes(creature: Version, safety_gesture: Gesture) -> Bool {
   day = creature.gesture
-  (day.shape == reserved.shape
-      and day.movement == reserved.movement
-      and day.place == reserved.place)
+  (day.shape == safety_gesture.shape
+      and day.movement == safety_gesture.movement
+      and day.place == safety_gesture.place)
     or (creature.night is some(night)
-      and night.shape == reserved.shape
-      and night.movement == reserved.movement
-      and night.place == reserved.place)
+      and night.shape == safety_gesture.shape
+      and night.movement == safety_gesture.movement
+      and night.place == safety_gesture.place)
 }
 
 // What a safety signal was until it was changed or retired. Divers and printed sheets may still use
@@ -111,10 +110,10 @@ pub fn Obstacle.explain(self, card: Card) -> Text {
   }
 }
 
-table own_match(forms: Forms?, reserved: Str) -> Text {
-  some(:night) | _ => "Its night form is the same as {reserved}."
-  some(:both)  | _ => "Without the second hand, this is {reserved}, and so is its night form."
-  _            | _ => "Without the second hand, this is {reserved}."
+table own_match(forms: Forms?, rival: Str) -> Text {
+  some(:night) | _ => "Its night form is the same as {rival}."
+  some(:both)  | _ => "Without the second hand, this is {rival}, and so is its night form."
+  _            | _ => "Without the second hand, this is {rival}."
 }
 
 table creature_match(forms: Forms?, name: Str) -> Text {

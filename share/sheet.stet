@@ -38,9 +38,9 @@ pub fn Sheet.new(chosen_ids: [Text], light: Light, in_use: [Card]) -> Sheet {
 
   // No diver is briefed on a creature that could be taken for a safety signal without a warning.
   claim every creature in result.creatures {
-    every reserved in in_use {
-      if reserved.kind == :safety and likeness.look_alike(reserved, creature, light) {
-        any pair in result.look_alikes { pair.first == reserved and pair.second == creature }
+    every safety_signal in in_use {
+      if safety_signal.kind == :safety and likeness.look_alike(safety_signal, creature, light) {
+        any pair in result.look_alikes { pair.first == safety_signal and pair.second == creature }
       }
     }
   }

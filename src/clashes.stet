@@ -2,15 +2,15 @@
 part of state
 
 // The book's main promise: neither form of a creature signal in use matches a safety signal in use.
-pub spec fn State.is_safe_at_night(self) -> Bool {
+pub spec fn State.is_clear_of_safety_signals(self) -> Bool {
   every creature_id: Text {
     every safety_id: Text {
       if @signals.row(creature_id) is some(creature)
           and creature.kind == :creature
-          and @signals.row(safety_id) is some(reserved)
-          and reserved.kind == :safety
+          and @signals.row(safety_id) is some(safety_signal)
+          and safety_signal.kind == :safety
           and creature.standing is :in_use(a)
-          and reserved.standing is :in_use(b) {
+          and safety_signal.standing is :in_use(b) {
         not safety.takes(a, b.gesture)
       }
     }
@@ -43,7 +43,7 @@ pub spec fn State.has_one_form_for_safety(self) -> Bool {
 
 pub proof fn an_empty_book_is_safe() {
   claim State {}.has_one_form_for_safety()
-  claim State {}.is_safe_at_night() and State {}.is_clear_of_old_gestures()
+  claim State {}.is_clear_of_safety_signals() and State {}.is_clear_of_old_gestures()
 }
 
 // No signal that has changed since `before` is part of a clash.
@@ -63,7 +63,7 @@ pub spec fn State.changes_are_clear(self, before: State) -> Bool {
 
 pub proof fn clear_changes_keep_it_safe(before: State, after: State) {
   require after.changes_are_clear(before)
-  claim if before.is_safe_at_night() { after.is_safe_at_night() }
+  claim if before.is_clear_of_safety_signals() { after.is_clear_of_safety_signals() }
 }
 
 fn State.clash_in_use(self, card: Card) -> Card? {
@@ -124,7 +124,9 @@ pub spec fn State.has_room_for(self, card: Card) -> Bool {
 }
 
 fn State.has_no_clashes(self) -> Bool {
-  claim if result { @is_safe_at_night() and @is_clear_of_old_gestures() }
+  claim if result {
+    @is_clear_of_safety_signals() and @is_clear_of_old_gestures()
+  }
 
   cards = @cards_in_use()
   for row in @signals.all() {

@@ -1,7 +1,6 @@
 // What only the head guide does. Each decision is about a signal as they saw it.
 import calls { Seen }
 import server/backend { Tx, User }
-import ../share/likeness { compare }
 import ../share/safety { OldGesture }
 import ../share/signal { Card, Kind, Reason, ShownSignal, Stamp, Standing }
 import ./state { as_head_guide, Guide, is_head_guide, Proposal, Signal, State }
@@ -82,8 +81,7 @@ fn approve_waiting(edit db: State, edit tx: Tx, head: Guide, id: Str, saved: Sig
 fn with_standing(saved: Signal, id: Str, standing: Standing, now: Moment) -> Signal {
   var changed = Signal { ..saved, standing }
   version = saved.in_use() else return changed
-  keeps_gesture =
-    standing is :in_use(next) and compare(version.gesture, next.gesture, :night) == :same
+  keeps_gesture = standing is :in_use(next) and version.gesture.matches(next.gesture)
   if saved.kind == :safety and not keeps_gesture {
     stamp = Stamp { id, revision: saved.revision }
     changed.old_gestures.push(OldGesture { stamp, version, since: now })

@@ -69,16 +69,16 @@ fn forms_of(version: Version?) -> List<(Shape, Movement, Place)> {
   forms
 }
 
-fn match_at_night(one: Version?, other: Version?) -> Bool {
+fn forms_match(one: Version?, other: Version?) -> Bool {
   forms_of(one).any(form => forms_of(other).has(form))
 }
 
 fn is_blocked(rows: [Row], id: Str, kind: Kind, version: Version?) -> Bool {
   old_gestures = rows.flat_map(row => row.old_gestures)
-  if kind == :creature and old_gestures.any(left => match_at_night(version, left)) { return true }
+  if kind == :creature and old_gestures.any(left => forms_match(version, left)) { return true }
   rows.filter(other => other.id != id and other.kind != kind).any(other => {
-    match_at_night(version, other.in_use())
-      or (kind == :creature and match_at_night(version, other.waiting()))
+    forms_match(version, other.in_use())
+      or (kind == :creature and forms_match(version, other.waiting()))
   })
 }
 
@@ -101,7 +101,7 @@ fn Row.after(self, action: Action, slot: Slot, rows: [Row]) -> Row? {
     :approve => {
       version = try @waiting()
       if is_blocked(rows, @id, @kind, version) { return none }
-      kept = if match_at_night(version, @in_use()) { self } else { @leaving_gesture() }
+      kept = if forms_match(version, @in_use()) { self } else { @leaving_gesture() }
       Row { ..kept, standing: :in_use(version), draft: none }.noting(:approved, :head)
     }
     :send_back => {
@@ -155,8 +155,8 @@ fn is_accepted(crew: [TestClient], id: Str, slot: Slot, action: Action) -> Bool 
     :mark(kind) => head.post_call(Server.decisions.set_kind(seen, kind))
     :retire => head.post_call(Server.decisions.retire(seen))
     :free(person) => {
-      reserved = head.send(Server.proposals.rivals()).old_gestures
-      newest = reserved.last_where(it => it.stamp.id == id)?.as_shown() else seen.value
+      old_gestures = head.send(Server.proposals.rivals()).old_gestures
+      newest = old_gestures.last_where(it => it.stamp.id == id)?.as_shown() else seen.value
       crew[Int(person)].post_call(Server.decisions.free(newest))
     }
   }
@@ -178,13 +178,14 @@ fn expect_same(head: TestClient, rows: [Row]) {
   in_use = head.send(Server.book.in_use())
   retired = head.send(Server.proposals.retired())
   open = head.send(Server.proposals.open())
-  reserved = head.send(Server.proposals.rivals()).old_gestures
+  old_gestures = head.send(Server.proposals.rivals()).old_gestures
   expect head.send(Server.proposals.waiting_count()) == rows.count(row => row.waiting() is not none)
   for row in rows {
     expect in_use.first_where(card => card.id == row.id)?.version == row.in_use()
     expect retired.filter(card => card.id == row.id).map(card => Standing.retired(card.version))
       == [copy row.standing].filter(standing => standing is :retired(_))
-    expect reserved.filter(it => it.stamp.id == row.id).map(it => it.version) == row.old_gestures
+    expect old_gestures.filter(it => it.stamp.id == row.id).map(it => it.version)
+      == row.old_gestures
     page = head.send(Server.book.page(row.id))
     entry = page.entry else panic("a guide is sent the entry")
     expect open.has(entry) == (row.draft is not none)

@@ -207,11 +207,11 @@ fn check_clashes(before: State, after: State, edit checks: saved_state.Checks) {
   // At a start, `before` is empty.
   starts_clear = before.signals.size() > 0 or after.has_no_clashes()
   checks.guard_rule("the book starts with no clash", starts_clear)
-  proved require if before.is_safe_at_night() and starts_clear and checks.have_passed() {
-    after.is_safe_at_night()
+  proved require if before.is_clear_of_safety_signals() and starts_clear and checks.have_passed() {
+    after.is_clear_of_safety_signals()
   }
 
-  proved require if before.is_safe_at_night()
+  proved require if before.is_clear_of_safety_signals()
       and before.is_clear_of_old_gestures()
       and starts_clear
       and checks.have_passed() {

@@ -7,15 +7,15 @@ import /share/safety { OldGesture }
 import /src/decisions
 import ./drawing/diver { describe, Diver }
 
-pub view OldGestures(reserved: [OldGesture], may_free: Bool) {
-  if reserved.is_empty() { return }
+pub view OldGestures(old_gestures: [OldGesture], may_free: Bool) {
+  if old_gestures.is_empty() { return }
   <section class="old-gestures">
-    <h2>"Reserved gestures ({reserved.size})"</h2>
+    <h2>"Reserved gestures ({old_gestures.size})"</h2>
     <p class="muted">
       "These were safety signals, and divers may still use them. No creature can take one, whatever its second hand does, until the head guide frees it."
     </p>
     <ul class="signal-grid">
-      for left in reserved.sorted_by(it => it.since) key (left.stamp.id, left.stamp.revision) {
+      for left in old_gestures.sorted_by(it => it.since) key (left.stamp.id, left.stamp.revision) {
         <OldGestureCard left={left} may_free={may_free}/>
       }
     </ul>

@@ -44,7 +44,7 @@ view ReviewScreen() at "/review" in Shell {
       for entry in @sent_back key entry.id() { <ProposalCard entry={entry} rivals={@rivals}/> }
     </section>
   }
-  <OldGestures reserved={@rivals.old_gestures} may_free={@me.is_head_guide}/>
+  <OldGestures old_gestures={@rivals.old_gestures} may_free={@me.is_head_guide}/>
   if not @retired.is_empty() {
     <section>
       <h2>"Retired ({@retired.size})"</h2><SignalGrid cards={@retired} light={:day}/>
