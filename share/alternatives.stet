@@ -2,7 +2,7 @@
 import ./gesture { Gesture, Movement, Place, SecondHand, Shape }
 import ./likeness { compare, Light }
 import ./safety { OldGesture }
-import ./signal { Card }
+import ./signal { Card, Form }
 
 // `label` is the new value of the one feature that has changed.
 pub data Alternative { label: Text, gesture: Gesture }
@@ -13,12 +13,12 @@ pub fn clear_of(
   card: Card,
   others: [Card],
   old_gestures: [OldGesture],
-  form: Light = :day,
+  form: Form = :day_gesture,
 ) -> List<Alternative> {
   claim every found in result {
     every other in others {
       every light: Light {
-        if other.id != card.id and (light == form or card.version.night is none) {
+        if other.id != card.id and is_used_in(light, form, card) {
           compare(found.gesture, other.version.gesture_in(light), light) == :distinct
         }
       }
@@ -26,7 +26,8 @@ pub fn clear_of(
   }
 
   claim every found in result {
-    compare(found.gesture, card.version.gesture_in(form), form) is :one_apart(_)
+    light = if form == :night_form { Light.night } else { Light.day }
+    compare(found.gesture, card.version.gesture_in(light), light) is :one_apart(_)
   }
 
   // These two say "doesn't match" by `compare`, so that they don't rest on what the code calls.
@@ -45,15 +46,19 @@ pub fn clear_of(
     }
   }
 
-  one_change_from(card.version.gesture_in(form), form).filter(candidate => {
+  one_change_from(card.version.gesture_in(form.light()), form.light()).filter(candidate => {
     not matches_old_gesture(candidate.gesture, old_gestures)
       and stands_apart(candidate.gesture, card, others, form)
   })
 }
 
+spec fn is_used_in(light: Light, form: Form, card: Card) -> Bool {
+  card.version.night is none or (form == :night_form) == (light == :night)
+}
+
 // Whether this form of `card` has a look-alike, or matches an old gesture that would hold it up.
-pub fn needs_change(card: Card, others: [Card], old_gestures: [OldGesture], form: Light) -> Bool {
-  gesture = card.version.gesture_in(form)
+pub fn needs_change(card: Card, others: [Card], old_gestures: [OldGesture], form: Form) -> Bool {
+  gesture = card.version.gesture_in(form.light())
   not stands_apart(gesture, card, others, form)
     or (card.kind == :creature and matches_old_gesture(gesture, old_gestures))
 }
@@ -63,8 +68,11 @@ fn matches_old_gesture(gesture: Gesture, old_gestures: [OldGesture]) -> Bool {
 }
 
 // Whether `gesture`, as this form of `card`, would look like none of the others.
-fn stands_apart(gesture: Gesture, card: Card, others: [Card], form: Light) -> Bool {
-  if card.version.night is not none { return stands_apart_in(form, gesture, card.id, others) }
+fn stands_apart(gesture: Gesture, card: Card, others: [Card], form: Form) -> Bool {
+  if card.version.night is not none {
+    return stands_apart_in(form.light(), gesture, card.id, others)
+  }
+
   stands_apart_in(:night, gesture, card.id, others)
     and stands_apart_in(:day, gesture, card.id, others)
 }
@@ -75,7 +83,7 @@ fn stands_apart_in(light: Light, gesture: Gesture, id: Str, others: [Card]) -> B
   })
 }
 
-fn one_change_from(start: Gesture, form: Light) -> List<Alternative> {
+fn one_change_from(start: Gesture, light: Light) -> List<Alternative> {
   movements = Movement.all.map(movement => Alternative {
     label: movement.label,
     gesture: Gesture { ..start, movement },
@@ -92,6 +100,6 @@ fn one_change_from(start: Gesture, form: Light) -> List<Alternative> {
 
   // At night a change to the second hand is no change.
   (movements + places + shapes + second_hands).filter(
-    candidate => compare(candidate.gesture, start, form) != :same
+    candidate => compare(candidate.gesture, start, light) != :same
   )
 }

@@ -36,7 +36,7 @@ fn with_night(plain: Card, night: Gesture?) -> Card {
 
 const fin = Gesture(:flat, :still, :forehead, :unused)
 
-fn labels(mine: Card, other: Card, form: Light) -> List<Text> {
+fn labels(mine: Card, other: Card, form: Form) -> List<Text> {
   clear_of(mine, [other], [], form).map(it => it.label)
 }
 
@@ -46,25 +46,27 @@ test "a form only has to be clear in the lights that it's used in" {
 
   // A rocking fin would look like this one at night, and not by day.
   other = with_night(card("other", jaws), Gesture(:flat, :rock, :chest, :unused))
-  expect not labels(plain, other, :day).has("Rocks") and labels(with_form, other, :day).has("Rocks")
-  expect labels(with_form, other, :night).size == 27
-  expect not needs_change(with_form, [other], [], :night)
+  expect not labels(plain, other, :day_gesture).has("Rocks")
+    and labels(with_form, other, :day_gesture).has("Rocks")
+  expect labels(with_form, other, :night_form).size == 27
+  expect not needs_change(with_form, [other], [], :night_form)
 }
 
 test "another second hand can set a day gesture apart, but never a night form" {
   other = card("other", Gesture { ..fin, place: :chest })
   mine = with_night(card("mine", fin), fin)
-  expect labels(mine, other, :day).count(it => it.starts_with("Second hand")) == 6
-  expect labels(mine, other, :day).size == 26 and labels(mine, other, :night).size == 20
+  expect labels(mine, other, :day_gesture).count(it => it.starts_with("Second hand")) == 6
+  expect labels(mine, other, :day_gesture).size == 26
+    and labels(mine, other, :night_form).size == 20
 }
 
 test "an old gesture calls for a change to just the form that's on it, and neither is led onto one" {
-  form = each(Light.day, Light.night)
+  form = each(Form.all)
   (rocking, tapping) = (Gesture { ..fin, movement: :rock }, Gesture { ..fin, movement: :tap })
   mine = with_night(card("mine", rocking), tapping)
-  version = card("old", if form == :day { rocking } else { tapping }).version
+  version = card("old", if form == :day_gesture { rocking } else { tapping }).version
   left = OldGesture { stamp: Stamp { id: "old", revision: 1 }, version, since: Moment.epoch() }
-  for asked in Light.all {
+  for asked in Form.all {
     expect needs_change(mine, [], [left], asked) == (asked == form)
     expect clear_of(mine, [], [left], asked)
       .all(it => compare(it.gesture, version.gesture, :night) != :same)

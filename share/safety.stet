@@ -17,16 +17,16 @@ pub fn clash(a: Card, b: Card) -> Bool {
   matching_forms(b.version, a.version.gesture) is not none
 }
 
-type Forms = day | night | both
+type Forms = day_gesture | night_form | both
 
 // Which of a creature's forms match a gesture that a safety signal has or had.
 fn matching_forms(creature: Version, safety_gesture: Gesture) -> Forms? {
-  by_day = creature.gesture.matches(safety_gesture)
-  at_night = creature.night is some(form) and form.gesture().matches(safety_gesture)
-  match (by_day, at_night) {
+  by_day_gesture = creature.gesture.matches(safety_gesture)
+  by_night_form = creature.night is some(form) and form.gesture().matches(safety_gesture)
+  match (by_day_gesture, by_night_form) {
     (true, true) => :both
-    (true, false) => :day
-    (false, true) => :night
+    (true, false) => :day_gesture
+    (false, true) => :night_form
     (false, false) => none
   }
 }
@@ -111,13 +111,13 @@ pub fn Obstacle.explain(self, card: Card) -> Text {
 }
 
 table own_match(forms: Forms?, rival: Str) -> Text {
-  some(:night) | _ => "Its night form is the same as {rival}."
-  some(:both)  | _ => "Without the second hand, this is {rival}, and so is its night form."
-  _            | _ => "Without the second hand, this is {rival}."
+  some(:night_form) | _ => "Its night form is the same as {rival}."
+  some(:both)       | _ => "Without the second hand, this is {rival}, and so is its night form."
+  _                 | _ => "Without the second hand, this is {rival}."
 }
 
 table creature_match(forms: Forms?, name: Str) -> Text {
-  some(:night) | _ => "Without the second hand, this is the night form of the creature signal “{name}”. Change or remove that night form first."
-  some(:both)  | _ => "Without the second hand, this is both the creature signal “{name}” and its night form. Change or retire that one first."
-  _            | _ => "Without the second hand, this is the creature signal “{name}”. Change or retire that one first."
+  some(:night_form) | _ => "Without the second hand, this is the night form of the creature signal “{name}”. Change or remove that night form first."
+  some(:both)       | _ => "Without the second hand, this is both the creature signal “{name}” and its night form. Change or retire that one first."
+  _                 | _ => "Without the second hand, this is the creature signal “{name}”. Change or retire that one first."
 }

@@ -19,6 +19,16 @@ pub fn NightForm.gesture(self) -> Gesture { Gesture(@shape, @movement, @place, :
 // One version of a signal. This is what a guide proposes, and what the head guide approves.
 pub data Version { name: SignalName, gesture: Gesture, tip: Tip, night: NightForm? = none }
 
+// The two gestures that a signal can have. This isn't a Light: a signal with no night form uses its
+// day gesture at night too.
+pub type Form = day_gesture | night_form
+
+// The light that this form is written for.
+pub table Form.light(self) -> Light {
+  :day_gesture => :day
+  :night_form  => :night
+}
+
 // The night form, if that's what is used in this light.
 pub fn Version.night_form_in(self, light: Light) -> read NightForm? {
   if light == :night { @night } else { none }

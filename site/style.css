@@ -13,7 +13,7 @@
 .shell > header { --background: #0d2b45; background: var(--background) }
 .shell > header nav a:is(:hover, [aria-current]) { background: #ffffff1c }
 .shell .waiting-count { color: #0d2b45; background: #ffc24b; font-weight: 600 }
-h1, hgroup, blockquote, .alert, .lineup, .night-check, .pair-notes { overflow-wrap: anywhere }
+h1, hgroup, blockquote, .alert, .lineup, .proposal-check, .pair-notes { overflow-wrap: anywhere }
 
 .short-form { max-width: 28rem }
 

@@ -388,7 +388,7 @@ test "two proposals that look alike warn of each other before either is approved
     head = head_guide()
     _ = (propose(head, "Moray", jaws), propose(head, "Crocodilefish", jaws))
     tab = head.open_tab("/review")
-    expect tab.texts(css(".night-check b")) == ["Crocodilefish", "Moray"]
+    expect tab.texts(css(".proposal-check b")) == ["Crocodilefish", "Moray"]
 
     // Proposed creatures don't hold up a safety signal, though it holds them up.
     _ = propose(head, "Cramp", jaws, :safety)

@@ -101,7 +101,7 @@ test "the review names a night form's look-alikes, even if it's another's that's
     (head, gus) = (head_of_full_book(), new_guide("gus"))
     for name in ["Crocodilefish", "Octopus"] { _ = propose_night_form(gus, name, one_jaw) }
     tab = head.open_tab("/review")
-    expect tab.texts(css(".proposal:first-of-type .night-check :is(p, b, small, span)")) == [
+    expect tab.texts(css(".proposal:first-of-type .proposal-check :is(p, b, small, span)")) == [
       "It could be taken for 2 other signals.",
       "Octopus", "(proposed)", "Identical at night", "Easy to tell apart by day", "Night form",
       "Giant moray", "Only the second hand differs by day", "Easy to tell apart at night",
@@ -187,7 +187,7 @@ test "a night form waits for approval, and then sets its signal apart at night" 
     (id, before) = (id_in_use(gus, "Crocodilefish"), versions_in_use(dina))
     tab = editor_of(gus, "Crocodilefish")
     enter_night_form(tab, one_jaw)
-    expect tab.texts(css(".night-check :is(.clear, b, small)")) == [
+    expect tab.texts(css(".proposal-check :is(.clear, b, small)")) == [
       "Nothing looks like it at night.",
       "Giant moray",
       "Only the second hand differs by day",

@@ -185,8 +185,8 @@ test "the editor and the review say why, and “Approve all” leaves the creatu
       deck.click(choice)
     }
 
-    expect deck.texts(css(".night-check .alert")) == [why]
-    expect deck.count(css(".night-check li")) == 0  // It's no look-alike.
+    expect deck.texts(css(".proposal-check .alert")) == [why]
+    expect deck.count(css(".proposal-check li")) == 0  // It's no look-alike.
     deck.click("Send for approval")
 
     _ = (propose(gus, "Moray", jaws), propose(gus, "Shark", fin))

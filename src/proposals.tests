@@ -110,8 +110,8 @@ test "a guide is warned of look-alikes while choosing, and then proposes a signa
     expect tab.is_visible("Nothing else looks like it, by day or at night.")
     for choice in ["Fist", "Held still", "On the chest", "Flat on top"] { tab.click(choice) }
     expect tab.has_text(css(".alert.danger"), "the safety signal “Low on air”")
-    expect tab.texts(css(".night-check b")) == ["Low on air", "Danger that way", "Hammerhead"]
-    expect tab.texts(css(".night-check small"))[0] == "Identical at night"
+    expect tab.texts(css(".proposal-check b")) == ["Low on air", "Danger that way", "Hammerhead"]
+    expect tab.texts(css(".proposal-check small"))[0] == "Identical at night"
 
     tab.click("Rocks")
     expect tab.is_visible("It could be taken for 1 other signal.")
@@ -203,16 +203,16 @@ test "the editor warns of both versions of a signal that's being edited, and cou
     (shark, whitetip) = (put_in_use(head, "Shark", fin), propose(head, "Whitetip", fin))
     propose_edit(head, shark, "Reef shark", fin)
     tab = head.open_tab("/signals/{whitetip}/edit")
-    expect tab.texts(css(".night-check b")) == ["Shark"]
+    expect tab.texts(css(".proposal-check b")) == ["Shark"]
 
     propose_edit(head, shark, "Reef shark", Gesture { ..fin, movement: :tap })
     wait(15s)
-    expect tab.texts(css(".night-check b")) == ["Shark", "Reef shark"]
-    expect tab.texts(css(".night-check .alert")) == ["It could be taken for 1 other signal."]
+    expect tab.texts(css(".proposal-check b")) == ["Shark", "Reef shark"]
+    expect tab.texts(css(".proposal-check .alert")) == ["It could be taken for 1 other signal."]
 
     send_back_as(head, shark, "Fins don't tap.")
     wait(15s)
-    expect tab.texts(css(".night-check b")) == ["Shark"]
+    expect tab.texts(css(".proposal-check b")) == ["Shark"]
   })
 }
 

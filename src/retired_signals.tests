@@ -72,7 +72,7 @@ test "a proposal to bring a signal back lists what it changes, and has its own l
       tab.visit(address)
       expect tab.is_visible("This would bring a retired signal back.")
       expect changes(tab) == ["Hand shape: Thumb and pinkie → Hooked finger"]
-      expect tab.texts(css(".night-check b")) == ["Turn around", "Spinner dolphin"]
+      expect tab.texts(css(".proposal-check b")) == ["Turn around", "Spinner dolphin"]
     }
 
     expect tab.texts(css(".features dd"))[0] == "Thumb and pinkie"

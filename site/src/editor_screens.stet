@@ -10,8 +10,9 @@ import /src/book
 import /src/proposals
 import ./gesture_picker { GesturePicker, OneHandPicker }
 import ./layout { Field, Shell }
-import ./night_check { NightCheck, Suggestions }
 import ./parts { DayAndNight }
+import ./proposal_check { ProposalCheck }
+import ./suggestions { Suggestions }
 import /src/account
 
 const first_gesture = Gesture(:claw, :tap, :side, :unused)
@@ -137,12 +138,17 @@ view EditorFields(
     if chosen_forms(@draft) is some(version) {
       card = Card { id, kind, version }
       <DayAndNight version={version}/>
-      <NightCheck card={card} rivals={rivals}/>
-      <Suggestions card={card} form={:day} rivals={rivals} on.pick={@draft.gesture.set(value)}/>
+      <ProposalCheck card={card} rivals={rivals}/>
+      <Suggestions
+        card={card}
+        form={:day_gesture}
+        rivals={rivals}
+        on.pick={@draft.gesture.set(value)}
+      />
       if version.night is not none {
         <Suggestions
           card={card}
-          form={:night}
+          form={:night_form}
           rivals={rivals}
           on.pick={choose_night_form(edit @draft, value)}
         />

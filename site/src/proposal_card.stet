@@ -10,9 +10,9 @@ import /share/signal { Card, ShownSignal, Version }
 import /src/decisions
 import /src/proposals
 import ./drawing/diver { describe }
-import ./night_check { NightCheck }
 import ./pairs { label_of }
 import ./parts { DayAndNight, SafetyBadge }
+import ./proposal_check { ProposalCheck }
 
 pub view ProposalCard(entry: Entry, rivals: Rivals, on.withdrawn) {
   live version = entry.latest.version
@@ -43,7 +43,7 @@ pub view ProposalCard(entry: Entry, rivals: Rivals, on.withdrawn) {
         on.withdrawn={on.withdrawn()}
       />
     </div>
-    <NightCheck card={entry.card()} rivals={rivals}/>
+    <ProposalCheck card={entry.card()} rivals={rivals}/>
   </article>
 }
 

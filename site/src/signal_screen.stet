@@ -35,10 +35,10 @@ view SignalScreen(id: Text) at "/signals/{id}" in Shell {
     <DayAndNight version={@version}/>
     <div class="stack">
       if @version.night is not none { <h2>"By day"</h2> }
-      <Form version={@version} light={:day}/>
+      <Features version={@version} light={:day}/>
       if @version.night is not none {
         <h2>"Night form"</h2>
-        <Form version={@version} light={:night}/>
+        <Features version={@version} light={:night}/>
       }
     </div>
   </div>
@@ -60,7 +60,7 @@ view OpenProposal(entry: Entry) {
   </section>
 }
 
-view Form(version: Version, light: Light) {
+view Features(version: Version, light: Light) {
   live tip = version.tip_in(light)
 
   <dl class="features">

@@ -75,17 +75,17 @@ label.tile:has(:focus-visible) { outline: 2px solid var(--ring); outline-offset:
 }
 .pictogram .spot { fill: #ff9f1c; fill-opacity: 1 }
 
-.night-check > * { margin: 0 }
-.night-check ul { max-height: 15rem; overflow-y: auto; padding: 0; list-style: none }
-.night-check li {
+.proposal-check > * { margin: 0 }
+.proposal-check ul { max-height: 15rem; overflow-y: auto; padding: 0; list-style: none }
+.proposal-check li {
   display: grid;
   grid-template-columns: 3.25rem 1fr auto;
   gap: .75rem;
   align-items: center;
   margin: .5rem 0 0;
 }
-.night-check .clear { margin-top: .5rem; font-size: .85rem }
-.night-check small { display: block; color: var(--muted-foreground) }
+.proposal-check .clear { margin-top: .5rem; font-size: .85rem }
+.proposal-check small { display: block; color: var(--muted-foreground) }
 .suggestions { display: flex; flex-wrap: wrap; gap: .35rem }
 .suggestions p { width: 100%; margin: 0; font-size: .85rem }
 

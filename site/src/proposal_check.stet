@@ -1,6 +1,4 @@
-// Says whether a proposed version could be approved, and what it would look like if it were.
-import /share/alternatives
-import /share/gesture { Gesture }
+// Says whether a proposed version could be approved, and names its look-alikes in both lights.
 import /share/likeness { Light, Pair }
 import /share/safety { Rivals }
 import /share/signal { Card }
@@ -8,7 +6,7 @@ import ./drawing/diver { Diver }
 import ./pairs { verdicts }
 import ./parts { NightFormBadge, SafetyBadge }
 
-pub view NightCheck(card: Card, rivals: Rivals) {
+pub view ProposalCheck(card: Card, rivals: Rivals) {
   live found = likeness.pairs_with(card, rivals.all())
 
   // A signal that's being edited may be listed in both of its versions.
@@ -18,7 +16,7 @@ pub view NightCheck(card: Card, rivals: Rivals) {
     not @found.any(pair => likeness.look_alike(card, pair.second, light))
   }
 
-  <div class="night-check" aria-live="polite">
+  <div class="proposal-check" aria-live="polite">
     if rivals.obstacle(card) is some(obstacle) {
       <p class="alert danger">"It can't be approved. {obstacle.explain(card)}"</p>
     } else if @found.is_empty() {
@@ -51,33 +49,4 @@ view Rival(pair: Pair, is_waiting: Bool) {
     </div>
     <SafetyBadge kind={pair.second.kind}/>
   </li>
-}
-
-const most_suggestions = 6
-
-pub view Suggestions(card: Card, form: Light, rivals: Rivals, on.pick: Gesture) {
-  live needs_change = alternatives.needs_change(card, rivals.all(), rivals.old_gestures, form)
-  live found = alternatives.clear_of(card, rivals.all(), rivals.old_gestures, form)
-  live subject = if card.version.night is none {
-    "it"
-  } else if form == :day {
-    "its day gesture"
-  } else {
-    "its night form"
-  }
-
-  if not @needs_change or @found.is_empty() { return }
-  <div class="suggestions">
-    <p class="muted">"Any one of these changes would set {@subject} apart:"</p>
-    for option in @found[..min(most_suggestions, @found.size)] key option.label {
-      <button
-        type="button"
-        class="small"
-        aria-label={if form == :day { "Try {option.label}" } else { "Try {option.label} at night" }}
-        on.click={on.pick(option.gesture)}
-      >
-        {option.label}
-      </button>
-    }
-  </div>
 }
