@@ -20,7 +20,8 @@ pub State is saved_state.Stored {
     // A new table won't compile until it's listed here, as a reminder to give it its rules.
     State { names: _, signals: _, events: _, briefings: _ } = after
 
-    // Without a line of its own, this function couldn't pass on those in the checks to its callers.
+    // This asks nothing itself. A function only passes the `proved require` lines of its helpers on
+    // to its callers, which here are the mutations, if it has such a line too.
     proved require true
 
     check_roles(before, after, edit tx)              // rule 1

@@ -21,6 +21,9 @@ pub fn State.with_checked_name(self, guide: Guide, id: Str, version: Version) ->
 // The saved name that `typed` reads as, if a signal other than `besides` holds one. The index is
 // asked first, so that if two saved names read alike, each signal can keep its own.
 pub fn State.taken_name(self, _guide: Guide, typed: Str, besides: Str = "") -> Text? {
+  // A search for `typed` finds any name that reads alike, so it finds this one.
+  claim if result is some(name) { as_read(name) == as_read(typed) }
+
   reading = as_read(typed)
   if @signals.find(it => it.name, index_key(typed)) is some((id, saved)) {
     return if id == besides { none } else { saved.name_read_as(reading) }
@@ -33,7 +36,6 @@ pub fn State.taken_name(self, _guide: Guide, typed: Str, besides: Str = "") -> T
   none
 }
 
-// A search finds any name that reads alike, so it finds the one that a refusal gives.
 fn Signal.name_read_as(self, reading: Str) -> Text? {
   claim if result is some(name) { as_read(name) == reading }
   claim if @in_use() is some(version) and as_read(version.name) == reading {
